@@ -1,0 +1,3 @@
+# contest
+
+A library for C logging programs that scores an amateur radio contest. SPEC.md describes it.
