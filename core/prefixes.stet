@@ -1,0 +1,57 @@
+// The table that finds where a call sign is.
+
+import ./call_sign { CallSign }
+import ./place { Place }
+
+pub type Prefixes {
+  pub readonly by_full_call: Map<CallSign, Place> = Map(),
+  pub readonly by_prefix: Map<CallSign, Place> = Map(),
+  // A search starts at this length, so a long line of noise costs no more than a call sign.
+  longest_prefix: Size = 0,
+}
+  claim every prefix, _ in @by_prefix { prefix.size <= @longest_prefix }
+
+pub fn Prefixes.new() -> Prefixes { Prefixes {} }
+
+pub fn Prefixes.put_full_call(edit self, take call: CallSign, place: Place) {
+  @by_full_call.put(call, place)
+}
+
+pub fn Prefixes.put_prefix(edit self, take prefix: CallSign, place: Place) {
+  @longest_prefix = max(@longest_prefix, prefix.size)
+  @by_prefix.put(prefix, place)
+}
+
+// Returns where a call sign is, or none if nothing in the table matches it.
+pub fn Prefixes.locate(self, call: [u8]) -> Place? {
+  // A listed full call sign overrides any prefix.
+  claim if @by_full_call.has(call) { result == @by_full_call.get(call) }
+
+  // Otherwise the longest prefix wins.
+  claim if not @by_full_call.has(call) { @is_longest_match(call, result) }
+
+  if @by_full_call.get(call) is some(place) { return place }
+  @longest_match(call)
+}
+
+// Whether `found` is the place of the longest listed prefix of `call`, or is none if it has none.
+pub spec fn Prefixes.is_longest_match(self, call: [u8], found: Place?) -> Bool {
+  if found is none {
+    return every size in 1..=call.size { not @by_prefix.has(call[..size]) }
+  }
+
+  any size in 1..=call.size {
+    @by_prefix.get(call[..size]) == found
+      and every longer in size + 1..=call.size { not @by_prefix.has(call[..longer]) }
+  }
+}
+
+fn Prefixes.longest_match(self, call: [u8]) -> Place? {
+  claim @is_longest_match(call, result)
+
+  for size in reverse 1..min(call.size, @longest_prefix) + 1 {
+    if @by_prefix.get(call[..size]) is some(place) { return place }
+  }
+
+  none
+}
