@@ -15,3 +15,10 @@ pub type ItuZone = Int where 1 <= it <= 90
 
 // `region` is the region's position in the prefix file.
 pub data Place { region: Size, continent: Continent, cq_zone: CqZone, itu_zone: ItuZone }
+
+pub fn parse_continent(text: [u8]) -> Continent? {
+  Continent.all.first_where(continent => text.equals_no_case_ascii(continent.code))
+}
+
+pub fn parse_cq_zone(text: [u8]) -> CqZone? { CqZone.of(try text.parse_digits(10)) }
+pub fn parse_itu_zone(text: [u8]) -> ItuZone? { ItuZone.of(try text.parse_digits(10)) }

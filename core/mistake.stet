@@ -1,0 +1,5 @@
+// Something that's wrong with a file. Lines count from 1, and 0 means the file as a whole.
+pub data Mistake { line: Int, message: Text }
+
+// Quotes part of a file for a message.
+pub fn quoted(text: [u8]) -> Text { "'{text.utf8_lossy()}'" }
