@@ -1,0 +1,52 @@
+// A contact after the rules have been applied to it, but before it's compared with the log.
+
+import ./call_sign { CallSign }
+import ./place { Division }
+
+pub type Mode = cw | phone | digital
+
+// How widely a repeat limit or a multiplier applies. With neither, it covers the whole contest.
+pub data Scope { is_per_band: Bool, is_per_mode: Bool }
+
+// One part of the contest under some scope, such as 20 meters in any mode.
+pub data Slot { band: Size?, mode: Mode? }
+
+pub fn Scope.slot(self, band: Size, mode: Mode) -> Slot {
+  Slot {
+    band: if @is_per_band { band } else { none },
+    mode: if @is_per_mode { mode } else { none },
+  }
+}
+
+// Two contacts share a slot unless they differ in something that the scope names.
+pub proof fn slots_follow_the_scope(scope: Scope, a: (Size, Mode), b: (Size, Mode)) {
+  claim (scope.slot(a.0, a.1) == scope.slot(b.0, b.1))
+    == ((a.0 == b.0 or not scope.is_per_band) and (a.1 == b.1 or not scope.is_per_mode))
+}
+
+// What the repeat limit counts.
+pub data Station { call: CallSign, slot: Slot }
+
+pub data Multiplier { division: Division, area: Int, slot: Slot }
+
+pub type Points = Int where it >= 0
+
+pub type Entry {
+  pub readonly station: Station,
+  pub readonly points: Points,
+  pub readonly multipliers: List<Multiplier>,
+}
+  claim has_no_duplicates(@multipliers)
+
+pub fn Entry.new(take station: Station, points: Points) -> Entry {
+  Entry { station, points, multipliers: [] }
+}
+
+// Two rules may offer the same multiplier, and the entry then has it once.
+pub fn Entry.offer(edit self, multiplier: Multiplier) { @multipliers.push_unique(multiplier) }
+
+pub spec fn has_no_duplicates(multipliers: [Multiplier]) -> Bool {
+  every j in 0..multipliers.size {
+    every i in 0..j { multipliers[i] != multipliers[j] }
+  }
+}

@@ -1,0 +1,56 @@
+// What a log scores, by definition. These are slow and obvious, and only claims use them.
+
+import ./entry { Entry, Multiplier, has_no_duplicates }
+
+// How many times a station may be worked in one slot.
+pub type Limit = Int where it >= 1
+
+pub data Terms { limit: Limit, has_multipliers: Bool }
+
+// Whether `entry` would be a forbidden repeat if it came after `log`.
+pub spec fn is_repeat(terms: Terms, log: [Entry], entry: Entry) -> Bool {
+  log.count(earlier => earlier.station == entry.station) >= terms.limit
+}
+
+pub spec fn points(terms: Terms, log: [Entry]) -> Int {
+  claim result >= 0
+
+  last = log.last() else return 0
+  earlier = log[..log.size - 1]
+  points(terms, earlier) + if is_repeat(terms, earlier, last) { 0 } else { last.points }
+}
+
+pub spec fn multipliers(terms: Terms, log: [Entry]) -> [Multiplier] {
+  // Each multiplier counts once within its scope.
+  claim has_no_duplicates(result)
+
+  last = log.last() else return []
+  earlier = log[..log.size - 1]
+  reached = multipliers(terms, earlier)
+  if is_repeat(terms, earlier, last) { return reached }
+  reached + last.multipliers.filter(multiplier => not reached.has(multiplier))
+}
+
+pub spec fn total(terms: Terms, log: [Entry]) -> Int {
+  points(terms, log) * if terms.has_multipliers { multipliers(terms, log).size } else { 1 }
+}
+
+// A forbidden repeat earns nothing.
+pub proof fn repeat_earns_nothing(terms: Terms, log: [Entry], entry: Entry) {
+  require is_repeat(terms, log, entry)
+
+  claim points(terms, log + [entry]) == points(terms, log)
+  claim multipliers(terms, log + [entry]) == multipliers(terms, log)
+}
+
+// Logging a contact never lowers the score.
+pub proof fn logging_never_costs(terms: Terms, log: [Entry], entry: Entry) {
+  claim total(terms, log + [entry]) >= total(terms, log)
+}
+
+// A log has just the multipliers of its contacts that aren't forbidden repeats.
+pub proof fn no_multiplier_is_lost_or_invented(terms: Terms, log: [Entry], multiplier: Multiplier) {
+  claim multipliers(terms, log).has(multiplier) == any i in 0..log.size {
+    log[i].multipliers.has(multiplier) and not is_repeat(terms, log[..i], log[i])
+  }
+}

@@ -1,0 +1,72 @@
+// Keeps a log's running score, so that adding or valuing a contact takes a few lookups.
+
+import ./entry { Entry, Multiplier, Points, Station }
+import ./scoring { Terms }
+
+// The points or the score wouldn't fit in 64 bits.
+pub data TooLarge {}
+
+pub type Tally {
+  pub readonly terms: Terms,
+  pub readonly log: ProofOnly<List<Entry>> = proof_only([]),
+  pub readonly points: Points = 0,
+  reached: Set<Multiplier> = Set(),
+  times_worked: Map<Station, Int> = Map(),
+}
+  claim @points == scoring.points(@terms, @log)
+  claim @reached.keys() == scoring.multipliers(@terms, @log)
+  claim every station: Station {
+    (@times_worked.get(station) else 0)
+      == min(@log.count(entry => entry.station == station), @terms.limit)
+  }
+
+pub fn Tally.new(terms: Terms) -> Tally { Tally { terms } }
+
+pub fn Tally.multipliers(self) -> Size { @reached.size }
+
+pub fn Tally.total(self) -> Int fails TooLarge {
+  claim if succeeds { result == scoring.total(@terms, @log) }
+
+  total_of(@terms, @points, @reached.size)
+}
+
+pub fn Tally.is_repeat(self, entry: Entry) -> Bool {
+  claim result == scoring.is_repeat(@terms, @log, entry)
+
+  (@times_worked.get(entry.station) else 0) >= @terms.limit
+}
+
+// Adds an entry to the log, and returns false if it's a forbidden repeat.
+pub fn Tally.add(edit self, entry: Entry) -> Bool fails TooLarge {
+  claim @terms == old @terms
+  claim if succeeds { @log == old @log + [entry] }
+  claim if succeeds { result == not scoring.is_repeat(@terms, old @log, entry) }
+
+  is_counted = not @is_repeat(entry)
+  if is_counted {
+    @points = @points.checked_add(entry.points) else fail TooLarge {}
+    @times_worked.get_or_insert(entry.station, 0) += 1
+    reach(edit @reached, entry)
+  }
+
+  @log = proof_only(@log + [entry])
+  is_counted
+}
+
+fn reach(edit reached: Set<Multiplier>, entry: Entry) {
+  spec before = old reached.keys()
+  claim reached.keys()
+    == before + entry.multipliers.filter(multiplier => not before.has(multiplier))
+
+  for at, multiplier in entry.multipliers {
+    invariant reached.keys()
+      == before + entry.multipliers[..at].filter(each => not before.has(each))
+
+    reached.add(multiplier)
+  }
+}
+
+fn total_of(terms: Terms, points: Int, multipliers: Int) -> Int fails TooLarge {
+  if not terms.has_multipliers { return points }
+  points.checked_mul(multipliers) else fail TooLarge {}
+}
