@@ -1,0 +1,81 @@
+// A contest's compiled rules, and what they make of one contact.
+
+import ./call_sign { CallSign }
+import ./entry { Entry, Mode, Multiplier, Points, Scope, Station }
+import ./place { Division, Place }
+import ./scoring { Limit, Terms }
+
+// Both edges are in the band.
+pub data Band { name: Text, low_hertz: Int, high_hertz: Int }
+
+// All that a rule can ask about a contact. `band` is a position in the rules' bands.
+pub data Facts { band: Size, mode: Mode, place: Place }
+
+pub type Test = on_band(List<Size>) | in_mode(List<Mode>) | in_area(Division, List<Int>)
+pub data Condition { test: Test, is_negated: Bool = false }
+
+pub data PointsRule { points: Points, conditions: List<Condition> }
+pub data MultiplierRule { division: Division, scope: Scope, conditions: List<Condition> }
+
+pub data Rules {
+  bands: List<Band>,
+  modes: List<Mode>,
+  limit: Limit,
+  limit_scope: Scope,
+  points: List<PointsRule>,
+  multipliers: List<MultiplierRule>,
+}
+
+pub fn Rules.terms(self) -> Terms {
+  Terms { limit: @limit, has_multipliers: not @multipliers.is_empty() }
+}
+
+pub fn Rules.band_at(self, hertz: Int) -> Size? {
+  @bands.find_where(band => band.low_hertz <= hertz <= band.high_hertz)
+}
+
+// Returns what a contact offers, or none if no points rule matches it. The first that does wins.
+pub fn Rules.entry(self, take call: CallSign, facts: Facts) -> Entry? {
+  claim result?.points == @points.first_where(rule => facts.meet(rule.conditions))?.points
+
+  // The repeat limit and each multiplier are kept within their own scopes.
+  claim if result is some(entry) {
+    entry.station == Station { call: old call, slot: @limit_scope.slot(facts.band, facts.mode) }
+  }
+
+  claim if result is some(entry) {
+    every multiplier: Multiplier {
+      entry.multipliers.has(multiplier) == @multipliers.any(rule => rule.offer(facts) == multiplier)
+    }
+  }
+
+  points = (try @points.first_where(rule => facts.meet(rule.conditions))).points
+  var entry = Entry(Station { call, slot: @limit_scope.slot(facts.band, facts.mode) }, points)
+  for rule in @multipliers {
+    if rule.offer(facts) is some(multiplier) { entry.offer(multiplier) }
+  }
+
+  entry
+}
+
+fn MultiplierRule.offer(self, facts: Facts) -> Multiplier? {
+  if not facts.meet(@conditions) { return none }
+
+  Multiplier {
+    division: @division,
+    area: facts.place.area(@division),
+    slot: @scope.slot(facts.band, facts.mode),
+  }
+}
+
+fn Facts.meet(self, conditions: [Condition]) -> Bool {
+  conditions.all(condition => @pass(condition.test) != condition.is_negated)
+}
+
+fn Facts.pass(self, test: Test) -> Bool {
+  match test {
+    :on_band(bands) => bands.has(@band)
+    :in_mode(modes) => modes.has(@mode)
+    :in_area(division, areas) => areas.has(@place.area(division))
+  }
+}
