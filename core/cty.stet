@@ -2,7 +2,7 @@
 // of eight fields, and then a list of prefixes and =full calls that ends with a semicolon.
 
 import ./call_sign { CallSign }
-import ./mistake { Mistake, quoted }
+import ./mistake { Mistake, not_a, quoted }
 import ./place { Place, parse_continent, parse_cq_zone, parse_itu_zone }
 import ./prefixes { Prefixes }
 
@@ -139,8 +139,4 @@ table closer_of(opener: u8) -> u8? {
   '<'  => '>'
   '~'  => '~'
   else => none
-}
-
-fn not_a(wanted: Str, text: [u8], line: Int) -> Mistake {
-  Mistake { line, message: "{quoted(text)} isn't {wanted}" }
 }

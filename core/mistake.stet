@@ -3,3 +3,7 @@ pub data Mistake { line: Int, message: Text }
 
 // Quotes part of a file for a message.
 pub fn quoted(text: [u8]) -> Text { "'{text.utf8_lossy()}'" }
+
+pub fn not_a(wanted: Str, text: [u8], line: Int) -> Mistake {
+  Mistake { line, message: "{quoted(text)} isn't {wanted}" }
+}

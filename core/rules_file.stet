@@ -1,0 +1,182 @@
+// Compiles a rules file, whose language README.md describes.
+
+import ./cty { Atlas }
+import ./entry { Mode, Scope }
+import ./mistake { Mistake, quoted }
+import ./place { Division, Place, parse_continent, parse_cq_zone, parse_itu_zone }
+import ./rules { Band, Condition, MultiplierRule, PointsRule, Rules, Test }
+import ./scoring { Limit }
+
+// `home` is where the operator is, which is what `same` compares a station with.
+pub fn read(text: [u8], atlas: Atlas, home: Place) -> Rules fails Mistake {
+  lines = split_lines(text)
+
+  // The bands and modes come first, so that a condition can name one from anywhere in the file.
+  var bands = List<Band>(), modes = List<Mode>()
+  for line in lines {
+    if line.keyword == "band" { bands.push(line.band(bands)) }
+    if line.keyword == "modes" { modes.extend(line.modes()) }
+  }
+
+  if bands.is_empty() { fail missing("band") }
+  if modes.is_empty() { fail missing("modes") }
+
+  names = Names { bands, modes, atlas, home }
+  var repeats: (Limit, Scope)? = none
+  var points = List<PointsRule>(), multipliers = List<MultiplierRule>()
+  for line in lines {
+    match line.keyword {
+      "band" | "modes" => {}
+      "limit" if repeats is none => repeats = line.limit()
+      "limit" => fail line.mistake("there's already a limit")
+      "points" if points.last() is some(last) and last.conditions.is_empty() => {
+        fail line.mistake("this never applies, since an earlier points line has no condition")
+      }
+      "points" => points.push(line.points(names))
+      "multiplier" => multipliers.push(line.multiplier(names))
+      else => fail line.not_a("a kind of rule", line.keyword)
+    }
+  }
+
+  (limit, limit_scope) = repeats else fail missing("limit")
+  if points.is_empty() { fail missing("points") }
+  Rules { bands, modes, limit, limit_scope, points, multipliers }
+}
+
+// A line in lower case, without its comment. `words` are those after the keyword.
+data Line { number: Int, keyword: Text, words: List<Text> }
+
+// What a condition can refer to.
+data Names { bands: [Band], modes: [Mode], atlas: read Atlas, home: Place }
+
+fn split_lines(text: [u8]) -> List<Line> {
+  var lines = List<Line>()
+  for index, line in text.lines() {
+    words = line.cut('#').0.words().map(word => word.utf8_lossy().lower_ascii())
+    if words.first() is some(keyword) {
+      lines.push(Line { number: index + 1, keyword, words: words[1..] })
+    }
+  }
+
+  lines
+}
+
+fn Line.band(self, earlier: [Band]) -> Band fails Mistake {
+  [name, low, high] = @words else fail @mistake("expected: band NAME LOW-KHZ HIGH-KHZ")
+  band = Band { name, low_hertz: @hertz(low), high_hertz: @hertz(high) }
+  if band.low_hertz > band.high_hertz { fail @mistake("this band ends before it begins") }
+
+  for other in earlier {
+    if other.name == name { fail @mistake("there's already a band named {quoted(name)}") }
+    if other.low_hertz <= band.high_hertz and band.low_hertz <= other.high_hertz {
+      fail @mistake("this band overlaps {quoted(other.name)}")
+    }
+  }
+
+  band
+}
+
+type Kilohertz = Decimal(3)
+
+fn Line.hertz(self, word: Str) -> Int fails Mistake {
+  if Kilohertz.read(word) is some(frequency) and frequency.units > 0 { return frequency.units }
+  fail @not_a("a frequency in kHz", word)
+}
+
+fn Line.modes(self) -> List<Mode> fails Mistake {
+  if @words.is_empty() { fail @mistake("expected: modes MODE...") }
+  @words.map(word => Mode.from_name(word) else fail @not_a("cw, phone or digital", word))
+}
+
+fn Line.limit(self) -> (Limit, Scope) fails Mistake {
+  [count, "per", ..] = @words else fail @mistake("expected: limit COUNT per SCOPE")
+  if count.parse_digits(10) is some(limit) and limit >= 1 { return (limit, @scope(@words[2..])) }
+  fail @not_a("a count of 1 or more", count)
+}
+
+fn Line.points(self, names: Names) -> PointsRule fails Mistake {
+  [number] = @before_if() else fail @mistake("expected: points NUMBER [if CONDITIONS]")
+  points = number.parse_digits(10) else fail @not_a("a number of points", number)
+  PointsRule { points, conditions: @conditions(names) }
+}
+
+fn Line.multiplier(self, names: Names) -> MultiplierRule fails Mistake {
+  words = @before_if()
+  [division, "per", ..] =
+    words else fail @mistake("expected: multiplier AREA per SCOPE [if CONDITIONS]")
+
+  MultiplierRule {
+    division: @division(division),
+    scope: @scope(words[2..]),
+    conditions: @conditions(names),
+  }
+}
+
+fn Line.scope(self, words: [Text]) -> Scope fails Mistake {
+  match words {
+    ["contest"] => Scope { is_per_band: false, is_per_mode: false }
+    ["band"] => Scope { is_per_band: true, is_per_mode: false }
+    ["mode"] => Scope { is_per_band: false, is_per_mode: true }
+    ["band", "and", "mode"] => Scope { is_per_band: true, is_per_mode: true }
+    else => fail @mistake("expected: per contest, per band, per mode, or per band and mode")
+  }
+}
+
+fn Line.division(self, word: Str) -> Division fails Mistake {
+  match word {
+    "region" => :region
+    "continent" => :continent
+    "cq-zone" => :cq_zone
+    "itu-zone" => :itu_zone
+    else => fail @not_a("region, continent, cq-zone or itu-zone", word)
+  }
+}
+
+fn Line.before_if(self) -> [Text] { @words[..(@words.find("if") else @words.size)] }
+
+fn Line.conditions(self, names: Names) -> List<Condition> fails Mistake {
+  at = @words.find("if") else return []
+  @words[at + 1..].split_where(word => word == "and").map(words => match words {
+    ["not", ..] => Condition { test: @test(words[1..], names), is_negated: true }
+    else => Condition { test: @test(words, names) }
+  })
+}
+
+fn Line.test(self, words: [Text], names: Names) -> Test fails Mistake {
+  match words {
+    ["same", word] => {
+      division = @division(word)
+      :in_area(division, [names.home.area(division)])
+    }
+    ["band", _, ..] => :on_band(words[1..].map(word => @band_named(word, names)))
+    ["mode", _, ..] => :in_mode(words[1..].map(word => @mode_named(word, names)))
+    [kind, _, ..] if kind != "same" => {
+      division = @division(kind)
+      :in_area(division, words[1..].map(word => @area_named(division, word, names)))
+    }
+    else => fail @mistake("expected a condition, such as 'same region' or 'band 80m 40m'")
+  }
+}
+
+fn Line.band_named(self, word: Str, names: Names) -> Size fails Mistake {
+  names.bands.find_where(band => band.name == word) else fail @not_a("one of the bands", word)
+}
+
+fn Line.mode_named(self, word: Str, names: Names) -> Mode fails Mistake {
+  names.modes.first_where(mode => mode.name == word) else fail @not_a("one of the modes", word)
+}
+
+fn Line.area_named(self, division: Division, word: Str, names: Names) -> Int fails Mistake {
+  match division {
+    :region => names.atlas.find_region(word) else fail @not_a("a region's main prefix", word)
+    :continent => Int(parse_continent(word) else fail @not_a("a continent", word))
+    :cq_zone => parse_cq_zone(word) else fail @not_a("a CQ zone", word)
+    :itu_zone => parse_itu_zone(word) else fail @not_a("an ITU zone", word)
+  }
+}
+
+fn Line.mistake(self, message: Str) -> Mistake { Mistake { line: @number, message } }
+
+fn Line.not_a(self, wanted: Str, word: Str) -> Mistake { mistake.not_a(wanted, word, @number) }
+
+fn missing(keyword: Str) -> Mistake { Mistake { line: 0, message: "there's no {keyword} line" } }

@@ -1,0 +1,102 @@
+const prefix_file: [u8] = embed "../samples/prefixes.dat"
+const germany = Place { region: 7, continent: :europe, cq_zone: 14, itu_zone: 28 }
+
+fn compile(text: Str) -> Rules { read(text, cty.read(prefix_file), germany) }
+
+// The lines under test come first, so that their numbers start at 1.
+fn with_basics(lines: Str) -> Text {
+  "{lines}\nband 40m 7000 7300\nband 20m 14000 14350\nmodes cw phone\nlimit 1 per band\npoints 1"
+}
+
+test "case, spacing, comments and the order of lines make no difference" {
+  rules =
+    compile("LIMIT 2 per Band and Mode\r\n\n points\t4 # Each.\nModes CW\nband 60M 5351.5 5366.5")
+  expect rules == Rules {
+    bands: [Band { name: "60m", low_hertz: 5_351_500, high_hertz: 5_366_500 }],
+    modes: [:cw],
+    limit: 2,
+    limit_scope: Scope { is_per_band: true, is_per_mode: true },
+    points: [PointsRule { points: 4, conditions: [] }],
+    multipliers: [],
+  }
+}
+
+fn test_of(condition: Str) -> Test {
+  compile(with_basics("points 2 if {condition}")).points[0].conditions[0].test
+}
+
+test test_of {
+  "band 20m 40m"    => :on_band([1, 0])
+  "mode phone"      => :in_mode([:phone])
+  "region K GM/s"   => :in_area(:region, [1, 5])
+  "continent AF SA" => :in_area(:continent, [0, 6])
+  "cq-zone 1 40"    => :in_area(:cq_zone, [1, 40])
+  "itu-zone 90"     => :in_area(:itu_zone, [90])
+  "same region"     => :in_area(:region, [7])
+  "same continent"  => :in_area(:continent, [3])
+  "same cq-zone"    => :in_area(:cq_zone, [14])
+  "same itu-zone"   => :in_area(:itu_zone, [28])
+}
+
+test "a multiplier has an area, a scope and conditions" {
+  rules = compile(with_basics("multiplier itu-zone per mode if not band 40m and mode cw"))
+  expect rules.multipliers == [
+    MultiplierRule {
+      division: :itu_zone,
+      scope: Scope { is_per_band: false, is_per_mode: true },
+      conditions: [
+        Condition { test: :on_band([0]), is_negated: true },
+        Condition { test: :in_mode([:cw]) },
+      ],
+    },
+  ]
+}
+
+fn complaint(text: Str) -> Text {
+  _ = compile(text) catch e { return "{e.line}: {e.message}" }
+  "accepted"
+}
+
+test complaint {
+  ""                     => "0: there's no band line"
+  "band a 1 2"           => "0: there's no modes line"
+  "band a 1 2\nmodes cw" => "0: there's no limit line"
+  "band a 1 2\nmodes cw\nlimit 1 per contest" => "0: there's no points line"
+}
+
+fn line_complaint(lines: Str) -> Text { complaint(with_basics(lines)) }
+
+const no_condition = "1: expected a condition, such as 'same region' or 'band 80m 40m'"
+
+test line_complaint {
+  "bonus 5"                           => "1: 'bonus' isn't a kind of rule"
+  "band 80m 3500"                     => "1: expected: band NAME LOW-KHZ HIGH-KHZ"
+  "band 80m -1 4000"                  => "1: '-1' isn't a frequency in kHz"
+  "band 80m 3500 4000.0001"           => "1: '4000.0001' isn't a frequency in kHz"
+  "band 80m 4000 3500"                => "1: this band ends before it begins"
+  "band 40m 1 2"                      => "2: there's already a band named '40m'"
+  "band 41m 7300 7400"                => "2: this band overlaps '41m'"
+  "modes"                             => "1: expected: modes MODE..."
+  "modes ssb"                         => "1: 'ssb' isn't cw, phone or digital"
+  "limit 1"                           => "1: expected: limit COUNT per SCOPE"
+  "limit 0 per band"                  => "1: '0' isn't a count of 1 or more"
+  "limit 1 per day"                   => "1: expected: per contest, per band, per mode, or per band and mode"
+  "limit 1 per mode"                  => "5: there's already a limit"
+  "points 1 2"                        => "1: expected: points NUMBER [if CONDITIONS]"
+  "points -1"                         => "1: '-1' isn't a number of points"
+  "points 9223372036854775808"        => "1: '9223372036854775808' isn't a number of points"
+  "points 2"                          => "6: this never applies, since an earlier points line has no condition"
+  "multiplier region"                 => "1: expected: multiplier AREA per SCOPE [if CONDITIONS]"
+  "multiplier state per band"         => "1: 'state' isn't region, continent, cq-zone or itu-zone"
+  "points 2 if"                       => no_condition
+  "points 2 if not"                   => no_condition
+  "points 2 if region"                => no_condition
+  "points 2 if mode cw and"           => no_condition
+  "points 2 if same region continent" => no_condition
+  "points 2 if band 6m"               => "1: '6m' isn't one of the bands"
+  "points 2 if mode digital"          => "1: 'digital' isn't one of the modes"
+  "points 2 if region W"              => "1: 'w' isn't a region's main prefix"
+  "points 2 if continent XX"          => "1: 'xx' isn't a continent"
+  "points 2 if cq-zone 41"            => "1: '41' isn't a CQ zone"
+  "points 2 if itu-zone 0"            => "1: '0' isn't an ITU zone"
+}
