@@ -1,1 +1,141 @@
 // Scores an amateur radio contest's log, and says what each announced station would add to it.
+
+import ./core/call_sign { CallSign }
+import ./core/cty { Atlas }
+import ./core/entry { Entry, Mode }
+import ./core/place { Continent }
+import ./core/rules { Facts, Rules }
+import ./core/rules_file
+import ./core/scoring
+import ./core/tally { Tally, TooLarge }
+
+// A contest's rules and prefixes, compiled for one operator. No call changes it.
+pub type Contest { rules: Rules, atlas: Atlas, own_call: CallSign }
+
+pub type Source = rules | prefixes | own_call
+
+// Why a contest can't be compiled. Lines count from 1, and 0 means the source as a whole.
+pub data CompileError { source: Source, line: Int, message: Text }
+
+// A line of the log, or an announced station. The call sign may be in either case.
+pub data Contact { call: [u8], hertz: Int, mode: Mode }
+
+// Whether a contact counts, or else the first reason why it earns nothing.
+pub type Verdict =
+  | counts
+  | bad_call
+  | own_call
+  | out_of_band
+  | wrong_mode
+  | unknown_region
+  | not_eligible
+  | repeat
+
+pub data Score {
+  // How many of the log's contacts count.
+  contacts: Int,
+  points: Int,
+  multipliers: Int,
+  total: Int,
+}
+
+// `region` is a name such as "Canary Islands", and `main_prefix` is what the rules call it.
+pub data Location {
+  region: Str,
+  main_prefix: [u8],
+  continent: Continent,
+  cq_zone: Int,
+  itu_zone: Int,
+}
+
+// Compiles the contents of a rules file and of a cty.dat prefix file. It keeps none of its
+// arguments.
+export fn Contest.compile(rules_text: [u8], prefixes_text: [u8], own_call: [u8]) -> Contest
+    fails CompileError {
+  atlas = cty.read(prefixes_text) catch e {
+    fail CompileError { source: :prefixes, line: e.line, message: e.message }
+  }
+
+  call = call_sign.parse(own_call)
+    else fail CompileError { source: :own_call, line: 0, message: "it isn't a call sign" }
+
+  home = atlas.prefixes.locate(call)
+    else fail CompileError { source: :own_call, line: 0, message: "no prefix matches it" }
+
+  compiled = rules_file.read(rules_text, atlas, home) catch e {
+    fail CompileError { source: :rules, line: e.line, message: e.message }
+  }
+
+  Contest { rules: compiled, atlas, own_call: call }
+}
+
+// Returns where a call sign is, or none if it's garbled or nothing matches it. The result's text
+// belongs to the contest.
+export fn Contest.locate(self, call: [u8]) -> Location? {
+  place = try @atlas.prefixes.locate(try call_sign.parse(call))
+  region = @atlas.regions[place.region]
+  Location {
+    region: region.name,
+    main_prefix: region.code,
+    continent: place.continent,
+    cq_zone: place.cq_zone,
+    itu_zone: place.itu_zone,
+  }
+}
+
+// Scores a log, whose contacts are in the order in which they were made.
+export fn Contest.score(self, log: [Contact]) -> Score fails TooLarge {
+  claim if succeeds { @is_score_of(log, result) }
+
+  score_of(@tally(log))
+}
+
+spec fn Contest.entries(self, log: [Contact]) -> [Entry] {
+  log.filter_map(contact => @entry_for(contact))
+}
+
+spec fn Contest.total(self, log: [Contact]) -> Int { scoring.total(@rules.terms(), @entries(log)) }
+
+spec fn Contest.is_score_of(self, log: [Contact], score: Score) -> Bool {
+  score.points == scoring.points(@rules.terms(), @entries(log))
+    and score.multipliers == scoring.multipliers(@rules.terms(), @entries(log)).size
+    and score.total == @total(log)
+}
+
+fn score_of(tally: Tally) -> Score fails TooLarge {
+  Score {
+    contacts: tally.contacts,
+    points: tally.points,
+    multipliers: tally.multipliers(),
+    total: tally.total(),
+  }
+}
+
+fn Contest.tally(self, log: [Contact]) -> Tally fails TooLarge {
+  claim if succeeds {
+    result.terms == @rules.terms() and result.log == @entries(log)
+  }
+
+  var tally = Tally(@rules.terms())
+  for at, contact in log {
+    invariant tally.terms == @rules.terms() and tally.log == @entries(log[..at])
+
+    if @entry_for(contact) is some(entry) { tally.add(entry) }
+  }
+
+  tally
+}
+
+fn Contest.entry_for(self, contact: Contact) -> Entry? {
+  @judge(contact) catch _ { none }
+}
+
+// Applies every rule but the repeat limit, which depends on the log.
+fn Contest.judge(self, contact: Contact) -> Entry fails Verdict {
+  call = call_sign.parse(contact.call) else fail :bad_call
+  if call == @own_call { fail :own_call }
+  band = @rules.band_at(contact.hertz) else fail :out_of_band
+  if not @rules.modes.has(contact.mode) { fail :wrong_mode }
+  place = @atlas.prefixes.locate(call) else fail :unknown_region
+  @rules.entry(call, Facts { band, mode: contact.mode, place }) else fail :not_eligible
+}

@@ -9,6 +9,8 @@ pub data TooLarge {}
 pub type Tally {
   pub readonly terms: Terms,
   pub readonly log: ProofOnly<List<Entry>> = proof_only([]),
+  // How many entries aren't forbidden repeats.
+  pub readonly contacts: Int = 0,
   pub readonly points: Points = 0,
   reached: Set<Multiplier> = Set(),
   times_worked: Map<Station, Int> = Map(),
@@ -36,21 +38,18 @@ pub fn Tally.is_repeat(self, entry: Entry) -> Bool {
   (@times_worked.get(entry.station) else 0) >= @terms.limit
 }
 
-// Adds an entry to the log, and returns false if it's a forbidden repeat.
-pub fn Tally.add(edit self, entry: Entry) -> Bool fails TooLarge {
+pub fn Tally.add(edit self, entry: Entry) fails TooLarge {
   claim @terms == old @terms
   claim if succeeds { @log == old @log + [entry] }
-  claim if succeeds { result == not scoring.is_repeat(@terms, old @log, entry) }
 
-  is_counted = not @is_repeat(entry)
-  if is_counted {
+  if not @is_repeat(entry) {
     @points = @points.checked_add(entry.points) else fail TooLarge {}
+    @contacts += 1
     @times_worked.get_or_insert(entry.station, 0) += 1
     reach(edit @reached, entry)
   }
 
   @log = proof_only(@log + [entry])
-  is_counted
 }
 
 fn reach(edit reached: Set<Multiplier>, entry: Entry) {

@@ -14,26 +14,30 @@ fn entry_for(call: Str, points: Points, regions: [Int]) -> Entry {
 test "the score is the points times the multipliers, each counted once" {
   var tally = Tally(Terms { limit: 1, has_multipliers: true })
   expect tally.total() == 0
-  expect tally.add(entry_for("K1A", 3, [1, 1])) and tally.add(entry_for("K1B", 2, [1, 2]))
+  tally.add(entry_for("K1A", 3, [1, 1]))
+  tally.add(entry_for("K1B", 2, [1, 2]))
   expect (tally.points, tally.multipliers(), tally.total()) == (5, 2, 10)
 }
 
 test "a contest with no multipliers scores its points" {
   var tally = Tally(Terms { limit: 1, has_multipliers: false })
-  expect tally.add(entry_for("K1A", 3, [])) and tally.total() == 3
+  tally.add(entry_for("K1A", 3, []))
+  expect tally.total() == 3
 }
 
 test "a repeat over the limit earns neither points nor a multiplier" {
   var tally = Tally(Terms { limit: 2, has_multipliers: true })
-  expect tally.add(entry_for("K1A", 1, [1])) and tally.add(entry_for("K1A", 1, [2]))
-  expect not tally.add(entry_for("K1A", 1, [3]))
-  expect (tally.points, tally.multipliers()) == (2, 2)
+  tally.add(entry_for("K1A", 1, [1]))
+  tally.add(entry_for("K1A", 1, [2]))
+  tally.add(entry_for("K1A", 1, [3]))
+  expect (tally.contacts, tally.points, tally.multipliers()) == (2, 2, 2)
 }
 
 test "a score that doesn't fit is refused" {
   var tally = Tally(Terms { limit: 1, has_multipliers: true })
-  expect tally.add(entry_for("K1A", Int.max_value(), [1])) and tally.total() == Int.max_value()
+  tally.add(entry_for("K1A", Int.max_value(), [1]))
+  expect tally.total() == Int.max_value()
   expect tally.add(entry_for("K1B", 1, [])) fails TooLarge {}
-  expect tally.add(entry_for("K1B", 0, [2]))
+  tally.add(entry_for("K1B", 0, [2]))
   expect tally.total() fails TooLarge {}
 }

@@ -1,0 +1,83 @@
+const prefix_file: [u8] = embed "samples/prefixes.dat"
+const worldwide_rules: [u8] = embed "samples/worldwide.rules"
+
+fn worldwide() -> Contest { Contest.compile(worldwide_rules, prefix_file, "W1AW") }
+
+fn on_20m(call: Str) -> Contact { Contact { call: call.bytes, hertz: 14_025_000, mode: :cw } }
+fn on_40m(call: Str) -> Contact { Contact { call: call.bytes, hertz: 7_025_000, mode: :cw } }
+
+test "a compile error says which source is wrong" {
+  expect Contest.compile("\nband", prefix_file, "W1AW") fails CompileError {
+    source: :rules,
+    line: 2,
+    ..,
+  }
+
+  expect Contest.compile(worldwide_rules, "K;", "W1AW") fails CompileError {
+    source: :prefixes,
+    line: 1,
+    ..,
+  }
+
+  expect Contest.compile(worldwide_rules, prefix_file, each("", "Q1AA")) fails CompileError {
+    source: :own_call,
+    ..,
+  }
+}
+
+test "a call sign is located in either case" {
+  contest = worldwide()
+  expect contest.locate("ea8aa") == Location {
+    region: "Canary Islands",
+    main_prefix: "EA8".bytes,
+    continent: :africa,
+    cq_zone: 33,
+    itu_zone: 36,
+  }
+
+  expect contest.locate(each("Q1AA", "EA8 AA")) is none
+}
+
+test "an empty log scores nothing" {
+  expect worldwide().score([]) == Score { contacts: 0, points: 0, multipliers: 0, total: 0 }
+}
+
+test "a log scores what it does by hand" {
+  log = [
+    on_20m("DL1AA"),  // 3 points, Germany and zone 14.
+    on_20m("G3AA"),   // 3 points and England.
+    on_20m("dl1aa"),  // A repeat.
+    on_40m("DL1AA"),  // 3 points, and Germany and zone 14 on a new band.
+    on_20m("VE3AA"),  // 2 points, Canada and zone 4.
+    on_20m("K0AA"),   // No points, but the United States.
+    on_20m("Q1AA"),   // Nowhere.
+  ]
+
+  expect worldwide().score(log) == Score { contacts: 5, points: 11, multipliers: 8, total: 88 }
+}
+
+fn with_rules(lines: Str) -> Contest {
+  text = "band 40m 7000 7300\nband 20m 14000 14350\nmodes cw phone\n{lines}"
+  Contest.compile(text, prefix_file, "W1AW")
+}
+
+test "a forbidden repeat on a new band doesn't earn that band's multiplier" {
+  contest = with_rules("limit 1 per contest\npoints 1\nmultiplier region per band")
+  expect contest.score([on_20m("DL1AA"), on_40m("DL1AA")]).multipliers == 1
+}
+
+test "a contact that doesn't count doesn't use up the limit" {
+  contest = with_rules("limit 1 per contest\npoints 1 if band 40m")
+  expect contest.score([on_20m("DL1AA"), on_40m("DL1AA")]).total == 1
+}
+
+test "a multiplier that two lines offer counts once" {
+  contest = with_rules("""
+    limit 1 per band
+    points 1
+    multiplier region per band if continent EU
+    multiplier region per band if cq-zone 14
+    """)
+
+  expect contest.score([on_20m("DL1AA")]).multipliers == 1
+}
