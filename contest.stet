@@ -7,7 +7,7 @@ import ./core/place { Continent }
 import ./core/rules { Facts, Rules }
 import ./core/rules_file
 import ./core/scoring
-import ./core/tally { Tally, TooLarge }
+import ./core/tally { Gain, Tally, TooLarge, is_gain, no_gain }
 
 // A contest's rules and prefixes, compiled for one operator. No call changes it.
 pub type Contest { rules: Rules, atlas: Atlas, own_call: CallSign }
@@ -38,6 +38,12 @@ pub data Score {
   multipliers: Int,
   total: Int,
 }
+
+// What an announced station would earn if it were logged next. `index` is its position among the
+// announcements.
+pub data Prospect { index: Size, verdict: Verdict, gain: Gain }
+
+pub data Ranking { score: Score, prospects: List<Prospect> }
 
 // `region` is a name such as "Canary Islands", and `main_prefix` is what the rules call it.
 pub data Location {
@@ -90,6 +96,56 @@ export fn Contest.score(self, log: [Contact]) -> Score fails TooLarge {
   score_of(@tally(log))
 }
 
+// Scores a log, and ranks announced stations by what each would add to it, the most valuable first.
+// Those that are worth the same stay in the order given.
+export fn Contest.rank(self, log: [Contact], announced: [Contact]) -> Ranking fails TooLarge {
+  claim if succeeds { @is_score_of(log, result.score) }
+
+  // A station's predicted value is the exact change in score from logging it.
+  claim if succeeds {
+    every prospect in result.prospects {
+      prospect.index < announced.size and @is_prospect_of(log, announced[prospect.index], prospect)
+    }
+  }
+
+  // Every announcement is ranked once.
+  claim if succeeds { result.prospects.size == announced.size }
+  claim if succeeds {
+    every index in 0..announced.size { result.prospects.any(prospect => prospect.index == index) }
+  }
+
+  claim if succeeds { is_ranked(result.prospects) }
+
+  so_far = @tally(log)
+  var prospects = List<Prospect>()
+  for index, contact in announced {
+    invariant prospects.size == index
+    invariant every i in 0..index {
+      prospects[i].index == i and @is_prospect_of(log, announced[i], prospects[i])
+    }
+
+    prospects.push(@prospect(so_far, contact, index, proof_only(log)))
+  }
+
+  prospects.sort_with((a, b) => a.gain.value > b.gain.value)
+  Ranking { score: score_of(so_far), prospects }
+}
+
+spec fn is_ranked(prospects: [Prospect]) -> Bool {
+  every j in 0..prospects.size {
+    every i in 0..j {
+      prospects[i].gain.value > prospects[j].gain.value
+        or prospects[i].gain.value == prospects[j].gain.value
+          and prospects[i].index < prospects[j].index
+    }
+  }
+}
+
+spec fn Contest.is_prospect_of(self, log: [Contact], contact: Contact, prospect: Prospect) -> Bool {
+  is_gain(@rules.terms(), @entries(log), @entries(log + [contact]), prospect.gain)
+    and (prospect.verdict == :counts or prospect.gain == no_gain)
+}
+
 spec fn Contest.entries(self, log: [Contact]) -> [Entry] {
   log.filter_map(contact => @entry_for(contact))
 }
@@ -124,6 +180,24 @@ fn Contest.tally(self, log: [Contact]) -> Tally fails TooLarge {
   }
 
   tally
+}
+
+fn Contest.prospect(
+  self,
+  so_far: Tally,
+  contact: Contact,
+  index: Size,
+  log: ProofOnly<[Contact]>,
+) -> Prospect fails TooLarge {
+  proved require so_far.terms == @rules.terms() and so_far.log == @entries(log)
+
+  claim if succeeds {
+    result.index == index and @is_prospect_of(log, contact, result)
+  }
+
+  entry = @judge(contact) catch verdict { return Prospect { index, verdict, gain: no_gain } }
+  verdict: Verdict = if so_far.is_repeat(entry) { :repeat } else { :counts }
+  Prospect { index, verdict, gain: so_far.gain(entry) }
 }
 
 fn Contest.entry_for(self, contact: Contact) -> Entry? {

@@ -81,3 +81,57 @@ test "a multiplier that two lines offer counts once" {
 
   expect contest.score([on_20m("DL1AA")]).multipliers == 1
 }
+
+fn ranked(contest: Contest, log: [Contact], announced: [Contact]) -> List<(Int, Int)> {
+  contest.rank(log, announced).prospects.map(prospect => (prospect.index, prospect.gain.value))
+}
+
+test "stations are ranked by what they add, and ties keep their order" {
+  log = [on_20m("DL1AA"), on_20m("VE3AA")]  // 5 points and 4 multipliers.
+  announced = [
+    on_20m("DL1AA"),  // A repeat.
+    on_20m("DL2AA"),  // 8 * 4
+    on_20m("JA1AA"),  // 8 * 6
+    on_20m("K1AA"),   // 5 * 6
+    on_20m("G3AA"),   // 8 * 5
+    on_40m("DL1AA"),  // 8 * 6
+  ]
+
+  expect ranked(worldwide(), log, announced)
+    == [(2, 28), (5, 28), (4, 20), (1, 12), (3, 10), (0, 0)]
+}
+
+test "each announcement is valued against the log alone" {
+  expect ranked(worldwide(), [], [on_20m("JA1AA"), on_20m("JA1AA")]) == [(0, 6), (1, 6)]
+}
+
+test "with no announcements there's still a score" {
+  ranking = worldwide().rank([on_20m("JA1AA")], [])
+  expect ranking.score.total == 6 and ranking.prospects.is_empty()
+}
+
+fn verdict_on(call: Str, hertz: Int, mode: Mode) -> Verdict {
+  contest = with_rules("limit 1 per band\npoints 1 if not same region")
+  announced = Contact { call: call.bytes, hertz, mode }
+  contest.rank([on_20m("DL1AA")], [announced]).prospects[0].verdict
+}
+
+test verdict_on {
+  "DL1AA", 7_025_000, :cw       => :counts
+  "DL1AA/P", 14_025_000, :cw    => :counts
+  "DL1A?", 14_025_000, :cw      => :bad_call
+  "w1aw", 14_025_000, :cw       => :own_call
+  "DL2AA", 10_110_000, :cw      => :out_of_band
+  "DL2AA", Int.min_value(), :cw => :out_of_band
+  "DL2AA", 14_074_000, :digital => :wrong_mode
+  "Q1AA", 14_025_000, :cw       => :unknown_region
+  "K1AA", 14_025_000, :cw       => :not_eligible
+  " dl1aa", 14_250_000, :phone  => :repeat
+}
+
+test "a score that doesn't fit in 64 bits is refused" {
+  contest = with_rules("limit 1 per band\npoints {Int.max_value()}\nmultiplier region per band")
+  expect contest.score([on_20m("DL1AA")]).total == Int.max_value()
+  expect contest.score([on_20m("DL1AA"), on_20m("DL2AA")]) fails TooLarge {}
+  expect contest.rank([on_20m("DL1AA")], [on_20m("DL2AA")]) fails TooLarge {}
+}

@@ -38,6 +38,33 @@ pub fn Tally.is_repeat(self, entry: Entry) -> Bool {
   (@times_worked.get(entry.station) else 0) >= @terms.limit
 }
 
+// What logging one more entry would add to the points, the multipliers and the total.
+pub data Gain { points: Int, multipliers: Int, value: Int }
+
+pub const no_gain = Gain { points: 0, multipliers: 0, value: 0 }
+
+pub fn Tally.gain(self, entry: Entry) -> Gain fails TooLarge {
+  claim if succeeds { is_gain(@terms, @log, @log + [entry], result) }
+
+  if @is_repeat(entry) { return no_gain }
+  multipliers = entry.multipliers.count(multiplier => not @reached.has(multiplier))
+  spec before = scoring.multipliers(@terms, @log)
+  spec fresh = entry.multipliers.filter(multiplier => not before.has(multiplier))
+  prove scoring.multipliers(@terms, @log + [entry]) == before + fresh
+  prove multipliers == fresh.size
+
+  points_after = @points.checked_add(entry.points) else fail TooLarge {}
+  total_after = total_of(@terms, points_after, @reached.size + multipliers)
+  Gain { points: entry.points, multipliers, value: total_after - @total() }
+}
+
+pub spec fn is_gain(terms: Terms, before: [Entry], after: [Entry], gain: Gain) -> Bool {
+  gain.points == scoring.points(terms, after) - scoring.points(terms, before)
+    and gain.multipliers
+      == scoring.multipliers(terms, after).size - scoring.multipliers(terms, before).size
+    and gain.value == scoring.total(terms, after) - scoring.total(terms, before)
+}
+
 pub fn Tally.add(edit self, entry: Entry) fails TooLarge {
   claim @terms == old @terms
   claim if succeeds { @log == old @log + [entry] }
