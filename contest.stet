@@ -1,5 +1,8 @@
 // Scores an amateur radio contest's log, and says what each announced station would add to it.
 
+// A panic would end the logging program in the middle of a contest.
+must not panic
+
 import ./core/call_sign { CallSign }
 import ./core/cty { Atlas }
 import ./core/entry { Entry, Mode }
@@ -153,7 +156,8 @@ spec fn Contest.entries(self, log: [Contact]) -> [Entry] {
 spec fn Contest.total(self, log: [Contact]) -> Int { scoring.total(@rules.terms(), @entries(log)) }
 
 spec fn Contest.is_score_of(self, log: [Contact], score: Score) -> Bool {
-  score.points == scoring.points(@rules.terms(), @entries(log))
+  score.contacts == scoring.contacts(@rules.terms(), @entries(log))
+    and score.points == scoring.points(@rules.terms(), @entries(log))
     and score.multipliers == scoring.multipliers(@rules.terms(), @entries(log)).size
     and score.total == @total(log)
 }

@@ -10,7 +10,9 @@ import ./prefixes { Prefixes }
 // of a country that only some contests count by itself, such as Sicily.
 pub data Region { name: Text, code: CallSign, is_starred: Bool }
 
-pub data Atlas { regions: List<Region>, prefixes: Prefixes }
+pub type Atlas { pub readonly regions: List<Region>, pub readonly prefixes: Prefixes }
+  claim every _, place in @prefixes.by_full_call { place.region < @regions.size }
+  claim every _, place in @prefixes.by_prefix { place.region < @regions.size }
 
 // Returns the position of the region that has this main prefix.
 pub fn Atlas.find_region(self, code: [u8]) -> Size? {
@@ -21,6 +23,8 @@ pub fn read(text: [u8]) -> Atlas fails Mistake {
   var atlas = Atlas { regions: [], prefixes: Prefixes() }
   var open: Heading? = none
   for index, raw_line in text.lines() {
+    invariant if open is some(heading) { heading.place.region < atlas.regions.size }
+
     line = index + 1
     var rest = raw_line.trim()
     if rest.is_empty() or rest.starts_with("#") { continue }
@@ -78,6 +82,10 @@ const override_openers = ascii_set(`([{<~`)
 
 // Adds an entry such as `KH6`, `=W1AW` or `UA9(17)[30]{AS}`.
 fn Atlas.add_entry(edit self, entry: [u8], region_place: Place, line: Int) fails Mistake {
+  proved require region_place.region < @regions.size
+
+  claim @regions.size == old @regions.size
+
   overrides_at = entry.find_in_or_end(override_openers)
   name = entry[..overrides_at]
   call = call_sign.parse(name.strip_prefix("=") else name)
@@ -95,11 +103,12 @@ fn Atlas.add_entry(edit self, entry: [u8], region_place: Place, line: Int) fails
 
   if listed is some(earlier) and earlier != place {
     // The file lists some of a starred region's calls under its country too, and the part wins.
-    if @is_starred(earlier) == @is_starred(place) {
+    was_starred = @regions[earlier.region].is_starred
+    if was_starred == @regions[place.region].is_starred {
       fail Mistake { line, message: "{quoted(name)} is already listed in another place" }
     }
 
-    if @is_starred(earlier) { return }
+    if was_starred { return }
   }
 
   if is_full_call {
@@ -109,13 +118,11 @@ fn Atlas.add_entry(edit self, entry: [u8], region_place: Place, line: Int) fails
   }
 }
 
-fn Atlas.is_starred(self, place: Place) -> Bool {
-  @regions.get(place.region) is some(region) and region.is_starred
-}
-
 // Applies any of (CQ zone), [ITU zone] and {continent}. No score depends on a <position> or a
 // ~UTC offset~, so those are passed over.
 fn with_overrides(region_place: Place, overrides: [u8]) -> Place? {
+  claim if result is some(place) { place.region == region_place.region }
+
   var place = region_place, rest = overrides
   while rest.first() is some(opener) {
     (value, after) = rest[1..].cut(try closer_of(opener))

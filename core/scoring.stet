@@ -12,6 +12,15 @@ pub spec fn is_repeat(terms: Terms, log: [Entry], entry: Entry) -> Bool {
   log.count(earlier => earlier.station == entry.station) >= terms.limit
 }
 
+// How many of the log's entries aren't forbidden repeats.
+pub spec fn contacts(terms: Terms, log: [Entry]) -> Int {
+  claim 0 <= result <= log.size
+
+  last = log.last() else return 0
+  earlier = log[..log.size - 1]
+  contacts(terms, earlier) + if is_repeat(terms, earlier, last) { 0 } else { 1 }
+}
+
 pub spec fn points(terms: Terms, log: [Entry]) -> Int {
   claim result >= 0
 

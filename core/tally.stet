@@ -9,12 +9,12 @@ pub data TooLarge {}
 pub type Tally {
   pub readonly terms: Terms,
   pub readonly log: ProofOnly<List<Entry>> = proof_only([]),
-  // How many entries aren't forbidden repeats.
   pub readonly contacts: Int = 0,
   pub readonly points: Points = 0,
   reached: Set<Multiplier> = Set(),
   times_worked: Map<Station, Int> = Map(),
 }
+  claim @contacts == scoring.contacts(@terms, @log)
   claim @points == scoring.points(@terms, @log)
   claim @reached.keys() == scoring.multipliers(@terms, @log)
   claim every station: Station {
@@ -66,6 +66,8 @@ pub spec fn is_gain(terms: Terms, before: [Entry], after: [Entry], gain: Gain) -
 }
 
 pub fn Tally.add(edit self, entry: Entry) fails TooLarge {
+  proved require @log.size < Int.max_value()
+
   claim @terms == old @terms
   claim if succeeds { @log == old @log + [entry] }
 
