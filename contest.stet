@@ -94,6 +94,7 @@ export fn Contest.locate(self, call: [u8]) -> Location? {
 
 // Scores a log, whose contacts are in the order in which they were made.
 export fn Contest.score(self, log: [Contact]) -> Score fails TooLarge {
+  claim succeeds == @fits_64_bits(log)
   claim if succeeds { @is_score_of(log, result) }
 
   score_of(@tally(log))
@@ -102,6 +103,8 @@ export fn Contest.score(self, log: [Contact]) -> Score fails TooLarge {
 // Scores a log, and ranks announced stations by what each would add to it, the most valuable first.
 // Those that are worth the same stay in the order given.
 export fn Contest.rank(self, log: [Contact], announced: [Contact]) -> Ranking fails TooLarge {
+  claim succeeds
+    == (@fits_64_bits(log) and every contact in announced { @fits_64_bits(log + [contact]) })
   claim if succeeds { @is_score_of(log, result.score) }
 
   // A station's predicted value is the exact change in score from logging it.
@@ -120,9 +123,11 @@ export fn Contest.rank(self, log: [Contact], announced: [Contact]) -> Ranking fa
   claim if succeeds { is_ranked(result.prospects) }
 
   so_far = @tally(log)
+  score = score_of(so_far)
   var prospects = List<Prospect>()
   for index, contact in announced {
     invariant prospects.size == index
+    invariant every i in 0..index { @fits_64_bits(log + [announced[i]]) }
     invariant every i in 0..index {
       prospects[i].index == i and @is_prospect_of(log, announced[i], prospects[i])
     }
@@ -131,7 +136,7 @@ export fn Contest.rank(self, log: [Contact], announced: [Contact]) -> Ranking fa
   }
 
   prospects.sort_with((a, b) => a.gain.value > b.gain.value)
-  Ranking { score: score_of(so_far), prospects }
+  Ranking { score, prospects }
 }
 
 spec fn is_ranked(prospects: [Prospect]) -> Bool {
@@ -155,6 +160,10 @@ spec fn Contest.entries(self, log: [Contact]) -> [Entry] {
 
 spec fn Contest.total(self, log: [Contact]) -> Int { scoring.total(@rules.terms(), @entries(log)) }
 
+spec fn Contest.fits_64_bits(self, log: [Contact]) -> Bool {
+  scoring.fits_64_bits(@rules.terms(), @entries(log))
+}
+
 spec fn Contest.is_score_of(self, log: [Contact], score: Score) -> Bool {
   score.contacts == scoring.contacts(@rules.terms(), @entries(log))
     and score.points == scoring.points(@rules.terms(), @entries(log))
@@ -172,6 +181,7 @@ fn score_of(tally: Tally) -> Score fails TooLarge {
 }
 
 fn Contest.tally(self, log: [Contact]) -> Tally fails TooLarge {
+  claim if fails { not @fits_64_bits(log) }
   claim if succeeds {
     result.terms == @rules.terms() and result.log == @entries(log)
   }
@@ -180,7 +190,10 @@ fn Contest.tally(self, log: [Contact]) -> Tally fails TooLarge {
   for at, contact in log {
     invariant tally.terms == @rules.terms() and tally.log == @entries(log[..at])
 
-    if @entry_for(contact) is some(entry) { tally.add(entry) }
+    entry = @entry_for(contact) else continue
+    prove @entries(log) == tally.log + [entry] + @entries(log[at + 1..])
+    proof scoring.points_only_grow(tally.terms, tally.log + [entry], @entries(log[at + 1..]))
+    tally.add(entry)
   }
 
   tally
@@ -194,7 +207,9 @@ fn Contest.prospect(
   log: ProofOnly<[Contact]>,
 ) -> Prospect fails TooLarge {
   proved require so_far.terms == @rules.terms() and so_far.log == @entries(log)
+  proved require @fits_64_bits(log)
 
+  claim succeeds == @fits_64_bits(log + [contact])
   claim if succeeds {
     result.index == index and @is_prospect_of(log, contact, result)
   }

@@ -44,6 +44,10 @@ pub spec fn total(terms: Terms, log: [Entry]) -> Int {
   points(terms, log) * if terms.has_multipliers { multipliers(terms, log).size } else { 1 }
 }
 
+pub spec fn fits_64_bits(terms: Terms, log: [Entry]) -> Bool {
+  points(terms, log) <= Int.max_value() and total(terms, log) <= Int.max_value()
+}
+
 // A forbidden repeat earns nothing.
 pub proof fn repeat_earns_nothing(terms: Terms, log: [Entry], entry: Entry) {
   require is_repeat(terms, log, entry)
@@ -55,6 +59,10 @@ pub proof fn repeat_earns_nothing(terms: Terms, log: [Entry], entry: Entry) {
 // Logging a contact never lowers the score.
 pub proof fn logging_never_costs(terms: Terms, log: [Entry], entry: Entry) {
   claim total(terms, log + [entry]) >= total(terms, log)
+}
+
+pub proof fn points_only_grow(terms: Terms, log: [Entry], more: [Entry]) {
+  claim points(terms, log + more) >= points(terms, log)
 }
 
 // A log has just the multipliers of its contacts that aren't forbidden repeats.

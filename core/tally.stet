@@ -27,6 +27,7 @@ pub fn Tally.new(terms: Terms) -> Tally { Tally { terms } }
 pub fn Tally.multipliers(self) -> Size { @reached.size }
 
 pub fn Tally.total(self) -> Int fails TooLarge {
+  claim succeeds == scoring.fits_64_bits(@terms, @log)
   claim if succeeds { result == scoring.total(@terms, @log) }
 
   total_of(@terms, @points, @reached.size)
@@ -44,6 +45,9 @@ pub data Gain { points: Int, multipliers: Int, value: Int }
 pub const no_gain = Gain { points: 0, multipliers: 0, value: 0 }
 
 pub fn Tally.gain(self, entry: Entry) -> Gain fails TooLarge {
+  proved require scoring.fits_64_bits(@terms, @log)
+
+  claim succeeds == scoring.fits_64_bits(@terms, @log + [entry])
   claim if succeeds { is_gain(@terms, @log, @log + [entry], result) }
 
   if @is_repeat(entry) { return no_gain }
@@ -69,6 +73,7 @@ pub fn Tally.add(edit self, entry: Entry) fails TooLarge {
   proved require @log.size < Int.max_value()
 
   claim @terms == old @terms
+  claim succeeds == (scoring.points(@terms, old @log + [entry]) <= Int.max_value())
   claim if succeeds { @log == old @log + [entry] }
 
   if not @is_repeat(entry) {
