@@ -61,7 +61,7 @@ pub data Location {
 // arguments.
 export fn Contest.compile(rules_text: [u8], prefixes_text: [u8], own_call: [u8]) -> Contest
     fails CompileError {
-  atlas = cty.read(prefixes_text) catch e {
+  atlas = cty.read(prefixes_text, rules_file.ignores_starred_regions(rules_text)) catch e {
     fail CompileError { source: :prefixes, line: e.line, message: e.message }
   }
 

@@ -82,6 +82,15 @@ test "a multiplier that two lines offer counts once" {
   expect contest.score([on_20m("DL1AA")]).multipliers == 1
 }
 
+test "a contest can count a starred region as part of its country" {
+  expect worldwide().locate("IT9AA")?.region == "Sicily"
+  expect worldwide().locate("GM0XYZ")?.region == "Shetland Islands"
+
+  contest = with_rules("limit 1 per band\npoints 1\nignore starred regions")
+  expect contest.locate("IT9AA")?.region == "Italy"
+  expect contest.locate("GM0XYZ")?.region == "Scotland"
+}
+
 fn ranked(contest: Contest, log: [Contact], announced: [Contact]) -> List<(Int, Int)> {
   contest.rank(log, announced).prospects.map(prospect => (prospect.index, prospect.gain.value))
 }

@@ -19,7 +19,8 @@ pub fn Atlas.find_region(self, code: [u8]) -> Size? {
   @regions.find_where(region => code.equals_no_case_ascii(region.code))
 }
 
-pub fn read(text: [u8]) -> Atlas fails Mistake {
+// If starred regions are ignored, their calls fall to the countries that they're part of.
+pub fn read(text: [u8], ignores_starred: Bool = false) -> Atlas fails Mistake {
   var atlas = Atlas { regions: [], prefixes: Prefixes() }
   var open: Heading? = none
   for index, raw_line in text.lines() {
@@ -36,8 +37,10 @@ pub fn read(text: [u8]) -> Atlas fails Mistake {
     }
 
     heading = open else fail Mistake { line, message: "expected a region's heading" }
+    is_ignored = ignores_starred and atlas.regions[heading.place.region].is_starred
     for entry in (rest.strip_suffix(";") else rest).split(',') {
-      if not entry.trim().is_empty() { atlas.add_entry(entry.trim(), heading.place, line) }
+      if is_ignored or entry.trim().is_empty() { continue }
+      atlas.add_entry(entry.trim(), heading.place, line)
     }
 
     if rest.ends_with(";") { open = none }

@@ -7,6 +7,11 @@ import ./place { Division, Place, parse_continent, parse_cq_zone, parse_itu_zone
 import ./rules { Band, Condition, MultiplierRule, PointsRule, Rules, Test }
 import ./scoring { Limit }
 
+// The prefix file is compiled before the rules that name its regions, and needs to know this.
+pub fn ignores_starred_regions(text: [u8]) -> Bool {
+  split_lines(text).any(line => line.ignores_starred_regions())
+}
+
 // `home` is where the operator is, which is what `same` compares a station with.
 pub fn read(text: [u8], atlas: Atlas, home: Place) -> Rules fails Mistake {
   lines = split_lines(text)
@@ -27,6 +32,8 @@ pub fn read(text: [u8], atlas: Atlas, home: Place) -> Rules fails Mistake {
   for line in lines {
     match line.keyword {
       "band" | "modes" => {}
+      "ignore" if line.ignores_starred_regions() => {}
+      "ignore" => fail line.mistake("expected: ignore starred regions")
       "limit" if repeats is none => repeats = line.limit()
       "limit" => fail line.mistake("there's already a limit")
       "points" if points.last() is some(last) and last.conditions.is_empty() => {
@@ -59,6 +66,10 @@ fn split_lines(text: [u8]) -> List<Line> {
   }
 
   lines
+}
+
+fn Line.ignores_starred_regions(self) -> Bool {
+  @keyword == "ignore" and @words is ["starred", "regions"]
 }
 
 fn Line.band(self, earlier: [Band]) -> Band fails Mistake {

@@ -76,6 +76,7 @@ test line_complaint {
   "band 80m 4000 3500"                => "1: this band ends before it begins"
   "band 40m 1 2"                      => "2: there's already a band named '40m'"
   "band 41m 7300 7400"                => "2: this band overlaps '41m'"
+  "ignore regions"                    => "1: expected: ignore starred regions"
   "modes"                             => "1: expected: modes MODE..."
   "modes ssb"                         => "1: 'ssb' isn't cw, phone or digital"
   "limit 1"                           => "1: expected: limit COUNT per SCOPE"
