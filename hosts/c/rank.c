@@ -1,0 +1,170 @@
+// Prints a log's score, and ranks the announced stations by what each would add to it.
+// Each line of the log and of the announcements is a frequency in kHz, a mode and a call sign.
+#include <errno.h>
+#include <inttypes.h>
+#include <stdio.h>
+#include <stdlib.h>
+#include <string.h>
+#include <strings.h>
+
+#include "contest.h"
+
+static const char *const mode_names[] = {
+  [contest_Mode_cw] = "cw",
+  [contest_Mode_phone] = "phone",
+  [contest_Mode_digital] = "digital",
+};
+
+static const char *const verdict_names[] = {
+  [contest_Verdict_counts] = "counts",
+  [contest_Verdict_bad_call] = "not a call sign",
+  [contest_Verdict_own_call] = "own call sign",
+  [contest_Verdict_out_of_band] = "out of band",
+  [contest_Verdict_wrong_mode] = "wrong mode",
+  [contest_Verdict_unknown_region] = "unknown region",
+  [contest_Verdict_not_eligible] = "not eligible",
+  [contest_Verdict_repeat] = "repeat",
+};
+
+static _Noreturn void give_up(const char *name, int64_t line, const char *message) {
+  if (line > 0) fprintf(stderr, "%s:%" PRId64 ": %s\n", name, line, message);
+  else fprintf(stderr, "%s: %s\n", name, message);
+  exit(1);
+}
+
+static void *resize(void *block, size_t size) {
+  block = realloc(block, size);
+  if (!block) give_up("rank", 0, "out of memory");
+  return block;
+}
+
+// A file's contents, with a zero byte after them.
+typedef struct { char *text; size_t size; } File;
+
+static File read_file(const char *path) {
+  FILE *stream = fopen(path, "rb");
+  if (!stream) give_up(path, 0, strerror(errno));
+
+  File file = {0};
+  for (size_t room = 4096;; room *= 2) {
+    file.text = resize(file.text, room + 1);
+    file.size += fread(file.text + file.size, 1, room - file.size, stream);
+    if (file.size < room) break;
+  }
+  if (ferror(stream)) give_up(path, 0, strerror(errno));
+  fclose(stream);
+  file.text[file.size] = '\0';
+  return file;
+}
+
+static contest_Bytes bytes(const char *text, size_t size) {
+  return (contest_Bytes){(const uint8_t *)text, size};
+}
+
+static contest_Contest compile(const char *rules_path, const char *prefixes_path, const char *call) {
+  File rules = read_file(rules_path), prefixes = read_file(prefixes_path);
+  contest_ContestOrCompileError compiled = contest_Contest_compile(
+    bytes(rules.text, rules.size), bytes(prefixes.text, prefixes.size), bytes(call, strlen(call)));
+  free(rules.text);
+  free(prefixes.text);
+  if (compiled.kind == contest_ContestOrCompileError_ok) return compiled.ok;
+
+  const char *sources[] = {
+    [contest_Source_rules] = rules_path,
+    [contest_Source_prefixes] = prefixes_path,
+    [contest_Source_own_call] = call,
+  };
+  contest_CompileError error = compiled.failed;
+  char *message = strndup(error.message.data, error.message.size);
+  give_up(sources[error.source], error.line, message ? message : "out of memory");
+}
+
+// The contacts' call signs point into the file.
+typedef struct { File file; contest_Contact *items; size_t size; } Contacts;
+
+static bool parse_contact(char *line, contest_Contact *contact) {
+  const char *spaces = " \t\r";
+  char *frequency = strtok(line, spaces), *mode = strtok(NULL, spaces), *call = strtok(NULL, spaces);
+  if (!call || strtok(NULL, spaces)) return false;
+
+  char *end;
+  double hertz = strtod(frequency, &end) * 1000;
+  if (*end != '\0' || !(0 < hertz && hertz < (double)INT64_MAX)) return false;
+
+  for (contest_Mode each = 0; each < sizeof mode_names / sizeof *mode_names; each++) {
+    if (strcasecmp(mode, mode_names[each]) != 0) continue;
+    *contact = (contest_Contact){
+      .call = bytes(call, strlen(call)), .hertz = (int64_t)(hertz + 0.5), .mode = each};
+    return true;
+  }
+  return false;
+}
+
+// A line that can't be read is reported. It ends the program unless `may_skip` is set.
+static Contacts read_contacts(const char *path, bool may_skip) {
+  Contacts contacts = {.file = read_file(path)};
+  char *line = contacts.file.text, *file_end = line + contacts.file.size;
+  size_t room = 0;
+  for (int64_t number = 1; line < file_end; number++) {
+    char *end = memchr(line, '\n', file_end - line);
+    if (!end) end = file_end;
+    *end = '\0';
+
+    if (contacts.size == room) {
+      room = 2 * room + 64;
+      contacts.items = resize(contacts.items, room * sizeof *contacts.items);
+    }
+    bool is_blank = line + strspn(line, " \t\r") == end, has_zero = line + strlen(line) != end;
+    if (!has_zero && parse_contact(line, &contacts.items[contacts.size])) contacts.size++;
+    else if (!is_blank && may_skip) fprintf(stderr, "%s:%" PRId64 ": skipped\n", path, number);
+    else if (!is_blank) give_up(path, number, "expected: KHZ MODE CALL");
+    line = end + 1;
+  }
+  return contacts;
+}
+
+static void print_prospect(const contest_Contest *contest, contest_Prospect prospect, contest_Contact contact) {
+  printf("%6" PRId64 " %6" PRId64 " %5" PRId64 " %9.1f  ", prospect.gain.value, prospect.gain.points,
+         prospect.gain.multipliers, (double)contact.hertz / 1000);
+
+  // A garbled call sign may hold control characters, which mustn't reach the terminal.
+  if (prospect.verdict == contest_Verdict_bad_call) printf("%-11s", "?");
+  else printf("%-11.*s", (int)contact.call.size, (const char *)contact.call.data);
+
+  contest_LocationOrNone location = contest_Contest_locate(contest, contact.call);
+  if (location.is_some) printf(" %.*s", (int)location.value.region.size, location.value.region.data);
+  if (prospect.verdict != contest_Verdict_counts) printf(" (%s)", verdict_names[prospect.verdict]);
+  putchar('\n');
+}
+
+int main(int argc, char **argv) {
+  if (argc != 6) {
+    fputs("usage: rank RULES PREFIXES OWN-CALL LOG ANNOUNCEMENTS\n", stderr);
+    return 2;
+  }
+
+  contest_Contest contest = compile(argv[1], argv[2], argv[3]);
+  // A line that's missing from the log would make every value wrong, but the network is just noisy.
+  Contacts log = read_contacts(argv[4], false), announced = read_contacts(argv[5], true);
+
+  contest_RankingOrTooLarge ranked = contest_Contest_rank(
+    &contest, (contest_ContactSlice){log.items, log.size}, (contest_ContactSlice){announced.items, announced.size});
+  if (ranked.kind != contest_RankingOrTooLarge_ok) give_up(argv[4], 0, "the score is too large");
+
+  contest_Score score = ranked.ok.score;
+  printf("Score %" PRId64 ": %" PRId64 " points and %" PRId64 " multipliers, from %" PRId64 " of %zu contacts\n",
+         score.total, score.points, score.multipliers, score.contacts, log.size);
+  puts(" Value Points Mults       kHz  Call        Region");
+  for (size_t i = 0; i < ranked.ok.prospects.size; i++) {
+    contest_Prospect prospect = ranked.ok.prospects.data[i];
+    print_prospect(&contest, prospect, announced.items[prospect.index]);
+  }
+
+  contest_drop_Ranking(&ranked.ok);
+  contest_drop_Contest(&contest);
+  free(log.items);
+  free(log.file.text);
+  free(announced.items);
+  free(announced.file.text);
+  if (fflush(stdout) != 0 || ferror(stdout)) give_up("standard output", 0, strerror(errno));
+}

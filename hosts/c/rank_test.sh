@@ -1,0 +1,63 @@
+#!/bin/sh
+# Tests the caller, whose path is the argument. It runs in the package's folder.
+set -eu
+
+rank=$1
+work=$(mktemp -d)
+trap 'rm -r "$work"' EXIT
+rules=samples/worldwide.rules
+prefixes=samples/prefixes.dat
+
+# Takes an exit code and the caller's arguments. Standard input has all that it should print.
+expect() {
+  wanted=$1
+  shift
+  code=0
+  "$rank" "$@" >"$work/out" 2>"$work/errors" </dev/null || code=$?
+  cat "$work/errors" "$work/out" | sed "s|$work/||" >"$work/printed"
+  diff -u - "$work/printed"
+  [ "$code" = "$wanted" ] || { echo "rank $*: exited with $code"; exit 1; }
+}
+
+expect 0 $rules $prefixes W1AW samples/log.txt samples/announced.txt <<END
+Score 77: 11 points and 7 multipliers, from 4 of 5 contacts
+ Value Points Mults       kHz  Call        Region
+    49      3     2   14002.1  EA8/DL1AA   Canary Islands
+    35      3     1    7021.0  G3AA        England
+    22      0     2   14060.0  KH6XYZ      United States
+    21      3     0   14018.3  DK2BB       Germany
+     0      0     0   14025.0  DL1AA       Germany (repeat)
+     0      0     0   10110.0  JA1AA       Japan (out of band)
+END
+
+printf '14025 cw K1\033\377\n\nnoise\nnan cw G3AA\n14025 cw G3\000AA\n14025 CW ja1aa\r' >"$work/noisy"
+expect 0 $rules $prefixes W1AW /dev/null "$work/noisy" <<END
+noisy:3: skipped
+noisy:4: skipped
+noisy:5: skipped
+Score 0: 0 points and 0 multipliers, from 0 of 0 contacts
+ Value Points Mults       kHz  Call        Region
+     6      3     2   14025.0  ja1aa       Japan
+     0      0     0   14025.0  ?           (not a call sign)
+END
+
+expect 1 $rules $prefixes W1AW "$work/noisy" /dev/null <<END
+noisy:3: expected: KHZ MODE CALL
+END
+
+printf '\nmodes ssb\n' >"$work/bad.rules"
+expect 1 "$work/bad.rules" $prefixes W1AW /dev/null /dev/null <<END
+bad.rules:2: 'ssb' isn't cw, phone or digital
+END
+
+expect 1 $rules /dev/null W1AW /dev/null /dev/null <<END
+/dev/null: there are no regions
+END
+
+expect 1 $rules $prefixes Q1AA /dev/null /dev/null <<END
+Q1AA: no prefix matches it
+END
+
+expect 2 $rules <<END
+usage: rank RULES PREFIXES OWN-CALL LOG ANNOUNCEMENTS
+END
