@@ -10,3 +10,6 @@ build() {
 
 build rank
 sh hosts/c/rank_test.sh dist/rank
+
+build library_test
+dist/library_test

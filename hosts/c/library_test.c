@@ -1,0 +1,184 @@
+// Tests the built library from C: at a real contest's size and far beyond it, on line noise, and
+// from several threads. It prints how long the large calls take.
+#include <pthread.h>
+#include <stdio.h>
+#include <stdlib.h>
+#include <string.h>
+#include <time.h>
+
+#include "contest.h"
+
+#define EXPECT(condition) \
+  do { \
+    if (!(condition)) { \
+      fprintf(stderr, "%s:%d: failed: %s\n", __FILE__, __LINE__, #condition); \
+      exit(1); \
+    } \
+  } while (0)
+
+enum { REGIONS = 340, FULL_CALLS_PER_REGION = 100, BANDS = 6, CALL_ROOM = 16 };
+
+static const char rules[] =
+  "band a 1000 1500\nband b 2000 2500\nband c 3000 3500\n"
+  "band d 4000 4500\nband e 5000 5500\nband f 6000 6500\n"
+  "modes cw\nlimit 1 per band\n"
+  "points 0 if same region\npoints 1 if same continent\npoints 3\n"
+  "multiplier region per band\nmultiplier cq-zone per band\n";
+
+static contest_Bytes bytes(const char *text) { return (contest_Bytes){(const uint8_t *)text, strlen(text)}; }
+
+static double milliseconds(void) {
+  struct timespec now;
+  clock_gettime(CLOCK_MONOTONIC, &now);
+  return now.tv_sec * 1e3 + now.tv_nsec / 1e6;
+}
+
+// Compiles a world that's about the size of the largest cty.dat. Its prefixes are AA, AB and so on.
+static contest_Contest compile_world(void) {
+  static const char *const continents[] = {"AF", "AS", "EU", "NA", "OC", "SA"};
+  char *text;
+  size_t size;
+  FILE *file = open_memstream(&text, &size);
+  EXPECT(file);
+  for (int region = 0; region < REGIONS; region++) {
+    char prefix[] = {'A' + region / 26, 'A' + region % 26, '\0'};
+    fprintf(file, "Land %d: %d: 1: %s: 0: 0: 0: %s:\n", region, region % 40 + 1, continents[region % 6], prefix);
+    for (int i = 0; i < FULL_CALLS_PER_REGION; i++) fprintf(file, " =Z%dZ%d,\n", region, i);
+    fprintf(file, " %s,%s9ABC(1);\n", prefix, prefix);
+  }
+  fclose(file);
+
+  double start = milliseconds();
+  contest_ContestOrCompileError compiled = contest_Contest_compile(bytes(rules), bytes(text), bytes("AA1ME"));
+  printf("compiled %zu bytes of prefixes in %.1f ms\n", size, milliseconds() - start);
+  free(text);
+  EXPECT(compiled.kind == contest_ContestOrCompileError_ok);
+  return compiled.ok;
+}
+
+// Makes contacts with stations that are drawn from `stations` different ones. Free the result.
+static contest_Contact *random_contacts(size_t count, int stations) {
+  contest_Contact *contacts = malloc(count * (sizeof *contacts + CALL_ROOM));
+  EXPECT(contacts);
+  for (size_t i = 0; i < count; i++) {
+    char *call = (char *)(contacts + count) + i * CALL_ROOM;
+    int station = rand() % stations, region = station % REGIONS;
+    snprintf(call, CALL_ROOM, "%c%c%dX", 'A' + region / 26, 'A' + region % 26, station / REGIONS);
+    contacts[i] = (contest_Contact){
+      .call = bytes(call), .hertz = (rand() % BANDS + 1) * 1000000, .mode = contest_Mode_cw};
+  }
+  return contacts;
+}
+
+static contest_Ranking rank(const contest_Contest *contest, const contest_Contact *log, size_t log_size,
+                            const contest_Contact *announced, size_t announced_size) {
+  contest_RankingOrTooLarge ranked = contest_Contest_rank(
+    contest, (contest_ContactSlice){log, log_size}, (contest_ContactSlice){announced, announced_size});
+  EXPECT(ranked.kind == contest_RankingOrTooLarge_ok);
+  return ranked.ok;
+}
+
+static int64_t total(const contest_Contest *contest, const contest_Contact *log, size_t size) {
+  contest_ScoreOrTooLarge score = contest_Contest_score(contest, (contest_ContactSlice){log, size});
+  EXPECT(score.kind == contest_ScoreOrTooLarge_ok);
+  return score.ok.total;
+}
+
+// Logs a station from each place in the ranking in turn, and checks what it was said to be worth.
+static void test_predictions_come_true(const contest_Contest *contest) {
+  enum { ROUNDS = 1000, ANNOUNCED = 20 };
+  contest_Contact log[ROUNDS], *heard = random_contacts(ROUNDS * ANNOUNCED, 1000);
+  int repeats = 0;
+  for (size_t size = 0; size < ROUNDS; size++) {
+    const contest_Contact *announced = heard + size * ANNOUNCED;
+    contest_Ranking ranking = rank(contest, log, size, announced, ANNOUNCED);
+    contest_Prospect chosen = ranking.prospects.data[size % ANNOUNCED];
+    log[size] = announced[chosen.index];
+    EXPECT(total(contest, log, size + 1) == ranking.score.total + chosen.gain.value);
+    repeats += chosen.verdict == contest_Verdict_repeat;
+    contest_drop_Ranking(&ranking);
+  }
+  EXPECT(repeats > 0);
+  free(heard);
+}
+
+static void test_noise_earns_nothing(const contest_Contest *contest) {
+  enum { LONG = 10 << 20 };
+  char *letters = calloc(LONG + 1, 1);
+  EXPECT(letters);
+  contest_Contact noise[] = {
+    {.call = {NULL, 0}, .hertz = 1000000},
+    {.call = bytes("AB1\xff\xfe"), .hertz = 1000000},
+    {.call = {(const uint8_t *)"AB1\0X", 5}, .hertz = 1000000},
+    {.call = bytes("AB1X"), .hertz = INT64_MIN},
+    {.call = bytes(memset(letters, 'Z', LONG)), .hertz = 1000000},
+  };
+  const contest_Verdict verdicts[] = {
+    contest_Verdict_bad_call, contest_Verdict_bad_call, contest_Verdict_bad_call,
+    contest_Verdict_out_of_band, contest_Verdict_unknown_region,
+  };
+
+  contest_Ranking ranking = rank(contest, noise, 5, noise, 5);
+  EXPECT(ranking.score.contacts == 0 && ranking.prospects.size == 5);
+  for (int i = 0; i < 5; i++) EXPECT(ranking.prospects.data[i].verdict == verdicts[i]);
+  contest_drop_Ranking(&ranking);
+  free(letters);
+
+  contest_ContestOrCompileError compiled = contest_Contest_compile(bytes(rules), bytes("\n\xff"), bytes("K1A"));
+  EXPECT(compiled.kind == contest_ContestOrCompileError_failed);
+  EXPECT(compiled.failed.source == contest_Source_prefixes && compiled.failed.line == 2);
+  contest_drop_CompileError(&compiled.failed);
+}
+
+typedef struct { const contest_Contest *contest; contest_Contact *log; size_t size; int64_t total; } Job;
+
+static void *score_repeatedly(void *argument) {
+  const Job *job = argument;
+  for (int i = 0; i < 50; i++) EXPECT(total(job->contest, job->log, job->size) == job->total);
+  return NULL;
+}
+
+static void test_threads_share_a_contest(const contest_Contest *contest) {
+  enum { THREADS = 4, SIZE = 2000 };
+  Job jobs[THREADS];
+  pthread_t threads[THREADS];
+  for (int i = 0; i < THREADS; i++) {
+    contest_Contact *log = random_contacts(SIZE, 1000);
+    jobs[i] = (Job){contest, log, SIZE, total(contest, log, SIZE)};
+    EXPECT(pthread_create(&threads[i], NULL, score_repeatedly, &jobs[i]) == 0);
+  }
+  for (int i = 0; i < THREADS; i++) {
+    EXPECT(pthread_join(threads[i], NULL) == 0);
+    free(jobs[i].log);
+  }
+}
+
+static void test_size(const contest_Contest *contest, size_t log_size, size_t announced_size) {
+  contest_Contact *log = random_contacts(log_size + 1, log_size);
+  contest_Contact *announced = random_contacts(announced_size, log_size);
+
+  double start = milliseconds();
+  contest_Ranking ranking = rank(contest, log, log_size, announced, announced_size);
+  printf("ranked %zu stations against %zu contacts in %.1f ms\n", announced_size, log_size, milliseconds() - start);
+
+  const contest_Prospect *prospects = ranking.prospects.data;
+  EXPECT(ranking.prospects.size == announced_size);
+  for (size_t i = 1; i < announced_size; i++) EXPECT(prospects[i - 1].gain.value >= prospects[i].gain.value);
+  log[log_size] = announced[prospects[0].index];
+  EXPECT(prospects[0].gain.value > 0);
+  EXPECT(total(contest, log, log_size + 1) == ranking.score.total + prospects[0].gain.value);
+
+  contest_drop_Ranking(&ranking);
+  free(log);
+  free(announced);
+}
+
+int main(void) {
+  contest_Contest contest = compile_world();
+  test_predictions_come_true(&contest);
+  test_noise_earns_nothing(&contest);
+  test_threads_share_a_contest(&contest);
+  test_size(&contest, 20000, 5000);
+  test_size(&contest, 1000000, 1000000);
+  contest_drop_Contest(&contest);
+}
