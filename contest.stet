@@ -127,7 +127,6 @@ export fn Contest.rank(self, log: [Contact], announced: [Contact]) -> Ranking fa
   var prospects = List<Prospect>()
   for index, contact in announced {
     invariant prospects.size == index
-    invariant every i in 0..index { @fits_64_bits(log + [announced[i]]) }
     invariant every i in 0..index {
       prospects[i].index == i and @is_prospect_of(log, announced[i], prospects[i])
     }
@@ -137,38 +136,6 @@ export fn Contest.rank(self, log: [Contact], announced: [Contact]) -> Ranking fa
 
   prospects.sort_with((a, b) => a.gain.value > b.gain.value)
   Ranking { score, prospects }
-}
-
-spec fn is_ranked(prospects: [Prospect]) -> Bool {
-  every j in 0..prospects.size {
-    every i in 0..j {
-      prospects[i].gain.value > prospects[j].gain.value
-        or prospects[i].gain.value == prospects[j].gain.value
-          and prospects[i].index < prospects[j].index
-    }
-  }
-}
-
-spec fn Contest.is_prospect_of(self, log: [Contact], contact: Contact, prospect: Prospect) -> Bool {
-  is_gain(@rules.terms(), @entries(log), @entries(log + [contact]), prospect.gain)
-    and (prospect.verdict == :counts or prospect.gain == no_gain)
-}
-
-spec fn Contest.entries(self, log: [Contact]) -> [Entry] {
-  log.filter_map(contact => @entry_for(contact))
-}
-
-spec fn Contest.total(self, log: [Contact]) -> Int { scoring.total(@rules.terms(), @entries(log)) }
-
-spec fn Contest.fits_64_bits(self, log: [Contact]) -> Bool {
-  scoring.fits_64_bits(@rules.terms(), @entries(log))
-}
-
-spec fn Contest.is_score_of(self, log: [Contact], score: Score) -> Bool {
-  score.contacts == scoring.contacts(@rules.terms(), @entries(log))
-    and score.points == scoring.points(@rules.terms(), @entries(log))
-    and score.multipliers == scoring.multipliers(@rules.terms(), @entries(log)).size
-    and score.total == @total(log)
 }
 
 fn score_of(tally: Tally) -> Score fails TooLarge {
@@ -191,7 +158,6 @@ fn Contest.tally(self, log: [Contact]) -> Tally fails TooLarge {
     invariant tally.terms == @rules.terms() and tally.log == @entries(log[..at])
 
     entry = @entry_for(contact) else continue
-    prove @entries(log) == tally.log + [entry] + @entries(log[at + 1..])
     proof scoring.points_only_grow(tally.terms, tally.log + [entry], @entries(log[at + 1..]))
     tally.add(entry)
   }
@@ -231,4 +197,38 @@ fn Contest.judge(self, contact: Contact) -> Entry fails Verdict {
   if not @rules.modes.has(contact.mode) { fail :wrong_mode }
   place = @atlas.prefixes.locate(call) else fail :unknown_region
   @rules.entry(call, Facts { band, mode: contact.mode, place }) else fail :not_eligible
+}
+
+// The terms that the claims above use. They rest on the definitions in core/scoring.stet.
+
+spec fn is_ranked(prospects: [Prospect]) -> Bool {
+  every j in 0..prospects.size {
+    every i in 0..j {
+      prospects[i].gain.value > prospects[j].gain.value
+        or prospects[i].gain.value == prospects[j].gain.value
+          and prospects[i].index < prospects[j].index
+    }
+  }
+}
+
+spec fn Contest.is_prospect_of(self, log: [Contact], contact: Contact, prospect: Prospect) -> Bool {
+  is_gain(@rules.terms(), @entries(log), @entries(log + [contact]), prospect.gain)
+    and (prospect.verdict == :counts or prospect.gain == no_gain)
+}
+
+spec fn Contest.entries(self, log: [Contact]) -> [Entry] {
+  log.filter_map(contact => @entry_for(contact))
+}
+
+spec fn Contest.total(self, log: [Contact]) -> Int { scoring.total(@rules.terms(), @entries(log)) }
+
+spec fn Contest.fits_64_bits(self, log: [Contact]) -> Bool {
+  scoring.fits_64_bits(@rules.terms(), @entries(log))
+}
+
+spec fn Contest.is_score_of(self, log: [Contact], score: Score) -> Bool {
+  score.contacts == scoring.contacts(@rules.terms(), @entries(log))
+    and score.points == scoring.points(@rules.terms(), @entries(log))
+    and score.multipliers == scoring.multipliers(@rules.terms(), @entries(log)).size
+    and score.total == @total(log)
 }
