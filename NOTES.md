@@ -1,8 +1,9 @@
 # Notes
 
 ## Open questions
-- **Is DL1ABC/EA8 in Germany or the Canary Islands?** SPEC.md says that the longest prefix wins, which is DL, though the station is in EA8. The library follows SPEC.md.
+- **Is DL1ABC/EA8 in Germany or the Canary Islands?** SPEC.md says that the longest prefix wins, which is DL, though the station is in EA8. The library follows SPEC.md, so such a station needs a full listing in the prefix file. EA8/DL1ABC is in the Canary Islands either way.
 - **How does a multiplier pay?** SPEC.md calls it a bonus. Here the score is the points times the multipliers, as in the large contests. A contest with no multipliers scores its points.
+- **Should a logged zone override the prefix file's?** Some contests score the zone that the station sent. An announcement has no exchange, so its predicted value couldn't then be exact. Places come from the prefix file alone.
 
 ## What must always hold
 1. A station is worth exactly what logging it next would add to my score.
@@ -11,3 +12,17 @@
 4. A listed full call sign overrides any prefix, and otherwise the longest prefix wins.
 5. Every announced station is in the ranking once, and none is below one that's worth less.
 6. No garbled announcement or mistyped file crashes my logging program.
+
+## Other rules
+- A call sign is letters, digits and slashes. Case and surrounding space don't matter.
+- DL1ABC and DL1ABC/P are different stations, for repeats and for full listings.
+- A contact earns nothing, and doesn't use up the repeat limit, if its call sign is garbled, unknown or my own, if it's outside the contest's bands or modes, or if it isn't eligible.
+- The earliest contacts with a station are the ones that count, even if a later one would earn more.
+- A contact that's worth 0 points still earns its multipliers.
+- If a contest has multiplier lines, a log that has reached none scores 0.
+- Two multiplier lines with the same area and scope offer the same multipliers. With different scopes, each counts.
+- Each announcement is valued against the log alone, so a station that's announced twice is ranked twice.
+- A points line after one with no condition is refused, since it could never apply.
+- A prefix or a full call that's listed in two places is refused, unless just one is in a starred region, which then wins.
+- Under `ignore starred regions`, a condition may still name a starred region, but no station is in it.
+- The sample caller stops at a log line that it can't read. It reports and skips such an announcement.
