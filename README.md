@@ -74,7 +74,7 @@ The prefix file is in the cty.dat format that contest loggers share, with its `=
 
 - A station's predicted value, points and multipliers are exactly the change in what `score` returns when that station is added to the log.
 - A forbidden repeat adds no points and no multiplier.
-- A log has the multipliers that its other contacts offer, each once within its scope.
+- A log has just the multipliers that its counted contacts offer, each once within its scope.
 - Logging a contact never lowers the score.
 - The ranking has every announcement once, by falling value, with ties in the order given.
 - In the compiled prefix table, a listed full call sign overrides any prefix, and otherwise the longest prefix wins.
@@ -83,4 +83,4 @@ The prefix file is in the cty.dat format that contest loggers share, with its `=
 
 ## What's only tested
 
-Reading the two files is only tested, on handwritten and generated samples, and not on a published cty.dat. So is what one contact offers: reading its call sign, finding its band, using the place that was found, testing the conditions and naming the verdict. Those and the score's formula are compared with a slow model, under generated rules. The C caller is tested too, and so is the built library, at full size, on noise and from several threads.
+Reading the two files is only tested, on handwritten and generated samples, and not on a published cty.dat. So is what one contact offers: reading its call sign, finding its band, using the place that was found, testing the conditions and naming the verdict. Whole scores and rankings are also compared with a slow model, under generated rules. The C caller is tested too, and so is the built library, at full size, on noise and from several threads.
