@@ -10,7 +10,15 @@ import ./prefixes { Prefixes }
 // of a country that only some contests count by itself, such as Sicily.
 pub data Region { name: Text, code: CallSign, is_starred: Bool }
 
-pub type Atlas { pub readonly regions: List<Region>, pub readonly prefixes: Prefixes }
+// What an entry of the file names, which is a full call sign or a prefix.
+pub data Pattern { call: CallSign, is_full_call: Bool }
+
+pub type Atlas {
+  pub readonly regions: List<Region>,
+  pub readonly prefixes: Prefixes,
+  // The countries' entries that lost to a starred region's. They still mustn't disagree.
+  outranked: Map<Pattern, Place> = Map(),
+}
   claim every _, place in @prefixes.by_full_call { place.region < @regions.size }
   claim every _, place in @prefixes.by_prefix { place.region < @regions.size }
 
@@ -107,7 +115,9 @@ fn Atlas.add_entry(edit self, entry: [u8], region_place: Place, line: Int) fails
   if listed is some(earlier) and earlier != place {
     // The file lists some of a starred region's calls under its country too, and the part wins.
     was_starred = @regions[earlier.region].is_starred
-    if was_starred == @regions[place.region].is_starred {
+    in_country = if was_starred { place } else { earlier }
+    if was_starred == @regions[place.region].is_starred
+        or @outranked.get_or_insert(Pattern { call, is_full_call }, in_country) != in_country {
       fail Mistake { line, message: "{quoted(name)} is already listed in another place" }
     }
 

@@ -62,3 +62,13 @@ test complaint {
   "{italy} I;\n{malta} I;"          => "2: 'I' is already listed in another place"
   "{italy} =I1A,=I1A(33);"          => "1: '=I1A' is already listed in another place"
 }
+
+test "a starred region doesn't hide that two countries list the same call" {
+  file = each(
+    "{sicily} =I1A;\n{italy} =I1A;\n{malta} =I1A;",
+    "{italy} =I1A;\n{sicily} =I1A;\n{malta} =I1A;",
+    "{italy} =I1A;\n\n{malta} =I1A;\n{sicily} =I1A;",
+  )
+
+  expect complaint(file) == "3: '=I1A' is already listed in another place"
+}
