@@ -1,29 +1,14 @@
 // Compares the library with a slow model, from the text of generated rules to the ranking. The
 // model is written from SPEC.md and README.md, and calls none of the library's code.
 
-import ../contest { Contact, Contest, Score }
+import ../contest { CompileError, Contact, Contest, Score, Verdict }
+import ./world { Listing, Region, World }
 
-const prefix_file = """
-  United States: 5: 8: NA: 0: 0: 0: K: K,K6(3)[6],=KH6Z;
-  Hawaii: 31: 61: OC: 0: 0: 0: KH6: KH6;
-  Canada: 5: 9: NA: 0: 0: 0: VE: VE;
-  Germany: 14: 28: EU: 0: 0: 0: DL: DL;
-  """
+// A call sign and its areas, as the rules name them. They're empty if its place isn't known.
+data Station { call: Text, region: Text, continent: Text, cq_zone: Text, itu_zone: Text }
 
-const own_call = "K1ME"
-
-// The places are worked out by hand from the file above.
-table Call | text: Str | region: Str | continent: Str | cq_zone: Str | itu_zone: Str {
-  east     | "K1A"     | "K"         | "NA"           | "5"          | "8"
-  west     | "K6A"     | "K"         | "NA"           | "3"          | "6"
-  listed   | "KH6Z"    | "K"         | "NA"           | "5"          | "8"
-  hawaii   | "KH6ZZ"   | "KH6"       | "OC"           | "31"         | "61"
-  canada   | "VE1A"    | "VE"        | "NA"           | "5"          | "9"
-  germany  | "DL1A"    | "DL"        | "EU"           | "14"         | "28"
-  own      | "K1ME"    | "K"         | "NA"           | "5"          | "8"
-  unknown  | "Q1A"     | ""          | ""             | ""           | ""
-  garbled  | "K1?"     | ""          | ""             | ""           | ""
-}
+// A prefix file, the operator's place in it, and two of its regions for conditions to name.
+data Scene { prefix_file: Text, home: Station, named_regions: List<Text> }
 
 table Frequency | hertz: Int | band: Str {
   low_40m       | 7_000_000  | "40m"
@@ -32,7 +17,9 @@ table Frequency | hertz: Int | band: Str {
   outside       | 7_300_001  | ""
 }
 
-type Heard { call: Call, frequency: Frequency, is_cw: Bool }
+type Mode = cw | phone | digital
+data Signal { frequency: Frequency, mode: Mode, is_typed_loosely: Bool }
+data Heard { station: Station, signal: Signal }
 
 table Per | text: Str {
   contest | "contest"
@@ -48,48 +35,66 @@ table Area  | text: Str {
   itu       | "itu-zone"
 }
 
-type Question = same(Area) | on_40m | in_cw | in_usa_or_hawaii
+type Question = same(Area) | in_named(Area) | on_40m | in_cw
 type Clause { question: Question, is_negated: Bool }
 type Clauses = List<Clause> where it.size <= 2
 type Limit = Int where 1 <= it <= 3
 
 type Setup {
+  allows_digital: Bool,
+  ignores_starred: Bool,
   limit: Limit,
   limit_per: Per,
-  special_points: List<(u8, Clause)>,
+  special_points: List<(u8, Clause, Clause?)>,
   other_points: u8?,
   multipliers: List<(Area, Per, Clauses)>,
 }
 
-fn Clause.text(self) -> Text {
+fn Scene.named(self, area: Area) -> List<Text> {
+  match area {
+    :region => @named_regions
+    :continent => ["AS", "NA", "SA"]
+    :cq => ["5", "31"]
+    :itu => ["8", "40"]
+  }
+}
+
+fn Clause.text(self, scene: Scene) -> Text {
   question = match @question {
     :same(area) => "same {area.text}"
+    :in_named(area) => "{area.text} {scene.named(area).join(" ")}"
     :on_40m => "band 40m"
     :in_cw => "mode cw"
-    :in_usa_or_hawaii => "region K KH6"
   }
 
   if @is_negated { "not {question}" } else { question }
 }
 
-fn Setup.text(self) -> Text {
+fn Setup.text(self, scene: Scene) -> Text {
   var text = "band 40m 7000 7300\nband 20m 14000 14350\nmodes cw phone\n"
   text.add("limit {@limit} per {@limit_per.text}\npoints 7 if continent EU\n")
-  for (points, clause) in @special_points { text.add("points {points} if {clause.text()}\n") }
+  for (points, first, second) in @special_points {
+    text.add("points {points} if {first.text(scene)}")
+    if second is some(clause) { text.add(" and {clause.text(scene)}") }
+    text.add("\n")
+  }
+
   if @other_points is some(points) { text.add("points {points}\n") }
   for (area, per, clauses) in @multipliers {
     text.add("multiplier {area.text} per {per.text}")
     for i, clause in clauses {
-      text.add(" {if i == 0 { "if" } else { "and" }} {clause.text()}")
+      text.add(" {if i == 0 { "if" } else { "and" }} {clause.text(scene)}")
     }
 
     text.add("\n")
   }
 
+  if @allows_digital { text.add("modes digital\n") }
+  if @ignores_starred { text.add("ignore starred regions\n") }
   text
 }
 
-fn Call.area(self, area: Area) -> Str {
+fn Station.area(self, area: Area) -> Text {
   match area {
     :region => @region
     :continent => @continent
@@ -98,12 +103,12 @@ fn Call.area(self, area: Area) -> Str {
   }
 }
 
-fn Heard.meets(self, clause: Clause) -> Bool {
+fn Heard.meets(self, clause: Clause, scene: Scene) -> Bool {
   answer = match clause.question {
-    :same(area) => @call.area(area) == Call.own.area(area)
-    :on_40m => @frequency.band == "40m"
-    :in_cw => @is_cw
-    :in_usa_or_hawaii => @call.region == "K" or @call.region == "KH6"
+    :same(area) => @station.area(area) == scene.home.area(area)
+    :in_named(area) => scene.named(area).has(@station.area(area))
+    :on_40m => @signal.frequency.band == "40m"
+    :in_cw => @signal.mode == :cw
   }
 
   answer != clause.is_negated
@@ -112,73 +117,202 @@ fn Heard.meets(self, clause: Clause) -> Bool {
 fn Heard.within(self, per: Per) -> Text {
   match per {
     :contest => "all"
-    :band => @frequency.band
-    :mode => "{@is_cw}"
-    :both => "{@frequency.band} {@is_cw}"
+    :band => @signal.frequency.band
+    :mode => @signal.mode.name
+    :both => "{@signal.frequency.band} {@signal.mode.name}"
   }
 }
 
-fn Setup.points(self, heard: Heard) -> u8? {
-  if heard.call is :own | :unknown | :garbled or heard.frequency is :outside { return none }
-  if heard.call.continent == "EU" { return 7 }
-  for (points, clause) in @special_points {
-    if heard.meets(clause) { return points }
+// Returns the points that a contact earns after those that have counted, or why it earns nothing.
+fn Setup.points(self, scene: Scene, counted: [Heard], heard: Heard) -> u8 fails Verdict {
+  if heard.station.call.has('?') { fail :bad_call }
+  if heard.station.call == scene.home.call { fail :own_call }
+  if heard.signal.frequency is :outside { fail :out_of_band }
+  if heard.signal.mode is :digital and not @allows_digital { fail :wrong_mode }
+  if heard.station.region == "" { fail :unknown_region }
+  points = @listed_points(scene, heard) else fail :not_eligible
+  times = counted.count(other => {
+    other.station.call == heard.station.call
+      and other.within(@limit_per) == heard.within(@limit_per)
+  })
+
+  if times == @limit { fail :repeat }
+  points
+}
+
+fn Setup.listed_points(self, scene: Scene, heard: Heard) -> u8? {
+  if heard.station.continent == "EU" { return 7 }
+  for (points, first, second) in @special_points {
+    if heard.meets(first, scene) and heard.meets(second else first, scene) { return points }
   }
 
   @other_points
 }
 
-fn Setup.score(self, log: [Heard]) -> Score {
-  var counted = List<Heard>(), points = 0, multipliers = List<Text>()
+// Returns a log's score, and the verdict on its last contact.
+fn Setup.score(self, scene: Scene, log: [Heard]) -> (Score, Verdict) {
+  var counted = List<Heard>(), points = 0, multipliers = List<Text>(), verdict = Verdict.counts
   for heard in log {
-    earned = @points(heard) else continue
-    times = counted.count(other => {
-      other.call == heard.call and other.within(@limit_per) == heard.within(@limit_per)
-    })
+    points += @points(scene, counted, heard) catch reason {
+      verdict = reason
+      continue
+    }
 
-    if times == @limit { continue }
+    verdict = :counts
     counted.push(heard)
-    points += earned
     for (area, per, clauses) in @multipliers {
-      if clauses.all(clause => heard.meets(clause)) {
-        multipliers.push_unique("{area.text} {heard.call.area(area)} {heard.within(per)}")
+      if clauses.all(clause => heard.meets(clause, scene)) {
+        multipliers.push_unique("{area.text} {heard.station.area(area)} {heard.within(per)}")
       }
     }
   }
 
   total = if @multipliers.is_empty() { points } else { points * multipliers.size }
-  Score { contacts: counted.size, points, multipliers: multipliers.size, total }
+  (Score { contacts: counted.size, points, multipliers: multipliers.size, total }, verdict)
 }
 
-fn contacts(all: [Heard]) -> List<Contact> {
-  all.map(heard => Contact {
-    call: heard.call.text.bytes,
-    hertz: heard.frequency.hertz,
-    mode: if heard.is_cw { :cw } else { :phone },
+fn Heard.call_as_typed(self) -> Text {
+  if @signal.is_typed_loosely { " {@station.call.lower_ascii()}\r\n" } else { @station.call }
+}
+
+fn contacts(all: [Heard], calls: [Text]) -> List<Contact> {
+  var contacts = List<Contact>()
+  for at, heard in all {
+    contacts.push(Contact {
+      call: calls[at].bytes,
+      hertz: heard.signal.frequency.hertz,
+      mode: match heard.signal.mode {
+        :cw => :cw
+        :phone => :phone
+        :digital => :digital
+      },
+    })
+  }
+
+  contacts
+}
+
+data Outcome { index: Int, verdict: Verdict, points: Int, multipliers: Int, value: Int }
+
+fn expect_agreement(setup: Setup, scene: Scene, log: [Heard], announced: [Heard]) {
+  compiled = Contest.compile(setup.text(scene), scene.prefix_file, scene.home.call.lower_ascii())
+  logged_calls = log.map(heard => heard.call_as_typed())
+  announced_calls = announced.map(heard => heard.call_as_typed())
+  (before, _) = setup.score(scene, log)
+  expect compiled.score(contacts(log, logged_calls)) == before
+
+  var expected = List<Outcome>()
+  for index, heard in announced {
+    (after, verdict) = setup.score(scene, log + [heard])
+    expected.push(Outcome {
+      index,
+      verdict,
+      points: after.points - before.points,
+      multipliers: after.multipliers - before.multipliers,
+      value: after.total - before.total,
+    })
+  }
+
+  ranking = compiled.rank(contacts(log, logged_calls), contacts(announced, announced_calls))
+  outcomes = ranking.prospects.map(it => Outcome {
+    index: it.index,
+    verdict: it.verdict,
+    points: it.gain.points,
+    multipliers: it.gain.multipliers,
+    value: it.gain.value,
   })
+
+  expect ranking.score == before
+  expect outcomes == expected.sorted_by(outcome => (-outcome.value, outcome.index))
+}
+
+const fixed_file = """
+  United States: 5: 8: NA: 0: 0: 0: K: K,K6(3)[6],=KH6Z;
+  Hawaii: 31: 61: OC: 0: 0: 0: KH6: KH6;
+  Canada: 5: 9: NA: 0: 0: 0: VE: VE;
+  Germany: 14: 28: EU: 0: 0: 0: DL: DL;
+  """
+
+// The places are worked out by hand from the file above.
+table Call | text: Str | region: Str | continent: Str | cq_zone: Str | itu_zone: Str {
+  east     | "K1A"     | "K"         | "NA"           | "5"          | "8"
+  west     | "K6A"     | "K"         | "NA"           | "3"          | "6"
+  listed   | "KH6Z"    | "K"         | "NA"           | "5"          | "8"
+  hawaii   | "KH6ZZ"   | "KH6"       | "OC"           | "31"         | "61"
+  canada   | "VE1A"    | "VE"        | "NA"           | "5"          | "9"
+  germany  | "DL1A"    | "DL"        | "EU"           | "14"         | "28"
+  own      | "K1ME"    | "K"         | "NA"           | "5"          | "8"
+  unknown  | "Q1A"     | ""          | ""             | ""           | ""
+  garbled  | "K1?"     | ""          | ""             | ""           | ""
+}
+
+fn Call.station(self) -> Station {
+  Station {
+    call: @text,
+    region: @region,
+    continent: @continent,
+    cq_zone: @cq_zone,
+    itu_zone: @itu_zone,
+  }
 }
 
 test "scores and rankings agree with the model" (
   setup: Setup,
-  log: List<Heard>,
-  announced: List<Heard>,
+  log: List<(Call, Signal)>,
+  announced: List<(Call, Signal)>,
 ) {
-  compiled = Contest.compile(setup.text(), prefix_file, own_call)
-  before = setup.score(log)
-  expect compiled.score(contacts(log)) == before
+  expect_agreement(
+    setup,
+    Scene { prefix_file: fixed_file, home: Call.own.station(), named_regions: ["K", "KH6"] },
+    log.map(((call, signal)) => Heard { station: call.station(), signal }),
+    announced.map(((call, signal)) => Heard { station: call.station(), signal }),
+  )
+}
 
-  var expected = List<(Int, Int)>()
-  for index, heard in announced {
-    expected.push((index, setup.score(log + [heard]).total - before.total))
+fn station_in(map: World, setup: Setup, call: world.Call) -> Station {
+  place = map.locate(call, setup.ignores_starred)
+    else return Station { ..Call.unknown.station(), call: call.text }
+
+  Station {
+    call: call.text,
+    region: "R{place.region}",
+    continent: place.continent.code,
+    cq_zone: "{place.cq_zone.number}",
+    itu_zone: "{place.itu_zone.number}",
+  }
+}
+
+// This comes last in each generated file, so that most call signs are somewhere.
+const fallback = Region {
+  continent: :north_america,
+  cq_zone: :middle,
+  itu_zone: :low,
+  listings: [Listing { call: :k }],
+}
+
+test "they agree under generated prefix files, wherever the operator is" (
+  setup: Setup,
+  drawn: World,
+  own_call: world.Call,
+  log: List<(world.Call, Signal)>,
+  announced: List<(world.Call, Signal)>,
+) {
+  map = World { ..drawn, regions: drawn.regions.first_items(4) + [fallback] }.without_clashes()
+  home = station_in(map, setup, own_call)
+  scene = Scene { prefix_file: map.text(), home, named_regions: ["R0", "R1"] }
+  if home.region == "" {
+    expect Contest.compile(setup.text(scene), scene.prefix_file, home.call) fails CompileError {
+      source: :own_call,
+      ..,
+    }
+
+    return
   }
 
-  ranking = compiled.rank(contacts(log), contacts(announced))
-  expect ranking.score == before
-  expect ranking.prospects.map(prospect => (Int(prospect.index), prospect.gain.value))
-    == expected.sorted_by(((index, value)) => (-value, index))
-
-  for prospect in ranking.prospects {
-    does_count = setup.score(log + [announced[prospect.index]]).contacts > before.contacts
-    expect (prospect.verdict == :counts) == does_count
-  }
+  expect_agreement(
+    setup,
+    scene,
+    log.map(((call, signal)) => Heard { station: station_in(map, setup, call), signal }),
+    announced.map(((call, signal)) => Heard { station: station_in(map, setup, call), signal }),
+  )
 }
