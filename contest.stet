@@ -3,9 +3,10 @@
 // A panic would end the logging program in the middle of a contest.
 must not panic
 
-import ./core/call_sign { CallSign }
+import ./core/call_sign { CallSign, canonical, is_call_sign }
 import ./core/cty { Atlas }
 import ./core/entry { Entry, Mode }
+import ./core/listing { Site, wins }
 import ./core/place { Continent }
 import ./core/rules { Facts, Rules }
 import ./core/rules_file
@@ -68,7 +69,7 @@ export fn Contest.compile(rules_text: [u8], prefixes_text: [u8], own_call: [u8])
   call = call_sign.parse(own_call)
     else fail CompileError { source: :own_call, line: 0, message: "it isn't a call sign" }
 
-  home = atlas.prefixes.locate(call)
+  home = atlas.locate(call)
     else fail CompileError { source: :own_call, line: 0, message: "no prefix matches it" }
 
   compiled = rules_file.read(rules_text, atlas, home) catch e {
@@ -81,7 +82,18 @@ export fn Contest.compile(rules_text: [u8], prefixes_text: [u8], own_call: [u8])
 // Returns where a call sign is, or none if it's garbled or nothing matches it. The result's text
 // belongs to the contest.
 export fn Contest.locate(self, call: [u8]) -> Location? {
-  place = try @atlas.prefixes.locate(try call_sign.parse(call))
+  spec listings = @atlas.listings
+  claim (result is not none)
+    == (is_call_sign(call) and listings.any(listing => listing.matches(canonical(call))))
+
+  // A listed full call sign overrides any prefix, and otherwise the longest prefix wins.
+  claim if result is some(location) {
+    any listing in listings {
+      wins(listings, canonical(call), listing) and @is_location_of(listing.site, location)
+    }
+  }
+
+  place = try @atlas.locate(try call_sign.parse(call))
   region = @atlas.regions[place.region]
   Location {
     region: region.name,
@@ -195,11 +207,20 @@ fn Contest.judge(self, contact: Contact) -> Entry fails Verdict {
   if call == @own_call { fail :own_call }
   band = @rules.band_at(contact.hertz) else fail :out_of_band
   if not @rules.modes.has(contact.mode) { fail :wrong_mode }
-  place = @atlas.prefixes.locate(call) else fail :unknown_region
+  place = @atlas.locate(call) else fail :unknown_region
   @rules.entry(call, Facts { band, mode: contact.mode, place }) else fail :not_eligible
 }
 
 // The terms that the claims above use. They rest on the definitions in core/scoring.stet.
+
+spec fn Contest.is_location_of(self, site: Site, location: Location) -> Bool {
+  region = @atlas.regions.get(site.region) else return false
+  location.region == region.name
+    and location.main_prefix == region.code
+    and location.continent.code.bytes == site.continent
+    and location.cq_zone == site.cq_zone
+    and location.itu_zone == site.itu_zone
+}
 
 spec fn is_ranked(prospects: [Prospect]) -> Bool {
   every j in 0..prospects.size {

@@ -2,6 +2,7 @@
 // of eight fields, and then a list of prefixes and =full calls that ends with a semicolon.
 
 import ./call_sign { CallSign }
+import ./listing { Listing, is_located, site_of, wins }
 import ./mistake { Mistake, not_a, quoted }
 import ./place { Place, parse_continent, parse_cq_zone, parse_itu_zone }
 import ./prefixes { Prefixes }
@@ -18,9 +19,23 @@ pub type Atlas {
   pub readonly prefixes: Prefixes,
   // The countries' entries that lost to a starred region's. They still mustn't disagree.
   outranked: Map<Pattern, Place> = Map(),
+  // Every entry that has been added.
+  pub readonly listings: ProofOnly<List<Listing>> = proof_only([]),
 }
   claim every _, place in @prefixes.by_full_call { place.region < @regions.size }
   claim every _, place in @prefixes.by_prefix { place.region < @regions.size }
+  // Every entry reaches the table, and nothing else does.
+  claim every entry in @listings { @keeps(entry) }
+  claim every call, place in @prefixes.by_full_call { @listings.has(@listing(call, true, place)) }
+  claim every call, place in @prefixes.by_prefix { @listings.has(@listing(call, false, place)) }
+
+// Returns where a call sign is, or none if no entry matches it.
+pub fn Atlas.locate(self, call: [u8]) -> Place? {
+  claim is_located(@listings, call, result)
+
+  proof table_has_the_winner(self, call, @prefixes.locate(call))
+  @prefixes.locate(call)
+}
 
 // Returns the position of the region that has this main prefix.
 pub fn Atlas.find_region(self, code: [u8]) -> Size? {
@@ -67,6 +82,10 @@ fn unfinished(heading: Heading) -> Mistake {
 }
 
 fn Atlas.add_region(edit self, heading: [u8], line: Int) -> Place fails Mistake {
+  claim if succeeds {
+    result.region == old @regions.size and @regions.size == result.region + 1
+  }
+
   fields = heading.split(':').map(field => field.trim())
   [name, cq_zone, itu_zone, continent, _latitude, _longitude, _utc_offset, marked_code] = fields
     else fail Mistake { line, message: "a region's heading needs eight fields" }
@@ -106,6 +125,7 @@ fn Atlas.add_entry(edit self, entry: [u8], region_place: Place, line: Int) fails
     else fail Mistake { line, message: "can't read the zones or continent of {quoted(entry)}" }
 
   is_full_call = name.starts_with("=")
+  spec added = @listing(call, is_full_call, place)
   listed = if is_full_call {
     @prefixes.by_full_call.get(call)
   } else {
@@ -121,9 +141,13 @@ fn Atlas.add_entry(edit self, entry: [u8], region_place: Place, line: Int) fails
       fail Mistake { line, message: "{quoted(name)} is already listed in another place" }
     }
 
-    if was_starred { return }
+    if was_starred {
+      @listings = proof_only(@listings + [added])
+      return
+    }
   }
 
+  @listings = proof_only(@listings + [added])
   if is_full_call {
     @prefixes.put_full_call(call, place)
   } else {
@@ -159,4 +183,62 @@ table closer_of(opener: u8) -> u8? {
   '<'  => '>'
   '~'  => '~'
   else => none
+}
+
+spec fn Atlas.listing(self, call: [u8], is_full_call: Bool, place: Place) -> Listing {
+  is_starred = @regions.get(place.region)?.is_starred else false
+  Listing { call, is_full_call, is_starred, site: site_of(place) }
+}
+
+// Whether an entry is in the table, or else has lost its place there to a starred region's.
+spec fn Atlas.keeps(self, entry: Listing) -> Bool {
+  table = if entry.is_full_call { @prefixes.by_full_call } else { @prefixes.by_prefix }
+  place = table.get(entry.call) else return false
+  kept = @listing(entry.call, entry.is_full_call, place)
+  entry.call.size > 0 and (kept == entry or kept.is_starred and @has_outranked(entry))
+}
+
+spec fn Atlas.has_outranked(self, entry: Listing) -> Bool {
+  not entry.is_starred and any pattern, place in @outranked {
+    pattern.call == entry.call
+      and pattern.is_full_call == entry.is_full_call
+      and site_of(place) == entry.site
+  }
+}
+
+proof fn table_has_the_winner(atlas: Atlas, call: [u8], found: Place?) {
+  require if atlas.prefixes.by_full_call.has(call) {
+    found == atlas.prefixes.by_full_call.get(call)
+  } else {
+    atlas.prefixes.is_longest_match(call, found)
+  }
+
+  claim is_located(atlas.listings, call, found)
+
+  place = found else return
+  if atlas.prefixes.by_full_call.has(call) {
+    prove wins(atlas.listings, call, atlas.listing(call, true, place))
+    prove atlas.listings.has(atlas.listing(call, true, place))
+    return
+  }
+
+  prove every size in 1..=call.size {
+    if atlas.prefixes.by_prefix.get(call[..size]) == found
+        and every longer in size + 1..=call.size {
+          not atlas.prefixes.by_prefix.has(call[..longer])
+        } {
+      is_located(atlas.listings, call, found)
+    }
+  } by {
+    prove wins(atlas.listings, call, atlas.listing(call[..size], false, place))
+    prove atlas.listings.has(atlas.listing(call[..size], false, place))
+  }
+}
+
+// A call that's listed in two places is refused, unless just one of them is in a starred region.
+pub proof fn entries_never_clash(atlas: Atlas, a: Listing, b: Listing) {
+  require atlas.listings.has(a), atlas.listings.has(b)
+  require (a.call, a.is_full_call, a.is_starred) == (b.call, b.is_full_call, b.is_starred)
+
+  claim a.site == b.site
 }
