@@ -62,6 +62,14 @@ pub data Location {
 // arguments.
 export fn Contest.compile(rules_text: [u8], prefixes_text: [u8], own_call: [u8]) -> Contest
     fails CompileError {
+  // The contest has every region and entry of the prefix file, and no others.
+  claim if succeeds {
+    ignores_starred = rules_file.ignores_starred_regions(rules_text)
+    result.atlas.is_read_from(prefixes_text.line_list(), ignores_starred)
+  }
+
+  claim if succeeds { result.own_call == canonical(own_call) }
+
   atlas = cty.read(prefixes_text, rules_file.ignores_starred_regions(rules_text)) catch e {
     fail CompileError { source: :prefixes, line: e.line, message: e.message }
   }

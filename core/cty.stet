@@ -2,6 +2,7 @@
 // of eight fields, and then a list of prefixes and =full calls that ends with a semicolon.
 
 import ./call_sign { CallSign }
+import ./cty_format as format
 import ./listing { Listing, is_located, site_of, wins }
 import ./mistake { Mistake, not_a, quoted }
 import ./place { Place, parse_continent, parse_cq_zone, parse_itu_zone }
@@ -44,10 +45,19 @@ pub fn Atlas.find_region(self, code: [u8]) -> Size? {
 
 // If starred regions are ignored, their calls fall to the countries that they're part of.
 pub fn read(text: [u8], ignores_starred: Bool = false) -> Atlas fails Mistake {
+  // The atlas has every region and entry of the file, and no others.
+  claim if succeeds { result.is_read_from(text.line_list(), ignores_starred) }
+
+  spec lines = text.line_list()
   var atlas = Atlas { regions: [], prefixes: Prefixes() }
   var open: Heading? = none
   for index, raw_line in text.lines() {
     invariant if open is some(heading) { heading.place.region < atlas.regions.size }
+    invariant atlas.is_read_from(lines[..index], ignores_starred)
+    invariant if open is some(heading) {
+      format.headings(lines[..index]).last() is some(fields)
+        and site_of(heading.place) == format.heading_site(fields, atlas.regions.size - 1)
+    }
 
     line = index + 1
     var rest = raw_line.trim()
@@ -61,9 +71,8 @@ pub fn read(text: [u8], ignores_starred: Bool = false) -> Atlas fails Mistake {
 
     heading = open else fail Mistake { line, message: "expected a region's heading" }
     is_ignored = ignores_starred and atlas.regions[heading.place.region].is_starred
-    for entry in (rest.strip_suffix(";") else rest).split(',') {
-      if is_ignored or entry.trim().is_empty() { continue }
-      atlas.add_entry(entry.trim(), heading.place, line)
+    if not is_ignored {
+      atlas.add_entries(rest.strip_suffix(";") else rest, heading.place, line)
     }
 
     if rest.ends_with(";") { open = none }
@@ -86,9 +95,23 @@ fn Atlas.add_region(edit self, heading: [u8], line: Int) -> Place fails Mistake 
     result.region == old @regions.size and @regions.size == result.region + 1
   }
 
+  claim @listings == old @listings
+  claim if succeeds {
+    @regions[..result.region] == old @regions
+      and @regions[result.region].is_read_from(heading)
+      and site_of(result) == format.heading_site(heading, result.region)
+  }
+
   fields = heading.split(':').map(field => field.trim())
   [name, cq_zone, itu_zone, continent, _latitude, _longitude, _utc_offset, marked_code] = fields
     else fail Mistake { line, message: "a region's heading needs eight fields" }
+
+  prove fields == heading.parts(':').map(field => field.trim())
+  prove every at in 0..8 { fields[at] == format.field(heading, at) }
+  prove name == format.field(heading, 0) and marked_code == format.field(heading, 7)
+  prove cq_zone == format.field(heading, 1)
+    and itu_zone == format.field(heading, 2)
+    and continent == format.field(heading, 3)
 
   code = call_sign.parse(marked_code.strip_prefix("*") else marked_code)
     else fail not_a("a prefix", marked_code, line)
@@ -108,13 +131,37 @@ fn Atlas.add_region(edit self, heading: [u8], line: Int) -> Place fails Mistake 
   place
 }
 
+fn Atlas.add_entries(edit self, list: [u8], region_place: Place, line: Int) fails Mistake {
+  proved require region_place.region < @regions.size
+
+  spec is_starred = (old @regions)[region_place.region].is_starred
+  claim @regions == old @regions
+  claim if succeeds {
+    @listings
+      == old @listings + format.listings_of(list.parts(','), is_starred, site_of(region_place))
+  }
+
+  entries = list.split(',').list()
+  for at, entry in entries {
+    invariant @regions == old @regions
+    invariant @listings
+      == old @listings + format.listings_of(entries[..at], is_starred, site_of(region_place))
+
+    if not entry.trim().is_empty() { @add_entry(entry.trim(), region_place, line) }
+  }
+}
+
 const override_openers = ascii_set(`([{<~`)
 
 // Adds an entry such as `KH6`, `=W1AW` or `UA9(17)[30]{AS}`.
 fn Atlas.add_entry(edit self, entry: [u8], region_place: Place, line: Int) fails Mistake {
   proved require region_place.region < @regions.size
 
-  claim @regions.size == old @regions.size
+  spec is_starred = (old @regions)[region_place.region].is_starred
+  claim @regions == old @regions
+  claim if succeeds {
+    @listings == old @listings + [format.listing_of(entry, is_starred, site_of(region_place))]
+  }
 
   overrides_at = entry.find_in_or_end(override_openers)
   name = entry[..overrides_at]
@@ -159,9 +206,15 @@ fn Atlas.add_entry(edit self, entry: [u8], region_place: Place, line: Int) fails
 // ~UTC offset~, so those are passed over.
 fn with_overrides(region_place: Place, overrides: [u8]) -> Place? {
   claim if result is some(place) { place.region == region_place.region }
+  claim if result is some(place) {
+    site_of(place) == format.overridden(site_of(region_place), overrides)
+  }
 
   var place = region_place, rest = overrides
   while rest.first() is some(opener) {
+    invariant format.overridden(site_of(place), rest)
+      == format.overridden(site_of(region_place), overrides)
+
     (value, after) = rest[1..].cut(try closer_of(opener))
     match opener {
       '(' => place.cq_zone = try parse_cq_zone(value)
@@ -183,6 +236,18 @@ table closer_of(opener: u8) -> u8? {
   '<'  => '>'
   '~'  => '~'
   else => none
+}
+
+pub spec fn Atlas.is_read_from(self, lines: [[u8]], ignores_starred: Bool) -> Bool {
+  @listings == format.listings_in(lines, ignores_starred)
+    and @regions.size == format.headings(lines).size
+    and every at in 0..@regions.size { @regions[at].is_read_from(format.headings(lines)[at]) }
+}
+
+spec fn Region.is_read_from(self, heading: [u8]) -> Bool {
+  @code == format.main_prefix(heading)
+    and @is_starred == format.is_starred(heading)
+    and @name.bytes == format.field(heading, 0).utf8_lossy()
 }
 
 spec fn Atlas.listing(self, call: [u8], is_full_call: Bool, place: Place) -> Listing {

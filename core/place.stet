@@ -17,6 +17,8 @@ pub type ItuZone = Int where 1 <= it <= 90
 pub data Place { region: Size, continent: Continent, cq_zone: CqZone, itu_zone: ItuZone }
 
 pub fn parse_continent(text: [u8]) -> Continent? {
+  claim if result is some(continent) { continent.code.bytes == text.map(c => c.upper_ascii()) }
+
   Continent.all.first_where(continent => text.equals_no_case_ascii(continent.code))
 }
 
