@@ -3,11 +3,13 @@
 // A panic would end the logging program in the middle of a contest.
 must not panic
 
+part rulebook
+
 import ./core/call_sign { CallSign, canonical, is_call_sign }
 import ./core/cty { Atlas }
-import ./core/entry { Entry, Mode }
-import ./core/listing { Site, wins }
-import ./core/place { Continent }
+import ./core/entry { Entry, Mode, Multiplier, has_no_duplicates }
+import ./core/listing { Site, is_located, wins }
+import ./core/place { Continent, Place }
 import ./core/rules { Facts, Rules }
 import ./core/rules_file
 import ./core/scoring
@@ -200,6 +202,7 @@ fn Contest.prospect(
     result.index == index and @is_prospect_of(log, contact, result)
   }
 
+  proof repeats_are_found(self, log, contact)
   entry = @judge(contact) catch verdict { return Prospect { index, verdict, gain: no_gain } }
   verdict: Verdict = if so_far.is_repeat(entry) { :repeat } else { :counts }
   Prospect { index, verdict, gain: so_far.gain(entry) }
@@ -211,6 +214,9 @@ fn Contest.entry_for(self, contact: Contact) -> Entry? {
 
 // Applies every rule but the repeat limit, which depends on the log.
 fn Contest.judge(self, contact: Contact) -> Entry fails Verdict {
+  claim if fails verdict { @refusal(contact) == verdict }
+  claim if succeeds { @refusal(contact) is none and @is_entry_of(contact, result) }
+
   call = call_sign.parse(contact.call) else fail :bad_call
   if call == @own_call { fail :own_call }
   band = @rules.band_at(contact.hertz) else fail :out_of_band
@@ -242,6 +248,7 @@ spec fn is_ranked(prospects: [Prospect]) -> Bool {
 
 spec fn Contest.is_prospect_of(self, log: [Contact], contact: Contact, prospect: Prospect) -> Bool {
   is_gain(@rules.terms(), @entries(log), @entries(log + [contact]), prospect.gain)
+    and prospect.verdict == @verdict(log, contact)
     and (prospect.verdict == :counts or prospect.gain == no_gain)
 }
 

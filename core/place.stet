@@ -37,3 +37,11 @@ pub fn Place.area(self, division: Division) -> Int {
     :itu_zone => @itu_zone
   }
 }
+
+// Two places are in one area just when they have the same region, continent or zone.
+pub proof fn areas_follow_the_division(a: Place, b: Place) {
+  claim (a.area(:region) == b.area(:region)) == (a.region == b.region)
+  claim (a.area(:continent) == b.area(:continent)) == (a.continent == b.continent)
+  claim (a.area(:cq_zone) == b.area(:cq_zone)) == (a.cq_zone == b.cq_zone)
+  claim (a.area(:itu_zone) == b.area(:itu_zone)) == (a.itu_zone == b.itu_zone)
+}

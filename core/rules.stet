@@ -36,7 +36,7 @@ pub fn Rules.band_at(self, hertz: Int) -> Size? {
 
 // Returns what a contact offers, or none if no points rule matches it. The first that does wins.
 pub fn Rules.entry(self, take call: CallSign, facts: Facts) -> Entry? {
-  claim result?.points == @points.first_where(rule => facts.meet(rule.conditions))?.points
+  claim result?.points == @points_for(facts)
 
   // The repeat limit and each multiplier are kept within their own scopes.
   claim if result is some(entry) {
@@ -45,7 +45,7 @@ pub fn Rules.entry(self, take call: CallSign, facts: Facts) -> Entry? {
 
   claim if result is some(entry) {
     every multiplier: Multiplier {
-      entry.multipliers.has(multiplier) == @multipliers.any(rule => rule.offer(facts) == multiplier)
+      entry.multipliers.has(multiplier) == @offers(facts, multiplier)
     }
   }
 
@@ -69,6 +69,8 @@ fn MultiplierRule.offer(self, facts: Facts) -> Multiplier? {
 }
 
 fn Facts.meet(self, conditions: [Condition]) -> Bool {
+  claim result == all_hold(conditions, self)
+
   conditions.all(condition => @pass(condition.test) != condition.is_negated)
 }
 
@@ -77,5 +79,32 @@ fn Facts.pass(self, test: Test) -> Bool {
     :on_band(bands) => bands.has(@band)
     :in_mode(modes) => modes.has(@mode)
     :in_area(division, areas) => areas.has(@place.area(division))
+  }
+}
+
+// What the rules make of a contact, by definition. Only claims use these.
+
+pub spec fn Rules.points_for(self, facts: Facts) -> Int? {
+  @points.first_where(rule => all_hold(rule.conditions, facts))?.points
+}
+
+pub spec fn Rules.offers(self, facts: Facts, multiplier: Multiplier) -> Bool {
+  any rule in @multipliers {
+    all_hold(rule.conditions, facts)
+      and multiplier.division == rule.division
+      and multiplier.area == facts.place.area(rule.division)
+      and multiplier.slot == rule.scope.slot(facts.band, facts.mode)
+  }
+}
+
+spec fn all_hold(conditions: [Condition], facts: Facts) -> Bool {
+  every condition in conditions {
+    is_named = match condition.test {
+      :on_band(bands) => any band in bands { band == facts.band }
+      :in_mode(modes) => any mode in modes { mode == facts.mode }
+      :in_area(division, areas) => any area in areas { area == facts.place.area(division) }
+    }
+
+    if condition.is_negated { not is_named } else { is_named }
   }
 }
