@@ -118,7 +118,9 @@ export fn Contest.locate(self, call: [u8]) -> Location? {
 export fn Contest.score(self, log: [Contact]) -> Score fails TooLarge {
   claim succeeds == @fits_64_bits(log)
   claim if succeeds { @is_score_of(log, result) }
+  claim if succeeds { @is_by_the_book(log, result) }
 
+  proof entries_score_by_the_book(self, log)
   score_of(@tally(log))
 }
 
@@ -128,6 +130,7 @@ export fn Contest.rank(self, log: [Contact], announced: [Contact]) -> Ranking fa
   claim succeeds
     == (@fits_64_bits(log) and every contact in announced { @fits_64_bits(log + [contact]) })
   claim if succeeds { @is_score_of(log, result.score) }
+  claim if succeeds { @is_by_the_book(log, result.score) }
 
   // A station's predicted value is the exact change in score from logging it.
   claim if succeeds {
@@ -144,6 +147,7 @@ export fn Contest.rank(self, log: [Contact], announced: [Contact]) -> Ranking fa
 
   claim if succeeds { is_ranked(result.prospects) }
 
+  proof entries_score_by_the_book(self, log)
   so_far = @tally(log)
   score = score_of(so_far)
   var prospects = List<Prospect>()

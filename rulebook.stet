@@ -2,6 +2,37 @@
 
 part of contest
 
+spec fn Contest.is_by_the_book(self, log: [Contact], score: Score) -> Bool {
+  score.contacts == @counted(log).size
+    and score.points == @counted(log).sum(contact => @points_for(contact))
+    and score.multipliers == @reached(log).size
+    and @lists_each_multiplier_once(@counted(log), @reached(log))
+    and score.total
+      == score.points * if @rules.multipliers.size == 0 { 1 } else { score.multipliers }
+}
+
+// The contacts of a log that count. Nothing else earns a point or a multiplier.
+spec fn Contest.counted(self, log: [Contact]) -> [Contact] {
+  last = log.last() else return []
+  earlier = log[..log.size - 1]
+  if @verdict(earlier, last) == :counts { @counted(earlier) + [last] } else { @counted(earlier) }
+}
+
+spec fn Contest.points_for(self, contact: Contact) -> Int {
+  facts = @facts(contact) else return 0
+  @rules.points_for(facts) else 0
+}
+
+spec fn Contest.offers(self, contact: Contact, multiplier: Multiplier) -> Bool {
+  @facts(contact) is some(facts) and @rules.offers(facts, multiplier)
+}
+
+spec fn Contest.lists_each_multiplier_once(self, counted: [Contact], list: [Multiplier]) -> Bool {
+  has_no_duplicates(list) and every multiplier: Multiplier {
+    list.has(multiplier) == counted.any(contact => @offers(contact, multiplier))
+  }
+}
+
 // The verdict on a contact that comes after `log`.
 spec fn Contest.verdict(self, log: [Contact], contact: Contact) -> Verdict {
   if @refusal(contact) is some(reason) { return reason }
@@ -69,4 +100,46 @@ proof fn repeats_are_found(contest: Contest, log: [Contact], contact: Contact) {
   repeats_are_found(contest, log[..log.size - 1], contact)
   entry_is_as_defined(contest, contact)
   entry_is_as_defined(contest, last)
+}
+
+spec fn Contest.reached(self, log: [Contact]) -> [Multiplier] {
+  scoring.multipliers(@rules.terms(), @entries(log))
+}
+
+proof fn entries_score_by_the_book(contest: Contest, log: [Contact]) {
+  spec terms = contest.rules.terms()
+  claim scoring.contacts(terms, contest.entries(log)) == contest.counted(log).size
+  claim scoring.points(terms, contest.entries(log))
+    == contest.counted(log).sum(contact => contest.points_for(contact))
+  claim contest.lists_each_multiplier_once(contest.counted(log), contest.reached(log))
+
+  last = log.last() else return
+  earlier = log[..log.size - 1]
+  entries_score_by_the_book(contest, earlier)
+  repeats_are_found(contest, earlier, last)
+  entry_is_as_defined(contest, last)
+  prove log == earlier + [last]
+  if contest.entry_for(last) is some(entry) {
+    prove contest.entries(log) == contest.entries(earlier) + [entry]
+    prove scoring.is_repeat(terms, contest.entries(earlier), entry)
+      == (contest.verdict(earlier, last) != :counts)
+    if contest.verdict(earlier, last) == :counts {
+      prove contest.counted(log) == contest.counted(earlier) + [last]
+      prove every multiplier: Multiplier {
+        contest.reached(log).has(multiplier)
+          == (contest.reached(earlier).has(multiplier) or contest.offers(last, multiplier))
+      }
+
+      prove every multiplier: Multiplier {
+        contest.counted(log).any(contact => contest.offers(contact, multiplier))
+          == (contest.counted(earlier).any(contact => contest.offers(contact, multiplier))
+            or contest.offers(last, multiplier))
+      }
+    } else {
+      prove contest.counted(log) == contest.counted(earlier)
+      prove contest.reached(log) == contest.reached(earlier)
+    }
+  } else {
+    prove contest.entries(log) == contest.entries(earlier)
+  }
 }
