@@ -3,7 +3,7 @@
 // A panic would end the logging program in the middle of a contest.
 must not panic
 
-part rulebook
+part laws, rulebook
 
 import ./core/call_sign { CallSign, canonical, is_call_sign }
 import ./core/cty { Atlas }

@@ -1,0 +1,75 @@
+// Harm that must never come to an operator, whatever the rules and the log say.
+
+part of contest
+
+// What `rank` predicts is what `score` says once the station has been logged.
+pub proof fn predictions_come_true(
+  contest: Contest,
+  log: [Contact],
+  announced: [Contact],
+  prospect: Prospect,
+  longer_log: [Contact],
+) {
+  require contest.rank(log, announced) returns ranking and ranking.prospects.has(prospect)
+  require prospect.index < announced.size, longer_log == log + [announced[prospect.index]]
+
+  claim if contest.score(log) returns before and contest.score(longer_log) returns after {
+    after.total == before.total + prospect.gain.value
+      and after.points == before.points + prospect.gain.points
+      and after.multipliers == before.multipliers + prospect.gain.multipliers
+      and after.contacts == before.contacts + Int(prospect.verdict == :counts)
+      and after.total >= before.total
+  }
+
+  contact = announced[prospect.index]
+  prove contest.is_prospect_of(log, contact, prospect)
+  prove contest.counted(longer_log).size
+    == contest.counted(log).size + Int(prospect.verdict == :counts)
+  if contest.entry_for(contact) is some(entry) {
+    prove contest.entries(longer_log) == contest.entries(log) + [entry]
+    scoring.logging_never_costs(contest.rules.terms(), contest.entries(log), entry)
+  }
+
+  prove contest.total(longer_log) >= contest.total(log)
+}
+
+// Nobody is warned off a call sign that isn't in the log.
+pub proof fn a_new_call_is_no_repeat(contest: Contest, log: [Contact], contact: Contact) {
+  require every earlier in log { canonical(earlier.call) != canonical(contact.call) }
+
+  claim contest.verdict(log, contact) != :repeat
+}
+
+// No spelling of a call sign, and no move within a band, gets a station past the limit.
+pub proof fn no_station_counts_too_often(contest: Contest, log: [Contact], station: Contact) {
+  claim contest.counted(log).count(contact => contest.is_same_station(contact, station))
+    == min(contest.times_worked(log, station), contest.rules.limit)
+
+  last = log.last() else return
+  earlier = log[..log.size - 1]
+  no_station_counts_too_often(contest, earlier, station)
+  prove log == earlier + [last]
+  if contest.is_same_station(last, station) {
+    prove contest.times_worked(earlier, last) == contest.times_worked(earlier, station)
+  }
+}
+
+// A garbled or otherwise refused line, anywhere in the log, costs no other contact its credit.
+pub proof fn a_refused_contact_changes_nothing(
+  contest: Contest,
+  before: [Contact],
+  refused: Contact,
+  after: [Contact],
+) {
+  require contest.refusal(refused) is not none
+
+  claim contest.counted(before + [refused] + after) == contest.counted(before + after)
+
+  last = after.last() else return
+  rest = after[..after.size - 1]
+  a_refused_contact_changes_nothing(contest, before, refused, rest)
+  prove before + [refused] + after == (before + [refused] + rest) + [last]
+  prove before + after == (before + rest) + [last]
+  prove contest.times_worked(before + [refused] + rest, last)
+    == contest.times_worked(before + rest, last)
+}
