@@ -10,7 +10,7 @@ import ./core/cty { Atlas }
 import ./core/entry { Entry, Mode, Multiplier, has_no_duplicates }
 import ./core/listing { Site, is_located, wins }
 import ./core/place { Continent, Place }
-import ./core/rules { Facts, Rules }
+import ./core/rules { Facts, Rules, are_apart }
 import ./core/rules_file
 import ./core/scoring
 import ./core/tally { Gain, Tally, TooLarge, is_gain, no_gain }
@@ -71,6 +71,7 @@ export fn Contest.compile(rules_text: [u8], prefixes_text: [u8], own_call: [u8])
   }
 
   claim if succeeds { result.own_call == canonical(own_call) }
+  claim if succeeds { are_apart(result.rules.bands) }
 
   atlas = cty.read(prefixes_text, rules_file.ignores_starred_regions(rules_text)) catch e {
     fail CompileError { source: :prefixes, line: e.line, message: e.message }

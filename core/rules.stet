@@ -84,6 +84,15 @@ fn Facts.pass(self, test: Test) -> Bool {
 
 // What the rules make of a contact, by definition. Only claims use these.
 
+// No frequency is in two bands, so their order can't change a score.
+pub spec fn are_apart(bands: [Band]) -> Bool {
+  every j in 0..bands.size {
+    every i in 0..j {
+      bands[i].high_hertz < bands[j].low_hertz or bands[j].high_hertz < bands[i].low_hertz
+    }
+  }
+}
+
 pub spec fn Rules.points_for(self, facts: Facts) -> Int? {
   @points.first_where(rule => all_hold(rule.conditions, facts))?.points
 }

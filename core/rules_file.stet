@@ -4,7 +4,7 @@ import ./cty { Atlas }
 import ./entry { Mode, Scope }
 import ./mistake { Mistake, quoted }
 import ./place { Division, Place, parse_continent, parse_cq_zone, parse_itu_zone }
-import ./rules { Band, Condition, MultiplierRule, PointsRule, Rules, Test }
+import ./rules { Band, Condition, MultiplierRule, PointsRule, Rules, Test, are_apart }
 import ./scoring { Limit }
 
 // The prefix file is compiled before the rules that name its regions, and needs to know this.
@@ -14,11 +14,15 @@ pub fn ignores_starred_regions(text: [u8]) -> Bool {
 
 // `home` is where the operator is, which is what `same` compares a station with.
 pub fn read(text: [u8], atlas: Atlas, home: Place) -> Rules fails Mistake {
+  claim if succeeds { are_apart(result.bands) }
+
   lines = split_lines(text)
 
   // The bands and modes come first, so that a condition can name one from anywhere in the file.
   var bands = List<Band>(), modes = List<Mode>()
   for line in lines {
+    invariant are_apart(bands)
+
     if line.keyword == "band" { bands.push(line.band(bands)) }
     if line.keyword == "modes" { modes.extend(line.modes()) }
   }
@@ -73,6 +77,8 @@ fn Line.ignores_starred_regions(self) -> Bool {
 }
 
 fn Line.band(self, earlier: [Band]) -> Band fails Mistake {
+  claim if succeeds and are_apart(earlier) { are_apart(earlier + [result]) }
+
   [name, low, high] = @words else fail @mistake("expected: band NAME LOW-KHZ HIGH-KHZ")
   band = Band { name, low_hertz: @hertz(low), high_hertz: @hertz(high) }
   if band.low_hertz > band.high_hertz { fail @mistake("this band ends before it begins") }
