@@ -1,10 +1,14 @@
 // Tests the built library from C: at a real contest's size and far beyond it, on line noise, and
 // from several threads. It prints how long the large calls take.
 #include <pthread.h>
+#include <signal.h>
 #include <stdio.h>
 #include <stdlib.h>
 #include <string.h>
+#include <sys/resource.h>
+#include <sys/wait.h>
 #include <time.h>
+#include <unistd.h>
 
 #include "contest.h"
 
@@ -130,11 +134,66 @@ static void test_noise_earns_nothing(const contest_Contest *contest) {
   contest_drop_CompileError(&compiled.failed);
 }
 
+static bool is_located(const contest_Contest *contest, const char *call, const char *region, const char *main_prefix,
+                       contest_Continent continent, int cq_zone) {
+  contest_LocationOrNone found = contest_Contest_locate(contest, bytes(call));
+  contest_Location at = found.value;
+  return found.is_some && at.continent == continent && at.cq_zone == cq_zone && at.itu_zone == 1
+    && at.region.size == strlen(region) && memcmp(at.region.data, region, at.region.size) == 0
+    && at.main_prefix.size == 2 && memcmp(at.main_prefix.data, main_prefix, 2) == 0;
+}
+
+// The file's text has been freed by now, so the names have to be the contest's own.
+static void test_locations(const contest_Contest *contest) {
+  EXPECT(is_located(contest, "ac9ab", "Land 2", "AC", contest_Continent_europe, 3));
+  EXPECT(is_located(contest, "AC9ABCD", "Land 2", "AC", contest_Continent_europe, 1));
+  EXPECT(is_located(contest, "Z339Z99", "Land 339", "NB", contest_Continent_north_america, 20));
+  EXPECT(!contest_Contest_locate(contest, bytes("Z339Z99A")).is_some);
+  EXPECT(!contest_Contest_locate(contest, (contest_Bytes){NULL, 0}).is_some);
+}
+
+static void test_too_large_a_score_is_refused(void) {
+  contest_ContestOrCompileError compiled = contest_Contest_compile(
+    bytes("band a 1000 1500\nmodes cw\nlimit 1 per band\npoints 9223372036854775807"),
+    bytes("Land: 1: 1: EU: 0: 0: 0: K: K;"), bytes("K1ME"));
+  EXPECT(compiled.kind == contest_ContestOrCompileError_ok);
+
+  contest_Contact log[] = {{.call = bytes("K1A"), .hertz = 1000000}, {.call = bytes("K1B"), .hertz = 1000000}};
+  contest_ContactSlice first = {log, 1}, both = {log, 2};
+  EXPECT(total(&compiled.ok, log, 1) == INT64_MAX);
+  EXPECT(contest_Contest_score(&compiled.ok, both).kind == contest_ScoreOrTooLarge_failed);
+  EXPECT(contest_Contest_rank(&compiled.ok, first, both).kind == contest_RankingOrTooLarge_failed);
+  contest_drop_Contest(&compiled.ok);
+}
+
+// A mode that isn't one of the constants is the caller's bug, and mustn't be scored as some other.
+static void test_a_bad_mode_ends_the_process(const contest_Contest *contest) {
+  fflush(stdout);
+  pid_t child = fork();
+  EXPECT(child >= 0);
+  if (child == 0) {
+    setrlimit(RLIMIT_CORE, &(struct rlimit){0, 0});
+    close(STDERR_FILENO);
+    total(contest, &(contest_Contact){.call = bytes("AB1X"), .hertz = 1000000, .mode = contest_Mode_digital + 1}, 1);
+    _exit(0);
+  }
+
+  int status;
+  EXPECT(waitpid(child, &status, 0) == child);
+  EXPECT(WIFSIGNALED(status) && WTERMSIG(status) == SIGABRT);
+}
+
 typedef struct { const contest_Contest *contest; contest_Contact *log; size_t size; int64_t total; } Job;
 
-static void *score_repeatedly(void *argument) {
+static void *call_repeatedly(void *argument) {
   const Job *job = argument;
-  for (int i = 0; i < 50; i++) EXPECT(total(job->contest, job->log, job->size) == job->total);
+  for (int i = 0; i < 50; i++) {
+    EXPECT(total(job->contest, job->log, job->size) == job->total);
+    contest_Ranking ranking = rank(job->contest, job->log, job->size - 1, job->log + job->size - 1, 1);
+    EXPECT(ranking.score.total + ranking.prospects.data[0].gain.value == job->total);
+    contest_drop_Ranking(&ranking);
+    test_locations(job->contest);
+  }
   return NULL;
 }
 
@@ -145,7 +204,7 @@ static void test_threads_share_a_contest(const contest_Contest *contest) {
   for (int i = 0; i < THREADS; i++) {
     contest_Contact *log = random_contacts(SIZE, 1000);
     jobs[i] = (Job){contest, log, SIZE, total(contest, log, SIZE)};
-    EXPECT(pthread_create(&threads[i], NULL, score_repeatedly, &jobs[i]) == 0);
+    EXPECT(pthread_create(&threads[i], NULL, call_repeatedly, &jobs[i]) == 0);
   }
   for (int i = 0; i < THREADS; i++) {
     EXPECT(pthread_join(threads[i], NULL) == 0);
@@ -163,7 +222,17 @@ static void test_size(const contest_Contest *contest, size_t log_size, size_t an
 
   const contest_Prospect *prospects = ranking.prospects.data;
   EXPECT(ranking.prospects.size == announced_size);
-  for (size_t i = 1; i < announced_size; i++) EXPECT(prospects[i - 1].gain.value >= prospects[i].gain.value);
+  bool *is_ranked = calloc(announced_size, sizeof *is_ranked);
+  EXPECT(is_ranked);
+  for (size_t i = 0; i < announced_size; i++) {
+    EXPECT((size_t)prospects[i].index < announced_size && !is_ranked[prospects[i].index]);
+    is_ranked[prospects[i].index] = true;
+    if (i == 0) continue;
+    EXPECT(prospects[i - 1].gain.value >= prospects[i].gain.value);
+    EXPECT(prospects[i - 1].gain.value > prospects[i].gain.value || prospects[i - 1].index < prospects[i].index);
+  }
+  free(is_ranked);
+
   log[log_size] = announced[prospects[0].index];
   EXPECT(prospects[0].gain.value > 0);
   EXPECT(total(contest, log, log_size + 1) == ranking.score.total + prospects[0].gain.value);
@@ -177,6 +246,9 @@ int main(void) {
   contest_Contest contest = compile_world();
   test_predictions_come_true(&contest);
   test_noise_earns_nothing(&contest);
+  test_locations(&contest);
+  test_too_large_a_score_is_refused();
+  test_a_bad_mode_ends_the_process(&contest);
   test_threads_share_a_contest(&contest);
   test_size(&contest, 20000, 5000);
   test_size(&contest, 1000000, 1000000);
