@@ -230,7 +230,7 @@ fn Contest.judge(self, contact: Contact) -> Entry fails Verdict {
   @rules.entry(call, Facts { band, mode: contact.mode, place }) else fail :not_eligible
 }
 
-// The terms that the claims above use. They rest on the definitions in core/scoring.stet.
+// The terms that the claims above use. They rest on core/scoring.stet and rulebook.stet.
 
 spec fn Contest.is_location_of(self, site: Site, location: Location) -> Bool {
   region = @atlas.regions.get(site.region) else return false

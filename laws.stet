@@ -25,12 +25,6 @@ pub proof fn predictions_come_true(
   prove contest.is_prospect_of(log, contact, prospect)
   prove contest.counted(longer_log).size
     == contest.counted(log).size + Int(prospect.verdict == :counts)
-  if contest.entry_for(contact) is some(entry) {
-    prove contest.entries(longer_log) == contest.entries(log) + [entry]
-    scoring.logging_never_costs(contest.rules.terms(), contest.entries(log), entry)
-  }
-
-  prove contest.total(longer_log) >= contest.total(log)
 }
 
 // Nobody is warned off a call sign that isn't in the log.
@@ -68,8 +62,6 @@ pub proof fn a_refused_contact_changes_nothing(
   last = after.last() else return
   rest = after[..after.size - 1]
   a_refused_contact_changes_nothing(contest, before, refused, rest)
-  prove before + [refused] + after == (before + [refused] + rest) + [last]
-  prove before + after == (before + rest) + [last]
   prove contest.times_worked(before + [refused] + rest, last)
     == contest.times_worked(before + rest, last)
 }

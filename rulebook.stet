@@ -75,6 +75,13 @@ spec fn Contest.facts(self, contact: Contact) -> Facts? {
   Facts { band, mode: contact.mode, place: try @atlas.locate(canonical(contact.call)) }
 }
 
+// The rest shows that the entries which the code tallies keep to the definitions above.
+
+// `is_by_the_book` checks this list against the contacts, and doesn't take it as given.
+spec fn Contest.reached(self, log: [Contact]) -> [Multiplier] {
+  scoring.multipliers(@rules.terms(), @entries(log))
+}
+
 spec fn Contest.is_entry_of(self, contact: Contact, entry: Entry) -> Bool {
   facts = @facts(contact) else return false
   entry.station.call == canonical(contact.call)
@@ -98,12 +105,7 @@ proof fn repeats_are_found(contest: Contest, log: [Contact], contact: Contact) {
 
   last = log.last() else return
   repeats_are_found(contest, log[..log.size - 1], contact)
-  entry_is_as_defined(contest, contact)
   entry_is_as_defined(contest, last)
-}
-
-spec fn Contest.reached(self, log: [Contact]) -> [Multiplier] {
-  scoring.multipliers(@rules.terms(), @entries(log))
 }
 
 proof fn entries_score_by_the_book(contest: Contest, log: [Contact]) {

@@ -107,11 +107,7 @@ fn Atlas.add_region(edit self, heading: [u8], line: Int) -> Place fails Mistake 
     else fail Mistake { line, message: "a region's heading needs eight fields" }
 
   prove fields == heading.parts(':').map(field => field.trim())
-  prove every at in 0..8 { fields[at] == format.field(heading, at) }
   prove name == format.field(heading, 0) and marked_code == format.field(heading, 7)
-  prove cq_zone == format.field(heading, 1)
-    and itu_zone == format.field(heading, 2)
-    and continent == format.field(heading, 3)
 
   code = call_sign.parse(marked_code.strip_prefix("*") else marked_code)
     else fail not_a("a prefix", marked_code, line)
@@ -141,11 +137,8 @@ fn Atlas.add_entries(edit self, list: [u8], region_place: Place, line: Int) fail
       == old @listings + format.listings_of(list.parts(','), is_starred, site_of(region_place))
   }
 
-  entries = list.split(',').list()
-  for at, entry in entries {
+  for entry in list.split(',') {
     invariant @regions == old @regions
-    invariant @listings
-      == old @listings + format.listings_of(entries[..at], is_starred, site_of(region_place))
 
     if not entry.trim().is_empty() { @add_entry(entry.trim(), region_place, line) }
   }
@@ -238,6 +231,8 @@ table closer_of(opener: u8) -> u8? {
   else => none
 }
 
+// The terms that the claims above use, and their proofs.
+
 pub spec fn Atlas.is_read_from(self, lines: [[u8]], ignores_starred: Bool) -> Bool {
   @listings == format.listings_in(lines, ignores_starred)
     and @regions.size == format.headings(lines).size
@@ -281,11 +276,7 @@ proof fn table_has_the_winner(atlas: Atlas, call: [u8], found: Place?) {
   claim is_located(atlas.listings, call, found)
 
   place = found else return
-  if atlas.prefixes.by_full_call.has(call) {
-    prove wins(atlas.listings, call, atlas.listing(call, true, place))
-    prove atlas.listings.has(atlas.listing(call, true, place))
-    return
-  }
+  if atlas.prefixes.by_full_call.has(call) { return }
 
   prove every size in 1..=call.size {
     if atlas.prefixes.by_prefix.get(call[..size]) == found
@@ -296,7 +287,6 @@ proof fn table_has_the_winner(atlas: Atlas, call: [u8], found: Place?) {
     }
   } by {
     prove wins(atlas.listings, call, atlas.listing(call[..size], false, place))
-    prove atlas.listings.has(atlas.listing(call[..size], false, place))
   }
 }
 

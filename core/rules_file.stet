@@ -21,8 +21,6 @@ pub fn read(text: [u8], atlas: Atlas, home: Place) -> Rules fails Mistake {
   // The bands and modes come first, so that a condition can name one from anywhere in the file.
   var bands = List<Band>(), modes = List<Mode>()
   for line in lines {
-    invariant are_apart(bands)
-
     if line.keyword == "band" { bands.push(line.band(bands)) }
     if line.keyword == "modes" { modes.extend(line.modes()) }
   }
