@@ -38,6 +38,11 @@ test "an entry may be repeated, and may be both a prefix and a full call" {
   expect describe(file, "I1AB") == "Italy EU 15 28"
 }
 
+test "a starred region may take a prefix from one country and the same full call from another" {
+  file = "{sicily} I1A,=I1A;\n{italy} I1A;\n{malta} =I1A;"
+  expect describe(file, each("I1A", "I1AB")) == "Sicily EU 15 28"
+}
+
 fn complaint(file: Str) -> Text {
   _ = read(file) catch e { return "{e.line}: {e.message}" }
   "accepted"

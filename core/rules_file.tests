@@ -28,6 +28,7 @@ fn test_of(condition: Str) -> Test {
 test test_of {
   "band 20m 40m"    => :on_band([1, 0])
   "mode phone"      => :in_mode([:phone])
+  "mode phone cw"   => :in_mode([:phone, :cw])
   "region K GM/s"   => :in_area(:region, [1, 5])
   "continent AF SA" => :in_area(:continent, [0, 6])
   "cq-zone 1 40"    => :in_area(:cq_zone, [1, 40])
@@ -52,6 +53,24 @@ test "a multiplier has an area, a scope and conditions" {
   ]
 }
 
+test "every condition of a line is kept" {
+  rules =
+    compile(with_basics("points 2 if band 20m and not mode cw and cq-zone 3 and not same region"))
+  expect rules.points[0].conditions == [
+    Condition { test: :on_band([1]) },
+    Condition { test: :in_mode([:cw]), is_negated: true },
+    Condition { test: :in_area(:cq_zone, [3]) },
+    Condition { test: :in_area(:region, [7]), is_negated: true },
+  ]
+}
+
+test "starred regions are ignored wherever the file says so, unless that's in a comment" {
+  expect ignores_starred_regions(
+    with_basics(each("", "\nmodes cw\n") + "Ignore Starred Regions # WAE")
+  )
+  expect not ignores_starred_regions(with_basics(each("", "# ignore starred regions")))
+}
+
 fn complaint(text: Str) -> Text {
   _ = compile(text) catch e { return "{e.line}: {e.message}" }
   "accepted"
@@ -71,6 +90,7 @@ const no_condition = "1: expected a condition, such as 'same region' or 'band 80
 test line_complaint {
   "bonus 5"                           => "1: 'bonus' isn't a kind of rule"
   "band 80m 3500"                     => "1: expected: band NAME LOW-KHZ HIGH-KHZ"
+  "band 80m 0 4000"                   => "1: '0' isn't a frequency in kHz"
   "band 80m -1 4000"                  => "1: '-1' isn't a frequency in kHz"
   "band 80m 3500 4000.0001"           => "1: '4000.0001' isn't a frequency in kHz"
   "band 80m 4000 3500"                => "1: this band ends before it begins"
@@ -100,4 +120,14 @@ test line_complaint {
   "points 2 if continent XX"          => "1: 'xx' isn't a continent"
   "points 2 if cq-zone 41"            => "1: '41' isn't a CQ zone"
   "points 2 if itu-zone 0"            => "1: '0' isn't an ITU zone"
+}
+
+test "two bands are accepted just when no hertz is in both" {
+  a = each(1..=4)
+  b = each(a..=4)
+  c = each(1..=4)
+  d = each(c..=4)
+  is_shared = [1, 2, 3, 4].any(hertz => a <= hertz <= b and c <= hertz <= d)
+  expect line_complaint("band x 0.00{a} 0.00{b}\nband y 0.00{c} 0.00{d}")
+    == if is_shared { "2: this band overlaps 'x'" } else { "accepted" }
 }
