@@ -23,6 +23,6 @@
 - Two multiplier lines with the same area and scope offer the same multipliers. With different scopes, each counts.
 - Each announcement is valued against the log alone, so a station that's announced twice is ranked twice.
 - A points line after one with no condition is refused, since it could never apply.
-- A prefix or a full call that's listed in two places is refused, unless just one is in a starred region, which then wins. A third place is always refused.
-- Under `ignore starred regions`, a condition may still name a starred region, but no station is in it.
+- A prefix or a full call that's listed in two places is refused, unless just one is in a starred region, which then wins. Two countries can't share it even then.
+- Under `ignore starred regions`, a condition may still name a starred region, but no station is in it. Its entries aren't read, so a mistake among them isn't reported.
 - The sample caller stops at a log line that it can't read. It reports and skips such an announcement.

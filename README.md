@@ -72,15 +72,30 @@ The prefix file is in the cty.dat format that contest loggers share, with its `=
 
 ## What's proved
 
+Of scoring and ranking, for any compiled rules and any contacts that you pass:
 - A station's predicted value, points and multipliers are exactly the change in what `score` returns when that station is added to the log.
-- A forbidden repeat adds no points and no multiplier.
-- A log has just the multipliers that its counted contacts offer, each once within its scope.
+- Each announcement's verdict is the first reason why it earns nothing, or `counts` if there's none.
+- One call sign in one scope is one station, whatever its case and the space around it. Its earliest contacts count, up to the limit, and a call sign that isn't in the log is never called a repeat.
+- A forbidden repeat adds no points and no multiplier. Nor does a contact that's refused for another reason, and that one doesn't use up the limit.
+- Each contact that counts earns the points of the first rule whose conditions hold for its band, its mode and the place that `locate` gives.
+- A log has just the multipliers that its counted contacts offer, each once within its scope. The total is the points times the multipliers, or the points if the contest has no multiplier rule.
 - Logging a contact never lowers the score.
 - The ranking has every announcement once, by falling value, with ties in the order given.
-- In the compiled prefix table, a listed full call sign overrides any prefix, and otherwise the longest prefix wins.
 - Scoring and ranking fail only if the points or the total wouldn't fit in 64 bits, for the log or with one of the stations added.
-- No file, call sign or frequency makes the library panic. Running out of memory still ends the process, and so does a mode that isn't one of the three constants, which is checked on every call.
+
+Of a contest that `compile` accepts:
+- It has every region and entry of the prefix file, with their zones and continents, and no others. Under `ignore starred regions`, it leaves out just those regions' entries.
+- `locate` finds a place for every call sign that an entry matches, and for nothing else. A listed full call sign overrides any prefix, and otherwise the longest prefix wins. If a starred region and a country have the same entry, the starred region wins.
+- No other entry is in two places, and no frequency is in two bands.
+
+No file, call sign or frequency makes the library panic. Running out of memory still ends the process, and so does a mode that isn't one of the three constants, which is checked on every call.
+
+The claims are on the four functions in contest.stet, and in laws.stet. They rest on the definitions in rulebook.stet, core/scoring.stet, core/listing.stet and core/cty_format.stet.
 
 ## What's only tested
 
-Reading the two files is only tested, on handwritten and generated samples, and not on a published cty.dat. So is what one contact offers: reading its call sign, finding its band, using the place that was found, testing the conditions and naming the verdict. Whole scores and rankings are also compared with a slow model, under generated rules. The C caller is tested too, and so is the built library, at full size, on noise and from several threads.
+- **Reading the rules file.** The proofs start from the compiled rules. That those say what your file says is only tested, including the `ignore` line, the areas that a condition names, and that `same` means your own call sign's place.
+- **Which files are accepted.** That a good file compiles is only tested, and so is what an error says. The prefix files were handwritten or generated, and none was a published cty.dat.
+- **The C side.** The caller is tested, and so is the built library, at full size, on noise and from several threads.
+
+Locations, scores, verdicts and rankings are also compared with a slow model in tests/, under generated rules and generated prefix files, with starred regions and every kind of override.
