@@ -91,6 +91,35 @@ test "a contest can count a starred region as part of its country" {
   expect contest.locate("GM0XYZ")?.region == "Scotland"
 }
 
+test "a starred region that counts as part of its country stays where it is" {
+  rules = """
+    band 20m 14000 14350
+    modes cw
+    limit 1 per band
+    points 1 if same continent
+    points 3
+    multiplier region per band
+    multiplier cq-zone per band
+    ignore starred regions
+    """
+
+  file = concat([prefix_file, "African Italy: 33: 37: AF: 35.67: -12.67: -1.0: *IG9: IG9,IH9;"])
+  in_germany = Contest.compile(rules, file, "DL1ME")
+  expect in_germany.locate("IG9A") == Location {
+    region: "Italy",
+    main_prefix: "I".bytes,
+    continent: :africa,
+    cq_zone: 33,
+    itu_zone: 37,
+  }
+
+  // 1 point and 3 points, with Italy once and zones 15 and 33.
+  expect in_germany.score([on_20m("I2AA"), on_20m("IG9A")]).total == 4 * 3
+
+  // Germany is on another continent for an operator who's there, too.
+  expect Contest.compile(rules, file, "IG9ME").score([on_20m("DL1AA")]).points == 3
+}
+
 fn ranked(contest: Contest, log: [Contact], announced: [Contact]) -> List<(Int, Int)> {
   contest.rank(log, announced).prospects.map(prospect => (prospect.index, prospect.gain.value))
 }
