@@ -175,6 +175,18 @@ test "call signs are located as the model says" (world: World, ignores_starred: 
   expect_agreement(world.without_clashes(), ignores_starred)
 }
 
+// This compares two runs of the library, and so doesn't depend on the model's reading of the rule.
+test "how regions are counted never changes a station's continent or zones" (drawn: World) {
+  world = drawn.without_clashes()
+  with_starred = compile(world, false)
+  without_starred = compile(world, true)
+  for call in Call.all {
+    found = without_starred.locate(call.text) else continue
+    expect with_starred.locate(call.text).map(it => (it.continent, it.cq_zone, it.itu_zone))
+      == (found.continent, found.cq_zone, found.itu_zone)
+  }
+}
+
 // A test that calls this runs once for each way of listing the call.
 fn region_that_lists(call: Call) -> Region {
   listings: Listings = [Listing { call, is_full_call: each(false, true) }]
