@@ -10,8 +10,9 @@
 2. A forbidden repeat earns me nothing: no points and no multiplier.
 3. Each multiplier counts once within its scope.
 4. A listed full call sign overrides any prefix, and otherwise the longest prefix wins.
-5. Every announced station is in the ranking once, and none is below one that's worth less.
-6. No garbled announcement or mistyped file crashes my logging program.
+5. How regions are counted never changes a station's continent or zones.
+6. Every announced station is in the ranking once, and none is below one that's worth less.
+7. No garbled announcement or mistyped file crashes my logging program.
 
 ## Other rules
 - A call sign is letters, digits and slashes. Case and surrounding space don't matter.
@@ -24,5 +25,6 @@
 - Each announcement is valued against the log alone, so a station that's announced twice is ranked twice.
 - A points line after one with no condition is refused, since it could never apply.
 - A prefix or a full call that's listed in two places is refused, unless just one is in a starred region, which then wins. Two countries can't share it even then.
-- Under `ignore starred regions`, a condition may still name a starred region, but no station is in it. Its entries aren't read, so a mistake among them isn't reported.
+- Under `ignore starred regions`, a condition may still name a starred region, but no station is in it.
+- The prefix file doesn't say which country a starred region is part of. So under `ignore starred regions`, its stations count for whichever country's entry wins, and are unknown if none matches.
 - The sample caller stops at a log line that it can't read. It reports and skips such an announcement.

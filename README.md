@@ -58,7 +58,7 @@ multiplier cq-zone per contest
 | `limit COUNT per SCOPE` | How often one station may be worked. There's exactly one such line |
 | `points NUMBER [if CONDITIONS]` | The first line that matches gives the points. If none does, the contact isn't eligible |
 | `multiplier AREA per SCOPE [if CONDITIONS]` | Optional. Each new area in the scope is a multiplier |
-| `ignore starred regions` | Optional. Sicily, and the others that the prefix file stars, count as parts of their countries |
+| `ignore starred regions` | Optional. Sicily, and the others that the prefix file stars, count as parts of their countries. They keep their own continents and zones |
 
 - A SCOPE is `contest`, `band`, `mode` or `band and mode`. An AREA is `region`, `continent`, `cq-zone` or `itu-zone`.
 - A condition is `same AREA`, which compares the station with your own call sign, or else `band`, `mode` or an AREA, followed by the values that match. A region goes by its main prefix. Put `not` before a condition, and `and` between them.
@@ -84,8 +84,9 @@ Of scoring and ranking, for any compiled rules and any contacts that you pass:
 - Scoring and ranking fail only if the points or the total wouldn't fit in 64 bits, for the log or with one of the stations added.
 
 Of a contest that `compile` accepts:
-- It has every region and entry of the prefix file, with their zones and continents, and no others. Under `ignore starred regions`, it leaves out just those regions' entries.
+- It has every region and entry of the prefix file, with their zones and continents, and no others.
 - `locate` finds a place for every call sign that an entry matches, and for nothing else. A listed full call sign overrides any prefix, and otherwise the longest prefix wins. If a starred region and a country have the same entry, the starred region wins.
+- Under `ignore starred regions`, the region is chosen in the same way from the other regions' entries alone, and a call sign that none of those matches has no place. Its continent and zones are the same as without that line.
 - No other entry is in two places, and no frequency is in two bands.
 
 No file, call sign or frequency makes the library panic. Running out of memory still ends the process, and so does a mode that isn't one of the three constants, which is checked on every call.

@@ -65,9 +65,10 @@ pub data Location {
 export fn Contest.compile(rules_text: [u8], prefixes_text: [u8], own_call: [u8]) -> Contest
     fails CompileError {
   // The contest has every region and entry of the prefix file, and no others.
+  claim if succeeds { result.atlas.is_read_from(prefixes_text.line_list()) }
+
   claim if succeeds {
-    ignores_starred = rules_file.ignores_starred_regions(rules_text)
-    result.atlas.is_read_from(prefixes_text.line_list(), ignores_starred)
+    result.atlas.ignores_starred == rules_file.ignores_starred_regions(rules_text)
   }
 
   claim if succeeds { result.own_call == canonical(own_call) }
@@ -94,13 +95,24 @@ export fn Contest.compile(rules_text: [u8], prefixes_text: [u8], own_call: [u8])
 // belongs to the contest.
 export fn Contest.locate(self, call: [u8]) -> Location? {
   spec listings = @atlas.listings
+  spec ignores_starred = @atlas.ignores_starred
   claim (result is not none)
-    == (is_call_sign(call) and listings.any(listing => listing.matches(canonical(call))))
+    == (is_call_sign(call)
+      and listings.any(listing => listing.matches(canonical(call), ignores_starred)))
 
   // A listed full call sign overrides any prefix, and otherwise the longest prefix wins.
   claim if result is some(location) {
     any listing in listings {
-      wins(listings, canonical(call), listing) and @is_location_of(listing.site, location)
+      wins(listings, canonical(call), ignores_starred, listing)
+        and @is_region_of(listing.site, location)
+    }
+  }
+
+  // How regions are counted never changes a station's continent or zones.
+  claim if result is some(location) {
+    any listing in listings {
+      wins(listings, canonical(call), false, listing)
+        and listing.site.lies_at(location.continent, location.cq_zone, location.itu_zone)
     }
   }
 
@@ -232,13 +244,9 @@ fn Contest.judge(self, contact: Contact) -> Entry fails Verdict {
 
 // The terms that the claims above use. They rest on core/scoring.stet and rulebook.stet.
 
-spec fn Contest.is_location_of(self, site: Site, location: Location) -> Bool {
+spec fn Contest.is_region_of(self, site: Site, location: Location) -> Bool {
   region = @atlas.regions.get(site.region) else return false
-  location.region == region.name
-    and location.main_prefix == region.code
-    and location.continent.code.bytes == site.continent
-    and location.cq_zone == site.cq_zone
-    and location.itu_zone == site.itu_zone
+  location.region == region.name and location.main_prefix == region.code
 }
 
 spec fn is_ranked(prospects: [Prospect]) -> Bool {

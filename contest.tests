@@ -120,6 +120,12 @@ test "a starred region that counts as part of its country stays where it is" {
   expect Contest.compile(rules, file, "IG9ME").score([on_20m("DL1AA")]).points == 3
 }
 
+test "a mistake in a starred region is reported even if starred regions are ignored" {
+  rules = concat([worldwide_rules, "ignore starred regions"])
+  file = concat(["African Italy: 33: 37: AF: 0: 0: 0: *IG9: IG9(41);\n", prefix_file])
+  expect Contest.compile(rules, file, "W1AW") fails CompileError { source: :prefixes, line: 1, .. }
+}
+
 fn ranked(contest: Contest, log: [Contact], announced: [Contact]) -> List<(Int, Int)> {
   contest.rank(log, announced).prospects.map(prospect => (prospect.index, prospect.gain.value))
 }

@@ -12,30 +12,33 @@ import ./prefixes { Prefixes }
 // of a country that only some contests count by itself, such as Sicily.
 pub data Region { name: Text, code: CallSign, is_starred: Bool }
 
-// What an entry of the file names, which is a full call sign or a prefix.
-pub data Pattern { call: CallSign, is_full_call: Bool }
-
 pub type Atlas {
-  pub readonly regions: List<Region>,
-  pub readonly prefixes: Prefixes,
-  // The countries' entries that lost to a starred region's. They still mustn't disagree.
-  outranked: Map<Pattern, Place> = Map(),
+  pub readonly regions: List<Region> = [],
+  // Whether a starred region's stations count as its country's.
+  pub readonly ignores_starred: Bool,
+  // Where stations are. An entry that a starred region shares with a country is the region's here.
+  places: Prefixes = Prefixes(),
+  // The entries of the regions that aren't starred.
+  countries: Prefixes = Prefixes(),
   // Every entry that has been added.
   pub readonly listings: ProofOnly<List<Listing>> = proof_only([]),
 }
-  claim every _, place in @prefixes.by_full_call { place.region < @regions.size }
-  claim every _, place in @prefixes.by_prefix { place.region < @regions.size }
-  // Every entry reaches the table, and nothing else does.
-  claim every entry in @listings { @keeps(entry) }
-  claim every call, place in @prefixes.by_full_call { @listings.has(@listing(call, true, place)) }
-  claim every call, place in @prefixes.by_prefix { @listings.has(@listing(call, false, place)) }
+  // Every entry reaches the tables that it belongs in, and nothing else does.
+  claim every entry in @listings { @keeps(@places, entry) }
+  claim every entry in @listings { entry.is_starred or @keeps(@countries, entry) }
+  claim @has_only_listings(@places, ignores_starred: false)
+  claim @has_only_listings(@countries, ignores_starred: true)
 
-// Returns where a call sign is, or none if no entry matches it.
+// Returns where a call sign is, or none if no entry gives it a region. Ignoring starred regions
+// changes only the region, since African Italy is in Africa however it's counted.
 pub fn Atlas.locate(self, call: [u8]) -> Place? {
-  claim is_located(@listings, call, result)
+  claim is_located(@listings, call, @ignores_starred, result)
 
-  proof table_has_the_winner(self, call, @prefixes.locate(call))
-  @prefixes.locate(call)
+  proof table_has_the_winner(self, @places, false, call, @places.locate(call))
+  proof table_has_the_winner(self, @countries, true, call, @countries.locate(call))
+  place = try @places.locate(call)
+  if not @ignores_starred { return place }
+  Place { ..place, region: (try @countries.locate(call)).region }
 }
 
 // Returns the position of the region that has this main prefix.
@@ -43,17 +46,17 @@ pub fn Atlas.find_region(self, code: [u8]) -> Size? {
   @regions.find_where(region => code.equals_no_case_ascii(region.code))
 }
 
-// If starred regions are ignored, their calls fall to the countries that they're part of.
 pub fn read(text: [u8], ignores_starred: Bool = false) -> Atlas fails Mistake {
   // The atlas has every region and entry of the file, and no others.
-  claim if succeeds { result.is_read_from(text.line_list(), ignores_starred) }
+  claim if succeeds { result.is_read_from(text.line_list()) }
+  claim if succeeds { result.ignores_starred == ignores_starred }
 
   spec lines = text.line_list()
-  var atlas = Atlas { regions: [], prefixes: Prefixes() }
+  var atlas = Atlas { ignores_starred }
   var open: Heading? = none
   for index, raw_line in text.lines() {
     invariant if open is some(heading) { heading.place.region < atlas.regions.size }
-    invariant atlas.is_read_from(lines[..index], ignores_starred)
+    invariant atlas.is_read_from(lines[..index])
     invariant if open is some(heading) {
       format.headings(lines[..index]).last() is some(fields)
         and site_of(heading.place) == format.heading_site(fields, atlas.regions.size - 1)
@@ -70,11 +73,7 @@ pub fn read(text: [u8], ignores_starred: Bool = false) -> Atlas fails Mistake {
     }
 
     heading = open else fail Mistake { line, message: "expected a region's heading" }
-    is_ignored = ignores_starred and atlas.regions[heading.place.region].is_starred
-    if not is_ignored {
-      atlas.add_entries(rest.strip_suffix(";") else rest, heading.place, line)
-    }
-
+    atlas.add_entries(rest.strip_suffix(";") else rest, heading.place, line)
     if rest.ends_with(";") { open = none }
   }
 
@@ -150,10 +149,11 @@ const override_openers = ascii_set(`([{<~`)
 fn Atlas.add_entry(edit self, entry: [u8], region_place: Place, line: Int) fails Mistake {
   proved require region_place.region < @regions.size
 
-  spec is_starred = (old @regions)[region_place.region].is_starred
+  spec region = (old @regions)[region_place.region]
   claim @regions == old @regions
   claim if succeeds {
-    @listings == old @listings + [format.listing_of(entry, is_starred, site_of(region_place))]
+    @listings
+      == old @listings + [format.listing_of(entry, region.is_starred, site_of(region_place))]
   }
 
   overrides_at = entry.find_in_or_end(override_openers)
@@ -166,33 +166,24 @@ fn Atlas.add_entry(edit self, entry: [u8], region_place: Place, line: Int) fails
 
   is_full_call = name.starts_with("=")
   spec added = @listing(call, is_full_call, place)
-  listed = if is_full_call {
-    @prefixes.by_full_call.get(call)
-  } else {
-    @prefixes.by_prefix.get(call)
-  }
 
-  if listed is some(earlier) and earlier != place {
-    // The file lists some of a starred region's calls under its country too, and the part wins.
-    was_starred = @regions[earlier.region].is_starred
-    in_country = if was_starred { place } else { earlier }
-    if was_starred == @regions[place.region].is_starred
-        or @outranked.get_or_insert(Pattern { call, is_full_call }, in_country) != in_country {
-      fail Mistake { line, message: "{quoted(name)} is already listed in another place" }
-    }
-
-    if was_starred {
-      @listings = proof_only(@listings + [added])
-      return
-    }
+  // The file lists some of a starred region's calls under its country too, and the part wins.
+  is_starred = @regions[place.region].is_starred
+  in_starred = @starred_place(call, is_full_call)
+  rival = if is_starred { in_starred } else { @countries.get(call, is_full_call) }
+  if rival is some(earlier) and earlier != place {
+    fail Mistake { line, message: "{quoted(name)} is already listed in another place" }
   }
 
   @listings = proof_only(@listings + [added])
-  if is_full_call {
-    @prefixes.put_full_call(call, place)
-  } else {
-    @prefixes.put_prefix(call, place)
-  }
+  if not is_starred { @countries.put(call, is_full_call, place) }
+  if in_starred is none { @places.put(call, is_full_call, place) }
+}
+
+// Returns the place that a starred region lists for just this full call sign or prefix.
+fn Atlas.starred_place(self, call: [u8], is_full_call: Bool) -> Place? {
+  place = try @places.get(call, is_full_call)
+  if @regions[place.region].is_starred { place } else { none }
 }
 
 // Applies any of (CQ zone), [ITU zone] and {continent}. No score depends on a <position> or a
@@ -233,8 +224,8 @@ table closer_of(opener: u8) -> u8? {
 
 // The terms that the claims above use, and their proofs.
 
-pub spec fn Atlas.is_read_from(self, lines: [[u8]], ignores_starred: Bool) -> Bool {
-  @listings == format.listings_in(lines, ignores_starred)
+pub spec fn Atlas.is_read_from(self, lines: [[u8]]) -> Bool {
+  @listings == format.listings_in(lines)
     and @regions.size == format.headings(lines).size
     and every at in 0..@regions.size { @regions[at].is_read_from(format.headings(lines)[at]) }
 }
@@ -251,42 +242,72 @@ spec fn Atlas.listing(self, call: [u8], is_full_call: Bool, place: Place) -> Lis
 }
 
 // Whether an entry is in the table, or else has lost its place there to a starred region's.
-spec fn Atlas.keeps(self, entry: Listing) -> Bool {
-  table = if entry.is_full_call { @prefixes.by_full_call } else { @prefixes.by_prefix }
-  place = table.get(entry.call) else return false
+spec fn Atlas.keeps(self, table: Prefixes, entry: Listing) -> Bool {
+  by_call = if entry.is_full_call { table.by_full_call } else { table.by_prefix }
+  place = by_call.get(entry.call) else return false
   kept = @listing(entry.call, entry.is_full_call, place)
-  entry.call.size > 0 and (kept == entry or kept.is_starred and @has_outranked(entry))
+  entry.call.size > 0 and (kept == entry or kept.is_starred and not entry.is_starred)
 }
 
-spec fn Atlas.has_outranked(self, entry: Listing) -> Bool {
-  not entry.is_starred and any pattern, place in @outranked {
-    pattern.call == entry.call
-      and pattern.is_full_call == entry.is_full_call
-      and site_of(place) == entry.site
+spec fn Atlas.has_only_listings(self, table: Prefixes, ignores_starred: Bool) -> Bool {
+  (every call, place in table.by_full_call { @lists(call, true, place, ignores_starred) })
+    and every call, place in table.by_prefix { @lists(call, false, place, ignores_starred) }
+}
+
+spec fn Atlas.lists(
+  self,
+  call: [u8],
+  is_full_call: Bool,
+  place: Place,
+  ignores_starred: Bool,
+) -> Bool {
+  entry = @listing(call, is_full_call, place)
+  place.region < @regions.size and @listings.has(entry) and not entry.is_ignored(ignores_starred)
+}
+
+proof fn table_has_the_winner(
+  atlas: Atlas,
+  table: Prefixes,
+  ignores_starred: Bool,
+  call: [u8],
+  found: Place?,
+) {
+  require every entry in atlas.listings {
+    entry.is_ignored(ignores_starred) or atlas.keeps(table, entry)
   }
-}
 
-proof fn table_has_the_winner(atlas: Atlas, call: [u8], found: Place?) {
-  require if atlas.prefixes.by_full_call.has(call) {
-    found == atlas.prefixes.by_full_call.get(call)
+  require atlas.has_only_listings(table, ignores_starred)
+  require if table.by_full_call.has(call) {
+    found == table.by_full_call.get(call)
   } else {
-    atlas.prefixes.is_longest_match(call, found)
+    table.is_longest_match(call, found)
   }
 
-  claim is_located(atlas.listings, call, found)
+  claim is_winners_place(atlas.listings, call, ignores_starred, found)
 
   place = found else return
-  if atlas.prefixes.by_full_call.has(call) { return }
+  if table.by_full_call.has(call) { return }
 
   prove every size in 1..=call.size {
-    if atlas.prefixes.by_prefix.get(call[..size]) == found
-        and every longer in size + 1..=call.size {
-          not atlas.prefixes.by_prefix.has(call[..longer])
-        } {
-      is_located(atlas.listings, call, found)
+    if table.by_prefix.get(call[..size]) == found
+        and every longer in size + 1..=call.size { not table.by_prefix.has(call[..longer]) } {
+      is_winners_place(atlas.listings, call, ignores_starred, found)
     }
   } by {
-    prove wins(atlas.listings, call, atlas.listing(call[..size], false, place))
+    prove wins(atlas.listings, call, ignores_starred, atlas.listing(call[..size], false, place))
+  }
+}
+
+// Whether `found` is the place of the listing that wins, or is none if none does.
+spec fn is_winners_place(
+  listings: [Listing],
+  call: [u8],
+  ignores_starred: Bool,
+  found: Place?,
+) -> Bool {
+  place = found else return every listing in listings { not listing.matches(call, ignores_starred) }
+  any winner in listings {
+    winner.site == site_of(place) and wins(listings, call, ignores_starred, winner)
   }
 }
 

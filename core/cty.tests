@@ -2,7 +2,7 @@ const sample: [u8] = embed "../samples/prefixes.dat"
 
 fn describe(file: [u8], call: Str) -> Text {
   atlas = read(file)
-  place = atlas.prefixes.locate(call) else return "nowhere"
+  place = atlas.locate(call) else return "nowhere"
   "{atlas.regions[place.region].name} {place.continent.code} {place.cq_zone} {place.itu_zone}"
 }
 

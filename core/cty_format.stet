@@ -11,12 +11,10 @@ pub spec fn headings(lines: [[u8]]) -> [[u8]] {
 }
 
 // Every entry of the file, in order. Each belongs to the latest heading.
-pub spec fn listings_in(lines: [[u8]], ignores_starred: Bool) -> [Listing] {
+pub spec fn listings_in(lines: [[u8]]) -> [Listing] {
   line = lines.last() else return []
-  earlier = listings_in(lines[..lines.size - 1], ignores_starred)
+  earlier = listings_in(lines[..lines.size - 1])
   heading = headings(lines).last() else return earlier
-  if ignores_starred and is_starred(heading) { return earlier }
-
   site = heading_site(heading, headings(lines).size - 1)
   earlier + listings_of(list_on(line).parts(','), is_starred(heading), site)
 }

@@ -13,13 +13,18 @@ pub type Prefixes {
 
 pub fn Prefixes.new() -> Prefixes { Prefixes {} }
 
-pub fn Prefixes.put_full_call(edit self, take call: CallSign, place: Place) {
-  @by_full_call.put(call, place)
+// Returns the place that's listed for just this full call sign or prefix.
+pub fn Prefixes.get(self, call: [u8], is_full_call: Bool) -> Place? {
+  if is_full_call { @by_full_call.get(call) } else { @by_prefix.get(call) }
 }
 
-pub fn Prefixes.put_prefix(edit self, take prefix: CallSign, place: Place) {
-  @longest_prefix = max(@longest_prefix, prefix.size)
-  @by_prefix.put(prefix, place)
+pub fn Prefixes.put(edit self, take call: CallSign, is_full_call: Bool, place: Place) {
+  if is_full_call {
+    @by_full_call.put(call, place)
+  } else {
+    @longest_prefix = max(@longest_prefix, call.size)
+    @by_prefix.put(call, place)
+  }
 }
 
 // Returns where a call sign is, or none if nothing in the table matches it.

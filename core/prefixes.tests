@@ -4,11 +4,11 @@ fn in_region(region: Size) -> Place {
 
 fn region_of(call: Str) -> Size? {
   var prefixes = Prefixes()
-  prefixes.put_prefix("KH6".bytes, in_region(1))
-  prefixes.put_prefix("K".bytes, in_region(0))
-  prefixes.put_prefix("KH6XYZ".bytes, in_region(2))
-  prefixes.put_full_call("KH6XYZ".bytes, in_region(3))
-  prefixes.put_full_call("W1AW".bytes, in_region(4))
+  prefixes.put("KH6".bytes, is_full_call: false, place: in_region(1))
+  prefixes.put("K".bytes, is_full_call: false, place: in_region(0))
+  prefixes.put("KH6XYZ".bytes, is_full_call: false, place: in_region(2))
+  prefixes.put("KH6XYZ".bytes, is_full_call: true, place: in_region(3))
+  prefixes.put("W1AW".bytes, is_full_call: true, place: in_region(4))
   prefixes.locate(call)?.region
 }
 

@@ -102,10 +102,9 @@ fn Region.row(self, at: Int, listing: Listing) -> Row {
   Row { call: listing.call, is_full_call: listing.is_full_call, is_starred: @is_starred, place }
 }
 
-fn World.rows(self, ignores_starred: Bool) -> List<Row> {
+fn World.rows(self) -> List<Row> {
   var rows = List<Row>()
   for at, region in @regions {
-    if ignores_starred and region.is_starred { continue }
     for listing in region.listings { rows.push(region.row(at, listing)) }
   }
 
@@ -117,8 +116,8 @@ fn Row.clashes_with(self, other: Row) -> Bool {
     and @place != other.place
 }
 
-fn World.has_clash(self, ignores_starred: Bool) -> Bool {
-  rows = @rows(ignores_starred)
+fn World.has_clash(self) -> Bool {
+  rows = @rows()
   rows.any(a => rows.any(b => a.clashes_with(b)))
 }
 
@@ -141,11 +140,16 @@ pub fn World.without_clashes(self) -> World {
 }
 
 pub fn World.locate(self, call: Call, ignores_starred: Bool) -> Place? {
-  matches = @rows(ignores_starred).filter(row => {
+  matches = @rows().filter(row => {
     if row.is_full_call { row.call == call } else { call.text.starts_with(row.call.text) }
   })
 
-  matches.max_by(row => (row.is_full_call, row.call.text.size, row.is_starred))?.place
+  counted = matches.filter(row => not (ignores_starred and row.is_starred))
+  Place { ..try best_place(matches), region: (try best_place(counted)).region }
+}
+
+fn best_place(rows: [Row]) -> Place? {
+  rows.max_by(row => (row.is_full_call, row.call.text.size, row.is_starred))?.place
 }
 
 // The operator is in a region of its own, which comes last and which no Call is in.
@@ -200,7 +204,7 @@ fn region_that_lists(call: Call) -> Region {
 }
 
 fn expect_refusal_if_clash(world: World, ignores_starred: Bool) {
-  if world.has_clash(ignores_starred) {
+  if world.has_clash() {
     expect compile(world, ignores_starred) fails CompileError { source: :prefixes, .. }
   } else {
     expect_agreement(world, ignores_starred)
