@@ -45,6 +45,13 @@ expect 1 $rules $prefixes W1AW "$work/noisy" /dev/null <<END
 noisy:3: expected: KHZ MODE CALL
 END
 
+printf '\357\273\27714025 cw DL1AA\r\n' >"$work/marked"
+expect 0 $rules $prefixes W1AW "$work/marked" "$work/marked" <<END
+Score 6: 3 points and 2 multipliers, from 1 of 1 contacts
+ Value Points Mults       kHz  Call        Region
+     0      0     0   14025.0  DL1AA       Germany (repeat)
+END
+
 printf '\nmodes ssb\n' >"$work/bad.rules"
 expect 1 "$work/bad.rules" $prefixes W1AW /dev/null /dev/null <<END
 bad.rules:2: 'ssb' isn't cw, phone or digital
