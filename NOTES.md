@@ -27,4 +27,5 @@
 - A prefix or a full call that's listed in two places is refused, unless just one is in a starred region, which then wins. Two countries can't share it even then.
 - Under `ignore starred regions`, a condition may still name a starred region, but no station is in it.
 - The prefix file doesn't say which country a starred region is part of. So under `ignore starred regions`, its stations count for whichever country's entry wins, and are unknown if none matches.
+- Files are UTF-8, with lines that end in LF or CR LF. A byte order mark at the start is skipped.
 - The sample caller stops at a log line that it can't read. It reports and skips such an announcement.

@@ -7,6 +7,7 @@ part laws, rulebook
 
 import ./core/call_sign { CallSign, canonical, is_call_sign }
 import ./core/cty { Atlas }
+import ./core/cty_format
 import ./core/entry { Entry, Mode, Multiplier, has_no_duplicates }
 import ./core/listing { Site, is_located, wins }
 import ./core/place { Continent, Place }
@@ -65,7 +66,9 @@ pub data Location {
 export fn Contest.compile(rules_text: [u8], prefixes_text: [u8], own_call: [u8]) -> Contest
     fails CompileError {
   // The contest has every region and entry of the prefix file, and no others.
-  claim if succeeds { result.atlas.is_read_from(prefixes_text.line_list()) }
+  claim if succeeds {
+    result.atlas.is_read_from(cty_format.lines_of(prefixes_text))
+  }
 
   claim if succeeds {
     result.atlas.ignores_starred == rules_file.ignores_starred_regions(rules_text)

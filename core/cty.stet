@@ -7,6 +7,7 @@ import ./listing { Listing, is_located, site_of, wins }
 import ./mistake { Mistake, not_a, quoted }
 import ./place { Place, parse_continent, parse_cq_zone, parse_itu_zone }
 import ./prefixes { Prefixes }
+import ./text_file
 
 // `code` is the region's main prefix, by which the rules name it. A star before that marks a part
 // of a country that only some contests count by itself, such as Sicily.
@@ -48,13 +49,13 @@ pub fn Atlas.find_region(self, code: [u8]) -> Size? {
 
 pub fn read(text: [u8], ignores_starred: Bool = false) -> Atlas fails Mistake {
   // The atlas has every region and entry of the file, and no others.
-  claim if succeeds { result.is_read_from(text.line_list()) }
+  claim if succeeds { result.is_read_from(format.lines_of(text)) }
   claim if succeeds { result.ignores_starred == ignores_starred }
 
-  spec lines = text.line_list()
+  spec lines = format.lines_of(text)
   var atlas = Atlas { ignores_starred }
   var open: Heading? = none
-  for index, raw_line in text.lines() {
+  for index, raw_line in text_file.lines(text) {
     invariant if open is some(heading) { heading.place.region < atlas.regions.size }
     invariant atlas.is_read_from(lines[..index])
     invariant if open is some(heading) {

@@ -6,6 +6,7 @@ import ./mistake { Mistake, quoted }
 import ./place { Division, Place, parse_continent, parse_cq_zone, parse_itu_zone }
 import ./rules { Band, Condition, MultiplierRule, PointsRule, Rules, Test, are_apart }
 import ./scoring { Limit }
+import ./text_file
 
 // The prefix file is compiled before the rules that name its regions, and needs to know this.
 pub fn ignores_starred_regions(text: [u8]) -> Bool {
@@ -60,7 +61,7 @@ data Names { bands: [Band], modes: [Mode], atlas: read Atlas, home: Place }
 
 fn split_lines(text: [u8]) -> List<Line> {
   var lines = List<Line>()
-  for index, line in text.lines() {
+  for index, line in text_file.lines(text) {
     words = line.cut('#').0.words().map(word => word.utf8_lossy().lower_ascii())
     if words.first() is some(keyword) {
       lines.push(Line { number: index + 1, keyword, words: words[1..] })

@@ -104,6 +104,8 @@ static bool parse_contact(char *line, contest_Contact *contact) {
 static Contacts read_contacts(const char *path, bool may_skip) {
   Contacts contacts = {.file = read_file(path)};
   char *line = contacts.file.text, *file_end = line + contacts.file.size;
+  if (strncmp(line, "\xef\xbb\xbf", 3) == 0) line += 3;  // Some editors write a byte order mark.
+
   size_t room = 0;
   for (int64_t number = 1; line < file_end; number++) {
     char *end = memchr(line, '\n', file_end - line);
