@@ -45,6 +45,13 @@ expect 1 $rules $prefixes W1AW "$work/noisy" /dev/null <<END
 noisy:3: expected: KHZ MODE CALL
 END
 
+printf '14025 cw \fJA1AA\f\n' >"$work/form_feeds"
+expect 0 $rules $prefixes W1AW /dev/null "$work/form_feeds" <<END
+Score 0: 0 points and 0 multipliers, from 0 of 0 contacts
+ Value Points Mults       kHz  Call        Region
+     6      3     2   14025.0  JA1AA       Japan
+END
+
 printf '\357\273\27714025 cw DL1AA\r\n' >"$work/marked"
 expect 0 $rules $prefixes W1AW "$work/marked" "$work/marked" <<END
 Score 6: 3 points and 2 multipliers, from 1 of 1 contacts
