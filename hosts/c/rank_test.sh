@@ -52,6 +52,15 @@ Score 0: 0 points and 0 multipliers, from 0 of 0 contacts
      6      3     2   14025.0  JA1AA       Japan
 END
 
+# No byte of noise reaches the terminal, whether it's before a call sign, inside it or after it.
+for byte in $(seq 0 255); do
+  noise=\\0$(printf %03o "$byte")
+  printf '14025 cw %b\n' "${noise}JA1AA" "JA1${noise}AA" "JA1AA$noise"
+done >"$work/every_byte"
+"$rank" $rules $prefixes W1AW /dev/null "$work/every_byte" >"$work/out" 2>&1
+unprintable=$(LC_ALL=C tr -d ' -~\n' <"$work/out" | od -An -c)
+[ -z "$unprintable" ] || { echo "rank printed $unprintable"; exit 1; }
+
 printf '\357\273\27714025 cw DL1AA\r\n' >"$work/marked"
 expect 0 $rules $prefixes W1AW "$work/marked" "$work/marked" <<END
 Score 6: 3 points and 2 multipliers, from 1 of 1 contacts
