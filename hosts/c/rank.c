@@ -82,8 +82,10 @@ static contest_Contest compile(const char *rules_path, const char *prefixes_path
 // The contacts' call signs point into the file.
 typedef struct { File file; contest_Contact *items; size_t size; } Contacts;
 
+// These include all that the library would ignore around a call sign, so none is printed with one.
+static const char spaces[] = " \t\r\f";
+
 static bool parse_contact(char *line, contest_Contact *contact) {
-  const char *spaces = " \t\r";
   char *frequency = strtok(line, spaces), *mode = strtok(NULL, spaces), *call = strtok(NULL, spaces);
   if (!call || strtok(NULL, spaces)) return false;
 
@@ -116,7 +118,7 @@ static Contacts read_contacts(const char *path, bool may_skip) {
       room = 2 * room + 64;
       contacts.items = resize(contacts.items, room * sizeof *contacts.items);
     }
-    bool is_blank = line + strspn(line, " \t\r") == end, has_zero = line + strlen(line) != end;
+    bool is_blank = line + strspn(line, spaces) == end, has_zero = line + strlen(line) != end;
     if (!has_zero && parse_contact(line, &contacts.items[contacts.size])) contacts.size++;
     else if (!is_blank && may_skip) fprintf(stderr, "%s:%" PRId64 ": skipped\n", path, number);
     else if (!is_blank) give_up(path, number, "expected: KHZ MODE CALL");
