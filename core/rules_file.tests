@@ -39,6 +39,14 @@ test test_of {
   "same itu-zone"   => :in_area(:itu_zone, [28])
 }
 
+test "a condition names a region by the whole of its main prefix" {
+  codes = ["3D2", "3D2/c", "3D2/r", "VP8/o", "VP8/s", "VP8"]
+  file = codes.map(code => "Land: 32: 56: OC: 0: 0: 0: {code}:;").join("\n")
+  at = each(0..codes.size)
+  rules = read(with_basics("points 2 if region {codes[at]}"), cty.read(file), germany)
+  expect rules.points[0].conditions == [Condition { test: :in_area(:region, [at]) }]
+}
+
 test "a multiplier has an area, a scope and conditions" {
   rules = compile(with_basics("multiplier itu-zone per mode if not band 40m and mode cw"))
   expect rules.multipliers == [
