@@ -138,8 +138,6 @@ fn Atlas.add_entries(edit self, list: [u8], region_place: Place, line: Int) fail
   }
 
   for entry in list.split(',') {
-    invariant @regions == old @regions
-
     if not entry.trim().is_empty() { @add_entry(entry.trim(), region_place, line) }
   }
 }
