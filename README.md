@@ -58,7 +58,7 @@ multiplier cq-zone per contest
 | `limit COUNT per SCOPE` | How often one station may be worked. There's exactly one such line |
 | `points NUMBER [if CONDITIONS]` | The first line that matches gives the points. If none does, the contact isn't eligible |
 | `multiplier AREA per SCOPE [if CONDITIONS]` | Optional. Each new area in the scope is a multiplier |
-| `ignore starred regions` | Optional. Sicily, and the others that the prefix file stars, count as parts of their countries. They keep their own continents and zones |
+| `ignore starred regions` | Optional. Sicily, and the others that the prefix file stars, count as parts of their countries. They keep their own continents and zones. A condition that names one is then refused |
 
 - A SCOPE is `contest`, `band`, `mode` or `band and mode`. An AREA is `region`, `continent`, `cq-zone` or `itu-zone`.
 - A condition is `same AREA`, which compares the station with your own call sign, or else `band`, `mode` or an AREA, followed by the values that match. A region goes by its main prefix. Put `not` before a condition, and `and` between them.

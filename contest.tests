@@ -138,6 +138,34 @@ test "a mistake in a starred region is reported even if starred regions are igno
   expect Contest.compile(rules, file, "W1AW") fails CompileError { source: :prefixes, line: 1, .. }
 }
 
+const bonus_for_sicily = """
+  band 20m 14000 14350
+  modes cw
+  limit 1 per band
+  points 5 if region IT9
+  points 1
+  """
+
+test "a condition can name a starred region unless those are ignored" {
+  expect Contest.compile(bonus_for_sicily, prefix_file, "W1AW").score([on_20m("IT9AA")]).total == 5
+  expect Contest.compile(
+    "{bonus_for_sicily}\nignore starred regions",
+    prefix_file,
+    "W1AW",
+  ) fails CompileError {
+    source: :rules,
+    line: 4,
+    message: "'it9' is a starred region, and these rules ignore those",
+  }
+}
+
+test "an ignored region is refused in any condition, and its country isn't" {
+  rule = each("points 2 if", "points 2 if mode cw and not", "multiplier region per band if")
+  start = "ignore starred regions\nlimit 1 per band\n{rule} region"
+  expect with_rules("{start} I GM/s\npoints 1") fails CompileError { source: :rules, line: 6, .. }
+  expect with_rules("{start} I GM\npoints 1").score([on_20m("IT9AA")]).contacts == 1
+}
+
 fn ranked(contest: Contest, log: [Contact], announced: [Contact]) -> List<(Int, Int)> {
   contest.rank(log, announced).prospects.map(prospect => (prospect.index, prospect.gain.value))
 }

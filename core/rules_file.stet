@@ -184,11 +184,20 @@ fn Line.mode_named(self, word: Str, names: Names) -> Mode fails Mistake {
 
 fn Line.area_named(self, division: Division, word: Str, names: Names) -> Int fails Mistake {
   match division {
-    :region => names.atlas.find_region(word) else fail @not_a("a region's main prefix", word)
+    :region => @region_named(word, names.atlas)
     :continent => Int(parse_continent(word) else fail @not_a("a continent", word))
     :cq_zone => parse_cq_zone(word) else fail @not_a("a CQ zone", word)
     :itu_zone => parse_itu_zone(word) else fail @not_a("an ITU zone", word)
   }
+}
+
+fn Line.region_named(self, word: Str, atlas: Atlas) -> Size fails Mistake {
+  region = atlas.find_region(word) else fail @not_a("a region's main prefix", word)
+  if atlas.ignores_starred and atlas.regions[region].is_starred {
+    fail @mistake("{quoted(word)} is a starred region, and these rules ignore those")
+  }
+
+  region
 }
 
 fn Line.mistake(self, message: Str) -> Mistake { Mistake { line: @number, message } }

@@ -7,7 +7,7 @@ import ./world { Listing, Region, World }
 // A call sign and its areas, as the rules name them. They're empty if its place isn't known.
 data Station { call: Text, region: Text, continent: Text, cq_zone: Text, itu_zone: Text }
 
-// A prefix file, the operator's place in it, and two of its regions for conditions to name.
+// A prefix file, the operator's place in it, and some of its regions for conditions to name.
 data Scene { prefix_file: Text, home: Station, named_regions: List<Text> }
 
 table Frequency | hertz: Int | band: Str {
@@ -92,6 +92,13 @@ fn Setup.text(self, scene: Scene) -> Text {
   if @allows_digital { text.add("modes digital\n") }
   if @ignores_starred { text.add("ignore starred regions\n") }
   text
+}
+
+fn Setup.names_regions(self) -> Bool {
+  clauses = @special_points.flat_map(((_, first, second)) => [first, second else first])
+    + @multipliers.flat_map(((_, _, conditions)) => conditions)
+
+  clauses.any(clause => clause.question is :in_named(:region))
 }
 
 fn Station.area(self, area: Area) -> Text {
@@ -299,7 +306,7 @@ test "they agree under generated prefix files, wherever the operator is" (
 ) {
   map = World { ..drawn, regions: drawn.regions.first_items(4) + [fallback] }.without_clashes()
   home = station_in(map, setup, own_call)
-  scene = Scene { prefix_file: map.text(), home, named_regions: ["R0", "R1"] }
+  var scene = Scene { prefix_file: map.text(), home, named_regions: ["R0", "R1"] }
   if home.region == "" {
     expect Contest.compile(setup.text(scene), scene.prefix_file, home.call) fails CompileError {
       source: :own_call,
@@ -307,6 +314,18 @@ test "they agree under generated prefix files, wherever the operator is" (
     }
 
     return
+  }
+
+  // Rules that name an ignored region are refused. They're then scored with the fallback named.
+  if setup.ignores_starred
+      and setup.names_regions()
+      and map.regions[..2].any(region => region.is_starred) {
+    expect Contest.compile(setup.text(scene), scene.prefix_file, home.call) fails CompileError {
+      source: :rules,
+      ..,
+    }
+
+    scene.named_regions = ["R{map.regions.size - 1}"]
   }
 
   expect_agreement(
