@@ -9,7 +9,7 @@ import ./core/call_sign { CallSign, canonical, is_call_sign }
 import ./core/cty { Atlas }
 import ./core/cty_format
 import ./core/entry { Entry, Mode, Multiplier, has_no_duplicates }
-import ./core/listing { Site, is_located, wins }
+import ./core/listing { Site, is_located, is_nowhere, wins }
 import ./core/place { Continent, Place }
 import ./core/rules { Facts, Rules, are_apart }
 import ./core/rules_file
@@ -94,16 +94,19 @@ export fn Contest.compile(rules_text: [u8], prefixes_text: [u8], own_call: [u8])
   Contest { rules: compiled, atlas, own_call: call }
 }
 
-// Returns where a call sign is, or none if it's garbled or nothing matches it. The result's text
-// belongs to the contest.
+// Returns where a call sign is, or none if it's garbled, at sea or in the air, or nothing matches
+// it. The start of a call sign is looked up too, if it has no slash. The result's text belongs to
+// the contest.
 export fn Contest.locate(self, call: [u8]) -> Location? {
   spec listings = @atlas.listings
   spec ignores_starred = @atlas.ignores_starred
   claim (result is not none)
     == (is_call_sign(call)
+      and not is_nowhere(listings, canonical(call))
       and listings.any(listing => listing.matches(canonical(call), ignores_starred)))
 
-  // A listed full call sign overrides any prefix, and otherwise the longest prefix wins.
+  // A listed full call sign overrides any prefix. Otherwise the longest prefix of the part that
+  // says where the station is wins.
   claim if result is some(location) {
     any listing in listings {
       wins(listings, canonical(call), ignores_starred, listing)

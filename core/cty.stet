@@ -1,11 +1,13 @@
 // Reads a prefix file in the cty.dat format that contest loggers share. Each region has a heading
 // of eight fields, and then a list of prefixes and =full calls that ends with a semicolon.
 
+import ./call_parts
 import ./call_sign { CallSign }
 import ./cty_format as format
-import ./listing { Listing, is_located, site_of, wins }
+import ./listing { Listing, is_listed, is_located, is_nowhere, site_of, wins }
 import ./mistake { Mistake, not_a, quoted }
 import ./place { Place, parse_continent, parse_cq_zone, parse_itu_zone }
+import ./portable
 import ./prefixes { Prefixes }
 import ./text_file
 
@@ -30,16 +32,43 @@ pub type Atlas {
   claim @has_only_listings(@places, ignores_starred: false)
   claim @has_only_listings(@countries, ignores_starred: true)
 
-// Returns where a call sign is, or none if no entry gives it a region. Ignoring starred regions
-// changes only the region, since African Italy is in Africa however it's counted.
+// Returns where a call sign is, or none if it's in no region.
 pub fn Atlas.locate(self, call: [u8]) -> Place? {
   claim is_located(@listings, call, @ignores_starred, result)
 
-  proof table_has_the_winner(self, @places, false, call, @places.locate(call))
-  proof table_has_the_winner(self, @countries, true, call, @countries.locate(call))
-  place = try @places.locate(call)
+  if not call.has('/') { return @look_up(call, untagged: call, locator: call) }
+
+  reading = portable.read(call)
+  has_listing = @lists_in_full(call) or @lists_in_full(reading.untagged)
+  if (reading.is_garbled or reading.is_at_sea_or_in_air) and not has_listing { return none }
+  @look_up(call, reading.untagged, reading.locator)
+}
+
+// Ignoring starred regions changes only the region, since African Italy is in Africa however it's
+// counted.
+fn Atlas.look_up(self, call: [u8], untagged: [u8], locator: [u8]) -> Place? {
+  proved require untagged == call_parts.untagged(call) and locator == call_parts.locator(call)
+  proved require not is_nowhere(@listings, call)
+
+  claim is_located(@listings, call, @ignores_starred, result)
+
+  proof table_has_the_winner(self, @places, false, call, @places.locate(call, untagged, locator))
+  proof table_has_the_winner(
+    self,
+    @countries,
+    true,
+    call,
+    @countries.locate(call, untagged, locator),
+  )
+  place = try @places.locate(call, untagged, locator)
   if not @ignores_starred { return place }
-  Place { ..place, region: (try @countries.locate(call)).region }
+  Place { ..place, region: (try @countries.locate(call, untagged, locator)).region }
+}
+
+fn Atlas.lists_in_full(self, call: [u8]) -> Bool {
+  claim result == is_listed(@listings, call)
+
+  @places.by_full_call.has(call)
 }
 
 // Returns the position of the region that has this main prefix.
@@ -276,24 +305,21 @@ proof fn table_has_the_winner(
   }
 
   require atlas.has_only_listings(table, ignores_starred)
-  require if table.by_full_call.has(call) {
-    found == table.by_full_call.get(call)
-  } else {
-    table.is_longest_match(call, found)
-  }
+  require table.is_best_match(call, call_parts.untagged(call), call_parts.locator(call), found)
 
   claim is_winners_place(atlas.listings, call, ignores_starred, found)
 
   place = found else return
-  if table.by_full_call.has(call) { return }
+  if table.by_full_call.has(call) or table.by_full_call.has(call_parts.untagged(call)) { return }
 
-  prove every size in 1..=call.size {
-    if table.by_prefix.get(call[..size]) == found
-        and every longer in size + 1..=call.size { not table.by_prefix.has(call[..longer]) } {
+  locator = call_parts.locator(call)
+  prove every size in 1..=locator.size {
+    if table.by_prefix.get(locator[..size]) == found
+        and every longer in size + 1..=locator.size { not table.by_prefix.has(locator[..longer]) } {
       is_winners_place(atlas.listings, call, ignores_starred, found)
     }
   } by {
-    prove wins(atlas.listings, call, ignores_starred, atlas.listing(call[..size], false, place))
+    prove wins(atlas.listings, call, ignores_starred, atlas.listing(locator[..size], false, place))
   }
 }
 

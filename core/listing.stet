@@ -1,5 +1,6 @@
 // Where a prefix file's entries put a call sign, by definition. Only claims use this.
 
+import ./call_parts { is_at_sea_or_in_air, is_well_formed, locator, untagged }
 import ./place { Continent, Place }
 
 // A place in the file's own terms. `region` counts its headings from 0.
@@ -28,18 +29,31 @@ pub spec fn Listing.is_ignored(self, ignores_starred: Bool) -> Bool {
 pub spec fn Listing.matches(self, call: [u8], ignores_starred: Bool) -> Bool {
   if @is_ignored(ignores_starred) { return false }
   if @is_full_call {
-    @call == call
+    @call == call or @call == untagged(call)
   } else {
-    @call.size <= call.size and @call == call[..@call.size]
+    @call.size <= locator(call).size and @call == locator(call)[..@call.size]
   }
 }
 
-// A listed full call sign overrides any prefix, and otherwise the longest prefix wins. A starred
-// region wins what's left.
-pub spec fn Listing.beats(self, other: Listing) -> Bool {
+// A listed full call sign overrides any prefix, and one that's listed as it's written overrides one
+// without its tags. Otherwise the longest prefix wins. A starred region wins what's left.
+pub spec fn Listing.beats(self, other: Listing, call: [u8]) -> Bool {
   if @is_full_call != other.is_full_call { return @is_full_call }
+  if @is_full_call and @call != other.call { return @call == call }
   if @call.size != other.call.size { return @call.size > other.call.size }
   @is_starred and not other.is_starred
+}
+
+// A starred region's listing counts here even if those regions are ignored.
+pub spec fn is_listed(listings: [Listing], call: [u8]) -> Bool {
+  any listing in listings { listing.is_full_call and listing.call == call }
+}
+
+// Whether a call sign has no place whatever the prefixes are, since it's garbled, at sea or in the
+// air. Text with no slash is always looked up.
+pub spec fn is_nowhere(listings: [Listing], call: [u8]) -> Bool {
+  if is_listed(listings, call) or is_listed(listings, untagged(call)) { return false }
+  call.has('/') and (not is_well_formed(call) or is_at_sea_or_in_air(call))
 }
 
 // Whether `found` is where the listings put a call sign, or is none if none gives it a region.
@@ -49,6 +63,7 @@ pub spec fn is_located(
   ignores_starred: Bool,
   found: Place?,
 ) -> Bool {
+  if is_nowhere(listings, call) { return found is none }
   place = found else return every listing in listings { not listing.matches(call, ignores_starred) }
   has_region = any winner in listings {
     wins(listings, call, ignores_starred, winner) and winner.site.region == place.region
@@ -64,6 +79,6 @@ pub spec fn is_located(
 // Whether a listing matches the call sign, and beats every other one that does.
 pub spec fn wins(listings: [Listing], call: [u8], ignores_starred: Bool, winner: Listing) -> Bool {
   winner.matches(call, ignores_starred) and every other in listings {
-    if other.matches(call, ignores_starred) { other == winner or winner.beats(other) }
+    if other.matches(call, ignores_starred) { other == winner or winner.beats(other, call) }
   }
 }

@@ -27,20 +27,31 @@ pub fn Prefixes.put(edit self, take call: CallSign, is_full_call: Bool, place: P
   }
 }
 
-// Returns where a call sign is, or none if nothing in the table matches it.
-pub fn Prefixes.locate(self, call: [u8]) -> Place? {
-  // A listed full call sign overrides any prefix.
-  claim if @by_full_call.has(call) { result == @by_full_call.get(call) }
-
-  // Otherwise the longest prefix wins.
-  claim if not @by_full_call.has(call) { @is_longest_match(call, result) }
+// Returns where a call sign is, or none if nothing in the table matches it. `locator` is the part
+// of it that says where the station is.
+pub fn Prefixes.locate(self, call: [u8], untagged: [u8], locator: [u8]) -> Place? {
+  claim @is_best_match(call, untagged, locator, result)
 
   if @by_full_call.get(call) is some(place) { return place }
-  @longest_match(call)
+  if untagged != call and @by_full_call.get(untagged) is some(place) { return place }
+  @longest_match(locator)
+}
+
+// A listed full call sign overrides any prefix, and otherwise the longest prefix wins.
+pub spec fn Prefixes.is_best_match(
+  self,
+  call: [u8],
+  untagged: [u8],
+  locator: [u8],
+  found: Place?,
+) -> Bool {
+  if @by_full_call.has(call) { return found == @by_full_call.get(call) }
+  if @by_full_call.has(untagged) { return found == @by_full_call.get(untagged) }
+  @is_longest_match(locator, found)
 }
 
 // Whether `found` is the place of the longest listed prefix of `call`, or is none if it has none.
-pub spec fn Prefixes.is_longest_match(self, call: [u8], found: Place?) -> Bool {
+spec fn Prefixes.is_longest_match(self, call: [u8], found: Place?) -> Bool {
   if found is none {
     return every size in 1..=call.size { not @by_prefix.has(call[..size]) }
   }

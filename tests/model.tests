@@ -277,7 +277,7 @@ test "scores and rankings agree with the model" (
 }
 
 fn station_in(map: World, setup: Setup, call: world.Call) -> Station {
-  place = map.locate(call, setup.ignores_starred)
+  place = map.locate(call.text, setup.ignores_starred)
     else return Station { ..Call.unknown.station(), call: call.text }
 
   Station {

@@ -2,6 +2,7 @@
 // written from SPEC.md, NOTES.md and README.md, and calls none of the library's code.
 
 import ../contest { CompileError, Contest }
+import ./words { Words }
 
 // There are few of these, and they begin alike, so that listings often overlap.
 pub table Call | text: Str {
@@ -15,6 +16,11 @@ pub table Call | text: Str {
   dl           | "DL"
   dl1a         | "DL1A"
   k1a_in_dl    | "DL/K1A"
+  k1a_at_sea   | "K1A/MM"
+  k1a_in_kh6   | "K1A/KH6"
+  kh6_first    | "KH6/K1A/P"
+  kh6z_moved   | "KH1Z/6"
+  dl_tagged    | "DL/P"
 }
 
 pub table Continent | code: Str {
@@ -139,15 +145,28 @@ pub fn World.without_clashes(self) -> World {
   World { regions, layout: @layout }
 }
 
-pub fn World.locate(self, call: Call, ignores_starred: Bool) -> Place? {
+pub fn World.locate(self, call: Str, ignores_starred: Bool) -> Place? {
+  words = Words(call)
+  is_listed = @lists(call) or @lists(words.untagged())
+  if not is_listed and call.has('/') and (words.is_garbled() or words.is_afloat) { return none }
+
   matches = @rows().filter(row => {
-    if row.is_full_call { row.call == call } else { call.text.starts_with(row.call.text) }
+    if row.is_full_call {
+      row.call.text == call or row.call.text == words.untagged()
+    } else {
+      words.whereabouts().starts_with(row.call.text)
+    }
   })
 
   counted = matches.filter(row => not (ignores_starred and row.is_starred))
   Place { ..try best_place(matches), region: (try best_place(counted)).region }
 }
 
+fn World.lists(self, call: Str) -> Bool {
+  @rows().any(row => row.is_full_call and row.call.text == call)
+}
+
+// A full call sign is longer with its tags, so the one that's listed as written wins.
 fn best_place(rows: [Row]) -> Place? {
   rows.max_by(row => (row.is_full_call, row.call.text.size, row.is_starred))?.place
 }
@@ -169,7 +188,7 @@ fn expect_agreement(world: World, ignores_starred: Bool) {
       "{it.region} {it.main_prefix.utf8_lossy()} {it.continent.name} {it.cq_zone} {it.itu_zone}"
     })
 
-    expect found == world.locate(call, ignores_starred).map(it => {
+    expect found == world.locate(call.text, ignores_starred).map(it => {
       "Land {it.region} R{it.region} {it.continent.name} {it.cq_zone.number} {it.itu_zone.number}"
     })
   }

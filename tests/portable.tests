@@ -1,0 +1,96 @@
+// Portable call signs, with the sample rules and prefixes.
+
+import ../contest { CompileError, Contact, Contest, Score }
+
+const prefix_file: Str = embed "../samples/prefixes.dat"
+const rules: Str = embed "../samples/worldwide.rules"
+
+fn sample(own_call: Str = "W1AW") -> Contest { Contest.compile(rules, prefix_file, own_call) }
+
+fn on_20m(calls: [Str]) -> List<Contact> {
+  calls.map(call => Contact { call: call.bytes, hertz: 14_025_000, mode: :cw })
+}
+
+fn place_in(compiled: Contest, call: Str) -> Text {
+  found = compiled.locate(call) else return "nowhere"
+  "{found.region} {found.continent.code} {found.cq_zone} {found.itu_zone}"
+}
+
+fn place_of(call: Str) -> Text { place_in(sample(), call) }
+
+test place_of {
+  "DL1ABC/EA8"     => "Canary Islands AF 33 36"
+  "EA8/DL1ABC"     => "Canary Islands AF 33 36"
+  "dl1abc/p/ea8"   => "Canary Islands AF 33 36"
+  "K1A/KH6"        => "Hawaii OC 31 61"
+  "KH6AA/W1"       => "United States NA 5 8"
+  "M/DL1ABC"       => "England EU 14 27"
+  "MM/DL1ABC"      => "Scotland EU 14 27"
+  "DL1ABC/M"       => "Germany EU 14 28"
+  "DL1ABC/G"       => "Germany EU 14 28"
+  "DL1ABC/F"       => "Germany EU 14 28"
+  "DL1ABC/MMM"     => "Germany EU 14 28"
+  "DL1ABC/ZZ9"     => "nowhere"
+
+  // Both parts look like calls.
+  "VK9X/K1AA"      => "Australia OC 30 59"
+  "K1AA/VP2E"      => "United States NA 5 8"
+  "K1AAA/VK9X"     => "Australia OC 30 59"
+  "VK9X/K1A"       => "United States NA 5 8"
+
+  // A lone digit replaces the home call's last one.
+  "W1XX/6"         => "United States NA 3 6"
+  "6/W1XX"         => "United States NA 3 6"
+  "W1XX/66"        => "nowhere"
+  "EA8AA/1"        => "Spain EU 14 37"
+  "7K1AA/6"        => "Japan AS 25 45"
+
+  // K1XYZ is listed in Hawaii.
+  "K1XYZ/P"        => "Hawaii OC 31 61"
+  "K1XYZ/W6"       => "United States NA 3 6"
+  "K2XYZ/1"        => "United States NA 5 8"
+  "K1XYZ/DL1ABC"   => "United States NA 5 8"
+  "K1XYZ/MM"       => "nowhere"
+
+  "DL1AA/MM"       => "nowhere"
+  "EA8/DL1AA/AM/P" => "nowhere"
+
+  // Garbled text is looked up only if it has no slash.
+  "DL"             => "Germany EU 14 28"
+  "DL/P"           => "nowhere"
+  "DL1AA/"         => "nowhere"
+  "DL1AA//P"       => "nowhere"
+  "/DL1AA"         => "nowhere"
+  "EA8/DL1"        => "nowhere"
+  "EA8/DL1AA/W1"   => "nowhere"
+}
+
+test "my own call sign is placed in the same way" {
+  log = on_20m(["DL1AA", "G3AA", "DL1AA"])
+    + [Contact { call: "DL1AA".bytes, hertz: 7_012_500, mode: :cw }]
+    + on_20m(["VE3AA"])
+
+  expect sample(each("DL1ME/EA8", "EA8/DL1ME")).score(log)
+    == Score { contacts: 4, points: 12, multipliers: 7, total: 84 }
+}
+
+test "my own call sign is refused if it has no place" {
+  expect sample(each("W1AW/MM", "W1AW/ZZ9")) fails CompileError { source: :own_call, .. }
+}
+
+fn with_listings() -> Contest {
+  Contest.compile(rules, prefix_file.replace("EC,ED;", "EC,ED,=RAEM,=DL1AA/P,=DL1AA/MM;"), "W1AW")
+}
+
+test "a full listing comes first, as written and then without its tags" {
+  compiled = with_listings()
+  listed = each("DL1AA/P", "DL1AA/MM", "DL1AA/P/MM", "RAEM", "RAEM/P")
+  expect compiled.locate(listed)?.region == "Spain"
+  expect compiled.locate(each("DL1AA", "DL1AA/QRP", "DL1AA/P/QRP"))?.region == "Germany"
+}
+
+test "a call sign that only an ignored region lists still counts for a country" {
+  file = prefix_file.replace("IW9;", "IW9,=IT9AA/MM(33),=IT9(33),=DL1AA/IT9(33),=I1AA/P(33);")
+  compiled = Contest.compile("{rules}ignore starred regions", file, "W1AW")
+  expect place_in(compiled, each("IT9AA/MM", "IT9/P", "DL1AA/IT9", "I1AA/P")) == "Italy EU 33 28"
+}
