@@ -9,7 +9,7 @@ import ./core/call_sign { CallSign, canonical, is_call_sign }
 import ./core/cty { Atlas }
 import ./core/cty_format
 import ./core/entry { Entry, Mode, Multiplier, has_no_duplicates }
-import ./core/listing { Site, is_located, is_nowhere, wins }
+import ./core/listing { Site, is_garbled, is_located, is_nowhere, wins }
 import ./core/place { Continent, Place }
 import ./core/rules { Facts, Rules, are_apart }
 import ./core/rules_file
@@ -75,14 +75,19 @@ export fn Contest.compile(rules_text: [u8], prefixes_text: [u8], own_call: [u8])
   }
 
   claim if succeeds { result.own_call == canonical(own_call) }
+  claim if succeeds {
+    is_call_sign(own_call) and not is_garbled(result.atlas.listings, canonical(own_call))
+  }
+
   claim if succeeds { are_apart(result.rules.bands) }
 
   atlas = cty.read(prefixes_text, rules_file.ignores_starred_regions(rules_text)) catch e {
     fail CompileError { source: :prefixes, line: e.line, message: e.message }
   }
 
-  call = call_sign.parse(own_call)
-    else fail CompileError { source: :own_call, line: 0, message: "it isn't a call sign" }
+  not_a_call = CompileError { source: :own_call, line: 0, message: "it isn't a call sign" }
+  call = call_sign.parse(own_call) else fail not_a_call
+  if atlas.is_garbled(call) { fail not_a_call }
 
   home = atlas.locate(call)
     else fail CompileError { source: :own_call, line: 0, message: "no prefix matches it" }
@@ -241,6 +246,7 @@ fn Contest.judge(self, contact: Contact) -> Entry fails Verdict {
   claim if succeeds { @refusal(contact) is none and @is_entry_of(contact, result) }
 
   call = call_sign.parse(contact.call) else fail :bad_call
+  if @atlas.is_garbled(call) { fail :bad_call }
   if call == @own_call { fail :own_call }
   band = @rules.band_at(contact.hertz) else fail :out_of_band
   if not @rules.modes.has(contact.mode) { fail :wrong_mode }

@@ -42,6 +42,7 @@ spec fn Contest.verdict(self, log: [Contact], contact: Contact) -> Verdict {
 // The first reason why a contact earns nothing, whatever is in the log.
 spec fn Contest.refusal(self, contact: Contact) -> Verdict? {
   if not is_call_sign(contact.call) { return :bad_call }
+  if is_garbled(@atlas.listings, canonical(contact.call)) { return :bad_call }
   if canonical(contact.call) == @own_call { return :own_call }
   if @band_of(contact) is none { return :out_of_band }
   if not @rules.modes.has(contact.mode) { return :wrong_mode }

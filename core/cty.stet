@@ -4,7 +4,7 @@
 import ./call_parts
 import ./call_sign { CallSign }
 import ./cty_format as format
-import ./listing { Listing, is_listed, is_located, is_nowhere, site_of, wins }
+import ./listing { Listing, is_garbled, is_listed, is_located, is_nowhere, site_of, wins }
 import ./mistake { Mistake, not_a, quoted }
 import ./place { Place, parse_continent, parse_cq_zone, parse_itu_zone }
 import ./portable
@@ -63,6 +63,14 @@ fn Atlas.look_up(self, call: [u8], untagged: [u8], locator: [u8]) -> Place? {
   place = try @places.locate(call, untagged, locator)
   if not @ignores_starred { return place }
   Place { ..place, region: (try @countries.locate(call, untagged, locator)).region }
+}
+
+// Whether a text is neither listed in full nor shaped like a call sign.
+pub fn Atlas.is_garbled(self, call: [u8]) -> Bool {
+  claim result == is_garbled(@listings, call)
+
+  reading = portable.read(call)
+  reading.is_garbled and not @lists_in_full(call) and not @lists_in_full(reading.untagged)
 }
 
 fn Atlas.lists_in_full(self, call: [u8]) -> Bool {

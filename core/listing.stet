@@ -49,6 +49,10 @@ pub spec fn is_listed(listings: [Listing], call: [u8]) -> Bool {
   any listing in listings { listing.is_full_call and listing.call == call }
 }
 
+pub spec fn is_garbled(listings: [Listing], call: [u8]) -> Bool {
+  not (is_listed(listings, call) or is_listed(listings, untagged(call)) or is_well_formed(call))
+}
+
 // Whether a call sign has no place whatever the prefixes are, since it's garbled, at sea or in the
 // air. Text with no slash is always looked up.
 pub spec fn is_nowhere(listings: [Listing], call: [u8]) -> Bool {

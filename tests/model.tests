@@ -5,7 +5,14 @@ import ../contest { CompileError, Contact, Contest, Score, Verdict }
 import ./world { Listing, Region, World }
 
 // A call sign and its areas, as the rules name them. They're empty if its place isn't known.
-data Station { call: Text, region: Text, continent: Text, cq_zone: Text, itu_zone: Text }
+data Station {
+  call: Text,
+  region: Text,
+  continent: Text,
+  cq_zone: Text,
+  itu_zone: Text,
+  is_garbled: Bool = false,
+}
 
 // A prefix file, the operator's place in it, and some of its regions for conditions to name.
 data Scene { prefix_file: Text, home: Station, named_regions: List<Text> }
@@ -132,7 +139,7 @@ fn Heard.within(self, per: Per) -> Text {
 
 // Returns the points that a contact earns after those that have counted, or why it earns nothing.
 fn Setup.points(self, scene: Scene, counted: [Heard], heard: Heard) -> u8 fails Verdict {
-  if heard.station.call.has('?') { fail :bad_call }
+  if heard.station.is_garbled { fail :bad_call }
   if heard.station.call == scene.home.call { fail :own_call }
   if heard.signal.frequency is :outside { fail :out_of_band }
   if heard.signal.mode is :digital and not @allows_digital { fail :wrong_mode }
@@ -250,6 +257,7 @@ table Call | text: Str | region: Str | continent: Str | cq_zone: Str | itu_zone:
   germany  | "DL1A"    | "DL"        | "EU"           | "14"         | "28"
   own      | "K1ME"    | "K"         | "NA"           | "5"          | "8"
   unknown  | "Q1A"     | ""          | ""             | ""           | ""
+  noise    | "KH6"     | ""          | ""             | ""           | ""
   garbled  | "K1?"     | ""          | ""             | ""           | ""
 }
 
@@ -260,6 +268,7 @@ fn Call.station(self) -> Station {
     continent: @continent,
     cq_zone: @cq_zone,
     itu_zone: @itu_zone,
+    is_garbled: self is :garbled | :noise,
   }
 }
 
@@ -277,6 +286,7 @@ test "scores and rankings agree with the model" (
 }
 
 fn station_in(map: World, setup: Setup, call: world.Call) -> Station {
+  if map.is_garbled(call.text) { return Station { ..Call.garbled.station(), call: call.text } }
   place = map.locate(call.text, setup.ignores_starred)
     else return Station { ..Call.unknown.station(), call: call.text }
 

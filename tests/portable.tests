@@ -78,8 +78,8 @@ test "my own call sign is refused if it has no place" {
   expect sample(each("W1AW/MM", "W1AW/ZZ9")) fails CompileError { source: :own_call, .. }
 }
 
-fn with_listings() -> Contest {
-  Contest.compile(rules, prefix_file.replace("EC,ED;", "EC,ED,=RAEM,=DL1AA/P,=DL1AA/MM;"), "W1AW")
+fn with_listings(own_call: Str = "W1AW") -> Contest {
+  Contest.compile(rules, prefix_file.replace("EC,ED;", "EC,ED,=RAEM,=DL1AA/P,=DL1AA/MM;"), own_call)
 }
 
 test "a full listing comes first, as written and then without its tags" {
@@ -93,4 +93,21 @@ test "a call sign that only an ignored region lists still counts for a country" 
   file = prefix_file.replace("IW9;", "IW9,=IT9AA/MM(33),=IT9(33),=DL1AA/IT9(33),=I1AA/P(33);")
   compiled = Contest.compile("{rules}ignore starred regions", file, "W1AW")
   expect place_in(compiled, each("IT9AA/MM", "IT9/P", "DL1AA/IT9", "I1AA/P")) == "Italy EU 33 28"
+}
+
+test "garbled text earns nothing, and is refused as my own call sign" {
+  call = each("NOISE", "K", "DL1", "DL1AA/", "/DL1AA", "EA8/DL1AA/W1", "DL1/MM", "NOISE/P")
+  ranking = sample().rank(on_20m([call]), on_20m([call]))
+  expect ranking.score.contacts == 0 and ranking.prospects[0].verdict == :bad_call
+  expect sample(call) fails CompileError {
+    source: :own_call,
+    line: 0,
+    message: "it isn't a call sign",
+  }
+}
+
+test "a full listing admits an unusual call sign" {
+  call = each("RAEM", "RAEM/P", "DL1AA/MM")
+  expect with_listings().score(on_20m([call])).points == 3
+  expect with_listings(own_call: call).score(on_20m(["G3AA"])).points == 1
 }

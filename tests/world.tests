@@ -162,6 +162,11 @@ pub fn World.locate(self, call: Str, ignores_starred: Bool) -> Place? {
   Place { ..try best_place(matches), region: (try best_place(counted)).region }
 }
 
+pub fn World.is_garbled(self, call: Str) -> Bool {
+  words = Words(call)
+  words.is_garbled() and not @lists(call) and not @lists(words.untagged())
+}
+
 fn World.lists(self, call: Str) -> Bool {
   @rows().any(row => row.is_full_call and row.call.text == call)
 }

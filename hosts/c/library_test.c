@@ -110,21 +110,24 @@ static void test_noise_earns_nothing(const contest_Contest *contest) {
   enum { LONG = 10 << 20 };
   char *letters = calloc(LONG + 1, 1);
   EXPECT(letters);
+  memset(letters, 'Z', LONG);
+  letters[0] = '9';
   contest_Contact noise[] = {
     {.call = {NULL, 0}, .hertz = 1000000},
     {.call = bytes("AB1\xff\xfe"), .hertz = 1000000},
     {.call = {(const uint8_t *)"AB1\0X", 5}, .hertz = 1000000},
     {.call = bytes("AB1X"), .hertz = INT64_MIN},
-    {.call = bytes(memset(letters, 'Z', LONG)), .hertz = 1000000},
+    {.call = bytes(letters), .hertz = 1000000},
+    {.call = bytes(letters + 1), .hertz = 1000000},
   };
   const contest_Verdict verdicts[] = {
     contest_Verdict_bad_call, contest_Verdict_bad_call, contest_Verdict_bad_call,
-    contest_Verdict_out_of_band, contest_Verdict_unknown_region,
+    contest_Verdict_out_of_band, contest_Verdict_unknown_region, contest_Verdict_bad_call,
   };
 
-  contest_Ranking ranking = rank(contest, noise, 5, noise, 5);
-  EXPECT(ranking.score.contacts == 0 && ranking.prospects.size == 5);
-  for (int i = 0; i < 5; i++) EXPECT(ranking.prospects.data[i].verdict == verdicts[i]);
+  contest_Ranking ranking = rank(contest, noise, 6, noise, 6);
+  EXPECT(ranking.score.contacts == 0 && ranking.prospects.size == 6);
+  for (int i = 0; i < 6; i++) EXPECT(ranking.prospects.data[i].verdict == verdicts[i]);
   contest_drop_Ranking(&ranking);
   free(letters);
 

@@ -131,12 +131,16 @@ static void print_prospect(const contest_Contest *contest, contest_Prospect pros
   printf("%6" PRId64 " %6" PRId64 " %5" PRId64 " %9.1f  ", prospect.gain.value, prospect.gain.points,
          prospect.gain.multipliers, (double)contact.hertz / 1000);
 
-  // A garbled call sign may hold control characters, which mustn't reach the terminal.
-  if (prospect.verdict == contest_Verdict_bad_call) printf("%-11s", "?");
-  else printf("%-11.*s", (int)contact.call.size, (const char *)contact.call.data);
+  // A garbled call sign may hold control characters, which mustn't reach the terminal. Nor is it in
+  // any region, even if it begins with a prefix.
+  if (prospect.verdict == contest_Verdict_bad_call) {
+    printf("%-11s", "?");
+  } else {
+    printf("%-11.*s", (int)contact.call.size, (const char *)contact.call.data);
+    contest_LocationOrNone location = contest_Contest_locate(contest, contact.call);
+    if (location.is_some) printf(" %.*s", (int)location.value.region.size, location.value.region.data);
+  }
 
-  contest_LocationOrNone location = contest_Contest_locate(contest, contact.call);
-  if (location.is_some) printf(" %.*s", (int)location.value.region.size, location.value.region.data);
   if (prospect.verdict != contest_Verdict_counts) printf(" (%s)", verdict_names[prospect.verdict]);
   putchar('\n');
 }

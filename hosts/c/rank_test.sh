@@ -45,6 +45,13 @@ expect 1 $rules $prefixes W1AW "$work/noisy" /dev/null <<END
 noisy:3: expected: KHZ MODE CALL
 END
 
+printf '14025 cw NOISE\n' >"$work/garbled"
+expect 0 $rules $prefixes W1AW /dev/null "$work/garbled" <<END
+Score 0: 0 points and 0 multipliers, from 0 of 0 contacts
+ Value Points Mults       kHz  Call        Region
+     0      0     0   14025.0  ?           (not a call sign)
+END
+
 printf '14025 cw \fJA1AA\f\n' >"$work/form_feeds"
 expect 0 $rules $prefixes W1AW /dev/null "$work/form_feeds" <<END
 Score 0: 0 points and 0 multipliers, from 0 of 0 contacts
