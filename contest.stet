@@ -9,7 +9,7 @@ import ./core/call_sign { CallSign, canonical, is_call_sign }
 import ./core/cty { Atlas }
 import ./core/cty_format
 import ./core/entry { Entry, Mode, Multiplier, has_no_duplicates }
-import ./core/listing { Site, is_garbled, is_located, is_nowhere, wins }
+import ./core/listing { Site, is_garbled, is_located, is_nowhere, station_name, wins }
 import ./core/place { Continent, Place }
 import ./core/rules { Facts, Rules, are_apart }
 import ./core/rules_file
@@ -17,7 +17,7 @@ import ./core/scoring
 import ./core/tally { Gain, Tally, TooLarge, is_gain, no_gain }
 
 // A contest's rules and prefixes, compiled for one operator. No call changes it.
-pub type Contest { rules: Rules, atlas: Atlas, own_call: CallSign }
+pub type Contest { rules: Rules, atlas: Atlas, own_station: CallSign }
 
 pub type Source = rules | prefixes | own_call
 
@@ -74,7 +74,10 @@ export fn Contest.compile(rules_text: [u8], prefixes_text: [u8], own_call: [u8])
     result.atlas.ignores_starred == rules_file.ignores_starred_regions(rules_text)
   }
 
-  claim if succeeds { result.own_call == canonical(own_call) }
+  claim if succeeds {
+    result.own_station == station_name(result.atlas.listings, canonical(own_call))
+  }
+
   claim if succeeds {
     is_call_sign(own_call) and not is_garbled(result.atlas.listings, canonical(own_call))
   }
@@ -87,7 +90,7 @@ export fn Contest.compile(rules_text: [u8], prefixes_text: [u8], own_call: [u8])
 
   not_a_call = CompileError { source: :own_call, line: 0, message: "it isn't a call sign" }
   call = call_sign.parse(own_call) else fail not_a_call
-  if atlas.is_garbled(call) { fail not_a_call }
+  own_station = atlas.identify(call) else fail not_a_call
 
   home = atlas.locate(call)
     else fail CompileError { source: :own_call, line: 0, message: "no prefix matches it" }
@@ -96,7 +99,7 @@ export fn Contest.compile(rules_text: [u8], prefixes_text: [u8], own_call: [u8])
     fail CompileError { source: :rules, line: e.line, message: e.message }
   }
 
-  Contest { rules: compiled, atlas, own_call: call }
+  Contest { rules: compiled, atlas, own_station }
 }
 
 // Returns where a call sign is, or none if it's garbled, at sea or in the air, or nothing matches
@@ -246,12 +249,12 @@ fn Contest.judge(self, contact: Contact) -> Entry fails Verdict {
   claim if succeeds { @refusal(contact) is none and @is_entry_of(contact, result) }
 
   call = call_sign.parse(contact.call) else fail :bad_call
-  if @atlas.is_garbled(call) { fail :bad_call }
-  if call == @own_call { fail :own_call }
+  station = @atlas.identify(call) else fail :bad_call
+  if station == @own_station { fail :own_call }
   band = @rules.band_at(contact.hertz) else fail :out_of_band
   if not @rules.modes.has(contact.mode) { fail :wrong_mode }
   place = @atlas.locate(call) else fail :unknown_region
-  @rules.entry(call, Facts { band, mode: contact.mode, place }) else fail :not_eligible
+  @rules.entry(station, Facts { band, mode: contact.mode, place }) else fail :not_eligible
 }
 
 // The terms that the claims above use. They rest on core/scoring.stet and rulebook.stet.

@@ -202,7 +202,8 @@ fn verdict_on(call: Str, hertz: Int, mode: Mode) -> Verdict {
 
 test verdict_on {
   "DL1AA", 7_025_000, :cw       => :counts
-  "DL1AA/P", 14_025_000, :cw    => :counts
+  "DL1AA/EA8", 14_025_000, :cw  => :counts
+  "DL1AA/P", 14_025_000, :cw    => :repeat
   "DL1A?", 14_025_000, :cw      => :bad_call
   "w1aw", 14_025_000, :cw       => :own_call
   "DL2AA", 10_110_000, :cw      => :out_of_band

@@ -27,9 +27,9 @@ pub proof fn predictions_come_true(
     == contest.counted(log).size + Int(prospect.verdict == :counts)
 }
 
-// Nobody is warned off a call sign that isn't in the log.
+// Nobody is warned off a station that isn't in the log.
 pub proof fn a_new_call_is_no_repeat(contest: Contest, log: [Contact], contact: Contact) {
-  require every earlier in log { canonical(earlier.call) != canonical(contact.call) }
+  require every earlier in log { contest.name_of(earlier) != contest.name_of(contact) }
 
   claim contest.verdict(log, contact) != :repeat
 }

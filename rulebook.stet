@@ -43,7 +43,7 @@ spec fn Contest.verdict(self, log: [Contact], contact: Contact) -> Verdict {
 spec fn Contest.refusal(self, contact: Contact) -> Verdict? {
   if not is_call_sign(contact.call) { return :bad_call }
   if is_garbled(@atlas.listings, canonical(contact.call)) { return :bad_call }
-  if canonical(contact.call) == @own_call { return :own_call }
+  if @name_of(contact) == @own_station { return :own_call }
   if @band_of(contact) is none { return :out_of_band }
   if not @rules.modes.has(contact.mode) { return :wrong_mode }
   facts = @facts(contact) else return :unknown_region
@@ -55,11 +55,15 @@ spec fn Contest.times_worked(self, log: [Contact], contact: Contact) -> Int {
   log.count(earlier => @refusal(earlier) is none and @is_same_station(earlier, contact))
 }
 
-// One call sign in one scope is one station.
+// One name in one scope is one station.
 spec fn Contest.is_same_station(self, a: Contact, b: Contact) -> Bool {
-  canonical(a.call) == canonical(b.call)
+  @name_of(a) == @name_of(b)
     and (@band_of(a) == @band_of(b) or not @rules.limit_scope.is_per_band)
     and (a.mode == b.mode or not @rules.limit_scope.is_per_mode)
+}
+
+spec fn Contest.name_of(self, contact: Contact) -> [u8] {
+  station_name(@atlas.listings, canonical(contact.call))
 }
 
 spec fn Contest.band_of(self, contact: Contact) -> Int? {
@@ -85,7 +89,7 @@ spec fn Contest.reached(self, log: [Contact]) -> [Multiplier] {
 
 spec fn Contest.is_entry_of(self, contact: Contact, entry: Entry) -> Bool {
   facts = @facts(contact) else return false
-  entry.station.call == canonical(contact.call)
+  entry.station.call == @name_of(contact)
     and entry.station.slot == @rules.limit_scope.slot(facts.band, facts.mode)
     and entry.points == @rules.points_for(facts)
     and every multiplier: Multiplier {

@@ -48,6 +48,8 @@ pub spec fn locator(call: [u8]) -> [u8] {
   other
 }
 
+pub spec fn in_order(parts: [[u8]]) -> [u8] { parts.sorted().join("/") }
+
 // The parts that are left without the tags, and without any MM or AM after the first.
 spec fn main_parts(call: [u8]) -> [[u8]] {
   parts = untagged_parts(call)

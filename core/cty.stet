@@ -4,7 +4,9 @@
 import ./call_parts
 import ./call_sign { CallSign }
 import ./cty_format as format
-import ./listing { Listing, is_garbled, is_listed, is_located, is_nowhere, site_of, wins }
+import ./listing {
+  Listing, is_garbled, is_listed, is_located, is_nowhere, site_of, station_name, wins,
+}
 import ./mistake { Mistake, not_a, quoted }
 import ./place { Place, parse_continent, parse_cq_zone, parse_itu_zone }
 import ./portable
@@ -65,12 +67,17 @@ fn Atlas.look_up(self, call: [u8], untagged: [u8], locator: [u8]) -> Place? {
   Place { ..place, region: (try @countries.locate(call, untagged, locator)).region }
 }
 
-// Whether a text is neither listed in full nor shaped like a call sign.
-pub fn Atlas.is_garbled(self, call: [u8]) -> Bool {
-  claim result == is_garbled(@listings, call)
+// Returns the name that all of one station's spellings share, or none if the text is garbled.
+pub fn Atlas.identify(self, call: [u8]) -> CallSign? {
+  claim (result is none) == is_garbled(@listings, call)
+  claim if result is some(name) { name == station_name(@listings, call) }
+
+  if not call.has('/') and portable.looks_like_call(call) { return copy call }
+  if @lists_in_full(call) { return portable.in_order(call) }
 
   reading = portable.read(call)
-  reading.is_garbled and not @lists_in_full(call) and not @lists_in_full(reading.untagged)
+  if reading.is_garbled and not @lists_in_full(reading.untagged) { return none }
+  portable.in_order(reading.untagged)
 }
 
 fn Atlas.lists_in_full(self, call: [u8]) -> Bool {

@@ -24,7 +24,7 @@ pub proof fn slots_follow_the_scope(scope: Scope, a: (Size, Mode), b: (Size, Mod
     == ((a.0 == b.0 or not scope.is_per_band) and (a.1 == b.1 or not scope.is_per_mode))
 }
 
-// What the repeat limit counts.
+// What the repeat limit counts. `call` is the name that all of the station's spellings share.
 pub data Station { call: CallSign, slot: Slot }
 
 pub data Multiplier { division: Division, area: Int, slot: Slot }

@@ -1,6 +1,8 @@
 // Where a prefix file's entries put a call sign, by definition. Only claims use this.
 
-import ./call_parts { is_at_sea_or_in_air, is_well_formed, locator, untagged }
+import ./call_parts {
+  in_order, is_at_sea_or_in_air, is_well_formed, locator, untagged, untagged_parts,
+}
 import ./place { Continent, Place }
 
 // A place in the file's own terms. `region` counts its headings from 0.
@@ -51,6 +53,16 @@ pub spec fn is_listed(listings: [Listing], call: [u8]) -> Bool {
 
 pub spec fn is_garbled(listings: [Listing], call: [u8]) -> Bool {
   not (is_listed(listings, call) or is_listed(listings, untagged(call)) or is_well_formed(call))
+}
+
+// The parts that tell one station from another. A call sign that's listed as written keeps its
+// tags.
+pub spec fn station_parts(listings: [Listing], call: [u8]) -> [[u8]] {
+  if is_listed(listings, call) { call.parts('/') } else { untagged_parts(call) }
+}
+
+pub spec fn station_name(listings: [Listing], call: [u8]) -> [u8] {
+  in_order(station_parts(listings, call))
 }
 
 // Whether a call sign has no place whatever the prefixes are, since it's garbled, at sea or in the

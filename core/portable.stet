@@ -50,7 +50,14 @@ fn locator_of_pair(first: [u8], second: [u8]) -> CallSign? {
   moved
 }
 
-fn looks_like_call(part: [u8]) -> Bool {
+// Returns the same text for every order of a call sign's parts.
+pub fn in_order(call: [u8]) -> CallSign {
+  claim result == call_parts.in_order(call.parts('/'))
+
+  call.split('/').list().sorted().join("/")
+}
+
+pub fn looks_like_call(part: [u8]) -> Bool {
   claim result == call_parts.looks_like_call(part)
 
   part.size >= 3 and part[part.size - 1].is_letter() and part.any(c => c.is_digit())

@@ -3,10 +3,12 @@
 
 import ../contest { CompileError, Contact, Contest, Score, Verdict }
 import ./world { Listing, Region, World }
+import ./words { Words }
 
 // A call sign and its areas, as the rules name them. They're empty if its place isn't known.
 data Station {
   call: Text,
+  parts: List<Text>,
   region: Text,
   continent: Text,
   cq_zone: Text,
@@ -108,6 +110,12 @@ fn Setup.names_regions(self) -> Bool {
   clauses.any(clause => clause.question is :in_named(:region))
 }
 
+fn Station.is_same_as(self, other: Station) -> Bool {
+  (@parts + other.parts).all(word => {
+    @parts.count(it => it == word) == other.parts.count(it => it == word)
+  })
+}
+
 fn Station.area(self, area: Area) -> Text {
   match area {
     :region => @region
@@ -140,14 +148,13 @@ fn Heard.within(self, per: Per) -> Text {
 // Returns the points that a contact earns after those that have counted, or why it earns nothing.
 fn Setup.points(self, scene: Scene, counted: [Heard], heard: Heard) -> u8 fails Verdict {
   if heard.station.is_garbled { fail :bad_call }
-  if heard.station.call == scene.home.call { fail :own_call }
+  if heard.station.is_same_as(scene.home) { fail :own_call }
   if heard.signal.frequency is :outside { fail :out_of_band }
   if heard.signal.mode is :digital and not @allows_digital { fail :wrong_mode }
   if heard.station.region == "" { fail :unknown_region }
   points = @listed_points(scene, heard) else fail :not_eligible
   times = counted.count(other => {
-    other.station.call == heard.station.call
-      and other.within(@limit_per) == heard.within(@limit_per)
+    other.station.is_same_as(heard.station) and other.within(@limit_per) == heard.within(@limit_per)
   })
 
   if times == @limit { fail :repeat }
@@ -248,22 +255,29 @@ const fixed_file = """
   """
 
 // The places are worked out by hand from the file above.
-table Call | text: Str | region: Str | continent: Str | cq_zone: Str | itu_zone: Str {
-  east     | "K1A"     | "K"         | "NA"           | "5"          | "8"
-  west     | "K6A"     | "K"         | "NA"           | "3"          | "6"
-  listed   | "KH6Z"    | "K"         | "NA"           | "5"          | "8"
-  hawaii   | "KH6ZZ"   | "KH6"       | "OC"           | "31"         | "61"
-  canada   | "VE1A"    | "VE"        | "NA"           | "5"          | "9"
-  germany  | "DL1A"    | "DL"        | "EU"           | "14"         | "28"
-  own      | "K1ME"    | "K"         | "NA"           | "5"          | "8"
-  unknown  | "Q1A"     | ""          | ""             | ""           | ""
-  noise    | "KH6"     | ""          | ""             | ""           | ""
-  garbled  | "K1?"     | ""          | ""             | ""           | ""
+table Call | text: Str    | region: Str | continent: Str | cq_zone: Str | itu_zone: Str {
+  east     | "K1A"        | "K"         | "NA"           | "5"          | "8"
+  west     | "K6A"        | "K"         | "NA"           | "3"          | "6"
+  listed   | "KH6Z"       | "K"         | "NA"           | "5"          | "8"
+  hawaii   | "KH6ZZ"      | "KH6"       | "OC"           | "31"         | "61"
+  canada   | "VE1A"       | "VE"        | "NA"           | "5"          | "9"
+  germany  | "DL1A"       | "DL"        | "EU"           | "14"         | "28"
+  own      | "K1ME"       | "K"         | "NA"           | "5"          | "8"
+  own_qrp  | "K1ME/QRP"   | "K"         | "NA"           | "5"          | "8"
+  tagged   | "KH6Z/P"     | "K"         | "NA"           | "5"          | "8"
+  moved    | "K1A/6"      | "K"         | "NA"           | "3"          | "6"
+  visitor  | "DL1A/KH6"   | "KH6"       | "OC"           | "31"         | "61"
+  reversed | "KH6/DL1A/M" | "KH6"       | "OC"           | "31"         | "61"
+  at_sea   | "K1A/MM"     | ""          | ""             | ""           | ""
+  unknown  | "Q1A"        | ""          | ""             | ""           | ""
+  noise    | "KH6"        | ""          | ""             | ""           | ""
+  garbled  | "K1?"        | ""          | ""             | ""           | ""
 }
 
 fn Call.station(self) -> Station {
   Station {
     call: @text,
+    parts: Words(@text).kept,
     region: @region,
     continent: @continent,
     cq_zone: @cq_zone,
@@ -287,11 +301,13 @@ test "scores and rankings agree with the model" (
 
 fn station_in(map: World, setup: Setup, call: world.Call) -> Station {
   if map.is_garbled(call.text) { return Station { ..Call.garbled.station(), call: call.text } }
+  parts = map.parts_of(call.text)
   place = map.locate(call.text, setup.ignores_starred)
-    else return Station { ..Call.unknown.station(), call: call.text }
+    else return Station { ..Call.unknown.station(), call: call.text, parts }
 
   Station {
     call: call.text,
+    parts,
     region: "R{place.region}",
     continent: place.continent.code,
     cq_zone: "{place.cq_zone.number}",

@@ -1,6 +1,6 @@
 // Portable call signs, with the sample rules and prefixes.
 
-import ../contest { CompileError, Contact, Contest, Score }
+import ../contest { CompileError, Contact, Contest, Score, Verdict }
 
 const prefix_file: Str = embed "../samples/prefixes.dat"
 const rules: Str = embed "../samples/worldwide.rules"
@@ -110,4 +110,48 @@ test "a full listing admits an unusual call sign" {
   call = each("RAEM", "RAEM/P", "DL1AA/MM")
   expect with_listings().score(on_20m([call])).points == 3
   expect with_listings(own_call: call).score(on_20m(["G3AA"])).points == 1
+}
+
+test "portable stations are ranked by where and who they are" {
+  announced = ["DL1AA/P", "DL1AA/EA8", "DL1AA/MM", "W1AW/QRP", "W1AW/6"]
+  ranking = sample().rank(on_20m(["DL1AA"]), on_20m(announced))
+  expect ranking.score.total == 6
+  expect ranking.prospects.map(it => {
+    "{announced[it.index]} {it.verdict.name} {it.gain.points} {it.gain.multipliers} {it.gain.value}"
+  })
+    == [
+      "DL1AA/EA8 counts 3 2 18",
+      "W1AW/6 counts 0 2 6",
+      "DL1AA/P repeat 0 0 0",
+      "DL1AA/MM unknown_region 0 0 0",
+      "W1AW/QRP own_call 0 0 0",
+    ]
+}
+
+// Returns the verdict on each contact, given those before it.
+fn verdicts(compiled: Contest, log: [Contact]) -> List<Verdict> {
+  List.filled_by(log.size, at => compiled.rank(log[..at], [log[at]]).prospects[0].verdict)
+}
+
+test "the same parts in any order are one station" {
+  log = on_20m(["DL1AA/EA8", "EA8/DL1AA/P", "DL1AA", "DL1AA/QRP", "W1XX/6", "W6XX"])
+  expect verdicts(sample(), log) == [:counts, :repeat, :counts, :repeat, :counts, :counts]
+  expect sample().score(log) == Score { contacts: 4, points: 6, multipliers: 6, total: 36 }
+}
+
+test "a call sign that's listed as written keeps its tags" {
+  log = on_20m(["DL1AA", "DL1AA/P", "DL1AA/MM", "RAEM", "RAEM/P"])
+  expect verdicts(with_listings(), log) == [:counts, :counts, :counts, :counts, :repeat]
+  expect with_listings().score(log) == Score { contacts: 4, points: 12, multipliers: 3, total: 36 }
+}
+
+test "a listed station has other spellings too" {
+  log = on_20m(each(["DL1AA/MM", "MM/DL1AA"], ["DL1AA/MM", "DL1AA/MM/P"], ["DL1AA", "DL1AA/P/QRP"]))
+  expect verdicts(with_listings(), log) == [:counts, :repeat]
+}
+
+test "every spelling of my own call sign is my own" {
+  compiled = sample(each("DL1ME/EA8", "ea8/dl1me/p"))
+  log = on_20m(["EA8/DL1ME", "DL1ME/QRP/EA8", "DL1ME"])
+  expect verdicts(compiled, log) == [:own_call, :own_call, :counts]
 }

@@ -167,6 +167,11 @@ pub fn World.is_garbled(self, call: Str) -> Bool {
   words.is_garbled() and not @lists(call) and not @lists(words.untagged())
 }
 
+// Returns the parts that tell one station from another, in the order written.
+pub fn World.parts_of(self, call: Str) -> List<Text> {
+  if @lists(call) { call.split('/').map(word => "{word}") } else { Words(call).kept }
+}
+
 fn World.lists(self, call: Str) -> Bool {
   @rows().any(row => row.is_full_call and row.call.text == call)
 }
