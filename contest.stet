@@ -210,7 +210,7 @@ fn Contest.tally(self, log: [Contact]) -> Tally fails TooLarge {
   for at, contact in log {
     invariant tally.terms == @rules.terms() and tally.log == @entries(log[..at])
 
-    entry = @entry_for(contact) else continue
+    entry = @judge(contact) catch _ { continue }
     proof scoring.points_only_grow(tally.terms, tally.log + [entry], @entries(log[at + 1..]))
     tally.add(entry)
   }
@@ -239,14 +239,10 @@ fn Contest.prospect(
   Prospect { index, verdict, gain: so_far.gain(entry) }
 }
 
-fn Contest.entry_for(self, contact: Contact) -> Entry? {
-  @judge(contact) catch _ { none }
-}
-
 // Applies every rule but the repeat limit, which depends on the log.
 fn Contest.judge(self, contact: Contact) -> Entry fails Verdict {
   claim if fails verdict { @refusal(contact) == verdict }
-  claim if succeeds { @refusal(contact) is none and @is_entry_of(contact, result) }
+  claim if succeeds { @refusal(contact) is none and result == @entry_of(contact) }
 
   call = call_sign.parse(contact.call) else fail :bad_call
   station = @atlas.identify(call) else fail :bad_call
@@ -281,7 +277,7 @@ spec fn Contest.is_prospect_of(self, log: [Contact], contact: Contact, prospect:
 }
 
 spec fn Contest.entries(self, log: [Contact]) -> [Entry] {
-  log.filter_map(contact => @entry_for(contact))
+  log.filter_map(contact => @entry_of(contact))
 }
 
 spec fn Contest.total(self, log: [Contact]) -> Int { scoring.total(@rules.terms(), @entries(log)) }

@@ -77,7 +77,7 @@ spec fn Contest.facts(self, contact: Contact) -> Facts? {
   }
 
   band = try @band_of(contact)
-  Facts { band, mode: contact.mode, place: try @atlas.locate(canonical(contact.call)) }
+  Facts { band, mode: contact.mode, place: try @atlas.place_of(canonical(contact.call)) }
 }
 
 // The rest shows that the entries which the code tallies keep to the definitions above.
@@ -85,6 +85,11 @@ spec fn Contest.facts(self, contact: Contact) -> Facts? {
 // `is_by_the_book` checks this list against the contacts, and doesn't take it as given.
 spec fn Contest.reached(self, log: [Contact]) -> [Multiplier] {
   scoring.multipliers(@rules.terms(), @entries(log))
+}
+
+spec fn Contest.entry_of(self, contact: Contact) -> Entry? {
+  if @refusal(contact) is not none { return none }
+  @rules.entry(@name_of(contact), try @facts(contact))
 }
 
 spec fn Contest.is_entry_of(self, contact: Contact, entry: Entry) -> Bool {
@@ -98,12 +103,15 @@ spec fn Contest.is_entry_of(self, contact: Contact, entry: Entry) -> Bool {
 }
 
 proof fn entry_is_as_defined(contest: Contest, contact: Contact) {
-  claim (contest.entry_for(contact) is none) == (contest.refusal(contact) is not none)
-  claim if contest.entry_for(contact) is some(entry) { contest.is_entry_of(contact, entry) }
+  claim (contest.entry_of(contact) is none) == (contest.refusal(contact) is not none)
+  claim if contest.entry_of(contact) is some(entry) { contest.is_entry_of(contact, entry) }
+
+  facts = contest.facts(contact) else return
+  prove contest.rules.entry(contest.name_of(contact), facts) returns _
 }
 
 proof fn repeats_are_found(contest: Contest, log: [Contact], contact: Contact) {
-  claim if contest.entry_for(contact) is some(entry) {
+  claim if contest.entry_of(contact) is some(entry) {
     contest.entries(log).count(earlier => earlier.station == entry.station)
       == contest.times_worked(log, contact)
   }
@@ -126,7 +134,7 @@ proof fn entries_score_by_the_book(contest: Contest, log: [Contact]) {
   repeats_are_found(contest, earlier, last)
   entry_is_as_defined(contest, last)
   prove log == earlier + [last]
-  if contest.entry_for(last) is some(entry) {
+  if contest.entry_of(last) is some(entry) {
     prove contest.entries(log) == contest.entries(earlier) + [entry]
     prove scoring.is_repeat(terms, contest.entries(earlier), entry)
       == (contest.verdict(earlier, last) != :counts)

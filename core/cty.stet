@@ -37,8 +37,12 @@ pub type Atlas {
 // Returns where a call sign is, or none if it's in no region.
 pub fn Atlas.locate(self, call: [u8]) -> Place? {
   claim is_located(@listings, call, @ignores_starred, result)
+  claim result == @place_of(call)
 
-  if not call.has('/') { return @look_up(call, untagged: call, locator: call) }
+  if not call.has('/') {
+    proof call_parts.one_part_is_read_whole(call)
+    return @look_up(call, untagged: call, locator: call)
+  }
 
   reading = portable.read(call)
   has_listing = @lists_in_full(call) or @lists_in_full(reading.untagged)
@@ -72,11 +76,16 @@ pub fn Atlas.identify(self, call: [u8]) -> CallSign? {
   claim (result is none) == is_garbled(@listings, call)
   claim if result is some(name) { name == station_name(@listings, call) }
 
-  if not call.has('/') and portable.looks_like_call(call) { return copy call }
+  if not call.has('/') and portable.looks_like_call(call) {
+    proof call_parts.one_part_is_read_whole(call)
+    return copy call
+  }
+
   if @lists_in_full(call) { return portable.in_order(call) }
 
   reading = portable.read(call)
   if reading.is_garbled and not @lists_in_full(reading.untagged) { return none }
+  proof call_parts.untagged_has_its_parts(call)
   portable.in_order(reading.untagged)
 }
 
@@ -266,6 +275,17 @@ table closer_of(opener: u8) -> u8? {
 }
 
 // The terms that the claims above use, and their proofs.
+
+// What `locate` returns. A definition can't call that, since it builds lists.
+pub spec fn Atlas.place_of(self, call: [u8]) -> Place? {
+  require call.size <= Size.max_items()
+
+  claim is_located(@listings, call, @ignores_starred, result)
+
+  if is_nowhere(@listings, call) { return none }
+  proof call_parts.reading_never_lengthens(call)
+  @look_up(call, call_parts.untagged(call), call_parts.locator(call))
+}
 
 pub spec fn Atlas.is_read_from(self, lines: [[u8]]) -> Bool {
   @listings == format.listings_in(lines)

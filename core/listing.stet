@@ -62,6 +62,10 @@ pub spec fn station_parts(listings: [Listing], call: [u8]) -> [[u8]] {
 }
 
 pub spec fn station_name(listings: [Listing], call: [u8]) -> [u8] {
+  claim result.size <= call.size
+
+  proof call_parts.reading_never_lengthens(call)
+
   in_order(station_parts(listings, call))
 }
 

@@ -22,6 +22,10 @@ pub fn read(call: [u8]) -> Reading {
   first = parts[0]
   kept = parts[1..].filter(part => not is_tag(part))
   others = kept.filter(part => not is_mm_or_am(part))
+  prove parts == call.parts('/')
+  prove call_parts.untagged_parts(call) == [first] + kept
+  prove call_parts.untagged_parts(call)[1..] == kept
+  prove call_parts.main_parts(call) == [first] + others
   locator: CallSign? = match others {
     [] if looks_like_call(first) => copy first
     [second] => locator_of_pair(first, second)
@@ -54,7 +58,9 @@ fn locator_of_pair(first: [u8], second: [u8]) -> CallSign? {
 pub fn in_order(call: [u8]) -> CallSign {
   claim result == call_parts.in_order(call.parts('/'))
 
-  call.split('/').list().sorted().join("/")
+  parts = call.split('/').list().sorted()
+  proof call_parts.any_sort_gives_the_name(call.parts('/'), parts)
+  parts.join("/")
 }
 
 pub fn looks_like_call(part: [u8]) -> Bool {

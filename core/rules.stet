@@ -51,7 +51,9 @@ pub fn Rules.entry(self, take call: CallSign, facts: Facts) -> Entry? {
 
   points = (try @points.first_where(rule => facts.meet(rule.conditions))).points
   var entry = Entry(Station { call, slot: @limit_scope.slot(facts.band, facts.mode) }, points)
-  for rule in @multipliers {
+  for at, rule in @multipliers {
+    invariant entry.multipliers.size <= at
+
     if rule.offer(facts) is some(multiplier) { entry.offer(multiplier) }
   }
 
