@@ -5,11 +5,14 @@ must not panic
 
 part laws, rulebook
 
+import ./core/call_parts
 import ./core/call_sign { CallSign, canonical, is_call_sign }
 import ./core/cty { Atlas }
 import ./core/cty_format
 import ./core/entry { Entry, Mode, Multiplier, has_no_duplicates }
-import ./core/listing { Site, is_garbled, is_located, is_nowhere, station_name, wins }
+import ./core/listing {
+  Site, is_garbled, is_listed, is_located, is_nowhere, station_name, station_parts, wins,
+}
 import ./core/place { Continent, Place }
 import ./core/rules { Facts, Rules, are_apart }
 import ./core/rules_file

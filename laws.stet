@@ -34,6 +34,58 @@ pub proof fn a_new_call_is_no_repeat(contest: Contest, log: [Contact], contact: 
   claim contest.verdict(log, contact) != :repeat
 }
 
+// Two call signs are one station just when they have the same parts in any order, once their tags
+// are dropped.
+pub proof fn stations_go_by_their_parts(contest: Contest, a: Contact, b: Contact) {
+  spec a_parts = station_parts(contest.atlas.listings, canonical(a.call))
+  spec b_parts = station_parts(contest.atlas.listings, canonical(b.call))
+  claim (contest.name_of(a) == contest.name_of(b)) == is_permutation(a_parts, b_parts)
+
+  call_parts.parts_have_no_slash(canonical(a.call))
+  call_parts.parts_have_no_slash(canonical(b.call))
+  call_parts.names_follow_the_parts(a_parts, b_parts)
+}
+
+// Adding /P to a call sign makes no new station and doesn't move it, unless it's listed that way.
+pub proof fn signing_portable_changes_nothing(contest: Contest, plain: Contact, portable: Contact) {
+  require not canonical(plain.call).has('/')
+  require canonical(portable.call) == canonical(plain.call) + "/P"
+  require not is_listed(contest.atlas.listings, canonical(portable.call))
+
+  claim contest.name_of(portable) == contest.name_of(plain)
+  claim is_garbled(contest.atlas.listings, canonical(plain.call))
+    or contest.atlas.place_of(canonical(portable.call))
+      == contest.atlas.place_of(canonical(plain.call))
+
+  call = canonical(plain.call)
+  parts_join(call, '/', "P")
+  prove canonical(portable.call).parts('/') == [call, "P"]
+  prove call_parts.untagged_parts(canonical(portable.call)) == [call]
+  call_parts.one_part_is_read_whole(call)
+  prove call_parts.untagged(canonical(portable.call)) == call
+  prove call_parts.locator(canonical(portable.call)) == call
+}
+
+// A station that has been worked from home is still new when it signs from somewhere else.
+pub proof fn a_station_abroad_is_new(
+  contest: Contest,
+  home: Contact,
+  abroad: Contact,
+  prefix: [u8],
+) {
+  require not canonical(home.call).has('/'), not prefix.has('/'), prefix.any(c => c is '0'..='9')
+  require canonical(abroad.call) == canonical(home.call) + "/" + prefix
+
+  claim not contest.is_same_station(home, abroad)
+
+  call = canonical(home.call)
+  parts_join(call, '/', prefix)
+  prove canonical(abroad.call).parts('/') == [call, prefix]
+  prove call_parts.untagged_parts(canonical(abroad.call)) == [call, prefix]
+  stations_go_by_their_parts(contest, home, abroad)
+  permutation_size([call], [call, prefix])
+}
+
 // No spelling of a call sign, and no move within a band, gets a station past the limit.
 pub proof fn no_station_counts_too_often(contest: Contest, log: [Contact], station: Contact) {
   claim contest.counted(log).count(contact => contest.is_same_station(contact, station))
