@@ -14,6 +14,7 @@ import ./core/listing {
   Site, is_garbled, is_listed, is_located, is_nowhere, station_name, station_parts, wins,
 }
 import ./core/place { Continent, Place }
+import ./core/portable
 import ./core/rules { Facts, Rules, are_apart }
 import ./core/rules_file
 import ./core/scoring
@@ -95,8 +96,15 @@ export fn Contest.compile(rules_text: [u8], prefixes_text: [u8], own_call: [u8])
   call = call_sign.parse(own_call) else fail not_a_call
   own_station = atlas.identify(call) else fail not_a_call
 
-  home = atlas.locate(call)
-    else fail CompileError { source: :own_call, line: 0, message: "no prefix matches it" }
+  home = atlas.locate(call) else {
+    message = if portable.read(call).is_at_sea_or_in_air {
+      "it's at sea or in the air, so it has no place"
+    } else {
+      "no prefix matches it"
+    }
+
+    fail CompileError { source: :own_call, line: 0, message }
+  }
 
   compiled = rules_file.read(rules_text, atlas, home) catch e {
     fail CompileError { source: :rules, line: e.line, message: e.message }

@@ -47,23 +47,23 @@ pub proof fn stations_go_by_their_parts(contest: Contest, a: Contact, b: Contact
 }
 
 // Adding /P to a call sign makes no new station and doesn't move it, unless it's listed that way.
-pub proof fn signing_portable_changes_nothing(contest: Contest, plain: Contact, portable: Contact) {
+pub proof fn signing_portable_changes_nothing(contest: Contest, plain: Contact, tagged: Contact) {
   require not canonical(plain.call).has('/')
-  require canonical(portable.call) == canonical(plain.call) + "/P"
-  require not is_listed(contest.atlas.listings, canonical(portable.call))
+  require canonical(tagged.call) == canonical(plain.call) + "/P"
+  require not is_listed(contest.atlas.listings, canonical(tagged.call))
 
-  claim contest.name_of(portable) == contest.name_of(plain)
+  claim contest.name_of(tagged) == contest.name_of(plain)
   claim is_garbled(contest.atlas.listings, canonical(plain.call))
-    or contest.atlas.place_of(canonical(portable.call))
+    or contest.atlas.place_of(canonical(tagged.call))
       == contest.atlas.place_of(canonical(plain.call))
 
   call = canonical(plain.call)
   parts_join(call, '/', "P")
-  prove canonical(portable.call).parts('/') == [call, "P"]
-  prove call_parts.untagged_parts(canonical(portable.call)) == [call]
+  prove canonical(tagged.call).parts('/') == [call, "P"]
+  prove call_parts.untagged_parts(canonical(tagged.call)) == [call]
   call_parts.one_part_is_read_whole(call)
-  prove call_parts.untagged(canonical(portable.call)) == call
-  prove call_parts.locator(canonical(portable.call)) == call
+  prove call_parts.untagged(canonical(tagged.call)) == call
+  prove call_parts.locator(canonical(tagged.call)) == call
 }
 
 // A station that has been worked from home is still new when it signs from somewhere else.

@@ -75,7 +75,17 @@ test "my own call sign is placed in the same way" {
 }
 
 test "my own call sign is refused if it has no place" {
-  expect sample(each("W1AW/MM", "W1AW/ZZ9")) fails CompileError { source: :own_call, .. }
+  expect sample("W1AW/ZZ9") fails CompileError {
+    source: :own_call,
+    message: "no prefix matches it",
+    ..,
+  }
+
+  expect sample(each("W1AW/MM", "W1AW/AM")) fails CompileError {
+    source: :own_call,
+    message: "it's at sea or in the air, so it has no place",
+    ..,
+  }
 }
 
 fn with_listings(own_call: Str = "W1AW") -> Contest {
