@@ -245,15 +245,62 @@ static void test_size(const contest_Contest *contest, size_t log_size, size_t an
   free(announced);
 }
 
+// Announces each station of a large log again, with a tag and with its parts in the other order.
+static void test_portable_size(const contest_Contest *contest, size_t size) {
+  contest_Contact *log = random_contacts(size, size), *announced = random_contacts(size, size);
+  for (size_t i = 0; i < size; i++) {
+    char *logged = (char *)log[i].call.data, *again = (char *)announced[i].call.data;
+    char abroad[] = {'A', 'A' + i % 26, '1', '\0'};
+    strcat(strcat(strcat(strcpy(again, abroad), "/"), logged), "/P");
+    strcat(strcat(logged, "/"), abroad);
+    log[i].call = bytes(logged);
+    announced[i] = (contest_Contact){.call = bytes(again), .hertz = log[i].hertz, .mode = log[i].mode};
+  }
+
+  double start = milliseconds();
+  contest_Ranking ranking = rank(contest, log, size, announced, size);
+  printf("ranked %zu portable stations against as many in %.1f ms\n", size, milliseconds() - start);
+
+  EXPECT(ranking.prospects.size == size);
+  for (size_t i = 0; i < size; i++) EXPECT(ranking.prospects.data[i].verdict == contest_Verdict_repeat);
+  contest_drop_Ranking(&ranking);
+  free(log);
+  free(announced);
+}
+
+// Returns the verdict on AB1X followed by a million copies of `part`.
+static contest_Verdict verdict_on_many_parts(const contest_Contest *contest, const char *part) {
+  enum { PARTS = 1000000 };
+  char *call = malloc(sizeof "AB1X" + PARTS * strlen(part));
+  EXPECT(call);
+  char *end = stpcpy(call, "AB1X");
+  for (int i = 0; i < PARTS; i++) end = stpcpy(end, part);
+
+  contest_Contact logged = {.call = bytes("AB1X"), .hertz = 1000000}, announced = {.call = bytes(call), .hertz = 1000000};
+  contest_Ranking ranking = rank(contest, &logged, 1, &announced, 1);
+  contest_Verdict verdict = ranking.prospects.data[0].verdict;
+  contest_drop_Ranking(&ranking);
+  free(call);
+  return verdict;
+}
+
+static void test_many_parts(const contest_Contest *contest) {
+  EXPECT(verdict_on_many_parts(contest, "/P") == contest_Verdict_repeat);
+  EXPECT(verdict_on_many_parts(contest, "/MM/AM") == contest_Verdict_unknown_region);
+  EXPECT(verdict_on_many_parts(contest, "/") == contest_Verdict_bad_call);
+}
+
 int main(void) {
   contest_Contest contest = compile_world();
   test_predictions_come_true(&contest);
   test_noise_earns_nothing(&contest);
+  test_many_parts(&contest);
   test_locations(&contest);
   test_too_large_a_score_is_refused();
   test_a_bad_mode_ends_the_process(&contest);
   test_threads_share_a_contest(&contest);
   test_size(&contest, 20000, 5000);
   test_size(&contest, 1000000, 1000000);
+  test_portable_size(&contest, 1000000);
   contest_drop_Contest(&contest);
 }

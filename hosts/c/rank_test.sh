@@ -30,6 +30,11 @@ Score 77: 11 points and 7 multipliers, from 4 of 5 contacts
      0      0     0   10110.0  JA1AA       Japan (out of band)
 END
 
+expect 0 $rules $prefixes DL1ME/EA8 samples/log.txt /dev/null <<END
+Score 84: 12 points and 7 multipliers, from 4 of 5 contacts
+ Value Points Mults       kHz  Call        Region
+END
+
 printf '14025 cw K1\033\377\n\nnoise\nnan cw G3AA\n14025 cw G3\000AA\n14025 CW ja1aa\r' >"$work/noisy"
 expect 0 $rules $prefixes W1AW /dev/null "$work/noisy" <<END
 noisy:3: skipped
