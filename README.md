@@ -30,9 +30,9 @@ Include contest.h, which has every type. hosts/c/rank.c is a whole caller to sta
 | `contest_Contest_compile(rules, prefixes, own_call)` | A contest, or an error with its source, line and message | `contest_drop_Contest` or `contest_drop_CompileError` |
 | `contest_Contest_score(&contest, log)` | The contacts that count, the points, the multipliers and the total | |
 | `contest_Contest_rank(&contest, log, announced)` | The score, and each announcement's position, verdict and gain, the most valuable first | `contest_drop_Ranking` |
-| `contest_Contest_locate(&contest, call)` | The region, continent and zones, if they're known | |
+| `contest_Contest_locate(&contest, call)` | The region, continent and zones, if they're known. Text with no slash needn't be a whole call sign, so `DL` gives Germany | |
 
-A contact is a call sign, a frequency in hertz and a mode. Each call takes the whole log and remembers nothing, so you can correct or delete contacts freely, and threads can share a contest. Pass announcements in batches: ranking 5,000 against a log of 20,000 takes about 10 ms, and a million against a million about a second.
+A contact is a call sign, a frequency in hertz and a mode. Each call takes the whole log and remembers nothing, so you can correct or delete contacts freely, and threads can share a contest. Pass announcements in batches: ranking 5,000 against a log of 20,000 takes about 10 ms, and a million against a million about a second. Call signs with slashes take two or three times as long.
 
 ## Rules
 
@@ -70,12 +70,27 @@ The score is the points times the multipliers, or just the points if there's no 
 
 The prefix file is in the cty.dat format that contest loggers share, with its `=` for a full call sign and its overrides for zones and continents. samples/prefixes.dat has a few regions. Use a full file in a contest.
 
+## Portable call signs
+
+These rules hold for the log, the announcements and your own call sign. Slashes divide a call sign into parts. A part after the first that has only letters, such as P, M or QRP, is a tag, and is dropped. MM and AM aren't tags.
+
+1. **Listings come first.** A call sign that's listed in full, as written, is where its listing says, and keeps its tags. Failing that, one that's listed once its tags are dropped is that listed station.
+2. **Garbled text** gets `bad_call`. Apart from MM or AM after the first part, a call sign needs one or two parts, and neither can be empty. One has to look like a call: three characters or more, with a digit, and ending in a letter.
+3. **With MM or AM after the first part,** it's at sea or in the air. It has no place, and gets `unknown_region`.
+4. **With one part,** the longest prefix wins.
+5. **With two,** the home call is the one that looks like a call. If both do, it's the longer, or the second if they're equally long. The other part says where the station is, by its longest prefix, so DL1ABC/EA8 is in the Canary Islands. A lone digit replaces the home call's last digit, so W1XX/6 is looked up as W6XX. A full listing of either part, or of that result, doesn't apply.
+
+Two call signs are one station if they have the same parts in any order, once tags are dropped. So DL1AA/P is a repeat of DL1AA, and EA8/DL1AA of DL1AA/EA8, but DL1AA/EA8 isn't a repeat of DL1AA. Your own call sign is refused if it's garbled or has no place.
+
+This reading is sometimes a guess. DL1ABC/F stays in Germany, since F is taken for a tag, and K1AA/VP2E stays in the United States, since VP2E is taken for the home call. A full listing in the prefix file overrides the guess, as `=DL1ABC/F` under France would. It also admits an unusual real call sign, such as `=RAEM`.
+
 ## What's proved
 
 Of scoring and ranking, for any compiled rules and any contacts that you pass:
 - A station's predicted value, points and multipliers are exactly the change in what `score` returns when that station is added to the log.
 - Each announcement's verdict is the first reason why it earns nothing, or `counts` if there's none.
-- One call sign in one scope is one station, whatever its case and the space around it. Its earliest contacts count, up to the limit, and a call sign that isn't in the log is never called a repeat.
+- Two call signs are one station just when they have the same parts in any order, once tags are dropped as above, whatever their case and the space around them. A station's earliest contacts in each scope count, up to the limit, however they're spelled. A station that isn't in the log is never called a repeat.
+- Adding /P to a call sign that has no slash neither moves it nor makes a new station, unless it's listed that way. Adding a part that has a digit always makes a new one.
 - A forbidden repeat adds no points and no multiplier. Nor does a contact that's refused for another reason, and that one doesn't use up the limit.
 - Each contact that counts earns the points of the first rule whose conditions hold for its band, its mode and the place that `locate` gives.
 - A log has just the multipliers that its counted contacts offer, each once within its scope. The total is the points times the multipliers, or the points if the contest has no multiplier rule.
@@ -85,18 +100,19 @@ Of scoring and ranking, for any compiled rules and any contacts that you pass:
 
 Of a contest that `compile` accepts:
 - It has every region and entry of the prefix file, with their zones and continents, and no others.
-- `locate` finds a place for every call sign that an entry matches, and for nothing else. A listed full call sign overrides any prefix, and otherwise the longest prefix wins. If a starred region and a country have the same entry, the starred region wins.
-- Under `ignore starred regions`, the region is chosen in the same way from the other regions' entries alone, and a call sign that none of those matches has no place. Its continent and zones are the same as without that line.
+- Your own call sign isn't garbled, and is the station that gets `own_call`.
+- `locate` follows the five rules above, except that it looks up garbled text that has no slash, if that's letters and digits. A listed full call sign overrides any prefix. Otherwise the longest prefix of the part that says where the station is wins, and there's no place if none matches. If a starred region and a country have the same entry, the starred region wins.
+- Under `ignore starred regions`, the region is chosen in the same way from the other regions' entries alone, and a call sign that none of those matches has no place. One that a starred region lists in full is still neither garbled nor at sea. A station's continent and zones are the same as without that line.
 - No other entry is in two places, and no frequency is in two bands.
 
 No file, call sign or frequency makes the library panic. Running out of memory still ends the process, and so does a mode that isn't one of the three constants, which is checked on every call.
 
-The claims are on the four functions in contest.stet, and in laws.stet. They rest on the definitions in rulebook.stet, core/scoring.stet, core/listing.stet and core/cty_format.stet.
+The claims are on the four functions in contest.stet, and in laws.stet. They rest on the definitions in rulebook.stet, core/scoring.stet, core/listing.stet, core/call_parts.stet and core/cty_format.stet.
 
 ## What's only tested
 
-- **Reading the rules file.** The proofs start from the compiled rules. That those say what your file says is only tested, including the `ignore` line, the areas that a condition names, and that `same` means your own call sign's place.
+- **Reading the rules file.** The proofs start from the compiled rules. That those say what your file says is only tested, including the `ignore` line, the areas that a condition names, the refusal of an ignored region, and that `same` means your own call sign's place.
 - **Which files are accepted.** That a good file compiles is only tested, and so is what an error says. The prefix files were handwritten or generated, and none was a published cty.dat.
 - **The C side.** The caller is tested, and so is the built library, at full size, on noise and from several threads.
 
-Locations, scores, verdicts and rankings are also compared with a slow model in tests/, under generated rules and generated prefix files, with starred regions and every kind of override.
+Locations, scores, verdicts and rankings are also compared with a slow model in tests/, under generated rules and generated prefix files, with starred regions, portable call signs and every kind of override.
