@@ -41,8 +41,6 @@ pub proof fn stations_go_by_their_parts(contest: Contest, a: Contact, b: Contact
   spec b_parts = station_parts(contest.atlas.listings, canonical(b.call))
   claim (contest.name_of(a) == contest.name_of(b)) == is_permutation(a_parts, b_parts)
 
-  call_parts.parts_have_no_slash(canonical(a.call))
-  call_parts.parts_have_no_slash(canonical(b.call))
   call_parts.names_follow_the_parts(a_parts, b_parts)
 }
 
@@ -78,12 +76,7 @@ pub proof fn a_station_abroad_is_new(
 
   claim not contest.is_same_station(home, abroad)
 
-  call = canonical(home.call)
-  parts_join(call, '/', prefix)
-  prove canonical(abroad.call).parts('/') == [call, prefix]
-  prove call_parts.untagged_parts(canonical(abroad.call)) == [call, prefix]
   stations_go_by_their_parts(contest, home, abroad)
-  permutation_size([call], [call, prefix])
 }
 
 // No spelling of a call sign, and no move within a band, gets a station past the limit.

@@ -105,9 +105,6 @@ spec fn Contest.is_entry_of(self, contact: Contact, entry: Entry) -> Bool {
 proof fn entry_is_as_defined(contest: Contest, contact: Contact) {
   claim (contest.entry_of(contact) is none) == (contest.refusal(contact) is not none)
   claim if contest.entry_of(contact) is some(entry) { contest.is_entry_of(contact, entry) }
-
-  facts = contest.facts(contact) else return
-  prove contest.rules.entry(contest.name_of(contact), facts) returns _
 }
 
 proof fn repeats_are_found(contest: Contest, log: [Contact], contact: Contact) {

@@ -78,14 +78,12 @@ pub proof fn names_follow_the_parts(a: [[u8]], b: [[u8]]) {
   alphabetical_is_sorted(a)
   alphabetical_is_sorted(b)
   if is_permutation(a, b) {
-    permutation_transitive(alphabetical(a), a, b)
     any_sort_gives_the_name(b, alphabetical(a))
   } else {
     permutation_all(alphabetical(a), a, part => not part.has('/'))
     permutation_all(alphabetical(b), b, part => not part.has('/'))
     joined_parts_split_again(alphabetical(a))
     joined_parts_split_again(alphabetical(b))
-    permutation_transitive(a, alphabetical(a), b)
   }
 }
 
@@ -112,8 +110,6 @@ pub proof fn any_sort_gives_the_name(parts: [[u8]], sorted: [[u8]]) {
   claim sorted.join("/") == in_order(parts)
 
   alphabetical_is_sorted(parts)
-  permutation_transitive(sorted, parts, alphabetical(parts))
-  permutation_sorted(sorted, alphabetical(parts), (a, b) => a.less(b))
 }
 
 pub proof fn parts_have_no_slash(call: [u8]) {
@@ -125,20 +121,15 @@ proof fn joined_parts_split_again(parts: [[u8]]) {
 
   claim parts.join("/").parts('/') == parts
 
-  if parts.size == 1 {
-    parts_one(parts[0], '/')
-    return
-  }
+  if parts.size == 1 { return }
 
   joined_parts_split_again(parts[..parts.size - 1])
-  parts_join(parts[..parts.size - 1].join("/"), '/', parts[parts.size - 1])
 }
 
 pub proof fn untagged_has_its_parts(call: [u8]) {
   claim untagged(call).parts('/') == untagged_parts(call)
 
   parts_have_no_slash(call)
-  joined_parts_split_again(untagged_parts(call))
 }
 
 // Text that has no slash is read as a whole.
@@ -178,12 +169,4 @@ proof fn sizes_add_up(parts: [[u8]]) {
 
   alphabetical_is_sorted(parts)
   permutation_sum(alphabetical(parts), parts, part => part.size + 1)
-  joined_size(parts)
-  joined_size(alphabetical(parts))
-}
-
-proof fn joined_size(parts: [[u8]]) {
-  claim if parts.size > 0 { parts.join("/").size == parts.sum(part => part.size + 1) - 1 }
-
-  if parts.size > 1 { joined_size(parts[..parts.size - 1]) }
 }

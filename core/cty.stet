@@ -76,10 +76,7 @@ pub fn Atlas.identify(self, call: [u8]) -> CallSign? {
   claim (result is none) == is_garbled(@listings, call)
   claim if result is some(name) { name == station_name(@listings, call) }
 
-  if not call.has('/') and portable.looks_like_call(call) {
-    proof call_parts.one_part_is_read_whole(call)
-    return copy call
-  }
+  if not call.has('/') and portable.looks_like_call(call) { return copy call }
 
   if @lists_in_full(call) { return portable.in_order(call) }
 
