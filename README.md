@@ -90,7 +90,7 @@ Of scoring and ranking, for any compiled rules and any contacts that you pass:
 - A station's predicted value, points and multipliers are exactly the change in what `score` returns when that station is added to the log.
 - Each announcement's verdict is the first reason why it earns nothing, or `counts` if there's none.
 - Two call signs are one station just when they have the same parts in any order, once tags are dropped as above, whatever their case and the space around them. A station's earliest contacts in each scope count, up to the limit, however they're spelled. A station that isn't in the log is never called a repeat.
-- Adding /P to a call sign that has no slash neither moves it nor makes a new station, unless it's listed that way. Adding a part that has a digit always makes a new one.
+- Adding /P to a call sign that has no slash neither moves it nor makes a new station, unless it's listed that way. Adding a part that has a digit to such a call sign always makes a new one.
 - A forbidden repeat adds no points and no multiplier. Nor does a contact that's refused for another reason, and that one doesn't use up the limit.
 - Each contact that counts earns the points of the first rule whose conditions hold for its band, its mode and the place that `locate` gives.
 - A log has just the multipliers that its counted contacts offer, each once within its scope. The total is the points times the multipliers, or the points if the contest has no multiplier rule.
