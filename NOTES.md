@@ -16,12 +16,6 @@
 
 ## Other rules
 - A call sign is letters, digits and slashes. Case and surrounding space don't matter.
-- Slashes divide a call sign into parts. A part after the first that has only letters is a tag, and is dropped, unless it's MM or AM.
-- A call sign that's listed in full as written is where its listing says, is never garbled, and keeps its tags. Failing that, one that's listed once its tags are dropped is that listed station.
-- Any other is garbled unless, apart from MM or AM after the first part, it has one or two parts, neither is empty, and one looks like a call. Garbled text gets `bad_call`, and is refused as my own call sign. `locate` still looks it up if it has no slash.
-- With MM or AM after the first part, a station has no place. With two parts, the one that isn't the home call says where it is, by prefix alone, and a lone digit replaces the home call's last digit.
-- Two call signs are one station if they have the same parts in any order, once tags are dropped. That decides repeats, and whether a call sign is my own.
-- Under `ignore starred regions`, a condition that names a starred region is refused.
 - One station's spellings can be in different places, as K1AA/VP2E and VP2E/K1AA are. Each contact is scored where its own spelling puts it.
 - A prefix that has a slash is accepted in the prefix file, but never matches, since no part has one.
 - A contact earns nothing, and doesn't use up the repeat limit, if its call sign is garbled, unknown or my own, if it's outside the contest's bands or modes, or if it isn't eligible.
@@ -32,6 +26,6 @@
 - Each announcement is valued against the log alone, so a station that's announced twice is ranked twice.
 - A points line after one with no condition is refused, since it could never apply.
 - A prefix or a full call that's listed in two places is refused, unless just one is in a starred region, which then wins. Two countries can't share it even then.
-- The prefix file doesn't say which country a starred region is part of. So under `ignore starred regions`, its stations count for whichever country's entry wins, and are unknown if none matches. A call sign that only a starred region lists is still a listed one: it keeps its tags, and is neither garbled nor at sea. If its shape doesn't say which part to look up for its country, the first is used.
+- The prefix file doesn't say which country a starred region is part of. So under `ignore starred regions`, its stations count for whichever country's entry wins, and are unknown if none matches. A call sign that only a starred region lists still keeps its tags. If its shape doesn't say which part to look up for its country, the first is used.
 - Files are UTF-8, with lines that end in LF or CR LF. A byte order mark at the start is skipped.
 - The sample caller stops at a log line that it can't read. It reports and skips such an announcement.
