@@ -10,6 +10,7 @@ import ./core/call_sign { CallSign, canonical, is_call_sign }
 import ./core/cty { Atlas }
 import ./core/cty_format
 import ./core/entry { Entry, Mode, Multiplier, has_no_duplicates }
+import ./core/exchange { Exchange, Kind }
 import ./core/listing {
   Site, is_garbled, is_listed, is_located, is_nowhere, station_name, station_parts, wins,
 }
@@ -28,8 +29,9 @@ pub type Source = rules | prefixes | own_call
 // Why a contest can't be compiled. Lines count from 1, and 0 means the source as a whole.
 pub data CompileError { source: Source, line: Int, message: Text }
 
-// A line of the log, or an announced station. The call sign may be in either case.
-pub data Contact { call: [u8], hertz: Int, mode: Mode }
+// A line of the log, or an announced station. The call sign and the exchange may be in either case,
+// and the exchange may be blank.
+pub data Contact { call: [u8], hertz: Int, mode: Mode, exchange: [u8] = [] }
 
 // Whether a contact counts, or else the first reason why it earns nothing.
 pub type Verdict =
@@ -39,6 +41,7 @@ pub type Verdict =
   | out_of_band
   | wrong_mode
   | unknown_region
+  | bad_exchange
   | not_eligible
   | repeat
 
@@ -261,7 +264,17 @@ fn Contest.judge(self, contact: Contact) -> Entry fails Verdict {
   band = @rules.band_at(contact.hertz) else fail :out_of_band
   if not @rules.modes.has(contact.mode) { fail :wrong_mode }
   place = @atlas.locate(call) else fail :unknown_region
-  @rules.entry(station, Facts { band, mode: contact.mode, place }) else fail :not_eligible
+  var facts = Facts { band, mode: contact.mode, place }
+  if @rules.kind_due(band, contact.mode, place) is some(kind) {
+    facts.exchange = exchange_used(contact, kind)
+  }
+
+  @rules.entry(station, facts) else fail :not_eligible
+}
+
+fn exchange_used(contact: Contact, kind: Kind) -> Exchange? fails Verdict {
+  if exchange.is_blank(contact.exchange) { return none }
+  exchange.parse(contact.exchange, kind) else fail :bad_exchange
 }
 
 // The terms that the claims above use. They rest on core/scoring.stet and rulebook.stet.

@@ -2,18 +2,21 @@
 
 import ./call_sign { CallSign }
 import ./entry { Entry, Mode, Multiplier, Points, Scope, Station }
+import ./exchange { Exchange, Kind }
 import ./place { Division, Place }
 import ./scoring { Limit, Terms }
 
 // Both edges are in the band.
 pub data Band { name: Text, low_hertz: Int, high_hertz: Int }
 
-// All that a rule can ask about a contact. `band` is a position in the rules' bands.
-pub data Facts { band: Size, mode: Mode, place: Place }
+// All that a rule can ask about a contact. `band` is a position in the rules' bands, and `place` is
+// the prefix file's.
+pub data Facts { band: Size, mode: Mode, place: Place, exchange: Exchange? = none }
 
 pub type Test = on_band(List<Size>) | in_mode(List<Mode>) | in_area(Division, List<Int>)
 pub data Condition { test: Test, is_negated: Bool = false }
 
+pub data ExchangeRule { kind: Kind, conditions: List<Condition> }
 pub data PointsRule { points: Points, conditions: List<Condition> }
 pub data MultiplierRule { division: Division, scope: Scope, conditions: List<Condition> }
 
@@ -24,6 +27,7 @@ pub data Rules {
   limit_scope: Scope,
   points: List<PointsRule>,
   multipliers: List<MultiplierRule>,
+  exchanges: List<ExchangeRule> = [],
 }
 
 pub fn Rules.terms(self) -> Terms {
@@ -32,6 +36,12 @@ pub fn Rules.terms(self) -> Terms {
 
 pub fn Rules.band_at(self, hertz: Int) -> Size? {
   @bands.find_where(band => band.low_hertz <= hertz <= band.high_hertz)
+}
+
+// Returns the kind of exchange that a station in this place should send, or none if it's ignored.
+pub fn Rules.kind_due(self, band: Size, mode: Mode, place: Place) -> Kind? {
+  facts = Facts { band, mode, place }
+  @exchanges.first_where(rule => facts.meet(rule.conditions))?.kind
 }
 
 // Returns what a contact offers, or none if no points rule matches it. The first that does wins.
@@ -65,7 +75,7 @@ fn MultiplierRule.offer(self, facts: Facts) -> Multiplier? {
 
   Multiplier {
     division: @division,
-    area: facts.place.area(@division),
+    area: facts.area(@division),
     slot: @scope.slot(facts.band, facts.mode),
   }
 }
@@ -80,8 +90,14 @@ fn Facts.pass(self, test: Test) -> Bool {
   match test {
     :on_band(bands) => bands.has(@band)
     :in_mode(modes) => modes.has(@mode)
-    :in_area(division, areas) => areas.has(@place.area(division))
+    :in_area(division, areas) => areas.has(@area(division))
   }
+}
+
+// What a station sends overrides the prefix file.
+fn Facts.area(self, division: Division) -> Int {
+  if @exchange is some(sent) and sent.kind.division() == division { return sent.area }
+  @place.area(division)
 }
 
 // What the rules make of a contact, by definition. Only claims use these.

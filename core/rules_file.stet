@@ -2,9 +2,10 @@
 
 import ./cty { Atlas }
 import ./entry { Mode, Scope }
+import ./exchange { Kind }
 import ./mistake { Mistake, quoted }
 import ./place { Division, Place, parse_continent, parse_cq_zone, parse_itu_zone }
-import ./rules { Band, Condition, MultiplierRule, PointsRule, Rules, Test, are_apart }
+import ./rules { Band, Condition, ExchangeRule, MultiplierRule, PointsRule, Rules, Test, are_apart }
 import ./scoring { Limit }
 import ./text_file
 
@@ -32,6 +33,7 @@ pub fn read(text: [u8], atlas: Atlas, home: Place) -> Rules fails Mistake {
   names = Names { bands, modes, atlas, home }
   var repeats: (Limit, Scope)? = none
   var points = List<PointsRule>(), multipliers = List<MultiplierRule>()
+  var exchanges = List<ExchangeRule>()
   for line in lines {
     match line.keyword {
       "band" | "modes" => {}
@@ -44,13 +46,17 @@ pub fn read(text: [u8], atlas: Atlas, home: Place) -> Rules fails Mistake {
       }
       "points" => points.push(line.points(names))
       "multiplier" => multipliers.push(line.multiplier(names))
+      "exchange" if exchanges.last() is some(last) and last.conditions.is_empty() => {
+        fail line.mistake("this never applies, since an earlier exchange line has no condition")
+      }
+      "exchange" => exchanges.push(line.exchange(names))
       else => fail line.not_a("a kind of rule", line.keyword)
     }
   }
 
   (limit, limit_scope) = repeats else fail missing("limit")
   if points.is_empty() { fail missing("points") }
-  Rules { bands, modes, limit, limit_scope, points, multipliers }
+  Rules { bands, modes, limit, limit_scope, points, multipliers, exchanges }
 }
 
 // A line in lower case, without its comment. `words` are those after the keyword.
@@ -126,6 +132,17 @@ fn Line.multiplier(self, names: Names) -> MultiplierRule fails Mistake {
     scope: @scope(words[2..]),
     conditions: @conditions(names),
   }
+}
+
+fn Line.exchange(self, names: Names) -> ExchangeRule fails Mistake {
+  [word] = @before_if() else fail @mistake("expected: exchange KIND [if CONDITIONS]")
+  kind: Kind = match word {
+    "cq-zone" => :cq_zone
+    "itu-zone" => :itu_zone
+    else => fail @not_a("cq-zone or itu-zone", word)
+  }
+
+  ExchangeRule { kind, conditions: @conditions(names) }
 }
 
 fn Line.scope(self, words: [Text]) -> Scope fails Mistake {

@@ -128,6 +128,11 @@ test line_complaint {
   "points 2 if continent XX"          => "1: 'xx' isn't a continent"
   "points 2 if cq-zone 41"            => "1: '41' isn't a CQ zone"
   "points 2 if itu-zone 0"            => "1: '0' isn't an ITU zone"
+  "exchange"                          => "1: expected: exchange KIND [if CONDITIONS]"
+  "exchange cq-zone itu-zone"         => "1: expected: exchange KIND [if CONDITIONS]"
+  "exchange region"                   => "1: 'region' isn't cq-zone or itu-zone"
+  "exchange cq-zone if"               => no_condition
+  "exchange cq-zone\nexchange itu-zone if band 20m" => "2: this never applies, since an earlier exchange line has no condition"
 }
 
 test "two bands are accepted just when no hertz is in both" {

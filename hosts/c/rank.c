@@ -22,6 +22,7 @@ static const char *const verdict_names[] = {
   [contest_Verdict_out_of_band] = "out of band",
   [contest_Verdict_wrong_mode] = "wrong mode",
   [contest_Verdict_unknown_region] = "unknown region",
+  [contest_Verdict_bad_exchange] = "bad exchange",
   [contest_Verdict_not_eligible] = "not eligible",
   [contest_Verdict_repeat] = "repeat",
 };

@@ -1,0 +1,111 @@
+// What stations send, worked out by hand.
+
+import ../contest { Contact, Contest, Score, Verdict }
+
+const prefix_file: [u8] = embed "../samples/prefixes.dat"
+const worldwide_rules: [u8] = embed "../samples/worldwide.rules"
+
+const basics = """
+  band 40m 7000 7300
+  band 20m 14000 14350
+  modes cw phone
+  limit 1 per band
+  """
+
+fn with_rules(lines: Str, own_call: Str = "DL1ME") -> Contest {
+  Contest.compile("{basics}\n{lines}", prefix_file, own_call)
+}
+
+fn worldwide(last_line: Str) -> Contest {
+  Contest.compile(concat([worldwide_rules, last_line]), prefix_file, "DL1ME")
+}
+
+// Reads a band, a call sign and any exchange, as in "20 K1AA MA".
+fn contact(line: Str) -> Contact {
+  (call, exchange) = line.bytes[3..].cut(' ')
+  hertz = if line.starts_with("20") { 14_025_000 } else { 7_025_000 }
+  Contact { call, hertz, mode: :cw, exchange: exchange else [] }
+}
+
+// The lines have commas between them.
+fn contacts(lines: Str) -> List<Contact> { lines.split_text(", ").map(line => contact(line)) }
+
+fn verdict_on(compiled: Contest, line: Str) -> Verdict {
+  compiled.rank([], [contact(line)]).prospects[0].verdict
+}
+
+test "a sent zone replaces the prefix file's, but not in a lookup" {
+  log = contacts("20 K1AA 03, 20 W1BB")
+  zoned = worldwide("exchange cq-zone")
+  expect zoned.score(log) == Score { contacts: 2, points: 6, multipliers: 3, total: 18 }
+  expect worldwide("").score(log).multipliers == 2
+  expect zoned.locate("K1AA")?.cq_zone == 5
+}
+
+test "a sent zone earns points and multipliers, and my own zone is the prefix file's" {
+  rules = """
+    exchange itu-zone
+    points 1 if same itu-zone
+    points 3 if same continent
+    points 5
+    multiplier itu-zone per band
+    """
+
+  compiled = with_rules(rules, "W1AW")
+  log = contacts("20 W6AA 8, 20 W1BB 6, 20 DL1AA 90, 20 W6BB")
+  expect log.map(line => compiled.score([line]).points) == [1, 3, 5, 3]
+  expect compiled.score(log) == Score { contacts: 4, points: 12, multipliers: 3, total: 36 }
+}
+
+test "a sent zone changes no other area" {
+  compiled = with_rules(
+    "exchange cq-zone\npoints 1 if region K and continent NA and itu-zone 8 and cq-zone 14"
+  )
+  expect verdict_on(compiled, "20 K1AA 14") == :counts
+}
+
+fn verdict_on_zone(kind: Str, sent: Str) -> Verdict {
+  verdict_on(worldwide("exchange {kind}"), "20 JA1AA {sent}")
+}
+
+test verdict_on_zone {
+  "cq-zone", "1"                         => :counts
+  "cq-zone", " 40\r\n"                   => :counts
+  "cq-zone", "0000000000000000000000003" => :counts
+  "cq-zone", " \t"                       => :counts
+  "cq-zone", "0"                         => :bad_exchange
+  "cq-zone", "41"                        => :bad_exchange
+  "cq-zone", "5A"                        => :bad_exchange
+  "cq-zone", "599 25"                    => :bad_exchange
+  "cq-zone", "+3"                        => :bad_exchange
+  "cq-zone", "1_0"                       => :bad_exchange
+  "cq-zone", "18446744073709551619"      => :bad_exchange
+  "itu-zone", "90"                       => :counts
+  "itu-zone", "91"                       => :bad_exchange
+}
+
+fn verdict_in_japan_alone(line: Str) -> Verdict {
+  rules = "exchange itu-zone if cq-zone 25\nexchange cq-zone if not region G\npoints 1 if region JA"
+  verdict_on(with_rules(rules), line)
+}
+
+test verdict_in_japan_alone {
+  "20 JA1AA 45"    => :counts
+  "20 K1AA 45"     => :bad_exchange
+  "20 K1AA 25"     => :not_eligible
+  "20 G3AA ?"      => :not_eligible
+  "20 Q1AA ?"      => :unknown_region
+  "20 JA1AA/MM 45" => :unknown_region
+  "20 DL1ME ?"     => :own_call
+}
+
+test "an exchange is ignored if no line asks for it" {
+  compiled = worldwide(each("", "exchange cq-zone if band 40m"))
+  expect compiled.score(contacts("20 K1AA 3, 20 W1BB ?"))
+    == compiled.score(contacts("20 K1AA, 20 W1BB"))
+}
+
+test "a wrong exchange doesn't use up the limit, and a different one makes no new station" {
+  expect worldwide("exchange cq-zone").score(contacts("20 K1AA 41, 20 K1AA 3, 20 K1AA 4"))
+    == Score { contacts: 1, points: 3, multipliers: 2, total: 6 }
+}
