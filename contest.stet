@@ -266,15 +266,15 @@ fn Contest.judge(self, contact: Contact) -> Entry fails Verdict {
   place = @atlas.locate(call) else fail :unknown_region
   var facts = Facts { band, mode: contact.mode, place }
   if @rules.kind_due(band, contact.mode, place) is some(kind) {
-    facts.exchange = exchange_used(contact, kind)
+    facts.exchange = @exchange_used(contact, kind)
   }
 
   @rules.entry(station, facts) else fail :not_eligible
 }
 
-fn exchange_used(contact: Contact, kind: Kind) -> Exchange? fails Verdict {
+fn Contest.exchange_used(self, contact: Contact, kind: Kind) -> Exchange? fails Verdict {
   if exchange.is_blank(contact.exchange) { return none }
-  exchange.parse(contact.exchange, kind) else fail :bad_exchange
+  exchange.parse(contact.exchange, kind, @rules.spellings) else fail :bad_exchange
 }
 
 // The terms that the claims above use. They rest on core/scoring.stet and rulebook.stet.

@@ -25,16 +25,18 @@ pub fn parse_continent(text: [u8]) -> Continent? {
 pub fn parse_cq_zone(text: [u8]) -> CqZone? { CqZone.of(try text.parse_digits(10)) }
 pub fn parse_itu_zone(text: [u8]) -> ItuZone? { ItuZone.of(try text.parse_digits(10)) }
 
-// One of the ways in which a contest can divide up the world.
-pub type Division = region | continent | cq_zone | itu_zone
+// One of the ways in which a contest can divide up the world. Lists are numbered from 0.
+pub type Division = region | continent | cq_zone | itu_zone | list(Size)
 
-// Returns the number of the region, continent or zone that the place is in.
-pub fn Place.area(self, division: Division) -> Int {
+// Returns the number of the region, continent or zone that the place is in. Only an exchange can
+// give a value from a list.
+pub fn Place.area(self, division: Division) -> Int? {
   match division {
     :region => @region
     :continent => Int(@continent)
     :cq_zone => @cq_zone
     :itu_zone => @itu_zone
+    :list(_) => none
   }
 }
 

@@ -2,7 +2,7 @@
 
 import ./call_sign { CallSign }
 import ./entry { Entry, Mode, Multiplier, Points, Scope, Station }
-import ./exchange { Exchange, Kind }
+import ./exchange { Exchange, Kind, Spellings }
 import ./place { Division, Place }
 import ./scoring { Limit, Terms }
 
@@ -28,6 +28,7 @@ pub data Rules {
   points: List<PointsRule>,
   multipliers: List<MultiplierRule>,
   exchanges: List<ExchangeRule> = [],
+  spellings: Spellings = Map(),
 }
 
 pub fn Rules.terms(self) -> Terms {
@@ -75,7 +76,7 @@ fn MultiplierRule.offer(self, facts: Facts) -> Multiplier? {
 
   Multiplier {
     division: @division,
-    area: facts.area(@division),
+    area: try facts.area(@division),
     slot: @scope.slot(facts.band, facts.mode),
   }
 }
@@ -90,12 +91,12 @@ fn Facts.pass(self, test: Test) -> Bool {
   match test {
     :on_band(bands) => bands.has(@band)
     :in_mode(modes) => modes.has(@mode)
-    :in_area(division, areas) => areas.has(@area(division))
+    :in_area(division, areas) => @area(division) is some(area) and areas.has(area)
   }
 }
 
 // What a station sends overrides the prefix file.
-fn Facts.area(self, division: Division) -> Int {
+fn Facts.area(self, division: Division) -> Int? {
   if @exchange is some(sent) and sent.kind.division() == division { return sent.area }
   @place.area(division)
 }

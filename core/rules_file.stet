@@ -2,7 +2,7 @@
 
 import ./cty { Atlas }
 import ./entry { Mode, Scope }
-import ./exchange { Kind }
+import ./exchange { Kind, Spelling, Spellings }
 import ./mistake { Mistake, quoted }
 import ./place { Division, Place, parse_continent, parse_cq_zone, parse_itu_zone }
 import ./rules { Band, Condition, ExchangeRule, MultiplierRule, PointsRule, Rules, Test, are_apart }
@@ -20,23 +20,25 @@ pub fn read(text: [u8], atlas: Atlas, home: Place) -> Rules fails Mistake {
 
   lines = split_lines(text)
 
-  // The bands and modes come first, so that a condition can name one from anywhere in the file.
-  var bands = List<Band>(), modes = List<Mode>()
+  // The bands, modes and lists come first, so that a line can name one from anywhere in the file.
+  var bands = List<Band>(), modes = List<Mode>(), lists = Lists {}
   for line in lines {
     if line.keyword == "band" { bands.push(line.band(bands)) }
     if line.keyword == "modes" { modes.extend(line.modes()) }
+    if line.keyword == "list" { line.add_values(edit lists) }
+    if line.keyword == "exchange" and line.words.first() is some(kind) { lists.sent.add(kind) }
   }
 
   if bands.is_empty() { fail missing("band") }
   if modes.is_empty() { fail missing("modes") }
 
-  names = Names { bands, modes, atlas, home }
+  names = Names { bands, modes, lists, atlas, home }
   var repeats: (Limit, Scope)? = none
   var points = List<PointsRule>(), multipliers = List<MultiplierRule>()
   var exchanges = List<ExchangeRule>()
   for line in lines {
     match line.keyword {
-      "band" | "modes" => {}
+      "band" | "modes" | "list" => {}
       "ignore" if line.ignores_starred_regions() => {}
       "ignore" => fail line.mistake("expected: ignore starred regions")
       "limit" if repeats is none => repeats = line.limit()
@@ -56,14 +58,37 @@ pub fn read(text: [u8], atlas: Atlas, home: Place) -> Rules fails Mistake {
 
   (limit, limit_scope) = repeats else fail missing("limit")
   if points.is_empty() { fail missing("points") }
-  Rules { bands, modes, limit, limit_scope, points, multipliers, exchanges }
+  Rules {
+    bands,
+    modes,
+    limit,
+    limit_scope,
+    points,
+    multipliers,
+    exchanges,
+    spellings: lists.spellings,
+  }
 }
 
 // A line in lower case, without its comment. `words` are those after the keyword.
 data Line { number: Int, keyword: Text, words: List<Text> }
 
+// `numbers` goes by each list's name, and `sent` has the kinds that exchange lines name.
+data Lists {
+  numbers: Map<Text, Size> = Map(),
+  spellings: Spellings = Map(),
+  sent: Set<Text> = Set(),
+}
+
+// The words of the rules language, which can't be a list's name.
+const reserved_words: List<Text> = [
+  "and", "band", "contest", "continent", "cq-zone", "cw", "digital", "exchange", "if", "ignore",
+  "itu-zone", "limit", "list", "mode", "modes", "multiplier", "not", "per", "phone", "points",
+  "region", "regions", "same", "starred",
+]
+
 // What a condition can refer to.
-data Names { bands: [Band], modes: [Mode], atlas: read Atlas, home: Place }
+data Names { bands: [Band], modes: [Mode], lists: read Lists, atlas: read Atlas, home: Place }
 
 fn split_lines(text: [u8]) -> List<Line> {
   var lines = List<Line>()
@@ -110,6 +135,34 @@ fn Line.modes(self) -> List<Mode> fails Mistake {
   @words.map(word => Mode.from_name(word) else fail @not_a("cw, phone or digital", word))
 }
 
+fn Line.add_values(self, edit lists: Lists) fails Mistake {
+  [name, _, ..] = @words else fail @mistake("expected: list NAME VALUE...")
+  if reserved_words.has(name) {
+    fail @mistake("{quoted(name)} is a word of the rules language")
+  }
+
+  if not is_letters_and_digits(name) { fail @not_a("letters and digits", name) }
+
+  list = lists.numbers.get_or_insert(name, lists.numbers.size)
+  for word in @words[1..] {
+    // Each value adds a spelling, so no two get the same number.
+    number = lists.spellings.size
+    for text in word.split('=') {
+      if not is_letters_and_digits(text) {
+        fail @not_a("letters and digits, with = between spellings", word)
+      }
+
+      spelling = Spelling { list, text: text.bytes.upper_ascii() }
+      if lists.spellings.has(spelling) { fail @mistake("{quoted(text)} is already in this list") }
+      lists.spellings.put(spelling, number)
+    }
+  }
+}
+
+fn is_letters_and_digits(word: [u8]) -> Bool {
+  not word.is_empty() and word.all(c => c.is_letter() or c.is_digit())
+}
+
 fn Line.limit(self) -> (Limit, Scope) fails Mistake {
   [count, "per", ..] = @words else fail @mistake("expected: limit COUNT per SCOPE")
   if count.parse_digits(10) is some(limit) and limit >= 1 { return (limit, @scope(@words[2..])) }
@@ -128,7 +181,7 @@ fn Line.multiplier(self, names: Names) -> MultiplierRule fails Mistake {
     words else fail @mistake("expected: multiplier AREA per SCOPE [if CONDITIONS]")
 
   MultiplierRule {
-    division: @division(division),
+    division: @division(division, names.lists),
     scope: @scope(words[2..]),
     conditions: @conditions(names),
   }
@@ -139,10 +192,16 @@ fn Line.exchange(self, names: Names) -> ExchangeRule fails Mistake {
   kind: Kind = match word {
     "cq-zone" => :cq_zone
     "itu-zone" => :itu_zone
-    else => fail @not_a("cq-zone or itu-zone", word)
+    else =>
+      :list(names.lists.numbers.get(word) else fail @not_a("cq-zone, itu-zone or a list", word))
   }
 
-  ExchangeRule { kind, conditions: @conditions(names) }
+  conditions = @conditions(names)
+  if conditions.any(condition => condition.test is :in_area(:list(_), _)) {
+    fail @mistake("an exchange line's conditions can't name a list")
+  }
+
+  ExchangeRule { kind, conditions }
 }
 
 fn Line.scope(self, words: [Text]) -> Scope fails Mistake {
@@ -155,13 +214,18 @@ fn Line.scope(self, words: [Text]) -> Scope fails Mistake {
   }
 }
 
-fn Line.division(self, word: Str) -> Division fails Mistake {
+fn Line.division(self, word: Str, lists: Lists) -> Division fails Mistake {
   match word {
     "region" => :region
     "continent" => :continent
     "cq-zone" => :cq_zone
     "itu-zone" => :itu_zone
-    else => fail @not_a("region, continent, cq-zone or itu-zone", word)
+    else => {
+      list = lists.numbers.get(word)
+        else fail @not_a("region, continent, cq-zone, itu-zone or a list", word)
+      if not lists.sent.has(word) { fail @mistake("no exchange line names {quoted(word)}") }
+      :list(list)
+    }
   }
 }
 
@@ -178,13 +242,14 @@ fn Line.conditions(self, names: Names) -> List<Condition> fails Mistake {
 fn Line.test(self, words: [Text], names: Names) -> Test fails Mistake {
   match words {
     ["same", word] => {
-      division = @division(word)
-      :in_area(division, [names.home.area(division)])
+      division = @division(word, names.lists)
+      home = names.home.area(division) else fail @mistake("'same' can't be used with a list")
+      :in_area(division, [home])
     }
     ["band", _, ..] => :on_band(words[1..].map(word => @band_named(word, names)))
     ["mode", _, ..] => :in_mode(words[1..].map(word => @mode_named(word, names)))
     [kind, _, ..] if kind != "same" => {
-      division = @division(kind)
+      division = @division(kind, names.lists)
       :in_area(division, words[1..].map(word => @area_named(division, word, names)))
     }
     else => fail @mistake("expected a condition, such as 'same region' or 'band 80m 40m'")
@@ -205,6 +270,8 @@ fn Line.area_named(self, division: Division, word: Str, names: Names) -> Int fai
     :continent => Int(parse_continent(word) else fail @not_a("a continent", word))
     :cq_zone => parse_cq_zone(word) else fail @not_a("a CQ zone", word)
     :itu_zone => parse_itu_zone(word) else fail @not_a("an ITU zone", word)
+    :list(list) => exchange.parse(word, :list(list), names.lists.spellings)?.area
+      else fail @not_a("in that list", word)
   }
 }
 

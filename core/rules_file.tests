@@ -116,7 +116,7 @@ test line_complaint {
   "points 9223372036854775808"        => "1: '9223372036854775808' isn't a number of points"
   "points 2"                          => "6: this never applies, since an earlier points line has no condition"
   "multiplier region"                 => "1: expected: multiplier AREA per SCOPE [if CONDITIONS]"
-  "multiplier state per band"         => "1: 'state' isn't region, continent, cq-zone or itu-zone"
+  "multiplier state per band"         => "1: 'state' isn't region, continent, cq-zone, itu-zone or a list"
   "points 2 if"                       => no_condition
   "points 2 if not"                   => no_condition
   "points 2 if region"                => no_condition
@@ -130,9 +130,49 @@ test line_complaint {
   "points 2 if itu-zone 0"            => "1: '0' isn't an ITU zone"
   "exchange"                          => "1: expected: exchange KIND [if CONDITIONS]"
   "exchange cq-zone itu-zone"         => "1: expected: exchange KIND [if CONDITIONS]"
-  "exchange region"                   => "1: 'region' isn't cq-zone or itu-zone"
+  "exchange region"                   => "1: 'region' isn't cq-zone, itu-zone or a list"
   "exchange cq-zone if"               => no_condition
   "exchange cq-zone\nexchange itu-zone if band 20m" => "2: this never applies, since an earlier exchange line has no condition"
+}
+
+fn list_complaint(line: Str) -> Text {
+  line_complaint("{line}\nlist state MA NL=NF\nlist county ESX\nexchange state if region K")
+}
+
+test list_complaint {
+  "list state"                                  => "1: expected: list NAME VALUE..."
+  "list"                                        => "1: expected: list NAME VALUE..."
+  "list state nf"                               => "2: 'nf' is already in this list"
+  "list island A=a"                             => "1: 'a' is already in this list"
+  "list Band A B"                               => "1: 'band' is a word of the rules language"
+  "list us-state A"                             => "1: 'us-state' isn't letters and digits"
+  "list state A,B"                              => "1: 'a,b' isn't letters and digits, with = between spellings"
+  "list state A="                               => "1: 'a=' isn't letters and digits, with = between spellings"
+  "list state A = B"                            => "1: '=' isn't letters and digits, with = between spellings"
+  "list state ESX OR IF AND NOT 3 03"           => "accepted"
+  "points 2 if not state nf"                    => "accepted"
+  "points 2 if state MA ZZ"                     => "1: 'zz' isn't in that list"
+  "points 2 if state ESX"                       => "1: 'esx' isn't in that list"
+  "points 2 if same state"                      => "1: 'same' can't be used with a list"
+  "exchange cq-zone if band 20m and not state MA" => "1: an exchange line's conditions can't name a list"
+  "multiplier county per band"                  => "1: no exchange line names 'county'"
+  "multiplier state per band if not county ESX" => "1: no exchange line names 'county'"
+  "points 2 if county ESX"                      => "1: no exchange line names 'county'"
+}
+
+test "no word of the rules language can name a list" {
+  every_kind_of_line = """
+    band modes cw phone digital
+    limit per band and mode
+    points if not same region and continent and cq-zone and itu-zone
+    multiplier per contest
+    ignore starred regions
+    list exchange
+    """
+
+  for word in every_kind_of_line.words() {
+    expect line_complaint("list {word} A") == "1: '{word}' is a word of the rules language"
+  }
 }
 
 test "two bands are accepted just when no hertz is in both" {

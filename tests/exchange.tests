@@ -109,3 +109,59 @@ test "a wrong exchange doesn't use up the limit, and a different one makes no ne
   expect worldwide("exchange cq-zone").score(contacts("20 K1AA 41, 20 K1AA 3, 20 K1AA 4"))
     == Score { contacts: 1, points: 3, multipliers: 2, total: 6 }
 }
+
+const state_lines = """
+  list state CT MA CA
+  list state ON NL=NF
+  exchange state if region K VE
+  points 3 if region K VE
+  multiplier state per band
+  """
+
+test "a value is one multiplier in any case or spelling, and no value is none" {
+  log = contacts("20 K1AA MA, 20 W1BB  ma\t, 20 VO1AA NF, 20 VO1BB NL, 20 W6AA, 20 W6BB XX")
+  expect with_rules(state_lines).score(log)
+    == Score { contacts: 5, points: 15, multipliers: 2, total: 30 }
+}
+
+const two_lists = """
+  list state WA MA
+  list territory WA NSW
+  exchange territory if region VK
+  exchange state if band 20m
+  exchange cq-zone
+  points 5 if state WA
+  points 2 if not territory NSW
+  multiplier state per contest
+  multiplier territory per contest
+  """
+
+test "different lists never share a value" {
+  log = contacts("20 K7AA WA, 20 VK6AA WA, 20 VK2AA NSW, 40 K7AA, 40 K1AA MA")
+  expect with_rules(two_lists).score(log)
+    == Score { contacts: 3, points: 9, multipliers: 2, total: 18 }
+}
+
+// Returns the line at which the state rules are refused, once these lines are added.
+fn refused_line(lines: Str) -> Int? {
+  _ = with_rules("{state_lines}\n{lines}") catch e {
+    expect e.source == :rules
+    return e.line
+  }
+
+  none
+}
+
+test refused_line {
+  "list state"                                  => 10
+  "list state nf"                               => 10
+  "list band A B"                               => 10
+  "points 1 if state ZZ"                        => 10
+  "points 1 if same state"                      => 10
+  "exchange cq-zone if state MA"                => 10
+  "exchange region"                             => 10
+  "list county ESX"                             => none
+  "list county ESX\nmultiplier county per band" => 11
+  "exchange cq-zone"                            => none
+  "exchange cq-zone\nexchange itu-zone"         => 11
+}
