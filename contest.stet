@@ -9,8 +9,8 @@ import ./core/call_parts
 import ./core/call_sign { CallSign, canonical, is_call_sign }
 import ./core/cty { Atlas }
 import ./core/cty_format
-import ./core/entry { Entry, Mode, Multiplier, has_no_duplicates }
-import ./core/exchange { Exchange, Kind }
+import ./core/entry { Entry, Mode, Multiplier, Sender, has_no_duplicates }
+import ./core/exchange { Exchange }
 import ./core/listing {
   Site, is_garbled, is_listed, is_located, is_nowhere, station_name, station_parts, wins,
 }
@@ -224,7 +224,7 @@ fn Contest.tally(self, log: [Contact]) -> Tally fails TooLarge {
   for at, contact in log {
     invariant tally.terms == @rules.terms() and tally.log == @entries(log[..at])
 
-    entry = @judge(contact) catch _ { continue }
+    entry = @judge(tally, contact) catch _ { continue }
     proof scoring.points_only_grow(tally.terms, tally.log + [entry], @entries(log[at + 1..]))
     tally.add(entry)
   }
@@ -248,13 +248,16 @@ fn Contest.prospect(
   }
 
   proof repeats_are_found(self, log, contact)
-  entry = @judge(contact) catch verdict { return Prospect { index, verdict, gain: no_gain } }
+  entry = @judge(so_far, contact) catch verdict {
+    return Prospect { index, verdict, gain: no_gain }
+  }
+
   verdict: Verdict = if so_far.is_repeat(entry) { :repeat } else { :counts }
   Prospect { index, verdict, gain: so_far.gain(entry) }
 }
 
-// Applies every rule but the repeat limit, which depends on the log.
-fn Contest.judge(self, contact: Contact) -> Entry fails Verdict {
+// Applies every rule but the repeat limit to a contact that comes after those in `so_far`.
+fn Contest.judge(self, so_far: Tally, contact: Contact) -> Entry fails Verdict {
   claim if fails verdict { @refusal(contact) == verdict }
   claim if succeeds { @refusal(contact) is none and result == @entry_of(contact) }
 
@@ -266,15 +269,16 @@ fn Contest.judge(self, contact: Contact) -> Entry fails Verdict {
   place = @atlas.locate(call) else fail :unknown_region
   var facts = Facts { band, mode: contact.mode, place }
   if @rules.kind_due(band, contact.mode, place) is some(kind) {
-    facts.exchange = @exchange_used(contact, kind)
+    facts.exchange = @exchange_used(so_far, Sender { call: station, kind }, contact.exchange)
   }
 
   @rules.entry(station, facts) else fail :not_eligible
 }
 
-fn Contest.exchange_used(self, contact: Contact, kind: Kind) -> Exchange? fails Verdict {
-  if exchange.is_blank(contact.exchange) { return none }
-  exchange.parse(contact.exchange, kind, @rules.spellings) else fail :bad_exchange
+fn Contest.exchange_used(self, so_far: Tally, sender: Sender, sent: [u8]) -> Exchange?
+    fails Verdict {
+  if exchange.is_blank(sent) { return so_far.remembered(sender) }
+  exchange.parse(sent, sender.kind, @rules.spellings) else fail :bad_exchange
 }
 
 // The terms that the claims above use. They rest on core/scoring.stet and rulebook.stet.

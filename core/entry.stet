@@ -1,6 +1,7 @@
 // A contact after the rules have been applied to it, but before it's compared with the log.
 
 import ./call_sign { CallSign }
+import ./exchange { Exchange, Kind }
 import ./place { Division }
 
 pub type Mode = cw | phone | digital
@@ -27,6 +28,9 @@ pub proof fn slots_follow_the_scope(scope: Scope, a: (Size, Mode), b: (Size, Mod
 // What the repeat limit counts. `call` is the name that all of the station's spellings share.
 pub data Station { call: CallSign, slot: Slot }
 
+// What an exchange is remembered by. Unlike a Station, it covers every band and mode.
+pub data Sender { call: CallSign, kind: Kind }
+
 pub data Multiplier { division: Division, area: Int, slot: Slot }
 
 pub type Points = Int where it >= 0
@@ -34,12 +38,13 @@ pub type Points = Int where it >= 0
 pub type Entry {
   pub readonly station: Station,
   pub readonly points: Points,
+  pub readonly exchange: Exchange?,
   pub readonly multipliers: List<Multiplier>,
 }
   claim has_no_duplicates(@multipliers)
 
-pub fn Entry.new(take station: Station, points: Points) -> Entry {
-  Entry { station, points, multipliers: [] }
+pub fn Entry.new(take station: Station, points: Points, take exchange: Exchange? = none) -> Entry {
+  Entry { station, points, exchange, multipliers: [] }
 }
 
 // Two rules may offer the same multiplier, and the entry then has it once.

@@ -61,7 +61,8 @@ pub fn Rules.entry(self, take call: CallSign, facts: Facts) -> Entry? {
   }
 
   points = (try @points.first_where(rule => facts.meet(rule.conditions))).points
-  var entry = Entry(Station { call, slot: @limit_scope.slot(facts.band, facts.mode) }, points)
+  station = Station { call, slot: @limit_scope.slot(facts.band, facts.mode) }
+  var entry = Entry(station, points, facts.exchange)
   for at, rule in @multipliers {
     invariant entry.multipliers.size <= at
 

@@ -1,6 +1,7 @@
 // Keeps a log's running score, so that adding or valuing a contact takes a few lookups.
 
-import ./entry { Entry, Multiplier, Points, Station }
+import ./entry { Entry, Multiplier, Points, Sender, Station }
+import ./exchange { Exchange }
 import ./scoring { Terms }
 
 // The points or the score wouldn't fit in 64 bits.
@@ -13,6 +14,7 @@ pub type Tally {
   pub readonly points: Points = 0,
   reached: Set<Multiplier> = Set(),
   times_worked: Map<Station, Int> = Map(),
+  exchanges: Map<Sender, Exchange> = Map(),
 }
   claim @contacts == scoring.contacts(@terms, @log)
   claim @points == scoring.points(@terms, @log)
@@ -38,6 +40,9 @@ pub fn Tally.is_repeat(self, entry: Entry) -> Bool {
 
   (@times_worked.get(entry.station) else 0) >= @terms.limit
 }
+
+// Returns the exchange of the sender's latest entry that counted and had one of its kind.
+pub fn Tally.remembered(self, sender: Sender) -> Exchange? { @exchanges.get(sender) }
 
 // What logging one more entry would add to the points, the multipliers and the total.
 pub data Gain { points: Int, multipliers: Int, value: Int }
@@ -81,6 +86,9 @@ pub fn Tally.add(edit self, entry: Entry) fails TooLarge {
     @contacts += 1
     @times_worked.get_or_insert(entry.station, 0) += 1
     reach(edit @reached, entry)
+    if entry.exchange is some(sent) {
+      @exchanges.put(Sender { call: entry.station.call, kind: sent.kind }, sent)
+    }
   }
 
   @log = proof_only(@log + [entry])

@@ -142,6 +142,47 @@ test "different lists never share a value" {
     == Score { contacts: 3, points: 9, multipliers: 2, total: 18 }
 }
 
+test "a blank is filled from the same station's earlier contact, on any band" {
+  log = contacts("20 K1AA 03, 20 W1BB, 40 K1AA, 40 W1BB")
+  zoned = worldwide("exchange cq-zone")
+  expect zoned.score(log) == Score { contacts: 4, points: 12, multipliers: 6, total: 72 }
+  expect worldwide("").score(log).total == 48
+  expect zoned.rank(log, contacts("20 JA1AA 40")).prospects[0].gain.value == 48
+}
+
+// Returns the points that the last contact earns, which are its CQ zone if that's 1 or 2.
+fn zone_of_last(lines: Str) -> Int {
+  rules = """
+    band 20m 14000 14350
+    band 40m 7000 7300
+    modes cw
+    limit 2 per band
+    exchange itu-zone if region VK and band 20m
+    exchange cq-zone
+    points 1 if cq-zone 1
+    points 2 if cq-zone 2
+    points 0 if not cq-zone 9
+    """
+
+  log = contacts(lines)
+  compiled = Contest.compile(rules, prefix_file, "DL1ME")
+  compiled.rank(log[..log.size - 1], log[log.size - 1..]).prospects[0].gain.points
+}
+
+test zone_of_last {
+  "20 K1AA 1, 20 K1AA 2, 40 K1AA"            => 2
+  "20 K1AA 1, 40 K1AA 2"                     => 2
+  "20 K1AA 1, 20 K1AA, 40 k1aa/p \t"         => 1
+  "20 K1AA 1, 40 K1AA/6"                     => 0
+  // A repeat, a wrong exchange and a contact that isn't eligible aren't remembered.
+  "20 K1AA 1, 20 K1AA 1, 20 K1AA 2, 40 K1AA" => 1
+  "20 K1AA 1, 20 K1AA 41, 40 K1AA"           => 1
+  "20 K1AA 1, 20 K1AA 9, 40 K1AA"            => 1
+  // An exchange of another kind neither fills a blank nor hides an earlier one.
+  "20 VK2AA 2, 40 VK2AA"                     => 0
+  "40 VK2AA 1, 20 VK2AA 2, 40 VK2AA"         => 1
+}
+
 // Returns the line at which the state rules are refused, once these lines are added.
 fn refused_line(lines: Str) -> Int? {
   _ = with_rules("{state_lines}\n{lines}") catch e {
