@@ -10,7 +10,7 @@ import ./core/call_sign { CallSign, canonical, is_call_sign }
 import ./core/cty { Atlas }
 import ./core/cty_format
 import ./core/entry { Entry, Mode, Multiplier, Sender, has_no_duplicates }
-import ./core/exchange { Exchange }
+import ./core/exchange { Exchange, is_blank }
 import ./core/listing {
   Site, is_garbled, is_listed, is_located, is_nowhere, station_name, station_parts, wins,
 }
@@ -53,9 +53,13 @@ pub data Score {
   total: Int,
 }
 
+// The exchange that a contact is scored by. `text` is a zone's number, or a value's first spelling
+// in capitals. It's remembered if it filled a blank, and otherwise it was given.
+pub data ShownExchange { text: Text, is_remembered: Bool }
+
 // What an announced station would earn if it were logged next. `index` is its position among the
-// announcements.
-pub data Prospect { index: Size, verdict: Verdict, gain: Gain }
+// announcements. Only `counts`, `repeat` and `not_eligible` can come with an exchange.
+pub data Prospect { index: Size, verdict: Verdict, gain: Gain, exchange: ShownExchange? }
 
 pub data Ranking { score: Score, prospects: List<Prospect> }
 
@@ -248,37 +252,43 @@ fn Contest.prospect(
   }
 
   proof repeats_are_found(self, log, contact)
-  entry = @judge(so_far, contact) catch verdict {
-    return Prospect { index, verdict, gain: no_gain }
+  entry = @judge(so_far, contact) catch refusal {
+    exchange = @show(refusal.exchange, contact)
+    return Prospect { index, verdict: refusal.verdict, gain: no_gain, exchange }
   }
 
   verdict: Verdict = if so_far.is_repeat(entry) { :repeat } else { :counts }
-  Prospect { index, verdict, gain: so_far.gain(entry) }
+  Prospect { index, verdict, gain: so_far.gain(entry), exchange: @show(entry.exchange, contact) }
 }
+
+fn Contest.show(self, used: Exchange?, contact: Contact) -> ShownExchange? {
+  ShownExchange { text: @rules.values.show(try used), is_remembered: is_blank(contact.exchange) }
+}
+
+// Why a contact earns nothing, and the exchange that it was judged by, if it got that far.
+data Refusal { verdict: Verdict, exchange: Exchange? }
+
+fn refused(verdict: Verdict) -> Refusal { Refusal { verdict, exchange: none } }
 
 // Applies every rule but the repeat limit to a contact that comes after those in `so_far`.
-fn Contest.judge(self, so_far: Tally, contact: Contact) -> Entry fails Verdict {
-  claim if fails verdict { @refusal(contact) == verdict }
+fn Contest.judge(self, so_far: Tally, contact: Contact) -> Entry fails Refusal {
+  claim if fails refusal { @refusal(contact) == refusal.verdict }
   claim if succeeds { @refusal(contact) is none and result == @entry_of(contact) }
 
-  call = call_sign.parse(contact.call) else fail :bad_call
-  station = @atlas.identify(call) else fail :bad_call
-  if station == @own_station { fail :own_call }
-  band = @rules.band_at(contact.hertz) else fail :out_of_band
-  if not @rules.modes.has(contact.mode) { fail :wrong_mode }
-  place = @atlas.locate(call) else fail :unknown_region
-  var facts = Facts { band, mode: contact.mode, place }
-  if @rules.kind_due(band, contact.mode, place) is some(kind) {
-    facts.exchange = @exchange_used(so_far, Sender { call: station, kind }, contact.exchange)
+  call = call_sign.parse(contact.call) else fail refused(:bad_call)
+  station = @atlas.identify(call) else fail refused(:bad_call)
+  if station == @own_station { fail refused(:own_call) }
+  band = @rules.band_at(contact.hertz) else fail refused(:out_of_band)
+  if not @rules.modes.has(contact.mode) { fail refused(:wrong_mode) }
+  place = @atlas.locate(call) else fail refused(:unknown_region)
+  exchange: Exchange? = match @rules.kind_due(band, contact.mode, place) {
+    none => none
+    some(kind) if is_blank(contact.exchange) => so_far.remembered(Sender { call: station, kind })
+    some(kind) => @rules.values.parse(contact.exchange, kind) else fail refused(:bad_exchange)
   }
 
-  @rules.entry(station, facts) else fail :not_eligible
-}
-
-fn Contest.exchange_used(self, so_far: Tally, sender: Sender, sent: [u8]) -> Exchange?
-    fails Verdict {
-  if exchange.is_blank(sent) { return so_far.remembered(sender) }
-  exchange.parse(sent, sender.kind, @rules.spellings) else fail :bad_exchange
+  @rules.entry(station, Facts { band, mode: contact.mode, place, exchange })
+    else fail Refusal { verdict: :not_eligible, exchange }
 }
 
 // The terms that the claims above use. They rest on core/scoring.stet and rulebook.stet.

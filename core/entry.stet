@@ -43,7 +43,7 @@ pub type Entry {
 }
   claim has_no_duplicates(@multipliers)
 
-pub fn Entry.new(take station: Station, points: Points, take exchange: Exchange? = none) -> Entry {
+pub fn Entry.new(take station: Station, points: Points, exchange: Exchange? = none) -> Entry {
   Entry { station, points, exchange, multipliers: [] }
 }
 

@@ -19,20 +19,41 @@ pub data Exchange { kind: Kind, area: Int }
 // One way to write a value from a list, in upper case.
 pub data Spelling { list: Size, text: List<u8> }
 
-// Every spelling in a contest's lists, and the number of the value that it spells.
-pub type Spellings = Map<Spelling, Int>
+// The values of all of a contest's lists. A value's number is its position in `names`.
+pub type Values {
+  pub readonly names: List<Text> = [],
+  pub readonly numbers: Map<Spelling, Size> = Map(),
+}
+
+pub fn Values.new() -> Values { Values {} }
+
+pub data SpelledTwice { text: Text }
+
+// Adds a value to a list. It's shown by `name`, which should be one of its spellings.
+pub fn Values.add(edit self, list: Size, name: Str, spellings: [Str]) fails SpelledTwice {
+  number = @names.size
+  @names.push(name.upper_ascii())
+  for text in spellings {
+    spelling = Spelling { list, text: text.bytes.upper_ascii() }
+    if @numbers.has(spelling) { fail SpelledTwice { text } }
+    @numbers.put(spelling, number)
+  }
+}
 
 pub fn is_blank(sent: [u8]) -> Bool { sent.trim().is_empty() }
 
 // Returns none unless the text is of this kind. Its case and the space around it don't matter.
-pub fn parse(sent: [u8], kind: Kind, spellings: Spellings) -> Exchange? {
+pub fn Values.parse(self, sent: [u8], kind: Kind) -> Exchange? {
   text = sent.trim()
-  match kind {
-    :cq_zone => Exchange { kind, area: try parse_cq_zone(text) }
-    :itu_zone => Exchange { kind, area: try parse_itu_zone(text) }
-    :list(list) => Exchange {
-      kind,
-      area: try spellings.get(Spelling { list, text: text.upper_ascii() }),
-    }
+  area: Int = match kind {
+    :cq_zone => try parse_cq_zone(text)
+    :itu_zone => try parse_itu_zone(text)
+    :list(list) => try @numbers.get(Spelling { list, text: text.upper_ascii() })
   }
+
+  Exchange { kind, area }
+}
+
+pub fn Values.show(self, exchange: Exchange) -> Text {
+  if exchange.kind is :list(_) { @names[exchange.area] } else { "{exchange.area}" }
 }

@@ -2,7 +2,7 @@
 
 import ./call_sign { CallSign }
 import ./entry { Entry, Mode, Multiplier, Points, Scope, Station }
-import ./exchange { Exchange, Kind, Spellings }
+import ./exchange { Exchange, Kind, Values }
 import ./place { Division, Place }
 import ./scoring { Limit, Terms }
 
@@ -28,7 +28,7 @@ pub data Rules {
   points: List<PointsRule>,
   multipliers: List<MultiplierRule>,
   exchanges: List<ExchangeRule> = [],
-  spellings: Spellings = Map(),
+  values: Values = Values(),
 }
 
 pub fn Rules.terms(self) -> Terms {

@@ -2,7 +2,7 @@
 
 import ./cty { Atlas }
 import ./entry { Mode, Scope }
-import ./exchange { Kind, Spelling, Spellings }
+import ./exchange { Kind, Values }
 import ./mistake { Mistake, quoted }
 import ./place { Division, Place, parse_continent, parse_cq_zone, parse_itu_zone }
 import ./rules { Band, Condition, ExchangeRule, MultiplierRule, PointsRule, Rules, Test, are_apart }
@@ -58,27 +58,14 @@ pub fn read(text: [u8], atlas: Atlas, home: Place) -> Rules fails Mistake {
 
   (limit, limit_scope) = repeats else fail missing("limit")
   if points.is_empty() { fail missing("points") }
-  Rules {
-    bands,
-    modes,
-    limit,
-    limit_scope,
-    points,
-    multipliers,
-    exchanges,
-    spellings: lists.spellings,
-  }
+  Rules { bands, modes, limit, limit_scope, points, multipliers, exchanges, values: lists.values }
 }
 
 // A line in lower case, without its comment. `words` are those after the keyword.
 data Line { number: Int, keyword: Text, words: List<Text> }
 
 // `numbers` goes by each list's name, and `sent` has the kinds that exchange lines name.
-data Lists {
-  numbers: Map<Text, Size> = Map(),
-  spellings: Spellings = Map(),
-  sent: Set<Text> = Set(),
-}
+data Lists { numbers: Map<Text, Size> = Map(), values: Values = Values(), sent: Set<Text> = Set() }
 
 // The words of the rules language, which can't be a list's name.
 const reserved_words: List<Text> = [
@@ -145,16 +132,13 @@ fn Line.add_values(self, edit lists: Lists) fails Mistake {
 
   list = lists.numbers.get_or_insert(name, lists.numbers.size)
   for word in @words[1..] {
-    // Each value adds a spelling, so no two get the same number.
-    number = lists.spellings.size
-    for text in word.split('=') {
-      if not is_letters_and_digits(text) {
-        fail @not_a("letters and digits, with = between spellings", word)
-      }
+    spellings = word.split('=').list()
+    if not spellings.all(text => is_letters_and_digits(text)) {
+      fail @not_a("letters and digits, with = between spellings", word)
+    }
 
-      spelling = Spelling { list, text: text.bytes.upper_ascii() }
-      if lists.spellings.has(spelling) { fail @mistake("{quoted(text)} is already in this list") }
-      lists.spellings.put(spelling, number)
+    lists.values.add(list, spellings[0], spellings) catch twice {
+      fail @mistake("{quoted(twice.text)} is already in this list")
     }
   }
 }
@@ -270,8 +254,8 @@ fn Line.area_named(self, division: Division, word: Str, names: Names) -> Int fai
     :continent => Int(parse_continent(word) else fail @not_a("a continent", word))
     :cq_zone => parse_cq_zone(word) else fail @not_a("a CQ zone", word)
     :itu_zone => parse_itu_zone(word) else fail @not_a("an ITU zone", word)
-    :list(list) => exchange.parse(word, :list(list), names.lists.spellings)?.area
-      else fail @not_a("in that list", word)
+    :list(list) =>
+      names.lists.values.parse(word, :list(list))?.area else fail @not_a("in that list", word)
   }
 }
 

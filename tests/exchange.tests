@@ -1,6 +1,6 @@
 // What stations send, worked out by hand.
 
-import ../contest { Contact, Contest, Score, Verdict }
+import ../contest { Contact, Contest, Prospect, Score, Verdict }
 
 const prefix_file: [u8] = embed "../samples/prefixes.dat"
 const worldwide_rules: [u8] = embed "../samples/worldwide.rules"
@@ -181,6 +181,45 @@ test zone_of_last {
   // An exchange of another kind neither fills a blank nor hides an earlier one.
   "20 VK2AA 2, 40 VK2AA"                     => 0
   "40 VK2AA 1, 20 VK2AA 2, 40 VK2AA"         => 1
+}
+
+// Gives the verdict, the value and any exchange, as in "counts 15 MA remembered".
+fn describe(prospect: Prospect) -> Text {
+  start = "{prospect.verdict.name} {prospect.gain.value}"
+  exchange = prospect.exchange else return start
+  "{start} {exchange.text} {if exchange.is_remembered { "remembered" } else { "given" }}"
+}
+
+test "a ranking shows each exchange, and whether it was given or remembered" {
+  announced =
+    contacts("40 W1CC, 40 K1AA CT, 40 K1AA/QRP, 20 N1DD ZZ, 20 W6AA CA, 20 K1AA, 40 K1AA/6")
+
+  ranking = with_rules(state_lines).rank(contacts("20 K1AA MA, 40 W1BB CT"), announced)
+  expect ranking.score.total == 12
+  expect ranking.prospects.map(prospect => "{prospect.index}: {describe(prospect)}") == [
+    "2: counts 15 MA remembered",
+    "4: counts 15 CA given",
+    "0: counts 6",
+    "1: counts 6 CT given",
+    "6: counts 6",
+    "3: bad_exchange 0",
+    "5: repeat 0 MA remembered",
+  ]
+}
+
+fn after_a_contact_on_20m(line: Str) -> Text {
+  rules = "list state NL=NF\nexchange state if region VE\nexchange cq-zone\npoints 1 if band 20m"
+  log = contacts("20 VO1AA nf, 20 K1AA 03")
+  describe(with_rules(rules).rank(log, [contact(line)]).prospects[0])
+}
+
+test after_a_contact_on_20m {
+  "40 VO1AA"     => "not_eligible 0 NL remembered"
+  "40 K1AA"      => "not_eligible 0 3 remembered"
+  "40 K1AA 004"  => "not_eligible 0 4 given"
+  "40 K1AA NL"   => "bad_exchange 0"
+  "20 DL1ME 14"  => "own_call 0"
+  "20 K1AA/MM 3" => "unknown_region 0"
 }
 
 // Returns the line at which the state rules are refused, once these lines are added.
