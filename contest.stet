@@ -63,6 +63,10 @@ pub data Prospect { index: Size, verdict: Verdict, gain: Gain, exchange: ShownEx
 
 pub data Ranking { score: Score, prospects: List<Prospect> }
 
+// Each line is what that contact earned after those before it. Its `index` is its position in the
+// log.
+pub data CheckedLog { score: Score, lines: List<Prospect> }
+
 // `region` is a name such as "Canary Islands", and `main_prefix` is what the rules call it.
 pub data Location {
   region: Str,
@@ -202,11 +206,23 @@ export fn Contest.rank(self, log: [Contact], announced: [Contact]) -> Ranking fa
       prospects[i].index == i and @is_prospect_of(log, announced[i], prospects[i])
     }
 
-    prospects.push(@prospect(so_far, contact, index, proof_only(log)))
+    prospects.push(@prospect(so_far, contact, @judge(so_far, contact), index, proof_only(log)))
   }
 
   prospects.sort_with((a, b) => a.gain.value > b.gain.value)
   Ranking { score, prospects }
+}
+
+// Scores a log, and says what each of its contacts earned, in order.
+export fn Contest.check(self, log: [Contact]) -> CheckedLog fails TooLarge {
+  var so_far = Tally(@rules.terms()), lines = List<Prospect>()
+  for index, contact in log {
+    judgment = @judge(so_far, contact)
+    lines.push(@prospect(so_far, contact, judgment, index, proof_only(log[..index])))
+    if judgment is :accepted(entry) { so_far.add(entry) }
+  }
+
+  CheckedLog { score: score_of(so_far), lines }
 }
 
 fn score_of(tally: Tally) -> Score fails TooLarge {
@@ -228,7 +244,7 @@ fn Contest.tally(self, log: [Contact]) -> Tally fails TooLarge {
   for at, contact in log {
     invariant tally.terms == @rules.terms() and tally.log == @entries(log[..at])
 
-    entry = @judge(tally, contact) catch _ { continue }
+    :accepted(entry) = @judge(tally, contact) else continue
     proof scoring.points_only_grow(tally.terms, tally.log + [entry], @entries(log[at + 1..]))
     tally.add(entry)
   }
@@ -240,6 +256,7 @@ fn Contest.prospect(
   self,
   so_far: Tally,
   contact: Contact,
+  judgment: Judgment,
   index: Size,
   log: ProofOnly<[Contact]>,
 ) -> Prospect fails TooLarge {
@@ -252,43 +269,49 @@ fn Contest.prospect(
   }
 
   proof repeats_are_found(self, log, contact)
-  entry = @judge(so_far, contact) catch refusal {
-    exchange = @show(refusal.exchange, contact)
-    return Prospect { index, verdict: refusal.verdict, gain: no_gain, exchange }
+  match judgment {
+    :refused(verdict, used) => Prospect {
+      index,
+      verdict,
+      gain: no_gain,
+      exchange: @show(used, contact),
+    }
+    :accepted(entry) => Prospect {
+      index,
+      verdict: if so_far.is_repeat(entry) { :repeat } else { :counts },
+      gain: so_far.gain(entry),
+      exchange: @show(entry.exchange, contact),
+    }
   }
-
-  verdict: Verdict = if so_far.is_repeat(entry) { :repeat } else { :counts }
-  Prospect { index, verdict, gain: so_far.gain(entry), exchange: @show(entry.exchange, contact) }
 }
 
 fn Contest.show(self, used: Exchange?, contact: Contact) -> ShownExchange? {
   ShownExchange { text: @rules.values.show(try used), is_remembered: is_blank(contact.exchange) }
 }
 
-// Why a contact earns nothing, and the exchange that it was judged by, if it got that far.
-data Refusal { verdict: Verdict, exchange: Exchange? }
-
-fn refused(verdict: Verdict) -> Refusal { Refusal { verdict, exchange: none } }
+// A refusal has the exchange that the contact was judged by, if it got that far.
+type Judgment = accepted(Entry) | refused(Verdict, Exchange?)
 
 // Applies every rule but the repeat limit to a contact that comes after those in `so_far`.
-fn Contest.judge(self, so_far: Tally, contact: Contact) -> Entry fails Refusal {
-  claim if fails refusal { @refusal(contact) == refusal.verdict }
-  claim if succeeds { @refusal(contact) is none and result == @entry_of(contact) }
+fn Contest.judge(self, so_far: Tally, contact: Contact) -> Judgment {
+  claim if result is :refused(verdict, _) { @refusal(contact) == verdict }
+  claim if result is :accepted(entry) { @refusal(contact) is none and entry == @entry_of(contact) }
 
-  call = call_sign.parse(contact.call) else fail refused(:bad_call)
-  station = @atlas.identify(call) else fail refused(:bad_call)
-  if station == @own_station { fail refused(:own_call) }
-  band = @rules.band_at(contact.hertz) else fail refused(:out_of_band)
-  if not @rules.modes.has(contact.mode) { fail refused(:wrong_mode) }
-  place = @atlas.locate(call) else fail refused(:unknown_region)
+  call = call_sign.parse(contact.call) else return :refused(:bad_call, none)
+  station = @atlas.identify(call) else return :refused(:bad_call, none)
+  if station == @own_station { return :refused(:own_call, none) }
+  band = @rules.band_at(contact.hertz) else return :refused(:out_of_band, none)
+  if not @rules.modes.has(contact.mode) { return :refused(:wrong_mode, none) }
+  place = @atlas.locate(call) else return :refused(:unknown_region, none)
   exchange: Exchange? = match @rules.kind_due(band, contact.mode, place) {
     none => none
     some(kind) if is_blank(contact.exchange) => so_far.remembered(Sender { call: station, kind })
-    some(kind) => @rules.values.parse(contact.exchange, kind) else fail refused(:bad_exchange)
+    some(kind) =>
+      @rules.values.parse(contact.exchange, kind) else return :refused(:bad_exchange, none)
   }
 
-  @rules.entry(station, Facts { band, mode: contact.mode, place, exchange })
-    else fail Refusal { verdict: :not_eligible, exchange }
+  facts = Facts { band, mode: contact.mode, place, exchange }
+  :accepted(@rules.entry(station, facts) else return :refused(:not_eligible, exchange))
 }
 
 // The terms that the claims above use. They rest on core/scoring.stet and rulebook.stet.

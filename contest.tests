@@ -219,4 +219,6 @@ test "a score that doesn't fit in 64 bits is refused" {
   expect contest.score([on_20m("DL1AA")]).total == Int.max_value()
   expect contest.score([on_20m("DL1AA"), on_20m("DL2AA")]) fails TooLarge {}
   expect contest.rank([on_20m("DL1AA")], [on_20m("DL2AA")]) fails TooLarge {}
+  expect contest.check([on_20m("DL1AA")]).lines[0].gain.value == Int.max_value()
+  expect contest.check([on_20m("DL1AA"), on_20m("DL2AA")]) fails TooLarge {}
 }

@@ -222,6 +222,76 @@ test after_a_contact_on_20m {
   "20 K1AA/MM 3" => "unknown_region 0"
 }
 
+fn checked(compiled: Contest, log: Str) -> List<Text> {
+  compiled.check(contacts(log)).lines.map(line => describe(line))
+}
+
+test "checking a log gives each line's value and exchange" {
+  compiled = with_rules(state_lines)
+  log = "20 K1AA MA, 20 W1BB ma, 20 VO1AA NF, 20 VO1BB NL, 40 K1AA"
+  expect compiled.check(contacts(log)).score
+    == Score { contacts: 5, points: 15, multipliers: 3, total: 45 }
+  expect checked(compiled, log) == [
+    "counts 3 MA given",
+    "counts 3 MA given",
+    "counts 12 NL given",
+    "counts 6 NL given",
+    "counts 21 MA remembered",
+  ]
+}
+
+test "checking a log shows the lines that earned nothing" {
+  compiled = with_rules(state_lines)
+  log = "20 K1AA XX, 20 K1AA MA, 20 K1AA/P CT, 40 K1AA, 20 G3AA XX"
+  expect compiled.check(contacts(log)).score
+    == Score { contacts: 2, points: 6, multipliers: 2, total: 12 }
+  expect checked(compiled, log) == [
+    "bad_exchange 0",
+    "counts 3 MA given",
+    "repeat 0 CT given",
+    "counts 9 MA remembered",
+    "not_eligible 0",
+  ]
+}
+
+test "a blank line is filled from before it, and never from after" {
+  rules = "{basics.replace("limit 1", "limit 3")}\n{state_lines}"
+  compiled = Contest.compile(rules, prefix_file, "DL1ME")
+  log = "20 K1AA, 20 K1AA MA, 20 K1AA CT, 20 K1AA CA, 40 K1AA"
+  expect compiled.check(contacts(log)).score.total == 36
+  expect checked(compiled, log) == [
+    "counts 0",
+    "counts 6 MA given",
+    "counts 12 CT given",
+    "repeat 0 CA given",
+    "counts 18 CT remembered",
+  ]
+}
+
+test "a checked zone is shown as a number" {
+  expect checked(worldwide("exchange cq-zone"), "20 K1AA 03, 20 W1BB, 40 K1AA, 40 W1BB")
+    == ["counts 6 3 given", "counts 12", "counts 27 3 remembered", "counts 27"]
+}
+
+test "each checked line has the kind of exchange that's due for it" {
+  log = "20 K7AA WA, 20 VK6AA WA, 20 VK2AA NSW, 40 K7AA, 40 K1AA MA"
+  gains = with_rules(two_lists).check(contacts(log)).lines.map(line => line.gain)
+  expect gains.map(gain => (gain.points, gain.multipliers))
+    == [(5, 1), (2, 1), (0, 0), (2, 0), (0, 0)]
+  expect checked(with_rules(two_lists), log) == [
+    "counts 5 WA given",
+    "counts 9 WA given",
+    "not_eligible 0 NSW given",
+    "counts 4",
+    "bad_exchange 0",
+  ]
+}
+
+test "an empty log has no lines to check" {
+  result = with_rules(state_lines).check([])
+  expect result.score.total == 0 and result.lines.is_empty()
+}
+
 // Returns the line at which the state rules are refused, once these lines are added.
 fn refused_line(lines: Str) -> Int? {
   _ = with_rules("{state_lines}\n{lines}") catch e {
