@@ -1,5 +1,6 @@
-// Prints a log's score, and ranks the announced stations by what each would add to it.
-// Each line of the log and of the announcements is a frequency in kHz, a mode and a call sign.
+// Prints a log's score, and ranks the announced stations by what each would add to it. With no
+// announcements named, it prints what each line of the log earned.
+// Each line of either file is a frequency in kHz, a mode, a call sign and an optional exchange.
 #include <errno.h>
 #include <inttypes.h>
 #include <stdio.h>
@@ -80,7 +81,7 @@ static contest_Contest compile(const char *rules_path, const char *prefixes_path
   give_up(sources[error.source], error.line, message ? message : "out of memory");
 }
 
-// The contacts' call signs point into the file.
+// The contacts' call signs and exchanges point into the file.
 typedef struct { File file; contest_Contact *items; size_t size; } Contacts;
 
 // These include all that the library would ignore around a call sign, so none is printed with one.
@@ -88,6 +89,7 @@ static const char spaces[] = " \t\r\f";
 
 static bool parse_contact(char *line, contest_Contact *contact) {
   char *frequency = strtok(line, spaces), *mode = strtok(NULL, spaces), *call = strtok(NULL, spaces);
+  char *exchange = strtok(NULL, spaces);
   if (!call || strtok(NULL, spaces)) return false;
 
   char *end;
@@ -98,6 +100,7 @@ static bool parse_contact(char *line, contest_Contact *contact) {
     if (strcasecmp(mode, mode_names[each]) != 0) continue;
     *contact = (contest_Contact){
       .call = bytes(call, strlen(call)), .hertz = (int64_t)(hertz + 0.5), .mode = each};
+    if (exchange) contact->exchange = bytes(exchange, strlen(exchange));
     return true;
   }
   return false;
@@ -122,7 +125,7 @@ static Contacts read_contacts(const char *path, bool may_skip) {
     bool is_blank = line + strspn(line, spaces) == end, has_zero = line + strlen(line) != end;
     if (!has_zero && parse_contact(line, &contacts.items[contacts.size])) contacts.size++;
     else if (!is_blank && may_skip) fprintf(stderr, "%s:%" PRId64 ": skipped\n", path, number);
-    else if (!is_blank) give_up(path, number, "expected: KHZ MODE CALL");
+    else if (!is_blank) give_up(path, number, "expected: KHZ MODE CALL [EXCHANGE]");
     line = end + 1;
   }
   return contacts;
@@ -142,38 +145,69 @@ static void print_prospect(const contest_Contest *contest, contest_Prospect pros
     if (location.is_some) printf(" %.*s", (int)location.value.region.size, location.value.region.data);
   }
 
-  if (prospect.verdict != contest_Verdict_counts) printf(" (%s)", verdict_names[prospect.verdict]);
+  bool counts = prospect.verdict == contest_Verdict_counts;
+  if (prospect.exchange.is_some) {
+    contest_ShownExchange exchange = prospect.exchange.value;
+    fputs(" (", stdout);
+    if (!counts) printf("%s; ", verdict_names[prospect.verdict]);
+    printf("%.*s, %s)", (int)exchange.text.size, exchange.text.data, exchange.is_remembered ? "remembered" : "given");
+  } else if (!counts) {
+    printf(" (%s)", verdict_names[prospect.verdict]);
+  }
   putchar('\n');
 }
 
+// Each prospect's index is a position in `contacts`.
+static void print_report(const contest_Contest *contest, contest_Score score, size_t log_size,
+                         contest_ProspectList prospects, const contest_Contact *contacts) {
+  printf("Score %" PRId64 ": %" PRId64 " points and %" PRId64 " multipliers, from %" PRId64 " of %zu contacts\n",
+         score.total, score.points, score.multipliers, score.contacts, log_size);
+  puts(" Value Points Mults       kHz  Call        Region");
+  for (size_t i = 0; i < prospects.size; i++) {
+    print_prospect(contest, prospects.data[i], contacts[prospects.data[i].index]);
+  }
+}
+
+// This and the next return false if the score is too large.
+static bool print_checked_log(const contest_Contest *contest, contest_ContactSlice log) {
+  contest_CheckedLogOrTooLarge checked = contest_Contest_check(contest, log);
+  if (checked.kind != contest_CheckedLogOrTooLarge_ok) return false;
+
+  print_report(contest, checked.ok.score, log.size, checked.ok.lines, log.data);
+  contest_drop_CheckedLog(&checked.ok);
+  return true;
+}
+
+static bool print_ranking(const contest_Contest *contest, contest_ContactSlice log, const char *announced_path) {
+  Contacts announced = read_contacts(announced_path, true);
+  contest_RankingOrTooLarge ranked =
+    contest_Contest_rank(contest, log, (contest_ContactSlice){announced.items, announced.size});
+  bool fits = ranked.kind == contest_RankingOrTooLarge_ok;
+  if (fits) {
+    print_report(contest, ranked.ok.score, log.size, ranked.ok.prospects, announced.items);
+    contest_drop_Ranking(&ranked.ok);
+  }
+
+  free(announced.items);
+  free(announced.file.text);
+  return fits;
+}
+
 int main(int argc, char **argv) {
-  if (argc != 6) {
-    fputs("usage: rank RULES PREFIXES OWN-CALL LOG ANNOUNCEMENTS\n", stderr);
+  if (argc != 5 && argc != 6) {
+    fputs("usage: rank RULES PREFIXES OWN-CALL LOG [ANNOUNCEMENTS]\n", stderr);
     return 2;
   }
 
   contest_Contest contest = compile(argv[1], argv[2], argv[3]);
   // A line that's missing from the log would make every value wrong, but the network is just noisy.
-  Contacts log = read_contacts(argv[4], false), announced = read_contacts(argv[5], true);
+  Contacts log = read_contacts(argv[4], false);
+  contest_ContactSlice logged = {log.items, log.size};
+  bool fits = argc == 5 ? print_checked_log(&contest, logged) : print_ranking(&contest, logged, argv[5]);
+  if (!fits) give_up(argv[4], 0, "the score is too large");
 
-  contest_RankingOrTooLarge ranked = contest_Contest_rank(
-    &contest, (contest_ContactSlice){log.items, log.size}, (contest_ContactSlice){announced.items, announced.size});
-  if (ranked.kind != contest_RankingOrTooLarge_ok) give_up(argv[4], 0, "the score is too large");
-
-  contest_Score score = ranked.ok.score;
-  printf("Score %" PRId64 ": %" PRId64 " points and %" PRId64 " multipliers, from %" PRId64 " of %zu contacts\n",
-         score.total, score.points, score.multipliers, score.contacts, log.size);
-  puts(" Value Points Mults       kHz  Call        Region");
-  for (size_t i = 0; i < ranked.ok.prospects.size; i++) {
-    contest_Prospect prospect = ranked.ok.prospects.data[i];
-    print_prospect(&contest, prospect, announced.items[prospect.index]);
-  }
-
-  contest_drop_Ranking(&ranked.ok);
   contest_drop_Contest(&contest);
   free(log.items);
   free(log.file.text);
-  free(announced.items);
-  free(announced.file.text);
   if (fflush(stdout) != 0 || ferror(stdout)) give_up("standard output", 0, strerror(errno));
 }

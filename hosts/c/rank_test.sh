@@ -35,6 +35,39 @@ Score 84: 12 points and 7 multipliers, from 4 of 5 contacts
  Value Points Mults       kHz  Call        Region
 END
 
+states=samples/states.rules
+expect 0 $states $prefixes DL1ME samples/states_log.txt <<END
+Score 27: 9 points and 3 multipliers, from 3 of 6 contacts
+ Value Points Mults       kHz  Call        Region
+     0      0     0   14025.0  K1AA        United States (bad exchange)
+     3      3     1   14025.0  K1AA        United States (MA, given)
+     0      0     0   14031.2  K1AA/P      United States (repeat; CT, given)
+     9      3     1   14044.0  VO1AA       Canada (NL, given)
+    15      3     1    7012.5  K1AA        United States (MA, remembered)
+     0      0     0   14018.3  G3AA        England (not eligible)
+END
+
+printf '7025 cw W1CC\n7025 cw VO1AA\n7025 cw W1DD 599 CT\n7025 cw W6AA\tca\r\n' >"$work/sent"
+expect 0 $states $prefixes DL1ME samples/states_log.txt "$work/sent" <<END
+sent:3: skipped
+Score 27: 9 points and 3 multipliers, from 3 of 6 contacts
+ Value Points Mults       kHz  Call        Region
+    21      3     1    7025.0  VO1AA       Canada (NL, remembered)
+    21      3     1    7025.0  W6AA        United States (CA, given)
+     9      3     0    7025.0  W1CC        United States
+END
+
+expect 1 $states $prefixes DL1ME "$work/sent" <<END
+sent:3: expected: KHZ MODE CALL [EXCHANGE]
+END
+
+printf 'band a 7000 15000\nmodes cw\nlimit 1 per band\npoints 9223372036854775807\n' >"$work/huge.rules"
+for announced in "" /dev/null; do
+  expect 1 "$work/huge.rules" $prefixes W1AW samples/log.txt $announced <<END
+samples/log.txt: the score is too large
+END
+done
+
 printf '14025 cw K1\033\377\n\nnoise\nnan cw G3AA\n14025 cw G3\000AA\n14025 CW ja1aa\r' >"$work/noisy"
 expect 0 $rules $prefixes W1AW /dev/null "$work/noisy" <<END
 noisy:3: skipped
@@ -47,7 +80,7 @@ Score 0: 0 points and 0 multipliers, from 0 of 0 contacts
 END
 
 expect 1 $rules $prefixes W1AW "$work/noisy" /dev/null <<END
-noisy:3: expected: KHZ MODE CALL
+noisy:3: expected: KHZ MODE CALL [EXCHANGE]
 END
 
 printf '14025 cw NOISE\n' >"$work/garbled"
@@ -64,12 +97,14 @@ Score 0: 0 points and 0 multipliers, from 0 of 0 contacts
      6      3     2   14025.0  JA1AA       Japan
 END
 
-# No byte of noise reaches the terminal, whether it's before a call sign, inside it or after it.
+# No byte of noise reaches the terminal, whether it's before a call sign, inside it, after it or
+# in an exchange.
 for byte in $(seq 0 255); do
   noise=\\0$(printf %03o "$byte")
-  printf '14025 cw %b\n' "${noise}JA1AA" "JA1${noise}AA" "JA1AA$noise"
+  printf '14025 cw %b\n' "${noise}JA1AA" "JA1${noise}AA" "JA1AA$noise" "K1AA MA$noise"
 done >"$work/every_byte"
 "$rank" $rules $prefixes W1AW /dev/null "$work/every_byte" >"$work/out" 2>&1
+"$rank" $states $prefixes W1AW /dev/null "$work/every_byte" >>"$work/out" 2>&1
 unprintable=$(LC_ALL=C tr -d ' -~\n' <"$work/out" | od -An -c)
 [ -z "$unprintable" ] || { echo "rank printed $unprintable"; exit 1; }
 
@@ -94,5 +129,5 @@ Q1AA: no prefix matches it
 END
 
 expect 2 $rules <<END
-usage: rank RULES PREFIXES OWN-CALL LOG ANNOUNCEMENTS
+usage: rank RULES PREFIXES OWN-CALL LOG [ANNOUNCEMENTS]
 END
