@@ -1,7 +1,7 @@
 // Compares the library with a slow model, from the text of generated rules to the ranking. The
 // model is written from SPEC.md and README.md, and calls none of the library's code.
 
-import ../contest { CompileError, Contact, Contest, Score, Verdict }
+import ../contest { CompileError, Contact, Contest, Prospect, Score, Verdict }
 import ./world { Listing, Region, World }
 import ./words { Words }
 
@@ -27,8 +27,29 @@ table Frequency | hertz: Int | band: Str {
 }
 
 type Mode = cw | phone | digital
-data Signal { frequency: Frequency, mode: Mode, is_typed_loosely: Bool }
-data Heard { station: Station, signal: Signal }
+
+// The two lists share spellings with each other and with the zones.
+const list_lines = "list state WA 5\nlist county NF 8 wa\nlist state nl=NF\n"
+
+// What each text means as each kind of exchange, worked out by hand. It's empty if it means
+// nothing.
+table Sent | text: Str | cq: Str | itu: Str | state: Str | county: Str {
+  five     | "5"       | "5"     | "5"      | "5"        | ""
+  padded   | "05"      | "5"     | "5"      | ""         | ""
+  eight    | "8"       | "8"     | "8"      | ""         | "8"
+  high     | "40"      | "40"    | "40"     | ""         | ""
+  higher   | "41"      | ""      | "41"     | ""         | ""
+  wa       | "WA"      | ""      | ""       | "WA"       | "WA"
+  nl       | "NL"      | ""      | ""       | "NL"       | ""
+  nf       | "NF"      | ""      | ""       | "NL"       | "NF"
+  noise    | "5 WA"    | ""      | ""       | ""         | ""
+}
+
+data Signal { frequency: Frequency, mode: Mode, sent: Sent?, is_typed_loosely: Bool }
+
+// `used` is the exchange that the contact is scored by, once that has been worked out.
+data Heard { station: Station, signal: Signal, used: Used? = none }
+data Used { kind: Area, text: Text }
 
 table Per | text: Str {
   contest | "contest"
@@ -42,11 +63,17 @@ table Area  | text: Str {
   continent | "continent"
   cq        | "cq-zone"
   itu       | "itu-zone"
+  state     | "state"
+  county    | "county"
 }
 
-type Question = same(Area) | in_named(Area) | on_40m | in_cw
+type PlaceArea = Area where it != :state and it != :county
+type Kind = Area where it != :region and it != :continent
+
+type Question = same(PlaceArea) | in_named(Area) | on_40m | in_cw
 type Clause { question: Question, is_negated: Bool }
 type Clauses = List<Clause> where it.size <= 2
+type PlaceClause = Clause where not it.question is :in_named(:state | :county)
 type Limit = Int where 1 <= it <= 3
 
 type Setup {
@@ -57,6 +84,8 @@ type Setup {
   special_points: List<(u8, Clause, Clause?)>,
   other_points: u8?,
   multipliers: List<(Area, Per, Clauses)>,
+  special_kinds: List<(Kind, PlaceClause)>,
+  other_kind: Kind?,
 }
 
 fn Scene.named(self, area: Area) -> List<Text> {
@@ -65,6 +94,8 @@ fn Scene.named(self, area: Area) -> List<Text> {
     :continent => ["AS", "NA", "SA"]
     :cq => ["5", "31"]
     :itu => ["8", "40"]
+    :state => ["NL", "5"]
+    :county => ["WA"]
   }
 }
 
@@ -98,6 +129,14 @@ fn Setup.text(self, scene: Scene) -> Text {
     text.add("\n")
   }
 
+  // These two never match, but let the other lines name either list.
+  for list in ["state", "county"] { text.add("exchange {list} if band 40m and band 20m\n") }
+  for (kind, clause) in @special_kinds {
+    text.add("exchange {kind.text} if {clause.text(scene)}\n")
+  }
+
+  if @other_kind is some(kind) { text.add("exchange {kind.text}\n") }
+  text.add(list_lines)
   if @allows_digital { text.add("modes digital\n") }
   if @ignores_starred { text.add("ignore starred regions\n") }
   text
@@ -106,6 +145,7 @@ fn Setup.text(self, scene: Scene) -> Text {
 fn Setup.names_regions(self) -> Bool {
   clauses = @special_points.flat_map(((_, first, second)) => [first, second else first])
     + @multipliers.flat_map(((_, _, conditions)) => conditions)
+    + @special_kinds.map(((_, clause)) => Clause { ..clause })
 
   clauses.any(clause => clause.question is :in_named(:region))
 }
@@ -122,13 +162,28 @@ fn Station.area(self, area: Area) -> Text {
     :continent => @continent
     :cq => @cq_zone
     :itu => @itu_zone
+    :state | :county => ""
+  }
+}
+
+fn Heard.area(self, area: Area) -> Text {
+  if @used is some(used) and used.kind == area { used.text } else { @station.area(area) }
+}
+
+fn Sent.meaning(self, kind: Area) -> Str {
+  match kind {
+    :cq => @cq
+    :itu => @itu
+    :state => @state
+    :county => @county
+    :region | :continent => ""
   }
 }
 
 fn Heard.meets(self, clause: Clause, scene: Scene) -> Bool {
   answer = match clause.question {
-    :same(area) => @station.area(area) == scene.home.area(area)
-    :in_named(area) => scene.named(area).has(@station.area(area))
+    :same(area) => @area(area) == scene.home.area(area)
+    :in_named(area) => scene.named(area).has(@area(area))
     :on_40m => @signal.frequency.band == "40m"
     :in_cw => @signal.mode == :cw
   }
@@ -145,13 +200,30 @@ fn Heard.within(self, per: Per) -> Text {
   }
 }
 
-// Returns the points that a contact earns after those that have counted, or why it earns nothing.
-fn Setup.points(self, scene: Scene, counted: [Heard], heard: Heard) -> u8 fails Verdict {
+// Returns the exchange that a contact is scored by, or why it's refused before its points are
+// looked up.
+fn Setup.exchange(self, scene: Scene, counted: [Heard], heard: Heard) -> Used? fails Verdict {
   if heard.station.is_garbled { fail :bad_call }
   if heard.station.is_same_as(scene.home) { fail :own_call }
   if heard.signal.frequency is :outside { fail :out_of_band }
   if heard.signal.mode is :digital and not @allows_digital { fail :wrong_mode }
   if heard.station.region == "" { fail :unknown_region }
+  kind = try (@special_kinds.first_where(((_, clause)) => heard.meets(clause, scene))?.0
+    else @other_kind)
+  if heard.signal.sent is some(sent) {
+    if sent.meaning(kind) == "" { fail :bad_exchange }
+    return Used { kind, text: sent.meaning(kind) }
+  }
+
+  for other in reverse counted {
+    if other.station.is_same_as(heard.station) and other.used?.kind == kind { return other.used }
+  }
+
+  none
+}
+
+// Returns the points that a contact earns after those that have counted, or why it earns nothing.
+fn Setup.points(self, scene: Scene, counted: [Heard], heard: Heard) -> u8 fails Verdict {
   points = @listed_points(scene, heard) else fail :not_eligible
   times = counted.count(other => {
     other.station.is_same_as(heard.station) and other.within(@limit_per) == heard.within(@limit_per)
@@ -170,10 +242,18 @@ fn Setup.listed_points(self, scene: Scene, heard: Heard) -> u8? {
   @other_points
 }
 
-// Returns a log's score, and the verdict on its last contact.
-fn Setup.score(self, scene: Scene, log: [Heard]) -> (Score, Verdict) {
+// Returns a log's score, and the verdict on its last contact with the exchange that was used.
+fn Setup.score(self, scene: Scene, log: [Heard]) -> (Score, Verdict, Used?) {
   var counted = List<Heard>(), points = 0, multipliers = List<Text>(), verdict = Verdict.counts
-  for heard in log {
+  var used: Used? = none
+  for line in log {
+    used = @exchange(scene, counted, line) catch reason {
+      verdict = reason
+      used = none
+      continue
+    }
+
+    heard = Heard { ..line, used }
     points += @points(scene, counted, heard) catch reason {
       verdict = reason
       continue
@@ -182,25 +262,32 @@ fn Setup.score(self, scene: Scene, log: [Heard]) -> (Score, Verdict) {
     verdict = :counts
     counted.push(heard)
     for (area, per, clauses) in @multipliers {
-      if clauses.all(clause => heard.meets(clause, scene)) {
-        multipliers.push_unique("{area.text} {heard.station.area(area)} {heard.within(per)}")
+      if heard.area(area) != "" and clauses.all(clause => heard.meets(clause, scene)) {
+        multipliers.push_unique("{area.text} {heard.area(area)} {heard.within(per)}")
       }
     }
   }
 
   total = if @multipliers.is_empty() { points } else { points * multipliers.size }
-  (Score { contacts: counted.size, points, multipliers: multipliers.size, total }, verdict)
+  (Score { contacts: counted.size, points, multipliers: multipliers.size, total }, verdict, used)
 }
 
-fn Heard.call_as_typed(self) -> Text {
-  if @signal.is_typed_loosely { " {@station.call.lower_ascii()}\r\n" } else { @station.call }
+data Typed { call: Text, exchange: Text }
+
+fn Heard.as_typed(self) -> Typed {
+  Typed { call: @signal.typed(@station.call), exchange: @signal.typed(@signal.sent?.text else "") }
 }
 
-fn contacts(all: [Heard], calls: [Text]) -> List<Contact> {
+fn Signal.typed(self, text: Str) -> Text {
+  if @is_typed_loosely { " {text.lower_ascii()}\r\n" } else { text }
+}
+
+fn contacts(all: [Heard], typed: [Typed]) -> List<Contact> {
   var contacts = List<Contact>()
   for at, heard in all {
     contacts.push(Contact {
-      call: calls[at].bytes,
+      call: typed[at].call.bytes,
+      exchange: typed[at].exchange.bytes,
       hertz: heard.signal.frequency.hertz,
       mode: match heard.signal.mode {
         :cw => :cw
@@ -213,38 +300,57 @@ fn contacts(all: [Heard], calls: [Text]) -> List<Contact> {
   contacts
 }
 
-data Outcome { index: Int, verdict: Verdict, points: Int, multipliers: Int, value: Int }
+// `exchange` has its text, and whether it was remembered.
+data Outcome {
+  index: Int,
+  verdict: Verdict,
+  points: Int,
+  multipliers: Int,
+  value: Int,
+  exchange: (Text, Bool)?,
+}
 
-fn expect_agreement(setup: Setup, scene: Scene, log: [Heard], announced: [Heard]) {
-  compiled = Contest.compile(setup.text(scene), scene.prefix_file, scene.home.call.lower_ascii())
-  logged_calls = log.map(heard => heard.call_as_typed())
-  announced_calls = announced.map(heard => heard.call_as_typed())
-  (before, _) = setup.score(scene, log)
-  expect compiled.score(contacts(log, logged_calls)) == before
-
-  var expected = List<Outcome>()
-  for index, heard in announced {
-    (after, verdict) = setup.score(scene, log + [heard])
-    expected.push(Outcome {
-      index,
-      verdict,
-      points: after.points - before.points,
-      multipliers: after.multipliers - before.multipliers,
-      value: after.total - before.total,
-    })
+fn Setup.outcome(self, scene: Scene, log: [Heard], heard: Heard, index: Int) -> Outcome {
+  (before, _, _) = @score(scene, log)
+  (after, verdict, used) = @score(scene, log + [heard])
+  Outcome {
+    index,
+    verdict,
+    points: after.points - before.points,
+    multipliers: after.multipliers - before.multipliers,
+    value: after.total - before.total,
+    exchange: used.map(it => (it.text, heard.signal.sent is none)),
   }
+}
 
-  ranking = compiled.rank(contacts(log, logged_calls), contacts(announced, announced_calls))
-  outcomes = ranking.prospects.map(it => Outcome {
+fn outcomes(prospects: [Prospect]) -> List<Outcome> {
+  prospects.map(it => Outcome {
     index: it.index,
     verdict: it.verdict,
     points: it.gain.points,
     multipliers: it.gain.multipliers,
     value: it.gain.value,
+    exchange: it.exchange.map(shown => (shown.text, shown.is_remembered)),
   })
+}
 
-  expect ranking.score == before
-  expect outcomes == expected.sorted_by(outcome => (-outcome.value, outcome.index))
+fn expect_agreement(setup: Setup, scene: Scene, log: [Heard], announced: [Heard]) {
+  compiled = Contest.compile(setup.text(scene), scene.prefix_file, scene.home.call.lower_ascii())
+  typed_log = log.map(heard => heard.as_typed())
+  typed_announcements = announced.map(heard => heard.as_typed())
+  (score, _, _) = setup.score(scene, log)
+  expect compiled.score(contacts(log, typed_log)) == score
+
+  expected = List.filled_by(announced.size, at => setup.outcome(scene, log, announced[at], at))
+  ranking = compiled.rank(contacts(log, typed_log), contacts(announced, typed_announcements))
+  expect ranking.score == score
+  expect outcomes(ranking.prospects)
+    == expected.sorted_by(outcome => (-outcome.value, outcome.index))
+
+  checked = compiled.check(contacts(log, typed_log))
+  expect checked.score == score
+  expect outcomes(checked.lines)
+    == List.filled_by(log.size, at => setup.outcome(scene, log[..at], log[at], at))
 }
 
 const fixed_file = """
@@ -294,6 +400,24 @@ test "scores and rankings agree with the model" (
   expect_agreement(
     setup,
     Scene { prefix_file: fixed_file, home: Call.own.station(), named_regions: ["K", "KH6"] },
+    log.map(((call, signal)) => Heard { station: call.station(), signal }),
+    announced.map(((call, signal)) => Heard { station: call.station(), signal }),
+  )
+}
+
+// Most lines above are refused, or are with different stations, so they seldom fill a blank.
+type BusyCall = Call where it is :east | :visitor | :reversed
+type BusySignal = Signal where it.frequency != :outside and it.mode != :digital
+
+test "they agree when two stations are worked again and again" (
+  setup: Setup,
+  kind: Kind,
+  log: List<(BusyCall, BusySignal)>,
+  announced: List<(BusyCall, BusySignal)>,
+) {
+  expect_agreement(
+    Setup { ..setup, other_kind: kind, other_points: setup.other_points else 1 },
+    Scene { prefix_file: fixed_file, home: Call.own.station(), named_regions: ["KH6"] },
     log.map(((call, signal)) => Heard { station: call.station(), signal }),
     announced.map(((call, signal)) => Heard { station: call.station(), signal }),
   )
