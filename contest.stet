@@ -9,8 +9,8 @@ import ./core/call_parts
 import ./core/call_sign { CallSign, canonical, is_call_sign }
 import ./core/cty { Atlas }
 import ./core/cty_format
-import ./core/entry { Entry, Mode, Multiplier, Sender, has_no_duplicates }
-import ./core/exchange { Exchange, is_blank }
+import ./core/entry { Entry, Mode, Multiplier, Sender, Station, has_no_duplicates }
+import ./core/exchange { Exchange, Kind, is_blank }
 import ./core/listing {
   Site, is_garbled, is_listed, is_located, is_nowhere, station_name, station_parts, wins,
 }
@@ -206,7 +206,8 @@ export fn Contest.rank(self, log: [Contact], announced: [Contact]) -> Ranking fa
       prospects[i].index == i and @is_prospect_of(log, announced[i], prospects[i])
     }
 
-    prospects.push(@prospect(so_far, contact, @judge(so_far, contact), index, proof_only(log)))
+    judgment = @judge(so_far, contact, proof_only(log))
+    prospects.push(@prospect(so_far, contact, judgment, index, proof_only(log)))
   }
 
   prospects.sort_with((a, b) => a.gain.value > b.gain.value)
@@ -215,9 +216,42 @@ export fn Contest.rank(self, log: [Contact], announced: [Contact]) -> Ranking fa
 
 // Scores a log, and says what each of its contacts earned, in order.
 export fn Contest.check(self, log: [Contact]) -> CheckedLog fails TooLarge {
+  claim succeeds == @fits_64_bits(log)
+  claim if succeeds { @is_score_of(log, result.score) }
+  claim if succeeds { @is_by_the_book(log, result.score) }
+
+  // Each line is valued as an announcement would be, after the lines before it.
+  claim if succeeds {
+    result.lines.size == log.size and every i in 0..log.size {
+      result.lines[i].index == i and @is_prospect_of(log[..i], log[i], result.lines[i])
+    }
+  }
+
+  // The lines add up to the score.
+  claim if succeeds {
+    result.lines.sum(line => line.gain.value) == result.score.total
+      and result.lines.sum(line => line.gain.points) == result.score.points
+      and result.lines.sum(line => line.gain.multipliers) == result.score.multipliers
+  }
+
+  proof entries_score_by_the_book(self, log)
   var so_far = Tally(@rules.terms()), lines = List<Prospect>()
   for index, contact in log {
-    judgment = @judge(so_far, contact)
+    invariant so_far.terms == @rules.terms() and so_far.log == @entries(log[..index])
+    invariant @fits_64_bits(log[..index])
+    invariant lines.size == index
+    invariant every i in 0..index {
+      lines[i].index == i and @is_prospect_of(log[..i], log[i], lines[i])
+    }
+
+    invariant lines.sum(line => line.gain.value) == @total(log[..index])
+    invariant lines.sum(line => line.gain.points) == scoring.points(so_far.terms, so_far.log)
+    invariant lines.sum(line => line.gain.multipliers) == @reached(log[..index]).size
+
+    prove log[..index + 1] == log[..index] + [contact]
+    proof the_start_of_a_log_fits(self, log, index + 1)
+    proof entries_of_one_more(self, log[..index], contact)
+    judgment = @judge(so_far, contact, proof_only(log[..index]))
     lines.push(@prospect(so_far, contact, judgment, index, proof_only(log[..index])))
     if judgment is :accepted(entry) { so_far.add(entry) }
   }
@@ -244,8 +278,10 @@ fn Contest.tally(self, log: [Contact]) -> Tally fails TooLarge {
   for at, contact in log {
     invariant tally.terms == @rules.terms() and tally.log == @entries(log[..at])
 
-    :accepted(entry) = @judge(tally, contact) else continue
-    proof scoring.points_only_grow(tally.terms, tally.log + [entry], @entries(log[at + 1..]))
+    prove log[..at + 1] == log[..at] + [contact]
+    proof the_start_of_a_log_fits(self, log, at + 1)
+    proof entries_of_one_more(self, log[..at], contact)
+    :accepted(entry) = @judge(tally, contact, proof_only(log[..at])) else continue
     tally.add(entry)
   }
 
@@ -262,6 +298,7 @@ fn Contest.prospect(
 ) -> Prospect fails TooLarge {
   proved require so_far.terms == @rules.terms() and so_far.log == @entries(log)
   proved require @fits_64_bits(log)
+  proved require @is_judgment_of(@counted(log), contact, judgment)
 
   claim succeeds == @fits_64_bits(log + [contact])
   claim if succeeds {
@@ -269,6 +306,9 @@ fn Contest.prospect(
   }
 
   proof repeats_are_found(self, log, contact)
+  proof entries_of_one_more(self, log, contact)
+  proof entry_is_as_defined(self, @counted(log), contact)
+  proof exchanges_are_known(self, log, contact)
   match judgment {
     :refused(verdict, used) => Prospect {
       index,
@@ -286,6 +326,10 @@ fn Contest.prospect(
 }
 
 fn Contest.show(self, used: Exchange?, contact: Contact) -> ShownExchange? {
+  proved require if used is some(exchange) { @rules.values.knows(exchange) }
+
+  claim @is_shown_as(used, contact, result)
+
   ShownExchange { text: @rules.values.show(try used), is_remembered: is_blank(contact.exchange) }
 }
 
@@ -293,10 +337,12 @@ fn Contest.show(self, used: Exchange?, contact: Contact) -> ShownExchange? {
 type Judgment = accepted(Entry) | refused(Verdict, Exchange?)
 
 // Applies every rule but the repeat limit to a contact that comes after those in `so_far`.
-fn Contest.judge(self, so_far: Tally, contact: Contact) -> Judgment {
-  claim if result is :refused(verdict, _) { @refusal(contact) == verdict }
-  claim if result is :accepted(entry) { @refusal(contact) is none and entry == @entry_of(contact) }
+fn Contest.judge(self, so_far: Tally, contact: Contact, log: ProofOnly<[Contact]>) -> Judgment {
+  proved require so_far.terms == @rules.terms() and so_far.log == @entries(log)
 
+  claim @is_judgment_of(@counted(log), contact, result)
+
+  proof exchanges_are_remembered(self, log)
   call = call_sign.parse(contact.call) else return :refused(:bad_call, none)
   station = @atlas.identify(call) else return :refused(:bad_call, none)
   if station == @own_station { return :refused(:own_call, none) }
@@ -311,6 +357,8 @@ fn Contest.judge(self, so_far: Tally, contact: Contact) -> Judgment {
   }
 
   facts = Facts { band, mode: contact.mode, place, exchange }
+  prove exchange == @exchange_of(@counted(log), contact)
+  prove @facts(contact, exchange) == facts
   :accepted(@rules.entry(station, facts) else return :refused(:not_eligible, exchange))
 }
 
@@ -333,12 +381,43 @@ spec fn is_ranked(prospects: [Prospect]) -> Bool {
 
 spec fn Contest.is_prospect_of(self, log: [Contact], contact: Contact, prospect: Prospect) -> Bool {
   is_gain(@rules.terms(), @entries(log), @entries(log + [contact]), prospect.gain)
-    and prospect.verdict == @verdict(log, contact)
+    and prospect.verdict == @verdict(@counted(log), contact)
     and (prospect.verdict == :counts or prospect.gain == no_gain)
+    and @is_shown_as(@exchange_used(@counted(log), contact), contact, prospect.exchange)
+}
+
+spec fn Contest.is_shown_as(
+  self,
+  used: Exchange?,
+  contact: Contact,
+  shown: ShownExchange?,
+) -> Bool {
+  exchange = used else return shown is none
+  shown is some(it)
+    and @rules.values.is_shown_as(exchange, it.text)
+    and it.is_remembered == contact.is_blank()
+}
+
+spec fn Contest.is_judgment_of(
+  self,
+  counted: [Credit],
+  contact: Contact,
+  judgment: Judgment,
+) -> Bool {
+  match judgment {
+    :accepted(entry) => @refusal(counted, contact) is none and @entry_of(counted, contact) == entry
+    :refused(verdict, used) =>
+      @refusal(counted, contact) == verdict and used == @exchange_used(counted, contact)
+  }
 }
 
 spec fn Contest.entries(self, log: [Contact]) -> [Entry] {
-  log.filter_map(contact => @entry_of(contact))
+  claim result.size <= log.size
+
+  last = log.last() else return []
+  earlier = log[..log.size - 1]
+  entry = @entry_of(@counted(earlier), last) else return @entries(earlier)
+  @entries(earlier) + [entry]
 }
 
 spec fn Contest.total(self, log: [Contact]) -> Int { scoring.total(@rules.terms(), @entries(log)) }

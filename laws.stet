@@ -31,7 +31,7 @@ pub proof fn predictions_come_true(
 pub proof fn a_new_call_is_no_repeat(contest: Contest, log: [Contact], contact: Contact) {
   require every earlier in log { contest.name_of(earlier) != contest.name_of(contact) }
 
-  claim contest.verdict(log, contact) != :repeat
+  claim contest.verdict(contest.counted(log), contact) != :repeat
 }
 
 // Two call signs are one station just when they have the same parts in any order, once their tags
@@ -79,34 +79,49 @@ pub proof fn a_station_abroad_is_new(
   stations_go_by_their_parts(contest, home, abroad)
 }
 
-// No spelling of a call sign, and no move within a band, gets a station past the limit.
+// No spelling of a call sign, no exchange and no move within a band gets a station past the limit.
 pub proof fn no_station_counts_too_often(contest: Contest, log: [Contact], station: Contact) {
-  claim contest.counted(log).count(contact => contest.is_same_station(contact, station))
+  claim contest.times_counted(contest.counted(log), station)
     == min(contest.times_worked(log, station), contest.rules.limit)
 
   last = log.last() else return
   earlier = log[..log.size - 1]
   no_station_counts_too_often(contest, earlier, station)
-  prove log == earlier + [last]
+  counted = contest.counted(earlier)
   if contest.is_same_station(last, station) {
-    prove contest.times_worked(earlier, last) == contest.times_worked(earlier, station)
+    prove contest.times_counted(counted, last) == contest.times_counted(counted, station)
   }
 }
 
-// A garbled or otherwise refused line, anywhere in the log, costs no other contact its credit.
+// A repeat, or a garbled or otherwise refused line, anywhere in the log, costs no other contact its
+// credit.
 pub proof fn a_refused_contact_changes_nothing(
   contest: Contest,
   before: [Contact],
   refused: Contact,
   after: [Contact],
 ) {
-  require contest.refusal(refused) is not none
+  require contest.verdict(contest.counted(before), refused) != :counts
 
   claim contest.counted(before + [refused] + after) == contest.counted(before + after)
 
   last = after.last() else return
   rest = after[..after.size - 1]
   a_refused_contact_changes_nothing(contest, before, refused, rest)
-  prove contest.times_worked(before + [refused] + rest, last)
-    == contest.times_worked(before + rest, last)
+  prove before + [refused] + after == before + [refused] + rest + [last]
+  prove before + after == before + rest + [last]
+}
+
+// A blank is only ever filled with something that the same station sent earlier in the log.
+pub proof fn no_exchange_is_made_up(contest: Contest, log: [Contact], name: [u8], kind: Kind) {
+  claim if contest.latest_exchange(contest.counted(log), name, kind) is some(exchange) {
+    any earlier in log {
+      contest.name_of(earlier) == name
+        and contest.rules.values.parse(earlier.exchange, kind) == exchange
+    }
+  }
+
+  if log.size > 0 {
+    no_exchange_is_made_up(contest, log[..log.size - 1], name, kind)
+  }
 }

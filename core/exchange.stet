@@ -24,6 +24,7 @@ pub type Values {
   pub readonly names: List<Text> = [],
   pub readonly numbers: Map<Spelling, Size> = Map(),
 }
+  claim every _, number in @numbers { number < @names.size }
 
 pub fn Values.new() -> Values { Values {} }
 
@@ -44,6 +45,13 @@ pub fn is_blank(sent: [u8]) -> Bool { sent.trim().is_empty() }
 
 // Returns none unless the text is of this kind. Its case and the space around it don't matter.
 pub fn Values.parse(self, sent: [u8], kind: Kind) -> Exchange? {
+  claim if result is some(exchange) { exchange.kind == kind and @knows(exchange) }
+  claim result?.area == match kind {
+    :cq_zone => zone_up_to(40, sent.trim())
+    :itu_zone => zone_up_to(90, sent.trim())
+    :list(list) => @numbers.get(Spelling { list, text: sent.trim().map(c => c.upper_ascii()) })
+  }
+
   text = sent.trim()
   area: Int = match kind {
     :cq_zone => try parse_cq_zone(text)
@@ -55,5 +63,29 @@ pub fn Values.parse(self, sent: [u8], kind: Kind) -> Exchange? {
 }
 
 pub fn Values.show(self, exchange: Exchange) -> Text {
+  proved require @knows(exchange)
+
+  claim @is_shown_as(exchange, result)
+
   if exchange.kind is :list(_) { @names[exchange.area] } else { "{exchange.area}" }
+}
+
+// The terms that the claims use.
+
+spec fn zone_up_to(highest: Int, text: [u8]) -> Int? {
+  require text.size <= Size.max_items()
+
+  number = try text.parse_digits(10)
+  if 1 <= number <= highest { number } else { none }
+}
+
+pub spec fn Values.knows(self, exchange: Exchange) -> Bool {
+  not exchange.kind is :list(_) or 0 <= exchange.area < @names.size
+}
+
+pub spec fn Values.is_shown_as(self, exchange: Exchange, text: Text) -> Bool {
+  match exchange.kind {
+    :cq_zone | :itu_zone => text.bytes == signed_decimal(exchange.area)
+    :list(_) => @names.get(exchange.area) == text
+  }
 }

@@ -41,6 +41,8 @@ pub fn Rules.band_at(self, hertz: Int) -> Size? {
 
 // Returns the kind of exchange that a station in this place should send, or none if it's ignored.
 pub fn Rules.kind_due(self, band: Size, mode: Mode, place: Place) -> Kind? {
+  claim result == @kind_for(Facts { band, mode, place })
+
   facts = Facts { band, mode, place }
   @exchanges.first_where(rule => facts.meet(rule.conditions))?.kind
 }
@@ -48,6 +50,7 @@ pub fn Rules.kind_due(self, band: Size, mode: Mode, place: Place) -> Kind? {
 // Returns what a contact offers, or none if no points rule matches it. The first that does wins.
 pub fn Rules.entry(self, take call: CallSign, facts: Facts) -> Entry? {
   claim result?.points == @points_for(facts)
+  claim if result is some(entry) { entry.exchange == facts.exchange }
 
   // The repeat limit and each multiplier are kept within their own scopes.
   claim if result is some(entry) {
@@ -98,6 +101,8 @@ fn Facts.pass(self, test: Test) -> Bool {
 
 // What a station sends overrides the prefix file.
 fn Facts.area(self, division: Division) -> Int? {
+  claim result == area_of(self, division)
+
   if @exchange is some(sent) and sent.kind.division() == division { return sent.area }
   @place.area(division)
 }
@@ -113,6 +118,10 @@ pub spec fn are_apart(bands: [Band]) -> Bool {
   }
 }
 
+pub spec fn Rules.kind_for(self, facts: Facts) -> Kind? {
+  @exchanges.first_where(rule => all_hold(rule.conditions, facts))?.kind
+}
+
 pub spec fn Rules.points_for(self, facts: Facts) -> Int? {
   @points.first_where(rule => all_hold(rule.conditions, facts))?.points
 }
@@ -121,7 +130,7 @@ pub spec fn Rules.offers(self, facts: Facts, multiplier: Multiplier) -> Bool {
   any rule in @multipliers {
     all_hold(rule.conditions, facts)
       and multiplier.division == rule.division
-      and multiplier.area == facts.place.area(rule.division)
+      and area_of(facts, rule.division) == multiplier.area
       and multiplier.slot == rule.scope.slot(facts.band, facts.mode)
   }
 }
@@ -131,9 +140,25 @@ spec fn all_hold(conditions: [Condition], facts: Facts) -> Bool {
     is_named = match condition.test {
       :on_band(bands) => any band in bands { band == facts.band }
       :in_mode(modes) => any mode in modes { mode == facts.mode }
-      :in_area(division, areas) => any area in areas { area == facts.place.area(division) }
+      :in_area(division, areas) => any area in areas { area_of(facts, division) == area }
     }
 
     if condition.is_negated { not is_named } else { is_named }
   }
+}
+
+// A sent zone replaces the prefix file's zone of that kind, and nothing else. A contact has a value
+// from a list only if it sent one from that list.
+spec fn area_of(facts: Facts, division: Division) -> Int? {
+  match division {
+    :region => facts.place.region
+    :continent => Int(facts.place.continent)
+    :cq_zone => sent_as(facts, :cq_zone) else facts.place.cq_zone
+    :itu_zone => sent_as(facts, :itu_zone) else facts.place.itu_zone
+    :list(list) => sent_as(facts, :list(list))
+  }
+}
+
+spec fn sent_as(facts: Facts, kind: Kind) -> Int? {
+  if facts.exchange?.kind == kind { facts.exchange?.area } else { none }
 }

@@ -1,6 +1,7 @@
 // What a log scores, by definition. These are slow and obvious, and only claims use them.
 
-import ./entry { Entry, Multiplier, has_no_duplicates }
+import ./entry { Entry, Multiplier, Sender, has_no_duplicates }
+import ./exchange { Exchange }
 
 // How many times a station may be worked in one slot.
 pub type Limit = Int where it >= 1
@@ -48,6 +49,15 @@ pub spec fn fits_64_bits(terms: Terms, log: [Entry]) -> Bool {
   points(terms, log) <= Int.max_value() and total(terms, log) <= Int.max_value()
 }
 
+// The exchange of the sender's latest entry that isn't a forbidden repeat and has one of its kind.
+pub spec fn remembered(terms: Terms, log: [Entry], sender: Sender) -> Exchange? {
+  last = log.last() else return none
+  earlier = log[..log.size - 1]
+  is_from_sender = last.station.call == sender.call and last.exchange?.kind == sender.kind
+  if is_from_sender and not is_repeat(terms, earlier, last) { return last.exchange }
+  remembered(terms, earlier, sender)
+}
+
 // A forbidden repeat earns nothing.
 pub proof fn repeat_earns_nothing(terms: Terms, log: [Entry], entry: Entry) {
   require is_repeat(terms, log, entry)
@@ -63,6 +73,16 @@ pub proof fn logging_never_costs(terms: Terms, log: [Entry], entry: Entry) {
 
 pub proof fn points_only_grow(terms: Terms, log: [Entry], more: [Entry]) {
   claim points(terms, log + more) >= points(terms, log)
+}
+
+pub proof fn total_only_grows(terms: Terms, log: [Entry], more: [Entry]) {
+  claim total(terms, log + more) >= total(terms, log)
+
+  last = more.last() else return
+  rest = more[..more.size - 1]
+  total_only_grows(terms, log, rest)
+  logging_never_costs(terms, log + rest, last)
+  prove log + more == log + rest + [last]
 }
 
 // A log has just the multipliers of its contacts that aren't forbidden repeats.

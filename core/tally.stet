@@ -23,6 +23,9 @@ pub type Tally {
     (@times_worked.get(station) else 0)
       == min(@log.count(entry => entry.station == station), @terms.limit)
   }
+  claim every sender: Sender {
+    @exchanges.get(sender) == scoring.remembered(@terms, @log, sender)
+  }
 
 pub fn Tally.new(terms: Terms) -> Tally { Tally { terms } }
 
@@ -42,7 +45,11 @@ pub fn Tally.is_repeat(self, entry: Entry) -> Bool {
 }
 
 // Returns the exchange of the sender's latest entry that counted and had one of its kind.
-pub fn Tally.remembered(self, sender: Sender) -> Exchange? { @exchanges.get(sender) }
+pub fn Tally.remembered(self, sender: Sender) -> Exchange? {
+  claim result == scoring.remembered(@terms, @log, sender)
+
+  @exchanges.get(sender)
+}
 
 // What logging one more entry would add to the points, the multipliers and the total.
 pub data Gain { points: Int, multipliers: Int, value: Int }
