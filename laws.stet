@@ -27,6 +27,20 @@ pub proof fn predictions_come_true(
     == contest.counted(log).size + Int(prospect.verdict == :counts)
 }
 
+// Each checked line is what ranking it against the earlier lines gives.
+pub proof fn checking_agrees_with_ranking(contest: Contest, log: [Contact], at: Size) {
+  require at < log.size
+
+  claim if contest.check(log) returns checked {
+    contest.rank(log[..at], log[at..at + 1]).prospects
+      == [Prospect { ..checked.lines[at], index: 0 }]
+  }
+
+  the_start_of_a_log_fits(contest, log, at)
+  the_start_of_a_log_fits(contest, log, at + 1)
+  prove log[..at + 1] == log[..at] + [log[at]]
+}
+
 // Nobody is warned off a station that isn't in the log.
 pub proof fn a_new_call_is_no_repeat(contest: Contest, log: [Contact], contact: Contact) {
   require every earlier in log { contest.name_of(earlier) != contest.name_of(contact) }
@@ -104,12 +118,58 @@ pub proof fn a_refused_contact_changes_nothing(
   require contest.verdict(contest.counted(before), refused) != :counts
 
   claim contest.counted(before + [refused] + after) == contest.counted(before + after)
+  claim contest.reached(before + [refused] + after) == contest.reached(before + after)
 
+  repeats_are_found(contest, before, refused)
+  entries_of_one_more(contest, before, refused)
   last = after.last() else return
   rest = after[..after.size - 1]
   a_refused_contact_changes_nothing(contest, before, refused, rest)
   prove before + [refused] + after == before + [refused] + rest + [last]
   prove before + after == before + rest + [last]
+  repeats_are_found(contest, before + [refused] + rest, last)
+  repeats_are_found(contest, before + rest, last)
+  entries_of_one_more(contest, before + [refused] + rest, last)
+  entries_of_one_more(contest, before + rest, last)
+}
+
+// Deleting a line that doesn't count changes neither the score nor what any later contact gets.
+pub proof fn a_refused_contact_can_be_deleted(
+  contest: Contest,
+  log: [Contact],
+  at: Size,
+  shorter_log: [Contact],
+  next: Contact,
+) {
+  require at < log.size, shorter_log == log[..at] + log[at + 1..]
+  require contest.verdict(contest.counted(log[..at]), log[at]) != :counts
+
+  claim if contest.rank(log, [next]) returns ranking {
+    contest.rank(shorter_log, [next]) == ranking
+  }
+
+  before = log[..at]
+  after = log[at + 1..]
+  prove log == before + [log[at]] + after
+  prove log + [next] == before + [log[at]] + (after + [next])
+  prove shorter_log + [next] == before + (after + [next])
+  a_refused_contact_changes_nothing(contest, before, log[at], after)
+  a_refused_contact_changes_nothing(contest, before, log[at], after + [next])
+  entries_score_by_the_book(contest, log)
+  entries_score_by_the_book(contest, shorter_log)
+  entries_score_by_the_book(contest, log + [next])
+  entries_score_by_the_book(contest, shorter_log + [next])
+}
+
+// A blank exchange is never called wrong, and nor is any under rules that ask for none.
+pub proof fn only_a_wrong_answer_is_a_bad_exchange(
+  contest: Contest,
+  log: [Contact],
+  contact: Contact,
+) {
+  require contact.exchange.trim().size == 0 or contest.rules.exchanges.size == 0
+
+  claim contest.verdict(contest.counted(log), contact) != :bad_exchange
 }
 
 // A blank is only ever filled with something that the same station sent earlier in the log.
