@@ -20,7 +20,7 @@
     } \
   } while (0)
 
-enum { REGIONS = 340, FULL_CALLS_PER_REGION = 100, BANDS = 6, CALL_ROOM = 16 };
+enum { REGIONS = 340, FULL_CALLS_PER_REGION = 100, BANDS = 6, CALL_ROOM = 16, COUNTIES = 100000 };
 
 static const char rules[] =
   "band a 1000 1500\nband b 2000 2500\nband c 3000 3500\n"
@@ -38,7 +38,7 @@ static double milliseconds(void) {
 }
 
 // Compiles a world that's about the size of the largest cty.dat. Its prefixes are AA, AB and so on.
-static contest_Contest compile_world(void) {
+static contest_Contest compile_world(const char *rules_text) {
   static const char *const continents[] = {"AF", "AS", "EU", "NA", "OC", "SA"};
   char *text;
   size_t size;
@@ -53,11 +53,26 @@ static contest_Contest compile_world(void) {
   fclose(file);
 
   double start = milliseconds();
-  contest_ContestOrCompileError compiled = contest_Contest_compile(bytes(rules), bytes(text), bytes("AA1ME"));
+  contest_ContestOrCompileError compiled = contest_Contest_compile(bytes(rules_text), bytes(text), bytes("AA1ME"));
   printf("compiled %zu bytes of prefixes in %.1f ms\n", size, milliseconds() - start);
   free(text);
   EXPECT(compiled.kind == contest_ContestOrCompileError_ok);
   return compiled.ok;
+}
+
+// Adds to the rules that Europe sends one of many counties, as C7 or K7, and the rest a CQ zone.
+static contest_Contest compile_world_with_exchanges(void) {
+  char *text;
+  size_t size;
+  FILE *file = open_memstream(&text, &size);
+  EXPECT(file);
+  fprintf(file, "%sexchange county if continent EU\nexchange cq-zone\nmultiplier county per band\n", rules);
+  for (int county = 0; county < COUNTIES; county++) fprintf(file, "list county C%d=K%d\n", county, county);
+  fclose(file);
+
+  contest_Contest contest = compile_world(text);
+  free(text);
+  return contest;
 }
 
 // Makes contacts with stations that are drawn from `stations` different ones. Free the result.
@@ -74,12 +89,32 @@ static contest_Contact *random_contacts(size_t count, int stations) {
   return contacts;
 }
 
+// Makes contacts of which a third send a county, a third a zone and a third nothing. Free the result.
+static contest_Contact *random_contacts_with_exchanges(size_t count, int stations) {
+  static char counties[COUNTIES][8], zones[40][4];
+  for (int i = 0; i < COUNTIES; i++) snprintf(counties[i], sizeof *counties, "k%d", i);
+  for (int i = 0; i < 40; i++) snprintf(zones[i], sizeof *zones, "%02d", i + 1);
+
+  contest_Contact *contacts = random_contacts(count, stations);
+  for (size_t i = 0; i < count; i++) {
+    if (i % 3 == 0) contacts[i].exchange = bytes(counties[rand() % COUNTIES]);
+    if (i % 3 == 1) contacts[i].exchange = bytes(zones[rand() % 40]);
+  }
+  return contacts;
+}
+
 static contest_Ranking rank(const contest_Contest *contest, const contest_Contact *log, size_t log_size,
                             const contest_Contact *announced, size_t announced_size) {
   contest_RankingOrTooLarge ranked = contest_Contest_rank(
     contest, (contest_ContactSlice){log, log_size}, (contest_ContactSlice){announced, announced_size});
   EXPECT(ranked.kind == contest_RankingOrTooLarge_ok);
   return ranked.ok;
+}
+
+static contest_CheckedLog check(const contest_Contest *contest, const contest_Contact *log, size_t size) {
+  contest_CheckedLogOrTooLarge checked = contest_Contest_check(contest, (contest_ContactSlice){log, size});
+  EXPECT(checked.kind == contest_CheckedLogOrTooLarge_ok && checked.ok.lines.size == size);
+  return checked.ok;
 }
 
 static int64_t total(const contest_Contest *contest, const contest_Contact *log, size_t size) {
@@ -166,6 +201,7 @@ static void test_too_large_a_score_is_refused(void) {
   EXPECT(total(&compiled.ok, log, 1) == INT64_MAX);
   EXPECT(contest_Contest_score(&compiled.ok, both).kind == contest_ScoreOrTooLarge_failed);
   EXPECT(contest_Contest_rank(&compiled.ok, first, both).kind == contest_RankingOrTooLarge_failed);
+  EXPECT(contest_Contest_check(&compiled.ok, both).kind == contest_CheckedLogOrTooLarge_failed);
   contest_drop_Contest(&compiled.ok);
 }
 
@@ -195,6 +231,9 @@ static void *call_repeatedly(void *argument) {
     contest_Ranking ranking = rank(job->contest, job->log, job->size - 1, job->log + job->size - 1, 1);
     EXPECT(ranking.score.total + ranking.prospects.data[0].gain.value == job->total);
     contest_drop_Ranking(&ranking);
+    contest_CheckedLog checked = check(job->contest, job->log, job->size);
+    EXPECT(checked.score.total == job->total);
+    contest_drop_CheckedLog(&checked);
     test_locations(job->contest);
   }
   return NULL;
@@ -205,10 +244,10 @@ static void test_threads_share_a_contest(const contest_Contest *contest) {
   Job jobs[THREADS];
   pthread_t threads[THREADS];
   for (int i = 0; i < THREADS; i++) {
-    contest_Contact *log = random_contacts(SIZE, 1000);
+    contest_Contact *log = random_contacts_with_exchanges(SIZE, 1000);
     jobs[i] = (Job){contest, log, SIZE, total(contest, log, SIZE)};
-    EXPECT(pthread_create(&threads[i], NULL, call_repeatedly, &jobs[i]) == 0);
   }
+  for (int i = 0; i < THREADS; i++) EXPECT(pthread_create(&threads[i], NULL, call_repeatedly, &jobs[i]) == 0);
   for (int i = 0; i < THREADS; i++) {
     EXPECT(pthread_join(threads[i], NULL) == 0);
     free(jobs[i].log);
@@ -290,8 +329,68 @@ static void test_many_parts(const contest_Contest *contest) {
   EXPECT(verdict_on_many_parts(contest, "/") == contest_Verdict_bad_call);
 }
 
+static bool shows(contest_Prospect prospect, const char *text, bool is_remembered) {
+  contest_ShownExchange shown = prospect.exchange.value;
+  return prospect.exchange.is_some && shown.is_remembered == is_remembered
+    && shown.text.size == strlen(text) && memcmp(shown.text.data, text, shown.text.size) == 0;
+}
+
+static void test_noisy_exchanges(const contest_Contest *contest) {
+  enum { LONG = 10 << 20, LINES = 8 };
+  char *zeros = calloc(LONG + 1, 1);
+  EXPECT(zeros);
+  memset(zeros, '0', LONG);
+  zeros[LONG - 1] = '7';
+  contest_Contact log[LINES] = {
+    {.call = bytes("AC1X"), .hertz = 1000000, .exchange = bytes("C7\xff")},
+    {.call = bytes("AC1X"), .hertz = 1000000, .exchange = {(const uint8_t *)"C7\0", 3}},
+    {.call = bytes("AC1X"), .hertz = 1000000, .exchange = bytes(zeros)},
+    {.call = bytes("AB1X"), .hertz = 1000000, .exchange = bytes("C7")},
+    {.call = bytes("AB1X"), .hertz = 1000000, .exchange = bytes(zeros)},
+    {.call = bytes("AC1X"), .hertz = 1000000, .exchange = bytes(" k7\r\n")},
+    {.call = bytes("AB1X"), .hertz = 2000000, .exchange = {NULL, 0}},
+    {.call = bytes("AC1X"), .hertz = 2000000, .exchange = bytes(" ")},
+  };
+
+  contest_CheckedLog checked = check(contest, log, LINES);
+  free(zeros);
+  const contest_Prospect *lines = checked.lines.data;
+  for (int i = 0; i < 4; i++) EXPECT(lines[i].verdict == contest_Verdict_bad_exchange && !lines[i].exchange.is_some);
+  EXPECT(shows(lines[4], "7", false) && shows(lines[5], "C7", false));
+  EXPECT(shows(lines[6], "7", true) && shows(lines[7], "C7", true));
+  contest_drop_CheckedLog(&checked);
+}
+
+static void test_checked_size(const contest_Contest *contest, size_t size) {
+  contest_Contact *log = random_contacts_with_exchanges(size, size / 3);
+
+  double start = milliseconds();
+  contest_CheckedLog checked = check(contest, log, size);
+  double middle = milliseconds();
+  contest_Ranking ranking = rank(contest, NULL, 0, log, size);
+  printf("checked %zu contacts in %.1f ms, and ranked them in %.1f ms\n", size, middle - start, milliseconds() - middle);
+  contest_drop_Ranking(&ranking);
+
+  int64_t sum = 0;
+  size_t remembered = 0;
+  for (size_t i = 0; i < size; i++) {
+    contest_Prospect line = checked.lines.data[i];
+    EXPECT((size_t)line.index == i);
+    sum += line.gain.value;
+    remembered += line.exchange.is_some && line.exchange.value.is_remembered;
+  }
+  EXPECT(remembered > 0 && sum == checked.score.total && sum == total(contest, log, size));
+
+  ranking = rank(contest, log, size - 1, log + size - 1, 1);
+  contest_Prospect ranked = ranking.prospects.data[0], last = checked.lines.data[size - 1];
+  EXPECT(ranked.verdict == last.verdict && ranked.gain.value == last.gain.value);
+  contest_drop_Ranking(&ranking);
+  contest_drop_CheckedLog(&checked);
+  free(log);
+}
+
 int main(void) {
-  contest_Contest contest = compile_world();
+  contest_Contest contest = compile_world(rules);
   test_predictions_come_true(&contest);
   test_noise_earns_nothing(&contest);
   test_many_parts(&contest);
@@ -302,5 +401,12 @@ int main(void) {
   test_size(&contest, 20000, 5000);
   test_size(&contest, 1000000, 1000000);
   test_portable_size(&contest, 1000000);
+  contest_drop_Contest(&contest);
+
+  contest = compile_world_with_exchanges();
+  test_noisy_exchanges(&contest);
+  test_threads_share_a_contest(&contest);
+  test_checked_size(&contest, 20000);
+  test_checked_size(&contest, 1000000);
   contest_drop_Contest(&contest);
 }
