@@ -316,11 +316,11 @@ fn Contest.prospect(
       gain: no_gain,
       exchange: @show(used, contact),
     }
-    :accepted(entry) => Prospect {
-      index,
-      verdict: if so_far.is_repeat(entry) { :repeat } else { :counts },
-      gain: so_far.gain(entry),
-      exchange: @show(entry.exchange, contact),
+    :accepted(entry) => {
+      // An entry that earns something isn't a repeat, which saves looking it up again.
+      gain = so_far.gain(entry)
+      verdict: Verdict = if gain == no_gain and so_far.is_repeat(entry) { :repeat } else { :counts }
+      Prospect { index, verdict, gain, exchange: @show(entry.exchange, contact) }
     }
   }
 }

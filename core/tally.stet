@@ -88,10 +88,11 @@ pub fn Tally.add(edit self, entry: Entry) fails TooLarge {
   claim succeeds == (scoring.points(@terms, old @log + [entry]) <= Int.max_value())
   claim if succeeds { @log == old @log + [entry] }
 
-  if not @is_repeat(entry) {
+  edit times = @times_worked.get_or_insert(entry.station, 0)
+  if times < @terms.limit {
     @points = @points.checked_add(entry.points) else fail TooLarge {}
     @contacts += 1
-    @times_worked.get_or_insert(entry.station, 0) += 1
+    times += 1
     reach(edit @reached, entry)
     if entry.exchange is some(sent) {
       @exchanges.put(Sender { call: entry.station.call, kind: sent.kind }, sent)
