@@ -27,8 +27,6 @@
 - Two multiplier lines with the same area and scope offer the same multipliers. With different scopes, each counts.
 - Each announcement is valued against the log alone, so a station that's announced twice is ranked twice.
 - A points line after one with no condition is refused, since it could never apply.
-- The first exchange line that matches says which kind is due. If none does, the exchange is ignored.
-- A blank exchange is filled from the station's latest earlier contact that counted and had one of the kind now due.
 - A list can't be named `and`, `band`, `contest`, `continent`, `cw`, `digital`, `exchange`, `if`, `ignore`, `limit`, `list`, `mode`, `modes`, `multiplier`, `not`, `per`, `phone`, `points`, `region`, `regions`, `same` or `starred`. Its values can be any of those.
 - A list's values are compared as text, so 03 is 3 only if the list says `3=03`. A condition can name a value by any of its spellings.
 - A prefix or a full call that's listed in two places is refused, unless just one is in a starred region, which then wins. Two countries can't share it even then.

@@ -1,6 +1,6 @@
 # contest
 
-A library for C logging programs. It compiles an amateur radio contest's rules and call sign prefixes, scores a log, and ranks announced stations by what each would add to the score. Your program keeps the radio link and the log.
+A library for C logging programs. It compiles an amateur radio contest's rules and call sign prefixes, scores and checks a log, and ranks announced stations by what each would add to the score. Your program keeps the radio link and the log.
 
 ## Try it
 
@@ -19,7 +19,20 @@ Score 77: 11 points and 7 multipliers, from 4 of 5 contacts
      0      0     0   10110.0  JA1AA       Japan (out of band)
 ```
 
-Each line of the log and of the announcements is a frequency in kHz, a mode and a call sign.
+Each line of the log and of the announcements is a frequency in kHz, a mode, a call sign and an optional exchange. With no announcements named, it checks the log:
+
+    dist/rank samples/states.rules samples/prefixes.dat DL1ME samples/states_log.txt
+
+```text
+Score 27: 9 points and 3 multipliers, from 3 of 6 contacts
+ Value Points Mults       kHz  Call        Region
+     0      0     0   14025.0  K1AA        United States (bad exchange)
+     3      3     1   14025.0  K1AA        United States (MA, given)
+     0      0     0   14031.2  K1AA/P      United States (repeat; CT, given)
+     9      3     1   14044.0  VO1AA       Canada (NL, given)
+    15      3     1    7012.5  K1AA        United States (MA, remembered)
+     0      0     0   14018.3  G3AA        England (not eligible)
+```
 
 ## Call it from C
 
@@ -29,10 +42,11 @@ Include contest.h, which has every type. hosts/c/rank.c is a whole caller to sta
 |-|-|-|
 | `contest_Contest_compile(rules, prefixes, own_call)` | A contest, or an error with its source, line and message | `contest_drop_Contest` or `contest_drop_CompileError` |
 | `contest_Contest_score(&contest, log)` | The contacts that count, the points, the multipliers and the total | |
-| `contest_Contest_rank(&contest, log, announced)` | The score, and each announcement's position, verdict and gain, the most valuable first | `contest_drop_Ranking` |
+| `contest_Contest_rank(&contest, log, announced)` | The score, and each announcement's position, verdict, gain and exchange, the most valuable first | `contest_drop_Ranking` |
+| `contest_Contest_check(&contest, log)` | The score, and the same for each line of the log, in order. A line's gain is what it added to the lines before it | `contest_drop_CheckedLog` |
 | `contest_Contest_locate(&contest, call)` | The region, continent and zones, if they're known. Text with no slash needn't be a whole call sign, so `DL` gives Germany | |
 
-A contact is a call sign, a frequency in hertz and a mode. Each call takes the whole log and remembers nothing, so you can correct or delete contacts freely, and threads can share a contest. Pass announcements in batches: ranking 5,000 against a log of 20,000 takes about 10 ms, and a million against a million about a second. Call signs with slashes take two or three times as long.
+A contact is a call sign, a frequency in hertz, a mode and an exchange, which is blank if you leave it zero. Each call takes the whole log and remembers nothing, so you can correct or delete contacts freely, and threads can share a contest. Pass announcements in batches: ranking 5,000 against a log of 20,000 takes about 10 ms, and a million against a million a second or two. Call signs with slashes take two or three times as long. Checking a million lines takes a second or two as well.
 
 ## Rules
 
@@ -58,13 +72,32 @@ multiplier cq-zone per contest
 | `limit COUNT per SCOPE` | How often one station may be worked. There's exactly one such line |
 | `points NUMBER [if CONDITIONS]` | The first line that matches gives the points. If none does, the contact isn't eligible |
 | `multiplier AREA per SCOPE [if CONDITIONS]` | Optional. Each new area in the scope is a multiplier |
+| `list NAME VALUE...` | Optional. A new AREA, as in `list state CT MA NL=NF`. Names and values are letters and digits, and `=` joins spellings of one value. Lines with one name add up |
+| `exchange KIND [if CONDITIONS]` | Optional. KIND is `cq-zone`, `itu-zone` or a list. The first line that matches, judged by the prefix file's place, says which kind is due. If none does, the exchange is ignored |
 | `ignore starred regions` | Optional. Sicily, and the others that the prefix file stars, count as parts of their countries. They keep their own continents and zones. A condition that names one is then refused |
 
-- A SCOPE is `contest`, `band`, `mode` or `band and mode`. An AREA is `region`, `continent`, `cq-zone` or `itu-zone`.
+- A SCOPE is `contest`, `band`, `mode` or `band and mode`. An AREA is `region`, `continent`, `cq-zone`, `itu-zone` or a list.
 - A condition is `same AREA`, which compares the station with your own call sign, or else `band`, `mode` or an AREA, followed by the values that match. A region goes by its main prefix. Put `not` before a condition, and `and` between them.
 - Case doesn't matter, and `#` starts a comment.
 
 The score is the points times the multipliers, or just the points if there's no multiplier line.
+
+## Exchanges
+
+An exchange's case and the space around it don't matter.
+
+- **A zone** is digits, 1 to 40 for CQ or 1 to 90 for ITU, and 03 is 3. It replaces the prefix file's zone of that kind, for that contact's points and multipliers.
+- **A list's value** is shown by its first spelling, in capitals. A contact with no value from a list offers no multiplier for it, and meets a condition on it only with `not`.
+- **A wrong one,** which isn't blank and isn't of the kind that's due, gets `bad_exchange`. That comes after `unknown_region` and before `not_eligible`.
+- **A blank** is filled from that station's latest earlier contact, on any band or mode, that counted and had an exchange of the kind now due. Failing that, the contact has the prefix file's zones and no list value.
+
+A station that gets `counts`, `repeat` or `not_eligible` comes with the exchange that was used, if any, and whether it was given or remembered.
+
+These are refused, with their line:
+- a list line with no values, a spelling twice in one list, or a list named like a word of the rules language;
+- a condition's value that isn't in its list, or `same` with a list;
+- a list in an exchange line's conditions, or an exchange line after one with no condition;
+- a multiplier or a condition on a list that no exchange line names.
 
 ## Prefixes
 
@@ -86,17 +119,20 @@ This reading is sometimes a guess. DL1ABC/F stays in Germany, since F is taken f
 
 ## What's proved
 
-Of scoring and ranking, for any compiled rules and any contacts that you pass:
-- A station's predicted value, points and multipliers are exactly the change in what `score` returns when that station is added to the log.
+Of scoring, ranking and checking, for any compiled rules and any contacts that you pass:
+- A station's predicted value, points and multipliers are exactly the change in what `score` returns when that station is added to the log, with or without an exchange.
+- Each checked line is exactly what ranking it against the earlier lines gives. The lines' values, points and multipliers add up to the score's.
 - Each announcement's verdict is the first reason why it earns nothing, or `counts` if there's none.
-- Two call signs are one station just when they have the same parts in any order, once tags are dropped as above, whatever their case and the space around them. A station's earliest contacts in each scope count, up to the limit, however they're spelled. A station that isn't in the log is never called a repeat.
+- Two call signs are one station just when they have the same parts in any order, once tags are dropped as above, whatever their case and the space around them. A station's earliest contacts in each scope count, up to the limit, however they're spelled and whatever they send. A station that isn't in the log is never called a repeat.
 - Adding /P to a call sign that has no slash neither moves it nor makes a new station, unless it's listed that way. Adding a part that has a digit to such a call sign always makes a new one.
-- A forbidden repeat adds no points and no multiplier. Nor does a contact that's refused for another reason, and that one doesn't use up the limit.
-- Each contact that counts earns the points of the first rule whose conditions hold for its band, its mode and the place that `locate` gives.
+- A forbidden repeat adds no points and no multiplier. Nor does a contact that's refused for another reason, and that one doesn't use up the limit. Deleting either from the log changes neither the score nor what any later contact gets.
+- Each contact that counts earns the points of the first rule whose conditions hold for its band, its mode, its exchange and the place that `locate` gives.
+- The exchange that's used and shown is the one that the section on exchanges describes, for the kind that's due in the prefix file's place. A sent zone replaces only the zone of its kind, and a list's value counts only for its own list.
+- A blank is only filled with something that the same station sent earlier. A blank is never a `bad_exchange`, and nor is anything under rules with no exchange line.
 - A log has just the multipliers that its counted contacts offer, each once within its scope. The total is the points times the multipliers, or the points if the contest has no multiplier rule.
 - Logging a contact never lowers the score.
 - The ranking has every announcement once, by falling value, with ties in the order given.
-- Scoring and ranking fail only if the points or the total wouldn't fit in 64 bits, for the log or with one of the stations added.
+- Scoring, ranking and checking fail only if the points or the total wouldn't fit in 64 bits, for the log or with one of the stations added.
 
 Of a contest that `compile` accepts:
 - It has every region and entry of the prefix file, with their zones and continents, and no others.
@@ -105,14 +141,14 @@ Of a contest that `compile` accepts:
 - Under `ignore starred regions`, the region is chosen in the same way from the other regions' entries alone, and a call sign that none of those matches has no place. One that a starred region lists in full is still neither garbled nor at sea. A station's continent and zones are the same as without that line.
 - No other entry is in two places, and no frequency is in two bands.
 
-No file, call sign or frequency makes the library panic. Running out of memory still ends the process, and so does a mode that isn't one of the three constants, which is checked on every call.
+No file, call sign, exchange or frequency makes the library panic. Running out of memory still ends the process, and so does a mode that isn't one of the three constants, which is checked on every call.
 
-The claims are on the four functions in contest.stet, and in laws.stet. They rest on the definitions in rulebook.stet, core/scoring.stet, core/listing.stet, core/call_parts.stet and core/cty_format.stet.
+The claims are on the five functions in contest.stet, and in laws.stet. They rest on the definitions in rulebook.stet, core/scoring.stet, core/rules.stet, core/exchange.stet, core/listing.stet, core/call_parts.stet and core/cty_format.stet.
 
 ## What's only tested
 
-- **Reading the rules file.** The proofs start from the compiled rules. That those say what your file says is only tested, including the `ignore` line, the areas that a condition names, the refusal of an ignored region, and that `same` means your own call sign's place.
+- **Reading the rules file.** The proofs start from the compiled rules. That those say what your file says is only tested, including the `ignore` line, the areas that a condition names, the exchange lines, which spellings are one value and which of them is shown, every refusal, and that `same` means your own call sign's place.
 - **Which files are accepted.** That a good file compiles is only tested, and so is what an error says. The prefix files were handwritten or generated, and none was a published cty.dat.
 - **The C side.** The caller is tested, and so is the built library, at full size, on noise and from several threads.
 
-Locations, scores, verdicts and rankings are also compared with a slow model in tests/, under generated rules and generated prefix files, with starred regions, portable call signs and every kind of override.
+Locations, scores, verdicts, exchanges, rankings and checked logs are also compared with a slow model in tests/, under generated rules and generated prefix files, with starred regions, portable call signs and every kind of override.

@@ -1,4 +1,5 @@
-// Scores an amateur radio contest's log, and says what each announced station would add to it.
+// Scores an amateur radio contest's log, says what each of its lines earned, and says what each
+// announced station would add to it.
 
 // A panic would end the logging program in the middle of a contest.
 must not panic
