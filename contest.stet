@@ -277,11 +277,10 @@ fn Contest.tally(self, log: [Contact]) -> Tally fails TooLarge {
 
   var tally = Tally(@rules.terms())
   for at, contact in log {
+    // Each contact is judged against just those before it.
     invariant tally.terms == @rules.terms() and tally.log == @entries(log[..at])
 
-    prove log[..at + 1] == log[..at] + [contact]
     proof the_start_of_a_log_fits(self, log, at + 1)
-    proof entries_of_one_more(self, log[..at], contact)
     :accepted(entry) = @judge(tally, contact, proof_only(log[..at])) else continue
     tally.add(entry)
   }
@@ -307,8 +306,6 @@ fn Contest.prospect(
   }
 
   proof repeats_are_found(self, log, contact)
-  proof entries_of_one_more(self, log, contact)
-  proof entry_is_as_defined(self, @counted(log), contact)
   proof exchanges_are_known(self, log, contact)
   match judgment {
     :refused(verdict, used) => Prospect {
@@ -359,7 +356,6 @@ fn Contest.judge(self, so_far: Tally, contact: Contact, log: ProofOnly<[Contact]
 
   facts = Facts { band, mode: contact.mode, place, exchange }
   prove exchange == @exchange_of(@counted(log), contact)
-  prove @facts(contact, exchange) == facts
   :accepted(@rules.entry(station, facts) else return :refused(:not_eligible, exchange))
 }
 

@@ -38,7 +38,6 @@ pub proof fn checking_agrees_with_ranking(contest: Contest, log: [Contact], at: 
 
   the_start_of_a_log_fits(contest, log, at)
   the_start_of_a_log_fits(contest, log, at + 1)
-  prove log[..at + 1] == log[..at] + [log[at]]
 }
 
 // Nobody is warned off a station that isn't in the log.

@@ -169,7 +169,6 @@ proof fn entries_only_grow(contest: Contest, log: [Contact], size: Int) {
 
   if size == log.size { return }
   entries_only_grow(contest, log[..log.size - 1], size)
-  prove log[..log.size - 1][..size] == log[..size]
 }
 
 proof fn the_start_of_a_log_fits(contest: Contest, log: [Contact], size: Int) {
@@ -180,7 +179,8 @@ proof fn the_start_of_a_log_fits(contest: Contest, log: [Contact], size: Int) {
   entries_only_grow(contest, log, size)
   start = contest.entries(log[..size])
   rest = contest.entries(log)[start.size..]
-  prove contest.entries(log) == start + rest
+
+  // Neither the points nor the total can fall as the log goes on.
   scoring.points_only_grow(contest.rules.terms(), start, rest)
   scoring.total_only_grows(contest.rules.terms(), start, rest)
 }
@@ -216,7 +216,6 @@ proof fn repeats_are_found(contest: Contest, log: [Contact], contact: Contact) {
   }
 
   entry = contest.entry_of(counted, contact) else return
-  entry_is_as_defined(contest, counted, contact)
   stations_are_counted(contest, log, contact, entry.station)
   no_station_counts_too_often(contest, log, contact)
 }
@@ -231,7 +230,6 @@ proof fn exchanges_are_remembered(contest: Contest, log: [Contact]) {
   earlier = log[..log.size - 1]
   exchanges_are_remembered(contest, earlier)
   repeats_are_found(contest, earlier, last)
-  entry_is_as_defined(contest, contest.counted(earlier), last)
 }
 
 proof fn exchanges_are_known(contest: Contest, log: [Contact], contact: Contact) {
