@@ -1,7 +1,7 @@
 # Notes
 
 ## Open questions
-- **How should a condition name a list value that's spelled AND?** Case doesn't matter, so in a condition that word always joins two conditions. The value can still be listed, sent and counted, and a condition can name it by another spelling, as with `AND=ANDERSON`.
+None.
 
 ## What must always hold
 1. A station is worth exactly what logging it next would add to my score, with or without an exchange.
@@ -14,6 +14,9 @@
 8. Each checked line is exactly what ranking it against the earlier lines would give, and the lines add up to my score.
 9. A contact that doesn't count changes nothing for any other.
 10. A sent zone replaces only the prefix file's zone of that kind, for that contact. My own place, looking up a call sign and the kind of exchange that's due all follow the prefix file.
+11. My score is the one that I'd get on paper, to the last point: the points times any multipliers, times the factor, rounded down once.
+12. A factor never changes a verdict, an exchange, or a count of contacts, points or multipliers.
+13. No factor line is the same as `factor 1`, which leaves every score and value as it is.
 
 ## Other rules
 - A call sign is letters, digits and slashes. Case and surrounding space don't matter.
@@ -25,9 +28,12 @@
 - A contact that's worth 0 points still earns its multipliers.
 - If a contest has multiplier lines, a log that has reached none scores 0.
 - Two multiplier lines with the same area and scope offer the same multipliers. With different scopes, each counts.
+- A value is the difference between two scores that have each been rounded down. So under `factor 1.5`, contacts of 1 point are worth 1 and 2 in turn.
+- A factor may have zeros in front, as in `01.5`, but needs a digit before its point, and can't have a third after it, even a zero.
+- A score is refused as too large if it wouldn't fit in 64 bits once the factor is applied.
 - Each announcement is valued against the log alone, so a station that's announced twice is ranked twice.
 - A points line after one with no condition is refused, since it could never apply.
-- A list can't be named `and`, `band`, `contest`, `continent`, `cw`, `digital`, `exchange`, `if`, `ignore`, `limit`, `list`, `mode`, `modes`, `multiplier`, `not`, `per`, `phone`, `points`, `region`, `regions`, `same` or `starred`. Its values can be any of those.
+- A list can't be named `and`, `band`, `contest`, `continent`, `cw`, `digital`, `exchange`, `factor`, `if`, `ignore`, `limit`, `list`, `mode`, `modes`, `multiplier`, `not`, `per`, `phone`, `points`, `region`, `regions`, `same` or `starred`. Its values can be any of those.
 - A list's values are compared as text, so 03 is 3 only if the list says `3=03`. A condition can name a value by any of its spellings.
 - A prefix or a full call that's listed in two places is refused, unless just one is in a starred region, which then wins. Two countries can't share it even then.
 - The prefix file doesn't say which country a starred region is part of. So under `ignore starred regions`, its stations count for whichever country's entry wins, and are unknown if none matches. A call sign that only a starred region lists still keeps its tags. If its shape doesn't say which part to look up for its country, the first is used.
