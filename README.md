@@ -78,6 +78,7 @@ multiplier cq-zone per contest
 
 - A SCOPE is `contest`, `band`, `mode` or `band and mode`. An AREA is `region`, `continent`, `cq-zone`, `itu-zone` or a list.
 - A condition is `same AREA`, which compares the station with your own call sign, or else `band`, `mode` or an AREA, followed by the values that match. A region goes by its main prefix. Put `not` before a condition, and `and` between them.
+- In a condition, `and` always joins two conditions. So a condition has to name a list value that's spelled AND by another spelling, as `if county ANDERSON` does after `list county AND=ANDERSON`.
 - Case doesn't matter, and `#` starts a comment.
 
 The score is the points times the multipliers, or just the points if there's no multiplier line.

@@ -1,6 +1,6 @@
 // What stations send, worked out by hand.
 
-import ../contest { Contact, Contest, Prospect, Score, Verdict }
+import ../contest { CompileError, Contact, Contest, Prospect, Score, Verdict }
 
 const prefix_file: [u8] = embed "../samples/prefixes.dat"
 const worldwide_rules: [u8] = embed "../samples/worldwide.rules"
@@ -122,6 +122,12 @@ test "a value is one multiplier in any case or spelling, and no value is none" {
   log = contacts("20 K1AA MA, 20 W1BB  ma\t, 20 VO1AA NF, 20 VO1BB NL, 20 W6AA, 20 W6BB XX")
   expect with_rules(state_lines).score(log)
     == Score { contacts: 5, points: 15, multipliers: 2, total: 30 }
+}
+
+test "a condition names a value that's spelled AND by another spelling" {
+  start = "list county AND=ANDERSON\nexchange county\npoints 5 if county"
+  expect with_rules("{start} ANDERSON").score(contacts("20 K1AA AND")).total == 5
+  expect with_rules("{start} AND") fails CompileError { source: :rules, line: 7, .. }
 }
 
 const two_lists = """
