@@ -6,7 +6,10 @@ import ./exchange { Exchange }
 // How many times a station may be worked in one slot.
 pub type Limit = Int where it >= 1
 
-pub data Terms { limit: Limit, has_multipliers: Bool }
+// What the score is multiplied by, such as 1.5 for low power. Its `units` are hundredths.
+pub type Factor = Decimal(2) where 1 <= it <= 100
+
+pub data Terms { limit: Limit, has_multipliers: Bool, factor: Factor = 1 }
 
 // Whether `entry` would be a forbidden repeat if it came after `log`.
 pub spec fn is_repeat(terms: Terms, log: [Entry], entry: Entry) -> Bool {
@@ -41,8 +44,12 @@ pub spec fn multipliers(terms: Terms, log: [Entry]) -> [Multiplier] {
   reached + last.multipliers.filter(multiplier => not reached.has(multiplier))
 }
 
-pub spec fn total(terms: Terms, log: [Entry]) -> Int {
+pub spec fn total_before_factor(terms: Terms, log: [Entry]) -> Int {
   points(terms, log) * if terms.has_multipliers { multipliers(terms, log).size } else { 1 }
+}
+
+pub spec fn total(terms: Terms, log: [Entry]) -> Int {
+  total_before_factor(terms, log) * terms.factor.units / 100
 }
 
 pub spec fn fits_64_bits(terms: Terms, log: [Entry]) -> Bool {

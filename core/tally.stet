@@ -116,6 +116,7 @@ fn reach(edit reached: Set<Multiplier>, entry: Entry) {
 }
 
 fn total_of(terms: Terms, points: Int, multipliers: Int) -> Int fails TooLarge {
-  if not terms.has_multipliers { return points }
-  points.checked_mul(multipliers) else fail TooLarge {}
+  before_factor = points.checked_mul(if terms.has_multipliers { multipliers } else { 1 })
+    else fail TooLarge {}
+  before_factor.mul_div(terms.factor.units, 100, :floor) else fail TooLarge {}
 }
