@@ -74,6 +74,7 @@ multiplier cq-zone per contest
 | `multiplier AREA per SCOPE [if CONDITIONS]` | Optional. Each new area in the scope is a multiplier |
 | `list NAME VALUE...` | Optional. A new AREA, as in `list state CT MA NL=NF`. Names and values are letters and digits, and `=` joins spellings of one value. Lines with one name add up |
 | `exchange KIND [if CONDITIONS]` | Optional. KIND is `cq-zone`, `itu-zone` or a list. The first line that matches, judged by the prefix file's place, says which kind is due. If none does, the exchange is ignored |
+| `factor NUMBER` | Optional, and only once. It multiplies the score, as for low power. NUMBER is from 1 to 100, in digits, perhaps with a point and one or two more digits. It takes no condition |
 | `ignore starred regions` | Optional. Sicily, and the others that the prefix file stars, count as parts of their countries. They keep their own continents and zones. A condition that names one is then refused |
 
 - A SCOPE is `contest`, `band`, `mode` or `band and mode`. An AREA is `region`, `continent`, `cq-zone`, `itu-zone` or a list.
@@ -81,7 +82,7 @@ multiplier cq-zone per contest
 - In a condition, `and` always joins two conditions. So a condition has to name a list value that's spelled AND by another spelling, as `if county ANDERSON` does after `list county AND=ANDERSON`.
 - Case doesn't matter, and `#` starts a comment.
 
-The score is the points times the multipliers, or just the points if there's no multiplier line.
+The score is the points times the multipliers, or just the points if there's no multiplier line. That's multiplied by any factor, and rounded down to a whole number. A value in a ranking or a checked log is the change in that rounded score.
 
 ## Exchanges
 

@@ -4,7 +4,7 @@ import ./call_sign { CallSign }
 import ./entry { Entry, Mode, Multiplier, Points, Scope, Station }
 import ./exchange { Exchange, Kind, Values }
 import ./place { Division, Place }
-import ./scoring { Limit, Terms }
+import ./scoring { Factor, Limit, Terms }
 
 // Both edges are in the band.
 pub data Band { name: Text, low_hertz: Int, high_hertz: Int }
@@ -29,10 +29,11 @@ pub data Rules {
   multipliers: List<MultiplierRule>,
   exchanges: List<ExchangeRule> = [],
   values: Values = Values(),
+  factor: Factor = 1,
 }
 
 pub fn Rules.terms(self) -> Terms {
-  Terms { limit: @limit, has_multipliers: not @multipliers.is_empty() }
+  Terms { limit: @limit, has_multipliers: not @multipliers.is_empty(), factor: @factor }
 }
 
 pub fn Rules.band_at(self, hertz: Int) -> Size? {

@@ -6,7 +6,7 @@ import ./exchange { Kind, Values }
 import ./mistake { Mistake, quoted }
 import ./place { Division, Place, parse_continent, parse_cq_zone, parse_itu_zone }
 import ./rules { Band, Condition, ExchangeRule, MultiplierRule, PointsRule, Rules, Test, are_apart }
-import ./scoring { Limit }
+import ./scoring { Factor, Limit }
 import ./text_file
 
 // The prefix file is compiled before the rules that name its regions, and needs to know this.
@@ -36,6 +36,7 @@ pub fn read(text: [u8], atlas: Atlas, home: Place) -> Rules fails Mistake {
   var repeats: (Limit, Scope)? = none
   var points = List<PointsRule>(), multipliers = List<MultiplierRule>()
   var exchanges = List<ExchangeRule>()
+  var factor: Factor? = none
   for line in lines {
     match line.keyword {
       "band" | "modes" | "list" => {}
@@ -52,13 +53,25 @@ pub fn read(text: [u8], atlas: Atlas, home: Place) -> Rules fails Mistake {
         fail line.mistake("this never applies, since an earlier exchange line has no condition")
       }
       "exchange" => exchanges.push(line.exchange(names))
+      "factor" if factor is none => factor = line.factor()
+      "factor" => fail line.mistake("there's already a factor")
       else => fail line.not_a("a kind of rule", line.keyword)
     }
   }
 
   (limit, limit_scope) = repeats else fail missing("limit")
   if points.is_empty() { fail missing("points") }
-  Rules { bands, modes, limit, limit_scope, points, multipliers, exchanges, values: lists.values }
+  Rules {
+    bands,
+    modes,
+    limit,
+    limit_scope,
+    points,
+    multipliers,
+    exchanges,
+    values: lists.values,
+    factor: factor else 1,
+  }
 }
 
 // A line in lower case, without its comment. `words` are those after the keyword.
@@ -69,9 +82,9 @@ data Lists { numbers: Map<Text, Size> = Map(), values: Values = Values(), sent: 
 
 // The words of the rules language, which can't be a list's name.
 const reserved_words: List<Text> = [
-  "and", "band", "contest", "continent", "cq-zone", "cw", "digital", "exchange", "if", "ignore",
-  "itu-zone", "limit", "list", "mode", "modes", "multiplier", "not", "per", "phone", "points",
-  "region", "regions", "same", "starred",
+  "and", "band", "contest", "continent", "cq-zone", "cw", "digital", "exchange", "factor", "if",
+  "ignore", "itu-zone", "limit", "list", "mode", "modes", "multiplier", "not", "per", "phone",
+  "points", "region", "regions", "same", "starred",
 ]
 
 // What a condition can refer to.
@@ -186,6 +199,26 @@ fn Line.exchange(self, names: Names) -> ExchangeRule fails Mistake {
   }
 
   ExchangeRule { kind, conditions }
+}
+
+fn Line.factor(self) -> Factor fails Mistake {
+  [number] = @words else fail @mistake("expected: factor NUMBER")
+  parse_factor(number) else fail @not_a("a factor from 1 to 100, such as 2, 1.5 or 1.25", number)
+}
+
+// Decimal's `read` won't do, since it also accepts +2, 2., 1.500 and 1e1.
+fn parse_factor(word: [u8]) -> Factor? {
+  (before_point, after_point) = word.cut('.')
+  whole = try before_point.parse_digits_max(10, 100)
+  hundredths = match after_point {
+    none => 0
+    some(digits) if digits.size == 1 => 10 * try digits.parse_digits(10)
+    some(digits) if digits.size == 2 => try digits.parse_digits(10)
+    some(_) => return none
+  }
+
+  units = 100 * whole + hundredths
+  if 100 <= units <= 10_000 { Factor.units(units) } else { none }
 }
 
 fn Line.scope(self, words: [Text]) -> Scope fails Mistake {

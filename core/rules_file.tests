@@ -135,6 +135,38 @@ test line_complaint {
   "exchange cq-zone\nexchange itu-zone if band 20m" => "2: this never applies, since an earlier exchange line has no condition"
 }
 
+fn factor_complaint(lines: Str) -> Text { line_complaint("factor {lines}") }
+
+test factor_complaint {
+  ""              => "1: expected: factor NUMBER"
+  "2 3"           => "1: expected: factor NUMBER"
+  "2 if band 20m" => "1: expected: factor NUMBER"
+  "2 # Low power" => "accepted"
+  "1\nfactor 1"   => "2: there's already a factor"
+}
+
+test "a factor that's out of range or written in another way is refused" {
+  out_of_range = "0 0.99 100.01 100.1 101 18446744073709551618 -2"
+  misspelled = "+2 2. .5 . 1.505 1.500 1,5 1.5.0 1..5 1.-5 1.+5 1e1 1.e1 1_0 2x \u{ff13}"
+  for number in "{out_of_range} {misspelled}".words() {
+    expect factor_complaint(number)
+      == "1: '{number}' isn't a factor from 1 to 100, such as 2, 1.5 or 1.25"
+  }
+}
+
+fn hundredths_in(number: Str) -> Int? { parse_factor(number)?.units }
+
+test "every factor is read exactly, however it's written" {
+  for units in 100..=10_000 {
+    whole = units / 100
+    text = "{whole}.{(units % 100).zero_pad(2)}"
+    expect hundredths_in(text) == units
+    expect hundredths_in("0000000000000000000000{text}") == units
+    if units % 10 == 0 { expect hundredths_in("{whole}.{units % 100 / 10}") == units }
+    if units % 100 == 0 { expect hundredths_in("{whole}") == units }
+  }
+}
+
 fn list_complaint(line: Str) -> Text {
   line_complaint("{line}\nlist state MA NL=NF\nlist county ESX\nexchange state if region K")
 }
@@ -167,7 +199,7 @@ test "no word of the rules language can name a list" {
     points if not same region and continent and cq-zone and itu-zone
     multiplier per contest
     ignore starred regions
-    list exchange
+    list exchange factor
     """
 
   for word in every_kind_of_line.words() {

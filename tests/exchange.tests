@@ -28,7 +28,7 @@ fn contact(line: Str) -> Contact {
 }
 
 // The lines have commas between them.
-fn contacts(lines: Str) -> List<Contact> { lines.split_text(", ").map(line => contact(line)) }
+pub fn contacts(lines: Str) -> List<Contact> { lines.split_text(", ").map(line => contact(line)) }
 
 fn verdict_on(compiled: Contest, line: Str) -> Verdict {
   compiled.rank([], [contact(line)]).prospects[0].verdict
@@ -190,7 +190,7 @@ test zone_of_last {
 }
 
 // Gives the verdict, the value and any exchange, as in "counts 15 MA remembered".
-fn describe(prospect: Prospect) -> Text {
+pub fn describe(prospect: Prospect) -> Text {
   start = "{prospect.verdict.name} {prospect.gain.value}"
   exchange = prospect.exchange else return start
   "{start} {exchange.text} {if exchange.is_remembered { "remembered" } else { "given" }}"
