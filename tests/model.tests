@@ -75,6 +75,24 @@ type Clause { question: Question, is_negated: Bool }
 type Clauses = List<Clause> where it.size <= 2
 type PlaceClause = Clause where not it.question is :in_named(:state | :county)
 type Limit = Int where 1 <= it <= 3
+type Digit = Int where 0 <= it <= 9
+type Whole = Int where 1 <= it <= 100
+type Places = List<Digit> where it.size <= 2
+
+// A factor as it's written, with the digits after its point, and which of the rules' lines it's on.
+type Factor { whole: Whole, places: Places, position: u8 }
+  where whole < 100 or places.all(digit => digit == 0)
+
+fn Factor.text(self) -> Text {
+  if @places.is_empty() { "{@whole}" } else { "{@whole}.{@places.map(it => "{it}").join("")}" }
+}
+
+// Multiplies as on paper, from the last digit to the first, and keeps only the carries.
+fn Factor.times(self, score: Int) -> Int {
+  var carry = 0
+  for digit in reverse @places { carry = (score * digit + carry) / 10 }
+  score * @whole + carry
+}
 
 type Setup {
   allows_digital: Bool,
@@ -86,6 +104,7 @@ type Setup {
   multipliers: List<(Area, Per, Clauses)>,
   special_kinds: List<(Kind, PlaceClause)>,
   other_kind: Kind?,
+  factor: Factor?,
 }
 
 fn Scene.named(self, area: Area) -> List<Text> {
@@ -139,7 +158,10 @@ fn Setup.text(self, scene: Scene) -> Text {
   text.add(list_lines)
   if @allows_digital { text.add("modes digital\n") }
   if @ignores_starred { text.add("ignore starred regions\n") }
-  text
+  factor = @factor else return text
+  var lines: List<Text> = text.lines().map(line => "{line}")
+  lines.insert(Int(factor.position) % (lines.size + 1), "factor {factor.text()}")
+  lines.join("\n")
 }
 
 fn Setup.names_regions(self) -> Bool {
@@ -268,7 +290,8 @@ fn Setup.score(self, scene: Scene, log: [Heard]) -> (Score, Verdict, Used?) {
     }
   }
 
-  total = if @multipliers.is_empty() { points } else { points * multipliers.size }
+  var total = if @multipliers.is_empty() { points } else { points * multipliers.size }
+  if @factor is some(factor) { total = factor.times(total) }
   (Score { contacts: counted.size, points, multipliers: multipliers.size, total }, verdict, used)
 }
 
