@@ -389,6 +389,54 @@ static void test_checked_size(const contest_Contest *contest, size_t size) {
   free(log);
 }
 
+// Expects that a factor of 99.99 has changed nothing but the total and the values.
+static void expect_only_scaled(contest_Score plain, contest_Score scaled, const contest_Prospect *plain_lines,
+                               const contest_Prospect *scaled_lines, size_t size) {
+  EXPECT(scaled.total == plain.total * 9999 / 100);
+  EXPECT(scaled.contacts == plain.contacts && scaled.points == plain.points && scaled.multipliers == plain.multipliers);
+  for (size_t i = 0; i < size; i++) {
+    contest_Prospect a = plain_lines[i], b = scaled_lines[i];
+    EXPECT(a.index == b.index && a.verdict == b.verdict);
+    EXPECT(a.gain.points == b.gain.points && a.gain.multipliers == b.gain.multipliers);
+  }
+}
+
+static void test_factor_size(const contest_Contest *contest, size_t size) {
+  char text[sizeof rules + sizeof "factor 99.99"];
+  contest_Contest scaled = compile_world(strcat(strcpy(text, rules), "factor 99.99"));
+  contest_Contact *log = random_contacts(size, size), *announced = random_contacts(size, size);
+
+  double start = milliseconds();
+  contest_CheckedLog checked = check(&scaled, log, size);
+  double middle = milliseconds();
+  contest_Ranking ranking = rank(&scaled, log, size, announced, size);
+  printf("under a factor, checked %zu contacts in %.1f ms, and ranked as many in %.1f ms\n", size, middle - start,
+         milliseconds() - middle);
+
+  contest_CheckedLog plain_checked = check(contest, log, size);
+  contest_Ranking plain_ranking = rank(contest, log, size, announced, size);
+  expect_only_scaled(plain_checked.score, checked.score, plain_checked.lines.data, checked.lines.data, size);
+  expect_only_scaled(plain_ranking.score, ranking.score, plain_ranking.prospects.data, ranking.prospects.data, size);
+
+  int64_t plain_sum = 0, sum = 0;
+  for (size_t i = 0; i < size; i++) {
+    plain_sum += plain_checked.lines.data[i].gain.value;
+    sum += checked.lines.data[i].gain.value;
+    EXPECT(sum == plain_sum * 9999 / 100);
+
+    int64_t plain_after = plain_ranking.score.total + plain_ranking.prospects.data[i].gain.value;
+    EXPECT(ranking.score.total + ranking.prospects.data[i].gain.value == plain_after * 9999 / 100);
+  }
+
+  contest_drop_CheckedLog(&checked);
+  contest_drop_CheckedLog(&plain_checked);
+  contest_drop_Ranking(&ranking);
+  contest_drop_Ranking(&plain_ranking);
+  contest_drop_Contest(&scaled);
+  free(log);
+  free(announced);
+}
+
 int main(void) {
   contest_Contest contest = compile_world(rules);
   test_predictions_come_true(&contest);
@@ -401,6 +449,7 @@ int main(void) {
   test_size(&contest, 20000, 5000);
   test_size(&contest, 1000000, 1000000);
   test_portable_size(&contest, 1000000);
+  test_factor_size(&contest, 1000000);
   contest_drop_Contest(&contest);
 
   contest = compile_world_with_exchanges();

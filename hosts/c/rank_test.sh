@@ -35,6 +35,29 @@ Score 84: 12 points and 7 multipliers, from 4 of 5 contacts
  Value Points Mults       kHz  Call        Region
 END
 
+{ cat $rules; echo 'factor 2'; } >"$work/doubled.rules"
+expect 0 "$work/doubled.rules" $prefixes W1AW samples/log.txt samples/announced.txt <<END
+Score 154: 11 points and 7 multipliers, from 4 of 5 contacts
+ Value Points Mults       kHz  Call        Region
+    98      3     2   14002.1  EA8/DL1AA   Canary Islands
+    70      3     1    7021.0  G3AA        England
+    44      0     2   14060.0  KH6XYZ      United States
+    42      3     0   14018.3  DK2BB       Germany
+     0      0     0   14025.0  DL1AA       Germany (repeat)
+     0      0     0   10110.0  JA1AA       Japan (out of band)
+END
+
+{ echo 'FACTOR 1.50'; cat $rules; } >"$work/low_power.rules"
+expect 0 "$work/low_power.rules" $prefixes W1AW samples/log.txt <<END
+Score 115: 11 points and 7 multipliers, from 4 of 5 contacts
+ Value Points Mults       kHz  Call        Region
+     9      3     2   14025.0  DL1AA       Germany
+    18      3     1   14031.2  G3AA        England
+     0      0     0   14025.0  DL1AA       Germany (repeat)
+    40      3     2    7012.5  DL1AA       Germany
+    48      2     2   14044.0  VE3AA       Canada
+END
+
 states=samples/states.rules
 expect 0 $states $prefixes DL1ME samples/states_log.txt <<END
 Score 27: 9 points and 3 multipliers, from 3 of 6 contacts
