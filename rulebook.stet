@@ -7,8 +7,15 @@ spec fn Contest.is_by_the_book(self, log: [Contact], score: Score) -> Bool {
     and score.points == @counted(log).sum(credit => @points_for(credit))
     and score.multipliers == @reached(log).size
     and @lists_each_multiplier_once(@counted(log), @reached(log))
-    and score.total
-      == score.points * if @rules.multipliers.size == 0 { 1 } else { score.multipliers }
+    and is_rounded_down(score.total, @before_factor(score) * @rules.factor.units)
+}
+
+spec fn Contest.before_factor(self, score: Score) -> Int {
+  score.points * if @rules.multipliers.size == 0 { 1 } else { score.multipliers }
+}
+
+spec fn is_rounded_down(whole: Int, hundredths: Int) -> Bool {
+  100 * whole <= hundredths < 100 * (whole + 1)
 }
 
 // A contact that counts, and the exchange that it's scored by.
