@@ -184,3 +184,60 @@ pub proof fn no_exchange_is_made_up(contest: Contest, log: [Contact], name: [u8]
     no_exchange_is_made_up(contest, log[..log.size - 1], name, kind)
   }
 }
+
+// A factor changes no count of contacts, points or multipliers, and never lowers the score.
+pub proof fn a_factor_changes_only_the_total(contest: Contest, other: Contest, log: [Contact]) {
+  require contest.is_same_but_for_factor(other)
+
+  claim if contest.score(log) returns a and other.score(log) returns b {
+    b == Score { ..a, total: b.total }
+      and (contest.rules.factor > other.rules.factor or a.total <= b.total)
+  }
+
+  counts_ignore_the_factor(contest, other, log)
+}
+
+// Nor does it change an announced station's verdict, exchange, points or multipliers.
+pub proof fn a_factor_changes_only_ranked_values(
+  contest: Contest,
+  other: Contest,
+  log: [Contact],
+  announced: [Contact],
+  a: Prospect,
+  b: Prospect,
+) {
+  require contest.is_same_but_for_factor(other)
+  require contest.rank(log, announced) returns ranking and ranking.prospects.has(a)
+  require other.rank(log, announced) returns other_ranking and other_ranking.prospects.has(b)
+  require a.index == b.index
+
+  claim a.is_same_but_for_value(b)
+
+  prospects_ignore_the_factor(contest, other, log, announced[a.index], a, b)
+}
+
+// The same goes for each line of a checked log.
+pub proof fn a_factor_changes_only_checked_values(
+  contest: Contest,
+  other: Contest,
+  log: [Contact],
+  at: Size,
+  a: Prospect,
+  b: Prospect,
+) {
+  require contest.is_same_but_for_factor(other), at < log.size
+  require contest.check(log) returns checked and checked.lines[at] == a
+  require other.check(log) returns other_checked and other_checked.lines[at] == b
+
+  claim a.is_same_but_for_value(b)
+
+  prospects_ignore_the_factor(contest, other, log[..at], log[at], a, b)
+}
+
+spec fn Contest.is_same_but_for_factor(self, other: Contest) -> Bool {
+  identical(other, Contest { ..self, rules: Rules { ..@rules, factor: other.rules.factor } })
+}
+
+spec fn Prospect.is_same_but_for_value(self, other: Prospect) -> Bool {
+  other == Prospect { ..self, gain: Gain { ..@gain, value: other.gain.value } }
+}
