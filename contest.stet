@@ -99,6 +99,9 @@ export fn Contest.compile(rules_text: [u8], prefixes_text: [u8], own_call: [u8])
   }
 
   claim if succeeds { are_apart(result.rules.bands) }
+  claim if succeeds {
+    rules_file.is_factor_of(rules_file.split_lines(rules_text), result.rules.factor)
+  }
 
   atlas = cty.read(prefixes_text, rules_file.ignores_starred_regions(rules_text)) catch e {
     fail CompileError { source: :prefixes, line: e.line, message: e.message }

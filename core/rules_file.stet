@@ -17,6 +17,7 @@ pub fn ignores_starred_regions(text: [u8]) -> Bool {
 // `home` is where the operator is, which is what `same` compares a station with.
 pub fn read(text: [u8], atlas: Atlas, home: Place) -> Rules fails Mistake {
   claim if succeeds { are_apart(result.bands) }
+  claim if succeeds { is_factor_of(split_lines(text), result.factor) }
 
   lines = split_lines(text)
 
@@ -37,7 +38,10 @@ pub fn read(text: [u8], atlas: Atlas, home: Place) -> Rules fails Mistake {
   var points = List<PointsRule>(), multipliers = List<MultiplierRule>()
   var exchanges = List<ExchangeRule>()
   var factor: Factor? = none
-  for line in lines {
+  for at, line in lines {
+    invariant (factor is none) == lines[..at].all(each => each.keyword != "factor")
+    invariant is_factor_of(lines[..at], factor else 1)
+
     match line.keyword {
       "band" | "modes" | "list" => {}
       "ignore" if line.ignores_starred_regions() => {}
@@ -75,7 +79,7 @@ pub fn read(text: [u8], atlas: Atlas, home: Place) -> Rules fails Mistake {
 }
 
 // A line in lower case, without its comment. `words` are those after the keyword.
-data Line { number: Int, keyword: Text, words: List<Text> }
+pub data Line { number: Int, keyword: Text, words: List<Text> }
 
 // `numbers` goes by each list's name, and `sent` has the kinds that exchange lines name.
 data Lists { numbers: Map<Text, Size> = Map(), values: Values = Values(), sent: Set<Text> = Set() }
@@ -90,7 +94,7 @@ const reserved_words: List<Text> = [
 // What a condition can refer to.
 data Names { bands: [Band], modes: [Mode], lists: read Lists, atlas: read Atlas, home: Place }
 
-fn split_lines(text: [u8]) -> List<Line> {
+pub fn split_lines(text: [u8]) -> List<Line> {
   var lines = List<Line>()
   for index, line in text_file.lines(text) {
     words = line.cut('#').0.words().map(word => word.utf8_lossy().lower_ascii())
@@ -208,6 +212,8 @@ fn Line.factor(self) -> Factor fails Mistake {
 
 // Decimal's `read` won't do, since it also accepts +2, 2., 1.500 and 1e1.
 fn parse_factor(word: [u8]) -> Factor? {
+  claim result?.units == hundredths_written(word)
+
   (before_point, after_point) = word.cut('.')
   whole = try before_point.parse_digits_max(10, 100)
   hundredths = match after_point {
@@ -306,3 +312,30 @@ fn Line.mistake(self, message: Str) -> Mistake { Mistake { line: @number, messag
 fn Line.not_a(self, wanted: Str, word: Str) -> Mistake { mistake.not_a(wanted, word, @number) }
 
 fn missing(keyword: Str) -> Mistake { Mistake { line: 0, message: "there's no {keyword} line" } }
+
+// The terms that the claims use.
+
+// With no factor line, the factor is 1.
+pub spec fn is_factor_of(lines: [Line], factor: Factor) -> Bool {
+  (factor == 1 or any line in lines { line.keyword == "factor" }) and every line in lines {
+    if line.keyword == "factor" {
+      line.words.size == 1 and hundredths_written(line.words[0].bytes) == factor.units
+    }
+  }
+}
+
+// A number from 1 to 100, as digits, perhaps followed by a point and one or two more digits.
+spec fn hundredths_written(word: [u8]) -> Int? {
+  require word.size <= Size.max_items()
+
+  point = word.find('.') else word.size
+  whole = try word[..point].parse_digits(10)
+  fraction = match word.size - point {
+    0 => 0
+    2 => 10 * try word[point + 1..].parse_digits(10)
+    3 => try word[point + 1..].parse_digits(10)
+    else => return none
+  }
+
+  if 100 <= 100 * whole + fraction <= 100 * 100 { 100 * whole + fraction } else { none }
+}
