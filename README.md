@@ -131,7 +131,8 @@ Of scoring, ranking and checking, for any compiled rules and any contacts that y
 - Each contact that counts earns the points of the first rule whose conditions hold for its band, its mode, its exchange and the place that `locate` gives.
 - The exchange that's used and shown is the one that the section on exchanges describes, for the kind that's due in the prefix file's place. A sent zone replaces only the zone of its kind, and a list's value counts only for its own list.
 - A blank is only filled with something that the same station sent earlier. A blank is never a `bad_exchange`, and nor is anything under rules with no exchange line.
-- A log has just the multipliers that its counted contacts offer, each once within its scope. The total is the points times the multipliers, or the points if the contest has no multiplier rule.
+- A log has just the multipliers that its counted contacts offer, each once within its scope. The total is the points times the multipliers, or the points if the contest has no multiplier rule. That's multiplied by the factor exactly, and rounded down once.
+- Changing only the compiled factor changes no verdict, no exchange and no count of contacts, points or multipliers, in a score, a ranking or a checked log, so long as the score still fits in 64 bits. A higher factor never gives a lower score.
 - Logging a contact never lowers the score.
 - The ranking has every announcement once, by falling value, with ties in the order given.
 - Scoring, ranking and checking fail only if the points or the total wouldn't fit in 64 bits, for the log or with one of the stations added.
@@ -141,16 +142,17 @@ Of a contest that `compile` accepts:
 - Your own call sign isn't garbled, and is the station that gets `own_call`.
 - `locate` follows the five rules above, except that it looks up garbled text that has no slash, if that's letters and digits. A listed full call sign overrides any prefix. Otherwise the longest prefix of the part that says where the station is wins, and there's no place if none matches. If a starred region and a country have the same entry, the starred region wins.
 - Under `ignore starred regions`, the region is chosen in the same way from the other regions' entries alone, and a call sign that none of those matches has no place. One that a starred region lists in full is still neither garbled nor at sea. A station's continent and zones are the same as without that line.
+- Its factor is exactly the number on the rules' factor line, which is in range, written as above and followed by nothing. With no such line it's 1.
 - No other entry is in two places, and no frequency is in two bands.
 
 No file, call sign, exchange or frequency makes the library panic. Running out of memory still ends the process, and so does a mode that isn't one of the three constants, which is checked on every call.
 
-The claims are on the five functions in contest.stet, and in laws.stet. They rest on the definitions in rulebook.stet, core/scoring.stet, core/rules.stet, core/exchange.stet, core/listing.stet, core/call_parts.stet and core/cty_format.stet.
+The claims are on the five functions in contest.stet, and in laws.stet. They rest on the definitions in rulebook.stet, core/scoring.stet, core/rules.stet, core/exchange.stet, core/listing.stet, core/call_parts.stet, core/cty_format.stet and the end of core/rules_file.stet.
 
 ## What's only tested
 
-- **Reading the rules file.** The proofs start from the compiled rules. That those say what your file says is only tested, including the `ignore` line, the areas that a condition names, the exchange lines, which spellings are one value and which of them is shown, every refusal, and that `same` means your own call sign's place.
+- **Reading the rules file.** Apart from the factor, the proofs start from the compiled rules. That those say what your file says is only tested, including the `ignore` line, the areas that a condition names, the exchange lines, which spellings are one value and which of them is shown, every refusal, and that `same` means your own call sign's place. So is splitting the file into lines and words, which the proof about the factor relies on, and that adding a factor line leaves the other rules as they were.
 - **Which files are accepted.** That a good file compiles is only tested, and so is what an error says. The prefix files were handwritten or generated, and none was a published cty.dat.
 - **The C side.** The caller is tested, and so is the built library, at full size, on noise and from several threads.
 
-Locations, scores, verdicts, exchanges, rankings and checked logs are also compared with a slow model in tests/, under generated rules and generated prefix files, with starred regions, portable call signs and every kind of override.
+Locations, scores, verdicts, exchanges, rankings and checked logs are also compared with a slow model in tests/, under generated rules and generated prefix files, with factors, starred regions, portable call signs and every kind of override.
