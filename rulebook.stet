@@ -286,52 +286,6 @@ proof fn entries_score_by_the_book(contest: Contest, log: [Contact]) {
   }
 }
 
-proof fn judging_ignores_the_factor(
-  contest: Contest,
-  other: Contest,
-  counted: [Credit],
-  contact: Contact,
-) {
-  require contest.is_same_but_for_factor(other)
-
-  claim other.exchange_of(counted, contact) == contest.exchange_of(counted, contact)
-  claim other.verdict(counted, contact) == contest.verdict(counted, contact)
-
-  if contest.kind_due(contact) is some(kind) {
-    memory_ignores_the_factor(contest, other, counted, contest.name_of(contact), kind)
-  }
-
-  prove other.refusal(counted, contact) == contest.refusal(counted, contact)
-  prove other.times_counted(counted, contact) == contest.times_counted(counted, contact)
-}
-
-proof fn memory_ignores_the_factor(
-  contest: Contest,
-  other: Contest,
-  counted: [Credit],
-  name: [u8],
-  kind: Kind,
-) {
-  require contest.is_same_but_for_factor(other)
-
-  claim other.latest_exchange(counted, name, kind) == contest.latest_exchange(counted, name, kind)
-
-  if counted.size > 0 {
-    memory_ignores_the_factor(contest, other, counted[..counted.size - 1], name, kind)
-  }
-}
-
-proof fn credits_ignore_the_factor(contest: Contest, other: Contest, log: [Contact]) {
-  require contest.is_same_but_for_factor(other)
-
-  claim other.counted(log) == contest.counted(log)
-
-  last = log.last() else return
-  earlier = log[..log.size - 1]
-  credits_ignore_the_factor(contest, other, earlier)
-  judging_ignores_the_factor(contest, other, contest.counted(earlier), last)
-}
-
 proof fn counts_ignore_the_factor(contest: Contest, other: Contest, log: [Contact]) {
   require contest.is_same_but_for_factor(other)
 
@@ -340,22 +294,8 @@ proof fn counts_ignore_the_factor(contest: Contest, other: Contest, log: [Contac
     == scoring.points(contest.rules.terms(), contest.entries(log))
   claim other.reached(log).size == contest.reached(log).size
 
-  credits_ignore_the_factor(contest, other, log)
   entries_score_by_the_book(contest, log)
   entries_score_by_the_book(other, log)
-  prove every credit: Credit { other.points_for(credit) == contest.points_for(credit) }
-  prove every credit: Credit {
-    every multiplier: Multiplier {
-      other.offers(credit, multiplier) == contest.offers(credit, multiplier)
-    }
-  }
-
-  prove every multiplier: Multiplier {
-    other.reached(log).has(multiplier) == contest.reached(log).has(multiplier)
-  }
-
-  pigeonhole(other.reached(log), multiplier => multiplier, contest.reached(log))
-  pigeonhole(contest.reached(log), multiplier => multiplier, other.reached(log))
 }
 
 proof fn prospects_ignore_the_factor(
@@ -373,5 +313,4 @@ proof fn prospects_ignore_the_factor(
 
   counts_ignore_the_factor(contest, other, log)
   counts_ignore_the_factor(contest, other, log + [contact])
-  judging_ignores_the_factor(contest, other, contest.counted(log), contact)
 }
