@@ -121,37 +121,40 @@ This reading is sometimes a guess. DL1ABC/F stays in Germany, since F is taken f
 
 ## What's proved
 
-Of scoring, ranking and checking, for any compiled rules and any contacts that you pass:
+These proofs take the rules as they were compiled. Reading them from your rules file is only tested, apart from the factor's number, as the next section says.
+
+Of scoring, ranking and checking, for any contacts that you pass:
 - A station's predicted value, points and multipliers are exactly the change in what `score` returns when that station is added to the log, with or without an exchange.
 - Each checked line is exactly what ranking it against the earlier lines gives. The lines' values, points and multipliers add up to the score's.
-- Each announcement's verdict is the first reason why it earns nothing, or `counts` if there's none.
-- Two call signs are one station just when they have the same parts in any order, once tags are dropped as above, whatever their case and the space around them. A station's earliest contacts in each scope count, up to the limit, however they're spelled and whatever they send. A station that isn't in the log is never called a repeat.
-- Adding /P to a call sign that has no slash neither moves it nor makes a new station, unless it's listed that way. Adding a part that has a digit to such a call sign always makes a new one.
-- A forbidden repeat adds no points and no multiplier. Nor does a contact that's refused for another reason, and that one doesn't use up the limit. Deleting either from the log changes neither the score nor what any later contact gets.
+- A station's verdict is the first of these that applies: `bad_call`, `own_call`, `out_of_band`, `wrong_mode`, `unknown_region`, `bad_exchange`, `not_eligible` and `repeat`. If none does, it's `counts`.
+- Two call signs are one station just when they have the same parts in any order, once tags are dropped, whatever their case and the space around them. A call sign that's listed in full keeps its tags, so a listed DL1AA/LH isn't a repeat of DL1AA.
+- Of a station's contacts that aren't refused for another reason, the earliest in each scope count, up to the limit. Sending a different exchange doesn't get around that. A station that isn't in the log is never called a repeat.
+- Adding /P to a call sign that has no slash neither moves it nor makes a new station, unless it's listed that way. Adding /6, /EA8 or any other part with a digit to it always makes a different station.
+- A repeat, or any other contact that doesn't count, adds no points and no multiplier. Deleting it from the log changes neither the score nor what any later contact gets.
 - Each contact that counts earns the points of the first rule whose conditions hold for its band, its mode, its exchange and the place that `locate` gives.
-- The exchange that's used and shown is the one that the section on exchanges describes, for the kind that's due in the prefix file's place. A sent zone replaces only the zone of its kind, and a list's value counts only for its own list.
+- A contact is scored by the exchange that it gave or that was remembered, as the section on exchanges says, and that's the one shown. The prefix file's place decides which kind is due. A sent zone replaces only the zone of its kind, and a list's value counts only for its own list.
 - A blank is only filled with something that the same station sent earlier. A blank is never a `bad_exchange`, and nor is anything under rules with no exchange line.
 - A log has just the multipliers that its counted contacts offer, each once within its scope. The total is the points times the multipliers, or the points if the contest has no multiplier rule. That's multiplied by the factor exactly, and rounded down once.
-- Changing only the compiled factor changes no verdict, no exchange and no count of contacts, points or multipliers, in a score, a ranking or a checked log, so long as the score still fits in 64 bits. A higher factor never gives a lower score.
+- A different factor changes no verdict, no exchange and no count of contacts, points or multipliers, in a score, a ranking or a checked log, so long as the score still fits in 64 bits. A higher factor never gives a lower score.
 - Logging a contact never lowers the score.
 - The ranking has every announcement once, by falling value, with ties in the order given.
 - Scoring, ranking and checking fail only if the points or the total wouldn't fit in 64 bits, for the log or with one of the stations added.
 
 Of a contest that `compile` accepts:
-- It has every region and entry of the prefix file, with their zones and continents, and no others.
+- It has every region and entry of the prefix file, with their zones and continents, and no others. No entry is in two places, unless one is a starred region and the other a country.
 - Your own call sign isn't garbled, and is the station that gets `own_call`.
 - `locate` follows the five rules above, except that it looks up garbled text that has no slash, if that's letters and digits. A listed full call sign overrides any prefix. Otherwise the longest prefix of the part that says where the station is wins, and there's no place if none matches. If a starred region and a country have the same entry, the starred region wins.
 - Under `ignore starred regions`, the region is chosen in the same way from the other regions' entries alone, and a call sign that none of those matches has no place. One that a starred region lists in full is still neither garbled nor at sea. A station's continent and zones are the same as without that line.
 - Its factor is exactly the number on the rules' factor line, which is in range, written as above and followed by nothing. With no such line it's 1.
-- No other entry is in two places, and no frequency is in two bands.
+- No frequency is in two bands.
 
-No file, call sign, exchange or frequency makes the library panic. Running out of memory still ends the process, and so does a mode that isn't one of the three constants, which is checked on every call.
+No file, call sign, exchange or frequency makes the library panic. Running out of memory still ends the process. So does passing a mode that isn't one of the three constants.
 
-The claims are on the five functions in contest.stet, and in laws.stet. They rest on the definitions in rulebook.stet, core/scoring.stet, core/rules.stet, core/exchange.stet, core/listing.stet, core/call_parts.stet, core/cty_format.stet and the end of core/rules_file.stet.
+The claims are on the five functions in contest.stet, and in laws.stet. They rest on the definitions marked `spec` in contest.stet, rulebook.stet and core/.
 
 ## What's only tested
 
-- **Reading the rules file.** Apart from the factor, the proofs start from the compiled rules. That those say what your file says is only tested, including the `ignore` line, the areas that a condition names, the exchange lines, which spellings are one value and which of them is shown, every refusal, and that `same` means your own call sign's place. So is splitting the file into lines and words, which the proof about the factor relies on, and that adding a factor line leaves the other rules as they were.
+- **Reading the rules file.** That covers the bands, modes, limit, points, multipliers, exchange lines and `ignore` line, what each condition names, and that `same` means your own call sign's place. It covers which spellings are one value, which of them is shown, and every refusal. It also covers splitting the file into lines and words, which the proof about the factor relies on, and that a factor line leaves the other rules as they were.
 - **Which files are accepted.** That a good file compiles is only tested, and so is what an error says. The prefix files were handwritten or generated, and none was a published cty.dat.
 - **The C side.** The caller is tested, and so is the built library, at full size, on noise and from several threads.
 
