@@ -16,6 +16,10 @@ fn with_rules(lines: Str, own_call: Str = "DL1ME") -> Contest {
   Contest.compile("{basics}\n{lines}", prefix_file, own_call)
 }
 
+pub fn with_line_7(line: Str) -> Contest {
+  with_rules("list state CT MA OR IN NL=NF\nexchange state if region K VE\n{line}\npoints 1")
+}
+
 fn worldwide(last_line: Str) -> Contest {
   Contest.compile(concat([worldwide_rules, last_line]), prefix_file, "DL1ME")
 }
