@@ -80,7 +80,8 @@ multiplier cq-zone per contest
 - A SCOPE is `contest`, `band`, `mode` or `band and mode`. An AREA is `region`, `continent`, `cq-zone`, `itu-zone` or a list.
 - A condition is `same AREA`, which compares the station with your own call sign, or else `band`, `mode` or an AREA, followed by the values that match. A region goes by its main prefix. Put `not` before a condition, and `and` between them.
 - In a condition, `and` always joins two conditions. So a condition has to name a list value that's spelled AND by another spelling, as `if county ANDERSON` does after `list county AND=ANDERSON`.
-- Case doesn't matter, and `#` starts a comment.
+- Only spaces go between a condition's values. `or`, `in` and `is` are refused among them, unless the word is wholly in capitals. Then it's a value, so `CT OR MA` names three states.
+- Otherwise case doesn't matter, and `#` starts a comment.
 
 The score is the points times the multipliers, or just the points if there's no multiplier line. That's multiplied by any factor, and rounded down to a whole number. A value in a ranking or a checked log is the change in that rounded score.
 

@@ -78,8 +78,9 @@ pub fn read(text: [u8], atlas: Atlas, home: Place) -> Rules fails Mistake {
   }
 }
 
-// A line in lower case, without its comment. `words` are those after the keyword.
-pub data Line { number: Int, keyword: Text, words: List<Text> }
+// A line in lower case, without its comment. `words` are those after the keyword, and `written` is
+// the whole line's words in their own case.
+pub data Line { number: Int, keyword: Text, words: List<Text>, written: List<[u8]> }
 
 // `numbers` goes by each list's name, and `sent` has the kinds that exchange lines name.
 data Lists { numbers: Map<Text, Size> = Map(), values: Values = Values(), sent: Set<Text> = Set() }
@@ -97,14 +98,17 @@ data Names { bands: [Band], modes: [Mode], lists: read Lists, atlas: read Atlas,
 pub fn split_lines(text: [u8]) -> List<Line> {
   var lines = List<Line>()
   for index, line in text_file.lines(text) {
-    words = line.cut('#').0.words().map(word => word.utf8_lossy().lower_ascii())
-    if words.first() is some(keyword) {
-      lines.push(Line { number: index + 1, keyword, words: words[1..] })
+    written = line.cut('#').0.words().list()
+    if written.first() is some(keyword) {
+      words = written[1..].map(word => lower(word))
+      lines.push(Line { number: index + 1, keyword: lower(keyword), words, written })
     }
   }
 
   lines
 }
+
+fn lower(word: [u8]) -> Text { word.utf8_lossy().lower_ascii() }
 
 fn Line.ignores_starred_regions(self) -> Bool {
   @keyword == "ignore" and @words is ["starred", "regions"]
@@ -255,28 +259,48 @@ fn Line.division(self, word: Str, lists: Lists) -> Division fails Mistake {
 fn Line.before_if(self) -> [Text] { @words[..(@words.find("if") else @words.size)] }
 
 fn Line.conditions(self, names: Names) -> List<Condition> fails Mistake {
-  at = @words.find("if") else return []
-  @words[at + 1..].split_where(word => word == "and").map(words => match words {
-    ["not", ..] => Condition { test: @test(words[1..], names), is_negated: true }
-    else => Condition { test: @test(words, names) }
+  at = @written.find_where(word => lower(word) == "if") else return []
+  @written[at + 1..].split_where(word => lower(word) == "and").map(written => match written {
+    [first, ..] if lower(first) == "not" => Condition {
+      test: @test(written[1..], names),
+      is_negated: true,
+    }
+    else => Condition { test: @test(written, names) }
   })
 }
 
-fn Line.test(self, words: [Text], names: Names) -> Test fails Mistake {
-  match words {
+fn Line.test(self, written: [[u8]], names: Names) -> Test fails Mistake {
+  match written.map(word => lower(word)) {
     ["same", word] => {
       division = @division(word, names.lists)
       home = names.home.area(division) else fail @mistake("'same' can't be used with a list")
       :in_area(division, [home])
     }
-    ["band", _, ..] => :on_band(words[1..].map(word => @band_named(word, names)))
-    ["mode", _, ..] => :in_mode(words[1..].map(word => @mode_named(word, names)))
+    ["band", _, ..] => :on_band(@values(written[1..]).map(word => @band_named(word, names)))
+    ["mode", _, ..] => :in_mode(@values(written[1..]).map(word => @mode_named(word, names)))
     [kind, _, ..] if kind != "same" => {
       division = @division(kind, names.lists)
-      :in_area(division, words[1..].map(word => @area_named(division, word, names)))
+      :in_area(division, @values(written[1..]).map(word => @area_named(division, word, names)))
     }
     else => fail @mistake("expected a condition, such as 'same region' or 'band 80m 40m'")
   }
+}
+
+// Returns a condition's values in lower case. `state CT or MA` is refused, since it would otherwise
+// take in Oregon.
+fn Line.values(self, written: [[u8]]) -> List<Text> fails Mistake {
+  if written.first_where(word => is_english(word)) is some(word) {
+    fail @mistake(
+      "{quoted(word)} can't go here: only spaces go between values, "
+        + "and a value with this spelling must be in capitals"
+    )
+  }
+
+  written.map(word => lower(word))
+}
+
+fn is_english(word: [u8]) -> Bool {
+  lower(word) is "or" | "in" | "is" and word != word.upper_ascii()
 }
 
 fn Line.band_named(self, word: Str, names: Names) -> Size fails Mistake {
