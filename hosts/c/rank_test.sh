@@ -77,11 +77,33 @@ Score 27: 9 points and 3 multipliers, from 3 of 6 contacts
  Value Points Mults       kHz  Call        Region
     21      3     1    7025.0  VO1AA       Canada (NL, remembered)
     21      3     1    7025.0  W6AA        United States (CA, given)
-     9      3     0    7025.0  W1CC        United States
+     9      3     0    7025.0  W1CC        United States (exchange missing)
 END
 
 expect 1 $states $prefixes DL1ME "$work/sent" <<END
 sent:3: expected: KHZ MODE CALL [EXCHANGE]
+END
+
+cat >"$work/not_ct.rules" <<END
+band 40m 7000 7300
+band 20m 14000 14350
+modes cw phone
+limit 1 per band
+list state CT MA OR IN NL=NF
+exchange state if region K VE
+points 5 if not state CT
+points 1
+END
+printf '%s cw %s\n' 14025 K1AA 14025 K1AA 14025 'W1BB CT' 7025 W1BB 14025 G3AA 14025 'W1CC XX' >"$work/forgetful"
+expect 0 "$work/not_ct.rules" $prefixes DL1ME "$work/forgetful" <<END
+Score 12: 12 points and 0 multipliers, from 4 of 6 contacts
+ Value Points Mults       kHz  Call        Region
+     5      5     0   14025.0  K1AA        United States (exchange missing)
+     0      0     0   14025.0  K1AA        United States (repeat; exchange missing)
+     1      1     0   14025.0  W1BB        United States (CT, given)
+     1      1     0    7025.0  W1BB        United States (CT, remembered)
+     5      5     0   14025.0  G3AA        England
+     0      0     0   14025.0  W1CC        United States (bad exchange)
 END
 
 printf 'band a 7000 15000\nmodes cw\nlimit 1 per band\npoints 9223372036854775807\n' >"$work/huge.rules"
