@@ -59,8 +59,16 @@ pub data Score {
 pub data ShownExchange { text: Text, is_remembered: Bool }
 
 // What an announced station would earn if it were logged next. `index` is its position among the
-// announcements. Only `counts`, `repeat` and `not_eligible` can come with an exchange.
-pub data Prospect { index: Size, verdict: Verdict, gain: Gain, exchange: ShownExchange? }
+// announcements. Only `counts`, `repeat` and `not_eligible` can come with an exchange, or be
+// missing one.
+pub data Prospect {
+  index: Size,
+  verdict: Verdict,
+  gain: Gain,
+  exchange: ShownExchange?,
+  // An exchange is due, and none was given or remembered.
+  is_exchange_missing: Bool,
+}
 
 pub data Ranking { score: Score, prospects: List<Prospect> }
 
@@ -316,12 +324,19 @@ fn Contest.prospect(
       verdict,
       gain: no_gain,
       exchange: @show(used, contact),
+      is_exchange_missing: false,
     }
     :accepted(entry) => {
       // An entry that earns something isn't a repeat, which saves looking it up again.
       gain = so_far.gain(entry)
       verdict: Verdict = if gain == no_gain and so_far.is_repeat(entry) { :repeat } else { :counts }
-      Prospect { index, verdict, gain, exchange: @show(entry.exchange, contact) }
+      Prospect {
+        index,
+        verdict,
+        gain,
+        exchange: @show(entry.exchange, contact),
+        is_exchange_missing: false,
+      }
     }
   }
 }
@@ -384,6 +399,7 @@ spec fn Contest.is_prospect_of(self, log: [Contact], contact: Contact, prospect:
     and prospect.verdict == @verdict(@counted(log), contact)
     and (prospect.verdict == :counts or prospect.gain == no_gain)
     and @is_shown_as(@exchange_used(@counted(log), contact), contact, prospect.exchange)
+    and prospect.is_exchange_missing == @is_exchange_missing(@counted(log), contact)
 }
 
 spec fn Contest.is_shown_as(

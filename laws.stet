@@ -171,6 +171,21 @@ pub proof fn only_a_wrong_answer_is_a_bad_exchange(
   claim contest.verdict(contest.counted(log), contact) != :bad_exchange
 }
 
+// A station that owes an exchange is never scored without one in silence, and no other is marked.
+pub proof fn a_forgotten_exchange_is_pointed_out(
+  contest: Contest,
+  log: [Contact],
+  contact: Contact,
+  prospect: Prospect,
+) {
+  require contest.is_prospect_of(log, contact, prospect)
+
+  claim prospect.is_exchange_missing
+    == (prospect.verdict is :counts | :repeat | :not_eligible
+      and contest.kind_due(contact) is not none
+      and prospect.exchange is none)
+}
+
 // A blank is only ever filled with something that the same station sent earlier in the log.
 pub proof fn no_exchange_is_made_up(contest: Contest, log: [Contact], name: [u8], kind: Kind) {
   claim if contest.latest_exchange(contest.counted(log), name, kind) is some(exchange) {

@@ -95,6 +95,14 @@ spec fn Contest.exchange_used(self, counted: [Credit], contact: Contact) -> Exch
   }
 }
 
+// Whether an exchange is due, and none was given or remembered.
+spec fn Contest.is_exchange_missing(self, counted: [Credit], contact: Contact) -> Bool {
+  kind = @kind_due(contact) else return false
+  @verdict(counted, contact) is :counts | :repeat | :not_eligible
+    and contact.is_blank()
+    and @latest_exchange(counted, @name_of(contact), kind) is none
+}
+
 spec fn Contest.times_counted(self, counted: [Credit], contact: Contact) -> Int {
   counted.count(credit => @is_same_station(credit.contact, contact))
 }

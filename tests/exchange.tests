@@ -195,7 +195,8 @@ test zone_of_last {
 
 // Gives the verdict, the value and any exchange, as in "counts 15 MA remembered".
 pub fn describe(prospect: Prospect) -> Text {
-  start = "{prospect.verdict.name} {prospect.gain.value}"
+  mark = if prospect.is_exchange_missing { " missing" } else { "" }
+  start = "{prospect.verdict.name} {prospect.gain.value}{mark}"
   exchange = prospect.exchange else return start
   "{start} {exchange.text} {if exchange.is_remembered { "remembered" } else { "given" }}"
 }
@@ -209,9 +210,9 @@ test "a ranking shows each exchange, and whether it was given or remembered" {
   expect ranking.prospects.map(prospect => "{prospect.index}: {describe(prospect)}") == [
     "2: counts 15 MA remembered",
     "4: counts 15 CA given",
-    "0: counts 6",
+    "0: counts 6 missing",
     "1: counts 6 CT given",
-    "6: counts 6",
+    "6: counts 6 missing",
     "3: bad_exchange 0",
     "5: repeat 0 MA remembered",
   ]
@@ -227,6 +228,8 @@ test after_a_contact_on_20m {
   "40 VO1AA"     => "not_eligible 0 NL remembered"
   "40 K1AA"      => "not_eligible 0 3 remembered"
   "40 K1AA 004"  => "not_eligible 0 4 given"
+  "40 W1BB"      => "not_eligible 0 missing"
+  "20 DL1ME"     => "own_call 0"
   "40 K1AA NL"   => "bad_exchange 0"
   "20 DL1ME 14"  => "own_call 0"
   "20 K1AA/MM 3" => "unknown_region 0"
@@ -270,7 +273,7 @@ test "a blank line is filled from before it, and never from after" {
   log = "20 K1AA, 20 K1AA MA, 20 K1AA CT, 20 K1AA CA, 40 K1AA"
   expect compiled.check(contacts(log)).score.total == 36
   expect checked(compiled, log) == [
-    "counts 0",
+    "counts 0 missing",
     "counts 6 MA given",
     "counts 12 CT given",
     "repeat 0 CA given",
@@ -280,7 +283,7 @@ test "a blank line is filled from before it, and never from after" {
 
 test "a checked zone is shown as a number" {
   expect checked(worldwide("exchange cq-zone"), "20 K1AA 03, 20 W1BB, 40 K1AA, 40 W1BB")
-    == ["counts 6 3 given", "counts 12", "counts 27 3 remembered", "counts 27"]
+    == ["counts 6 3 given", "counts 12 missing", "counts 27 3 remembered", "counts 27 missing"]
 }
 
 test "each checked line has the kind of exchange that's due for it" {
@@ -292,8 +295,45 @@ test "each checked line has the kind of exchange that's due for it" {
     "counts 5 WA given",
     "counts 9 WA given",
     "not_eligible 0 NSW given",
-    "counts 4",
+    "counts 4 missing",
     "bad_exchange 0",
+  ]
+}
+
+test "a checked log marks just the lines that owe an exchange and have none" {
+  compiled = with_line_7("points 5 if not state CT")
+  log = "20 K1AA, 20 K1AA, 20 W1BB CT, 40 W1BB, 20 G3AA, 20 W1CC XX"
+  expect compiled.check(contacts(log)).score.total == 12
+  expect checked(compiled, log) == [
+    "counts 5 missing",
+    "repeat 0 missing",
+    "counts 1 CT given",
+    "counts 1 CT remembered",
+    "counts 5",
+    "bad_exchange 0",
+  ]
+}
+
+fn ranked_with_no_exchanges(line_7: Str) -> List<Text> {
+  announced = contacts("40 W1BB, 40 K1AA, 40 G3AA, 40 K1AA/MM")
+  with_line_7(line_7).rank(contacts("20 W1BB CT"), announced).prospects.map(prospect => {
+    "{announced[prospect.index].call.utf8_lossy()} {describe(prospect)}"
+  })
+}
+
+test "a ranking marks them too, for zones as well as lists" {
+  expect ranked_with_no_exchanges("points 5 if not state CT") == [
+    "K1AA counts 5 missing",
+    "G3AA counts 5",
+    "W1BB counts 1 CT remembered",
+    "K1AA/MM unknown_region 0",
+  ]
+
+  expect ranked_with_no_exchanges("exchange cq-zone") == [
+    "W1BB counts 1 CT remembered",
+    "K1AA counts 1 missing",
+    "G3AA counts 1 missing",
+    "K1AA/MM unknown_region 0",
   ]
 }
 

@@ -222,6 +222,10 @@ fn Heard.within(self, per: Per) -> Text {
   }
 }
 
+fn Setup.kind_due(self, scene: Scene, heard: Heard) -> Kind? {
+  @special_kinds.first_where(((_, clause)) => heard.meets(clause, scene))?.0 else @other_kind
+}
+
 // Returns the exchange that a contact is scored by, or why it's refused before its points are
 // looked up.
 fn Setup.exchange(self, scene: Scene, counted: [Heard], heard: Heard) -> Used? fails Verdict {
@@ -230,8 +234,7 @@ fn Setup.exchange(self, scene: Scene, counted: [Heard], heard: Heard) -> Used? f
   if heard.signal.frequency is :outside { fail :out_of_band }
   if heard.signal.mode is :digital and not @allows_digital { fail :wrong_mode }
   if heard.station.region == "" { fail :unknown_region }
-  kind = try (@special_kinds.first_where(((_, clause)) => heard.meets(clause, scene))?.0
-    else @other_kind)
+  kind = try @kind_due(scene, heard)
   if heard.signal.sent is some(sent) {
     if sent.meaning(kind) == "" { fail :bad_exchange }
     return Used { kind, text: sent.meaning(kind) }
@@ -331,6 +334,7 @@ data Outcome {
   multipliers: Int,
   value: Int,
   exchange: (Text, Bool)?,
+  is_exchange_missing: Bool,
 }
 
 fn Setup.outcome(self, scene: Scene, log: [Heard], heard: Heard, index: Int) -> Outcome {
@@ -343,6 +347,9 @@ fn Setup.outcome(self, scene: Scene, log: [Heard], heard: Heard, index: Int) -> 
     multipliers: after.multipliers - before.multipliers,
     value: after.total - before.total,
     exchange: used.map(it => (it.text, heard.signal.sent is none)),
+    is_exchange_missing: verdict is :counts | :repeat | :not_eligible
+      and @kind_due(scene, heard) is not none
+      and used is none,
   }
 }
 
@@ -354,6 +361,7 @@ fn outcomes(prospects: [Prospect]) -> List<Outcome> {
     multipliers: it.gain.multipliers,
     value: it.gain.value,
     exchange: it.exchange.map(shown => (shown.text, shown.is_remembered)),
+    is_exchange_missing: it.is_exchange_missing,
   })
 }
 
