@@ -17,6 +17,7 @@ None.
 11. My score is the one that I'd get on paper, to the last point: the points times any multipliers, times the factor, rounded down once.
 12. A factor never changes a verdict, an exchange, or a count of contacts, points or multipliers.
 13. No factor line is the same as `factor 1`, which leaves every score and value as it is.
+14. A station is marked as missing its exchange just when it owes one and is scored without one.
 
 ## Other rules
 - A call sign is letters, digits and slashes. Case and surrounding space don't matter.

@@ -94,7 +94,7 @@ An exchange's case and the space around it don't matter.
 - **A wrong one,** which isn't blank and isn't of the kind that's due, gets `bad_exchange`. That comes after `unknown_region` and before `not_eligible`.
 - **A blank** is filled from that station's latest earlier contact, on any band or mode, that counted and had an exchange of the kind now due. Failing that, the contact has the prefix file's zones and no list value.
 
-A station that gets `counts`, `repeat` or `not_eligible` comes with the exchange that was used, if any, and whether it was given or remembered.
+A station that gets `counts`, `repeat` or `not_eligible` comes with the exchange that was used, if any, and whether it was given or remembered. If one is due, and none was given or remembered, it has `is_exchange_missing` set instead. That changes no verdict, points, multipliers or value. The sample caller shows it as `(exchange missing)`, or as in `(repeat; exchange missing)`.
 
 These are refused, with their line:
 - a list line with no values, a spelling twice in one list, or a list named like a word of the rules language;
@@ -134,6 +134,7 @@ Of scoring, ranking and checking, for any contacts that you pass:
 - A repeat, or any other contact that doesn't count, adds no points and no multiplier. Deleting it from the log changes neither the score nor what any later contact gets.
 - Each contact that counts earns the points of the first rule whose conditions hold for its band, its mode, its exchange and the place that `locate` gives.
 - A contact is scored by the exchange that it gave or that was remembered, as the section on exchanges says, and that's the one shown. The prefix file's place decides which kind is due. A sent zone replaces only the zone of its kind, and a list's value counts only for its own list.
+- A station is marked as missing its exchange just when it gets `counts`, `repeat` or `not_eligible`, one is due, and none was given or remembered.
 - A blank is only filled with something that the same station sent earlier. A blank is never a `bad_exchange`, and nor is anything under rules with no exchange line.
 - A log has just the multipliers that its counted contacts offer, each once within its scope. The total is the points times the multipliers, or the points if the contest has no multiplier rule. That's multiplied by the factor exactly, and rounded down once.
 - A different factor changes no verdict, no exchange and no count of contacts, points or multipliers, in a score, a ranking or a checked log, so long as the score still fits in 64 bits. A higher factor never gives a lower score.

@@ -265,7 +265,7 @@ export fn Contest.check(self, log: [Contact]) -> CheckedLog fails TooLarge {
     proof entries_of_one_more(self, log[..index], contact)
     judgment = @judge(so_far, contact, proof_only(log[..index]))
     lines.push(@prospect(so_far, contact, judgment, index, proof_only(log[..index])))
-    if judgment is :accepted(entry) { so_far.add(entry) }
+    if judgment.ruling is :accepted(entry) { so_far.add(entry) }
   }
 
   CheckedLog { score: score_of(so_far), lines }
@@ -292,7 +292,7 @@ fn Contest.tally(self, log: [Contact]) -> Tally fails TooLarge {
     invariant tally.terms == @rules.terms() and tally.log == @entries(log[..at])
 
     proof the_start_of_a_log_fits(self, log, at + 1)
-    :accepted(entry) = @judge(tally, contact, proof_only(log[..at])) else continue
+    :accepted(entry) = @judge(tally, contact, proof_only(log[..at])).ruling else continue
     tally.add(entry)
   }
 
@@ -318,25 +318,21 @@ fn Contest.prospect(
 
   proof repeats_are_found(self, log, contact)
   proof exchanges_are_known(self, log, contact)
-  match judgment {
+  is_exchange_missing = judgment.is_exchange_missing
+  match judgment.ruling {
     :refused(verdict, used) => Prospect {
       index,
       verdict,
       gain: no_gain,
       exchange: @show(used, contact),
-      is_exchange_missing: false,
+      is_exchange_missing,
     }
     :accepted(entry) => {
       // An entry that earns something isn't a repeat, which saves looking it up again.
       gain = so_far.gain(entry)
       verdict: Verdict = if gain == no_gain and so_far.is_repeat(entry) { :repeat } else { :counts }
-      Prospect {
-        index,
-        verdict,
-        gain,
-        exchange: @show(entry.exchange, contact),
-        is_exchange_missing: false,
-      }
+      exchange = @show(entry.exchange, contact)
+      Prospect { index, verdict, gain, exchange, is_exchange_missing }
     }
   }
 }
@@ -350,7 +346,14 @@ fn Contest.show(self, used: Exchange?, contact: Contact) -> ShownExchange? {
 }
 
 // A refusal has the exchange that the contact was judged by, if it got that far.
-type Judgment = accepted(Entry) | refused(Verdict, Exchange?)
+type Ruling = accepted(Entry) | refused(Verdict, Exchange?)
+
+data Judgment { ruling: Ruling, is_exchange_missing: Bool }
+
+// Refuses a contact before it has an exchange to be judged by.
+fn refuse(verdict: Verdict) -> Judgment {
+  Judgment { ruling: :refused(verdict, none), is_exchange_missing: false }
+}
 
 // Applies every rule but the repeat limit to a contact that comes after those in `so_far`.
 fn Contest.judge(self, so_far: Tally, contact: Contact, log: ProofOnly<[Contact]>) -> Judgment {
@@ -359,22 +362,27 @@ fn Contest.judge(self, so_far: Tally, contact: Contact, log: ProofOnly<[Contact]
   claim @is_judgment_of(@counted(log), contact, result)
 
   proof exchanges_are_remembered(self, log)
-  call = call_sign.parse(contact.call) else return :refused(:bad_call, none)
-  station = @atlas.identify(call) else return :refused(:bad_call, none)
-  if station == @own_station { return :refused(:own_call, none) }
-  band = @rules.band_at(contact.hertz) else return :refused(:out_of_band, none)
-  if not @rules.modes.has(contact.mode) { return :refused(:wrong_mode, none) }
-  place = @atlas.locate(call) else return :refused(:unknown_region, none)
-  exchange: Exchange? = match @rules.kind_due(band, contact.mode, place) {
+  call = call_sign.parse(contact.call) else return refuse(:bad_call)
+  station = @atlas.identify(call) else return refuse(:bad_call)
+  if station == @own_station { return refuse(:own_call) }
+  band = @rules.band_at(contact.hertz) else return refuse(:out_of_band)
+  if not @rules.modes.has(contact.mode) { return refuse(:wrong_mode) }
+  place = @atlas.locate(call) else return refuse(:unknown_region)
+  due = @rules.kind_due(band, contact.mode, place)
+  exchange: Exchange? = match due {
     none => none
     some(kind) if is_blank(contact.exchange) => so_far.remembered(Sender { call: station, kind })
-    some(kind) =>
-      @rules.values.parse(contact.exchange, kind) else return :refused(:bad_exchange, none)
+    some(kind) => @rules.values.parse(contact.exchange, kind) else return refuse(:bad_exchange)
   }
 
   facts = Facts { band, mode: contact.mode, place, exchange }
   prove exchange == @exchange_of(@counted(log), contact)
-  :accepted(@rules.entry(station, facts) else return :refused(:not_eligible, exchange))
+  ruling: Ruling = match @rules.entry(station, facts) {
+    some(entry) => :accepted(entry)
+    none => :refused(:not_eligible, exchange)
+  }
+
+  Judgment { ruling, is_exchange_missing: due is not none and exchange is none }
 }
 
 // The terms that the claims above use. They rest on core/scoring.stet and rulebook.stet.
@@ -420,7 +428,7 @@ spec fn Contest.is_judgment_of(
   contact: Contact,
   judgment: Judgment,
 ) -> Bool {
-  match judgment {
+  judgment.is_exchange_missing == @is_exchange_missing(counted, contact) and match judgment.ruling {
     :accepted(entry) => @refusal(counted, contact) is none and @entry_of(counted, contact) == entry
     :refused(verdict, used) =>
       @refusal(counted, contact) == verdict and used == @exchange_used(counted, contact)

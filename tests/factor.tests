@@ -47,7 +47,7 @@ test "a station's value is the change in the rounded score" {
   ranking = low_power_states().rank(log, contacts("20 K1AA, 40 W1CC, 20 W6AA CA"))
   expect ranking.score.total == 18
   expect ranking.prospects.map(prospect => "{prospect.index}: {describe(prospect)}")
-    == ["2: counts 22 CA given", "1: counts 9", "0: repeat 0 MA remembered"]
+    == ["2: counts 22 CA given", "1: counts 9 missing", "0: repeat 0 MA remembered"]
   expect ranking.prospects.map(prospect => (prospect.gain.points, prospect.gain.multipliers))
     == [(3, 1), (3, 0), (0, 0)]
 }

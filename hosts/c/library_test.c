@@ -372,14 +372,19 @@ static void test_checked_size(const contest_Contest *contest, size_t size) {
   contest_drop_Ranking(&ranking);
 
   int64_t sum = 0;
-  size_t remembered = 0;
+  size_t remembered = 0, missing = 0;
   for (size_t i = 0; i < size; i++) {
     contest_Prospect line = checked.lines.data[i];
     EXPECT((size_t)line.index == i);
     sum += line.gain.value;
     remembered += line.exchange.is_some && line.exchange.value.is_remembered;
+
+    // Under these rules, every station owes an exchange.
+    bool is_scored = line.verdict == contest_Verdict_counts || line.verdict == contest_Verdict_repeat;
+    EXPECT(line.is_exchange_missing == (is_scored && !line.exchange.is_some));
+    missing += line.is_exchange_missing;
   }
-  EXPECT(remembered > 0 && sum == checked.score.total && sum == total(contest, log, size));
+  EXPECT(remembered > 0 && missing > 0 && sum == checked.score.total && sum == total(contest, log, size));
 
   ranking = rank(contest, log, size - 1, log + size - 1, 1);
   contest_Prospect ranked = ranking.prospects.data[0], last = checked.lines.data[size - 1];

@@ -146,11 +146,15 @@ static void print_prospect(const contest_Contest *contest, contest_Prospect pros
   }
 
   bool counts = prospect.verdict == contest_Verdict_counts;
-  if (prospect.exchange.is_some) {
-    contest_ShownExchange exchange = prospect.exchange.value;
+  if (prospect.exchange.is_some || prospect.is_exchange_missing) {
     fputs(" (", stdout);
     if (!counts) printf("%s; ", verdict_names[prospect.verdict]);
-    printf("%.*s, %s)", (int)exchange.text.size, exchange.text.data, exchange.is_remembered ? "remembered" : "given");
+    if (prospect.is_exchange_missing) {
+      fputs("exchange missing)", stdout);
+    } else {
+      contest_ShownExchange exchange = prospect.exchange.value;
+      printf("%.*s, %s)", (int)exchange.text.size, exchange.text.data, exchange.is_remembered ? "remembered" : "given");
+    }
   } else if (!counts) {
     printf(" (%s)", verdict_names[prospect.verdict]);
   }
