@@ -93,3 +93,27 @@ test "in capitals, they name values of any kind that has them" {
     }
   }
 }
+
+test "conditions that contradict each other are refused" {
+  line = each(
+    "multiplier state per band if region K and region VE",
+    "points 5 if band 20m and mode cw and band 40m",
+    "points 5 if cq-zone 3 4 and cq-zone 5",
+    "points 5 if state CT and state MA",
+    "exchange cq-zone if mode cw and mode phone",
+  )
+
+  expect with_line_7(line) fails CompileError { source: :rules, line: 7, .. }
+}
+
+test "conditions that can both hold are accepted" {
+  conditions = each(
+    "region K VE and region K",
+    "region K and not region VE",
+    "state NL and state NF",
+    "cq-zone 05 and cq-zone 5",
+    "cq-zone 5 and itu-zone 8",
+  )
+
+  expect with_line_7("points 5 if {conditions}").score(contacts("20 K1AA NF")).total == 5
+}
