@@ -1,0 +1,129 @@
+// Draws lines whose conditions often name the same kind, and says which of them must be refused.
+// It's written from README.md.
+
+import ../contest { Contest }
+
+const prefix_file: [u8] = embed "../samples/prefixes.dat"
+
+const rules = """
+  band 40m 7000 7300
+  band 20m 14000 14350
+  band 10m 28000 29700
+  modes cw phone digital
+  limit 1 per band
+  list state CT=CONN MA=MASS NL=NF
+  list county NF=NORFOLK CT=CENTER MA=MARION
+  exchange state if region K
+  exchange county if region G
+  points 1
+  """
+
+// Three values of each kind, and another way to write each of them.
+table Kind  | text: Str   | values: Str        | respelled: Str {
+  band      | "band"      | "40m 20m 10m"      | "40M 20M 10M"
+  mode      | "mode"      | "cw phone digital" | "CW Phone DIGITAL"
+  region    | "region"    | "VE K GM/s"        | "ve k gm/S"
+  continent | "continent" | "AF AN NA"         | "af an na"
+  cq        | "cq-zone"   | "1 2 5"            | "01 002 05"
+  itu       | "itu-zone"  | "1 2 8"            | "01 002 08"
+  state     | "state"     | "CT MA NL"         | "conn MASS NF"
+  county    | "county"    | "NF CT MA"         | "Norfolk CENTER marion"
+}
+
+type Position = Int where 0 <= it <= 2
+type Values = List<(Position, Bool)> where 1 <= it.size <= 2
+type Clause = names(Bool, Values) | excludes(Bool, Values) | same_place(Bool)
+type Clauses = List<Clause> where 1 <= it.size <= 5
+
+table Start  | text: Str {
+  points     | "points 5"
+  multiplier | "multiplier region per band"
+  exchange   | "exchange cq-zone"
+}
+
+// A clause's Bool chooses which of the line's two kinds it's about.
+data Line { start: Start, first_kind: Kind, second_kind: Kind, clauses: Clauses }
+
+fn Line.kind(self, is_first: Bool) -> Kind {
+  if is_first { @first_kind } else { @second_kind }
+}
+
+fn Kind.naming(self, values: Values) -> Text {
+  words = values.map(((at, is_respelled)) => {
+    (if is_respelled { @respelled } else { @values }).words().list()[at]
+  })
+
+  "{@text} {words.join(" ")}"
+}
+
+fn Line.text(self) -> Text {
+  conditions = @clauses.map(clause => match clause {
+    :names(is_first, values) => @kind(is_first).naming(values)
+    :excludes(is_first, values) => "not {@kind(is_first).naming(values)}"
+    :same_place(is_first) if @kind(is_first) is :continent | :cq | :itu =>
+      "same {@kind(is_first).text}"
+    :same_place(_) => "same region"
+  })
+
+  "{@start.text} if {conditions.join(" and ")}"
+}
+
+fn Line.contradicts_itself(self) -> Bool {
+  @clauses.any(a => @clauses.any(b => {
+    a is :names(a_is_first, a_values)
+      and b is :names(b_is_first, b_values)
+      and @kind(a_is_first) == @kind(b_is_first)
+      and a_values.all(x => b_values.all(y => x.0 != y.0))
+  }))
+}
+
+fn expect_refusal_if_contradictory(line: Line) {
+  outcome = complaint(line.text())
+  if line.contradicts_itself() {
+    expect outcome.starts_with("1: ") and outcome.contains("alternatives go in one condition")
+  } else {
+    expect outcome == "accepted"
+  }
+}
+
+fn complaint(line: Str) -> Text {
+  _ = Contest.compile("{line}\n{rules}", prefix_file, "W1AW") catch e {
+    return "{e.line}: {e.message}"
+  }
+
+  "accepted"
+}
+
+// An exchange line that names a list is refused for that.
+fn Line.is_possible(self) -> Bool {
+  @start != :exchange or [@first_kind, @second_kind].all(kind => not kind is :state | :county)
+}
+
+test "a line is refused just when two conditions of one kind have no value in common" (line: Line) {
+  if line.is_possible() { expect_refusal_if_contradictory(line) }
+}
+
+test "that goes for every two kinds, however their values are spelled" {
+  first_kind = each(Kind.all)
+  for second_kind in Kind.all {
+    for start in Start.all {
+      for (a, b) in [(0, 0), (0, 1), (1, 1), (2, 1), (2, 2)] {
+        clauses: Clauses = [:names(true, [(a, false)]), :names(false, [(b, true)])]
+        line = Line { start, first_kind, second_kind, clauses }
+        if line.is_possible() { expect_refusal_if_contradictory(line) }
+      }
+    }
+  }
+}
+
+test "conditions with not or same are left out, and only two are compared at a time" {
+  conditions = each(
+    "region K and not region K",
+    "not mode cw and not mode phone digital",
+    "same region and region VE",
+    "cq-zone 3 and same cq-zone",
+    "region K VE and region VE G and region G K",
+  )
+
+  expect complaint("points 5 if {conditions}") == "accepted"
+}
