@@ -34,6 +34,7 @@ None.
 - A score is refused as too large if it wouldn't fit in 64 bits once the factor is applied.
 - Each announcement is valued against the log alone, so a station that's announced twice is ranked twice.
 - A points line after one with no condition is refused, since it could never apply.
+- Conditions are compared two at a time, so `region K VE and region VE G and region G K` is accepted, though it never applies.
 - A list can't be named `and`, `band`, `contest`, `continent`, `cw`, `digital`, `exchange`, `factor`, `if`, `ignore`, `limit`, `list`, `mode`, `modes`, `multiplier`, `not`, `per`, `phone`, `points`, `region`, `regions`, `same` or `starred`. Its values can be any of those.
 - A list's values are compared as text, so 03 is 3 only if the list says `3=03`. A condition can name a value by any of its spellings.
 - A prefix or a full call that's listed in two places is refused, unless just one is in a starred region, which then wins. Two countries can't share it even then.

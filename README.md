@@ -82,6 +82,7 @@ multiplier cq-zone per contest
 - In a condition, `and` always joins two conditions. So a condition has to name a list value that's spelled AND by another spelling, as `if county ANDERSON` does after `list county AND=ANDERSON`.
 - Only spaces go between a condition's values. `or`, `in` and `is` are refused among them, unless the word is wholly in capitals. Then it's a value, so `CT OR MA` names three states.
 - Otherwise case doesn't matter, and `#` starts a comment.
+- Alternatives go in one condition, as in `region K VE`. A line is refused if two of its conditions name values of the same kind and have none in common, as `region K and region VE` do. A kind is the band, the mode or one AREA, and two spellings of one value are the same value. Conditions with `not` or `same` are left out of this check. A rule that can't apply for some other reason, such as an earlier line that matches first, may still be accepted.
 
 The score is the points times the multipliers, or just the points if there's no multiplier line. That's multiplied by any factor, and rounded down to a whole number. A value in a ranking or a checked log is the change in that rounded score.
 

@@ -14,6 +14,16 @@ pub data Band { name: Text, low_hertz: Int, high_hertz: Int }
 pub data Facts { band: Size, mode: Mode, place: Place, exchange: Exchange? = none }
 
 pub type Test = on_band(List<Size>) | in_mode(List<Mode>) | in_area(Division, List<Int>)
+
+// Returns the values that a test names, as numbers. All of a value's spellings have the same one.
+pub fn Test.numbers(self) -> List<Int> {
+  match self {
+    :on_band(bands) => bands.map(band => Int(band))
+    :in_mode(modes) => modes.map(mode => Int(mode))
+    :in_area(_, areas) => areas
+  }
+}
+
 pub data Condition { test: Test, is_negated: Bool = false }
 
 pub data ExchangeRule { kind: Kind, conditions: List<Condition> }

@@ -260,13 +260,34 @@ fn Line.before_if(self) -> [Text] { @words[..(@words.find("if") else @words.size
 
 fn Line.conditions(self, names: Names) -> List<Condition> fails Mistake {
   at = @written.find_where(word => lower(word) == "if") else return []
-  @written[at + 1..].split_where(word => lower(word) == "and").map(written => match written {
-    [first, ..] if lower(first) == "not" => Condition {
-      test: @test(written[1..], names),
-      is_negated: true,
+  var conditions = List<Condition>(), choices = List<Choice>()
+  for written in @written[at + 1..].split_where(word => lower(word) == "and") {
+    first_word = written.first().map(word => lower(word))
+    is_negated = first_word == "not"
+    test = @test(if is_negated { written[1..] } else { written }, names)
+    if first_word is some(kind) and kind is not "not" | "same" {
+      choice = Choice { kind, values: Set.of(test.numbers()) }
+      if choices.any(earlier => earlier.contradicts(choice)) {
+        fail @mistake(
+          "this never applies, since two conditions on {quoted(kind)} have no value in common: "
+            + "alternatives go in one condition"
+        )
+      }
+
+      choices.push(choice)
     }
-    else => Condition { test: @test(written, names) }
-  })
+
+    conditions.push(Condition { test, is_negated })
+  }
+
+  conditions
+}
+
+// What a condition with neither `not` nor `same` allows. `kind` is its first word.
+data Choice { kind: Text, values: Set<Int> }
+
+fn Choice.contradicts(self, other: Choice) -> Bool {
+  @kind == other.kind and not @values.has_any(other.values)
 }
 
 fn Line.test(self, written: [[u8]], names: Names) -> Test fails Mistake {

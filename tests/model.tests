@@ -149,7 +149,7 @@ fn Setup.text(self, scene: Scene) -> Text {
   }
 
   // These two never match, but let the other lines name either list.
-  for list in ["state", "county"] { text.add("exchange {list} if band 40m and band 20m\n") }
+  for list in ["state", "county"] { text.add("exchange {list} if band 40m and not band 40m\n") }
   for (kind, clause) in @special_kinds {
     text.add("exchange {kind.text} if {clause.text(scene)}\n")
   }
