@@ -165,3 +165,71 @@ test "every spelling of my own call sign is my own" {
   log = on_20m(["EA8/DL1ME", "DL1ME/QRP/EA8", "DL1ME"])
   expect verdicts(compiled, log) == [:own_call, :own_call, :counts]
 }
+
+fn with_spratly(own_call: Str = "W1AW") -> Contest {
+  regions = """
+    West Malaysia: 28: 54: AS: 0: 0: 0: 9M2: 9M2;
+    Spratly Islands: 26: 50: AS: 0: 0: 0: 1S: 9M0,=9M2/PG5M;
+    """
+
+  Contest.compile(rules, "{prefix_file}{regions}", own_call)
+}
+
+test "a full listing holds with its two parts swapped" {
+  compiled = with_spratly()
+  expect place_in(compiled, each("PG5M/9M2", "pg5m/9m2/p")) == "Spratly Islands AS 26 50"
+
+  log = on_20m(["9M2AA", "PG5M/9M2", "9M2/PG5M"])
+  expect verdicts(compiled, log) == [:counts, :counts, :repeat]
+  expect compiled.score(log) == Score { contacts: 2, points: 6, multipliers: 4, total: 24 }
+}
+
+test "it holds for my own call sign too" {
+  expect with_spratly(own_call: "PG5M/9M2").score(on_20m(["9M0AA"])).points == 0
+}
+
+fn region_with_both_orders(call: Str) -> Text {
+  file = prefix_file
+    .replace("DL,DM;", "DL,DM,=DL1AA/M,=EA8/K1AA,=DL1AA/MM,=W1/G3AA/P;")
+    .replace("EC,ED;", "EC,ED,=K1AA/EA8;")
+
+  Contest.compile(rules, file, "W1AW").locate(call)?.region else "nowhere"
+}
+
+test region_with_both_orders {
+  "EA8/K1AA"   => "Germany"
+  "EA8/K1AA/P" => "Germany"
+  "K1AA/EA8"   => "Spain"
+  "K1AA/EA8/P" => "Spain"
+
+  // A part with no digit isn't swapped, and nor is a listing that has a tag.
+  "M/DL1AA"    => "England"
+  "MM/DL1AA"   => "Scotland"
+  "G3AA/W1/P"  => "United States"
+}
+
+test "a listing admits an unusual call sign in either order" {
+  file = prefix_file.replace("EC,ED;", "EC,ED,=EA8/DL1;")
+  compiled = Contest.compile(rules, file, "W1AW")
+  expect compiled.locate("DL1/EA8")?.region == "Spain"
+  expect verdicts(compiled, on_20m(["DL1/EA8/P", "EA8/DL1", "DL1/EA8/MM"]))
+    == [:counts, :repeat, :bad_call]
+}
+
+fn place_without_starred(call: Str) -> Text {
+  file = prefix_file
+    .replace("IW9;", "IW9,=IT9A/K1AA(33),=IT9/G3AA(33);")
+    .replace("DL,DM;", "DL,DM,=G3AA/IT9;")
+
+  place_in(Contest.compile("{rules}ignore starred regions", file, "W1AW"), call)
+}
+
+test place_without_starred {
+  // The country is the one that the listed order gives.
+  "IT9A/K1AA" => "Italy EU 33 28"
+  "K1AA/IT9A" => "Italy EU 33 28"
+
+  // An ignored region's listing still counts as one, so each order keeps its own place.
+  "IT9/G3AA"  => "Italy EU 33 28"
+  "G3AA/IT9"  => "Germany EU 14 28"
+}
