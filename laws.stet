@@ -77,6 +77,33 @@ pub proof fn signing_portable_changes_nothing(contest: Contest, plain: Contact, 
   prove call_parts.locator(canonical(tagged.call)) == call
 }
 
+// Logging a listed station with its two parts the other way round doesn't lose its place, unless
+// that order has a listing of its own.
+pub proof fn a_listing_holds_in_either_order(
+  contest: Contest,
+  listed: Contact,
+  reversed: Contact,
+  first: [u8],
+  second: [u8],
+) {
+  require not first.has('/'), first.any(c => c is '0'..='9')
+  require not second.has('/'), second.any(c => c is '0'..='9')
+  require canonical(listed.call) == first + "/" + second
+  require canonical(reversed.call) == second + "/" + first
+  require is_listed(contest.atlas.listings, canonical(listed.call))
+  require not is_listed(contest.atlas.listings, canonical(reversed.call))
+
+  claim not is_garbled(contest.atlas.listings, canonical(reversed.call))
+  claim contest.atlas.place_of(canonical(reversed.call))
+    == contest.atlas.place_of(canonical(listed.call))
+
+  parts_join(second, '/', first)
+  prove canonical(reversed.call).parts('/') == [second, first]
+  prove call_parts.untagged_parts(canonical(reversed.call)) == [second, first]
+  prove call_parts.untagged(canonical(reversed.call)) == canonical(reversed.call)
+  prove as_listed(contest.atlas.listings, canonical(reversed.call)) == canonical(listed.call)
+}
+
 // A station that has been worked from home is still new when it signs from somewhere else.
 pub proof fn a_station_abroad_is_new(
   contest: Contest,

@@ -12,6 +12,18 @@ pub spec fn untagged_parts(call: [u8]) -> [[u8]] {
 
 pub spec fn untagged(call: [u8]) -> [u8] { untagged_parts(call).join("/") }
 
+// The other order of a call sign that has just two parts without its tags, each with a digit.
+pub spec fn swapped(call: [u8]) -> [u8]? {
+  parts = untagged_parts(call)
+  if parts.size != 2 or not every part in parts {
+    any c in part { is_digit(c) }
+  } {
+    return none
+  }
+
+  parts[1] + "/" + parts[0]
+}
+
 pub spec fn is_at_sea_or_in_air(call: [u8]) -> Bool {
   any part in call.parts('/')[1..] { is_mm_or_am(part) }
 }
@@ -146,6 +158,7 @@ pub proof fn one_part_is_read_whole(call: [u8]) {
 // Whatever is made from a call sign's parts fits where the call sign does.
 pub proof fn reading_never_lengthens(call: [u8]) {
   claim untagged(call).size <= call.size and locator(call).size <= call.size
+  claim if swapped(call) is some(other) { other.size <= call.size }
   claim in_order(call.parts('/')).size <= call.size
   claim in_order(untagged_parts(call)).size <= call.size
 

@@ -5,7 +5,7 @@ import ./call_parts
 import ./call_sign { CallSign }
 import ./cty_format as format
 import ./listing {
-  Listing, is_garbled, is_listed, is_located, is_nowhere, site_of, station_name, wins,
+  Listing, as_listed, is_garbled, is_listed, is_located, is_nowhere, site_of, station_name, wins,
 }
 import ./mistake { Mistake, not_a, quoted }
 import ./place { Place, parse_continent, parse_cq_zone, parse_itu_zone }
@@ -36,7 +36,7 @@ pub type Atlas {
 
 // Returns where a call sign is, or none if it's in no region.
 pub fn Atlas.locate(self, call: [u8]) -> Place? {
-  claim is_located(@listings, call, @ignores_starred, result)
+  claim is_located(@listings, as_listed(@listings, call), @ignores_starred, result)
   claim result == @place_of(call)
 
   if not call.has('/') {
@@ -277,11 +277,12 @@ table closer_of(opener: u8) -> u8? {
 pub spec fn Atlas.place_of(self, call: [u8]) -> Place? {
   require call.size <= Size.max_items()
 
-  claim is_located(@listings, call, @ignores_starred, result)
+  claim is_located(@listings, as_listed(@listings, call), @ignores_starred, result)
 
-  if is_nowhere(@listings, call) { return none }
-  proof call_parts.reading_never_lengthens(call)
-  @look_up(call, call_parts.untagged(call), call_parts.locator(call))
+  spelling = as_listed(@listings, call)
+  if is_nowhere(@listings, spelling) { return none }
+  proof call_parts.reading_never_lengthens(spelling)
+  @look_up(spelling, call_parts.untagged(spelling), call_parts.locator(spelling))
 }
 
 pub spec fn Atlas.is_read_from(self, lines: [[u8]]) -> Bool {

@@ -1,7 +1,7 @@
 // Where a prefix file's entries put a call sign, by definition. Only claims use this.
 
 import ./call_parts {
-  in_order, is_at_sea_or_in_air, is_well_formed, locator, untagged, untagged_parts,
+  in_order, is_at_sea_or_in_air, is_well_formed, locator, swapped, untagged, untagged_parts,
 }
 import ./place { Continent, Place }
 
@@ -51,8 +51,21 @@ pub spec fn is_listed(listings: [Listing], call: [u8]) -> Bool {
   any listing in listings { listing.is_full_call and listing.call == call }
 }
 
+// The spelling that a call sign is looked up by. One that's listed only with its two parts swapped
+// is that listed station.
+pub spec fn as_listed(listings: [Listing], call: [u8]) -> [u8] {
+  claim result.size <= call.size
+
+  proof call_parts.reading_never_lengthens(call)
+
+  if is_listed(listings, call) or is_listed(listings, untagged(call)) { return call }
+  if swapped(call) is some(other) and is_listed(listings, other) { other } else { call }
+}
+
 pub spec fn is_garbled(listings: [Listing], call: [u8]) -> Bool {
-  not (is_listed(listings, call) or is_listed(listings, untagged(call)) or is_well_formed(call))
+  not (is_listed(listings, as_listed(listings, call))
+    or is_listed(listings, untagged(call))
+    or is_well_formed(call))
 }
 
 // The parts that tell one station from another. A call sign that's listed as written keeps its

@@ -26,6 +26,11 @@ pub fn Words.new(call: Str) -> Words {
 
 pub fn Words.untagged(self) -> Text { @kept.join("/") }
 
+pub fn Words.swapped(self) -> Text? {
+  [first, second] = @kept else return none
+  if @kept.all(word => word.find_in(digits) is not none) { "{second}/{first}" } else { none }
+}
+
 fn is_call(word: Str) -> Bool {
   word.size > 2 and word.find_in(digits) is not none and letters.has(word[word.size - 1])
 }

@@ -21,6 +21,12 @@ pub table Call | text: Str {
   kh6_first    | "KH6/K1A/P"
   kh6z_moved   | "KH1Z/6"
   dl_tagged    | "DL/P"
+  kh6_then_k1a | "KH6/K1A"
+  mm_first     | "MM/K1A"
+  two_calls    | "KH6Z/DL1A"
+  dl1a_first   | "DL1A/KH6Z"
+  no_call      | "K1/KH6"
+  no_call_back | "KH6/K1"
 }
 
 pub table Continent | code: Str {
@@ -145,7 +151,15 @@ pub fn World.without_clashes(self) -> World {
   World { regions, layout: @layout }
 }
 
-pub fn World.locate(self, call: Str, ignores_starred: Bool) -> Place? {
+// Returns the listed station that a call sign is with its parts swapped, or else the call sign.
+fn World.station(self, call: Str) -> Text {
+  words = Words(call)
+  if @lists(call) or @lists(words.untagged()) { return call }
+  if words.swapped() is some(other) and @lists(other) { other } else { call }
+}
+
+pub fn World.locate(self, written: Str, ignores_starred: Bool) -> Place? {
+  call = @station(written)
   words = Words(call)
   is_listed = @lists(call) or @lists(words.untagged())
   if not is_listed and call.has('/') and (words.is_garbled() or words.is_afloat) { return none }
@@ -162,13 +176,15 @@ pub fn World.locate(self, call: Str, ignores_starred: Bool) -> Place? {
   Place { ..try best_place(matches), region: (try best_place(counted)).region }
 }
 
-pub fn World.is_garbled(self, call: Str) -> Bool {
+pub fn World.is_garbled(self, written: Str) -> Bool {
+  call = @station(written)
   words = Words(call)
   words.is_garbled() and not @lists(call) and not @lists(words.untagged())
 }
 
-// Returns the parts that tell one station from another, in the order written.
-pub fn World.parts_of(self, call: Str) -> List<Text> {
+// Returns the parts that tell one station from another, in any order.
+pub fn World.parts_of(self, written: Str) -> List<Text> {
+  call = @station(written)
   if @lists(call) { call.split('/').map(word => "{word}") } else { Words(call).kept }
 }
 
@@ -247,4 +263,25 @@ test "a file is refused just when its listings clash" (world: World, ignores_sta
 test "a call that's listed three times is treated alike in every order" {
   regions: Regions = [region_that_lists(:k1a), region_that_lists(:k1a), region_that_lists(:k1a)]
   expect_refusal_if_clash(World { regions, layout: :one_line }, each(false, true))
+}
+
+test "a call of two parts is located as the model says, however its two orders are listed" {
+  orders: (Call, Call) = each(
+    (:k1a_in_kh6, :kh6_then_k1a),
+    (:k1a_in_kh6, :kh6_first),
+    (:two_calls, :dl1a_first),
+    (:no_call, :no_call_back),
+    (:k1a_at_sea, :mm_first),
+  )
+
+  country = Region { continent: :europe, cq_zone: :high, itu_zone: :high, listings: [] }
+  regions: Regions = [
+    region_that_lists(orders.0),
+    region_that_lists(orders.1),
+    Region { ..country, listings: [Listing { call: :k }] },
+    Region { ..country, listings: [Listing { call: :kh6 }] },
+    Region { ..country, listings: [Listing { call: :dl }] },
+  ]
+
+  expect_agreement(World { regions, layout: :one_line }, each(false, true))
 }
