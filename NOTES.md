@@ -7,7 +7,7 @@ None.
 1. A station is worth exactly what logging it next would add to my score, with or without an exchange.
 2. A forbidden repeat earns me nothing: no points and no multiplier. No spelling of one station, and no different exchange, gets around the repeat limit.
 3. Each multiplier counts once within its scope. Different lists never share one.
-4. A listed full call sign overrides any prefix. Otherwise the longest prefix of the part that says where the station is wins.
+4. A listed full call sign overrides any prefix, in either order if it has two parts with digits. Otherwise the longest prefix of the part that says where the station is wins.
 5. How regions are counted never changes a station's continent or zones.
 6. Every announced station is in the ranking once, and none is below one that's worth less.
 7. No garbled announcement or mistyped file crashes my logging program.
@@ -23,6 +23,7 @@ None.
 - A call sign is letters, digits and slashes. Case and surrounding space don't matter.
 - One station's spellings can be in different places, as K1AA/VP2E and VP2E/K1AA are. Each contact is scored where its own spelling puts it.
 - MM/DL1AA and DL1AA/MM have the same parts, so they're one station. If DL1AA/P is listed in full, DL1AA/P/QRP still loses both tags, and is DL1AA.
+- Tags are dropped before two parts are swapped, so a listing that has a tag, such as `=EA8/K1AA/P`, holds only as it's written.
 - A prefix that has a slash is accepted in the prefix file, but never matches, since no part has one.
 - A contact earns nothing, and doesn't use up the repeat limit, if its call sign is garbled, unknown or my own, if it's outside the contest's bands or modes, if its exchange is wrong, or if it isn't eligible.
 - The earliest contacts with a station are the ones that count, even if a later one would earn more.
@@ -38,6 +39,6 @@ None.
 - A list can't be named `and`, `band`, `contest`, `continent`, `cw`, `digital`, `exchange`, `factor`, `if`, `ignore`, `limit`, `list`, `mode`, `modes`, `multiplier`, `not`, `per`, `phone`, `points`, `region`, `regions`, `same` or `starred`. Its values can be any of those.
 - A list's values are compared as text, so 03 is 3 only if the list says `3=03`. A condition can name a value by any of its spellings.
 - A prefix or a full call that's listed in two places is refused, unless just one is in a starred region, which then wins. Two countries can't share it even then.
-- The prefix file doesn't say which country a starred region is part of. So under `ignore starred regions`, its stations count for whichever country's entry wins, and are unknown if none matches. A call sign that only a starred region lists still keeps its tags. If its shape doesn't say which part to look up for its country, the first is used.
+- The prefix file doesn't say which country a starred region is part of. So under `ignore starred regions`, its stations count for whichever country's entry wins, and are unknown if none matches. A call sign that only a starred region lists still keeps its tags and its order, even if a country lists the other order. If its shape doesn't say which part to look up for its country, the first is used.
 - Files are UTF-8, with lines that end in LF or CR LF. A byte order mark at the start is skipped.
 - The sample caller stops at a log line that it can't read, such as one with five words. It reports and skips such an announcement.

@@ -111,7 +111,7 @@ The prefix file is in the cty.dat format that contest loggers share, with its `=
 
 These rules hold for the log, the announcements and your own call sign. Slashes divide a call sign into parts. A part after the first that has only letters, such as P, M or QRP, is a tag, and is dropped. MM and AM aren't tags.
 
-1. **Listings come first.** A call sign that's listed in full, as written, is where its listing says, and keeps its tags. Failing that, one that's listed once its tags are dropped is that listed station.
+1. **Listings come first.** A call sign that's listed in full, as written, is where its listing says, and keeps its tags. Failing that, one that's listed once its tags are dropped is that listed station. So is one that then has just two parts, each with a digit, and is listed with those two swapped: `=9M2/PG5M` holds for PG5M/9M2 too. If both orders are listed, each keeps its own place.
 2. **Garbled text** gets `bad_call`. Apart from MM or AM after the first part, a call sign needs one or two parts, and neither can be empty. One has to look like a call: three characters or more, with a digit, and ending in a letter.
 3. **With MM or AM after the first part,** it's at sea or in the air. It has no place, and gets `unknown_region`.
 4. **With one part,** the longest prefix wins.
@@ -146,8 +146,8 @@ Of scoring, ranking and checking, for any contacts that you pass:
 Of a contest that `compile` accepts:
 - It has every region and entry of the prefix file, with their zones and continents, and no others. No entry is in two places, unless one is a starred region and the other a country.
 - Your own call sign isn't garbled, and is the station that gets `own_call`.
-- `locate` follows the five rules above, except that it looks up garbled text that has no slash, if that's letters and digits. A listed full call sign overrides any prefix. Otherwise the longest prefix of the part that says where the station is wins, and there's no place if none matches. If a starred region and a country have the same entry, the starred region wins.
-- Under `ignore starred regions`, the region is chosen in the same way from the other regions' entries alone, and a call sign that none of those matches has no place. One that a starred region lists in full is still neither garbled nor at sea. A station's continent and zones are the same as without that line.
+- `locate` follows the five rules above, except that it looks up garbled text that has no slash, if that's letters and digits. A listed full call sign overrides any prefix, in either order if it has two parts with digits. Otherwise the longest prefix of the part that says where the station is wins, and there's no place if none matches. If a starred region and a country have the same entry, the starred region wins.
+- Under `ignore starred regions`, the region is chosen in the same way from the other regions' entries alone, and a call sign that none of those matches has no place. One that a starred region lists in full is still neither garbled nor at sea, and is looked up in the order that's listed there. A station's continent and zones are the same as without that line.
 - Its factor is exactly the number on the rules' factor line, which is in range, written as above and followed by nothing. With no such line it's 1.
 - No frequency is in two bands.
 

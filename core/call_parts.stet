@@ -12,9 +12,9 @@ pub spec fn untagged_parts(call: [u8]) -> [[u8]] {
 
 pub spec fn untagged(call: [u8]) -> [u8] { untagged_parts(call).join("/") }
 
-// The other order of a call sign that has just two parts without its tags, each with a digit.
+// The other order of a call sign that has just two parts, each with a digit.
 pub spec fn swapped(call: [u8]) -> [u8]? {
-  parts = untagged_parts(call)
+  parts = call.parts('/')
   if parts.size != 2 or not every part in parts {
     any c in part { is_digit(c) }
   } {
@@ -158,7 +158,7 @@ pub proof fn one_part_is_read_whole(call: [u8]) {
 // Whatever is made from a call sign's parts fits where the call sign does.
 pub proof fn reading_never_lengthens(call: [u8]) {
   claim untagged(call).size <= call.size and locator(call).size <= call.size
-  claim if swapped(call) is some(other) { other.size <= call.size }
+  claim if swapped(untagged(call)) is some(other) { other.size <= call.size }
   claim in_order(call.parts('/')).size <= call.size
   claim in_order(untagged_parts(call)).size <= call.size
 

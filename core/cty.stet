@@ -38,6 +38,7 @@ pub type Atlas {
 pub fn Atlas.locate(self, call: [u8]) -> Place? {
   claim is_located(@listings, as_listed(@listings, call), @ignores_starred, result)
   claim result == @place_of(call)
+  claim if result is some(place) { place.region < @regions.size }
 
   if not call.has('/') {
     proof call_parts.one_part_is_read_whole(call)
@@ -46,6 +47,11 @@ pub fn Atlas.locate(self, call: [u8]) -> Place? {
 
   reading = portable.read(call)
   has_listing = @lists_in_full(call) or @lists_in_full(reading.untagged)
+  if not has_listing and @listed_swap(reading.untagged) is some(listed) {
+    other = portable.read(listed)
+    return @look_up(listed, other.untagged, other.locator)
+  }
+
   if (reading.is_garbled or reading.is_at_sea_or_in_air) and not has_listing { return none }
   @look_up(call, reading.untagged, reading.locator)
 }
@@ -57,6 +63,7 @@ fn Atlas.look_up(self, call: [u8], untagged: [u8], locator: [u8]) -> Place? {
   proved require not is_nowhere(@listings, call)
 
   claim is_located(@listings, call, @ignores_starred, result)
+  claim if result is some(place) { place.region < @regions.size }
 
   proof table_has_the_winner(self, @places, false, call, @places.locate(call, untagged, locator))
   proof table_has_the_winner(
@@ -81,7 +88,12 @@ pub fn Atlas.identify(self, call: [u8]) -> CallSign? {
   if @lists_in_full(call) { return portable.in_order(call) }
 
   reading = portable.read(call)
-  if reading.is_garbled and not @lists_in_full(reading.untagged) { return none }
+  if reading.is_garbled
+      and not @lists_in_full(reading.untagged)
+      and @listed_swap(reading.untagged) is none {
+    return none
+  }
+
   proof call_parts.untagged_has_its_parts(call)
   portable.in_order(reading.untagged)
 }
@@ -90,6 +102,12 @@ fn Atlas.lists_in_full(self, call: [u8]) -> Bool {
   claim result == is_listed(@listings, call)
 
   @places.by_full_call.has(call)
+}
+
+// Returns a call sign with its two parts swapped, if it's listed in full that way.
+fn Atlas.listed_swap(self, untagged: [u8]) -> CallSign? {
+  other = try portable.swapped(untagged)
+  if @lists_in_full(other) { other } else { none }
 }
 
 // Returns the position of the region that has this main prefix.

@@ -59,7 +59,7 @@ pub spec fn as_listed(listings: [Listing], call: [u8]) -> [u8] {
   proof call_parts.reading_never_lengthens(call)
 
   if is_listed(listings, call) or is_listed(listings, untagged(call)) { return call }
-  if swapped(call) is some(other) and is_listed(listings, other) { other } else { call }
+  if swapped(untagged(call)) is some(other) and is_listed(listings, other) { other } else { call }
 }
 
 pub spec fn is_garbled(listings: [Listing], call: [u8]) -> Bool {

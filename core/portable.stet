@@ -54,6 +54,16 @@ fn locator_of_pair(first: [u8], second: [u8]) -> CallSign? {
   moved
 }
 
+// Returns a call sign's other order, or none unless it has just two parts, each with a digit.
+pub fn swapped(call: [u8]) -> CallSign? {
+  claim result == call_parts.swapped(call)
+
+  (first, rest) = call.cut('/')
+  second = try rest
+  if second.has('/') or not has_digit(first) or not has_digit(second) { return none }
+  concat([second, "/", first])
+}
+
 // Returns the same text for every order of a call sign's parts.
 pub fn in_order(call: [u8]) -> CallSign {
   claim result == call_parts.in_order(call.parts('/'))
@@ -66,8 +76,10 @@ pub fn in_order(call: [u8]) -> CallSign {
 pub fn looks_like_call(part: [u8]) -> Bool {
   claim result == call_parts.looks_like_call(part)
 
-  part.size >= 3 and part[part.size - 1].is_letter() and part.any(c => c.is_digit())
+  part.size >= 3 and part[part.size - 1].is_letter() and has_digit(part)
 }
+
+fn has_digit(part: [u8]) -> Bool { part.any(c => c.is_digit()) }
 
 fn is_tag(part: [u8]) -> Bool {
   claim result == call_parts.is_tag(part)
