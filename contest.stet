@@ -9,7 +9,6 @@ part laws, rulebook
 import ./core/call_parts
 import ./core/call_sign { CallSign, canonical, is_call_sign }
 import ./core/cty { Atlas }
-import ./core/cty_format
 import ./core/entry { Entry, Mode, Multiplier, Sender, Station, has_no_duplicates }
 import ./core/exchange { Exchange, Kind, is_blank }
 import ./core/listing {
@@ -21,6 +20,7 @@ import ./core/rules { Facts, Rules, are_apart }
 import ./core/rules_file
 import ./core/scoring
 import ./core/tally { Gain, Tally, TooLarge, is_gain, no_gain }
+import ./core/text_file
 
 // A contest's rules and prefixes, compiled for one operator. No call changes it.
 pub type Contest { rules: Rules, atlas: Atlas, own_station: CallSign }
@@ -90,9 +90,7 @@ pub data Location {
 export fn Contest.compile(rules_text: [u8], prefixes_text: [u8], own_call: [u8]) -> Contest
     fails CompileError {
   // The contest has every region and entry of the prefix file, and no others.
-  claim if succeeds {
-    result.atlas.is_read_from(cty_format.lines_of(prefixes_text))
-  }
+  claim if succeeds { result.atlas.is_read_from(text_file.lines_of(prefixes_text)) }
 
   claim if succeeds {
     result.atlas.ignores_starred == rules_file.ignores_starred_regions(rules_text)

@@ -117,10 +117,10 @@ pub fn Atlas.find_region(self, code: [u8]) -> Size? {
 
 pub fn read(text: [u8], ignores_starred: Bool = false) -> Atlas fails Mistake {
   // The atlas has every region and entry of the file, and no others.
-  claim if succeeds { result.is_read_from(format.lines_of(text)) }
+  claim if succeeds { result.is_read_from(text_file.lines_of(text)) }
   claim if succeeds { result.ignores_starred == ignores_starred }
 
-  spec lines = format.lines_of(text)
+  spec lines = text_file.lines_of(text)
   var atlas = Atlas { ignores_starred }
   var open: Heading? = none
   for index, raw_line in text_file.lines(text) {

@@ -3,11 +3,6 @@
 import ./call_sign { canonical }
 import ./listing { Listing, Site }
 
-// A byte order mark isn't part of the first line.
-pub spec fn lines_of(file: [u8]) -> [[u8]] {
-  (if file.starts_with([0xef, 0xbb, 0xbf]) { file[3..] } else { file }).line_list()
-}
-
 // Each heading is the part of its line that comes before the last colon.
 pub spec fn headings(lines: [[u8]]) -> [[u8]] {
   line = lines.last() else return []

@@ -3,13 +3,30 @@
 import ../contest { Contact, Contest }
 import ./world { Call, World }
 
-data Editor { writes_mark: Bool, writes_cr: Bool, ends_last_line: Bool }
+table Ending | text: Str {
+  lf         | "\n"
+  cr_lf      | "\r\n"
+  cr         | "\r"
+}
+
+// The lines take these endings in turn.
+type Endings = List<Ending> where it.size >= 1
+
+data Editor { writes_mark: Bool, endings: Endings, ends_last_line: Bool }
 
 fn Editor.save(self, text: Str) -> Text {
-  mark = if @writes_mark { "\u{feff}" } else { "" }
-  line_end = if @writes_cr { "\r\n" } else { "\n" }
-  last_line_end = if @ends_last_line { line_end } else { "" }
-  "{mark}{text.lines().join(line_end)}{last_line_end}"
+  var saved = if @writes_mark { "\u{feff}" } else { "" }
+  lines = text.lines()
+  for at, line in lines {
+    saved.add(line)
+    if at == lines.size - 1 and not @ends_last_line { break }
+
+    // After a CR, an empty line's LF would make one ending of the two.
+    ending = @endings[at % @endings.size]
+    saved.add(if ending == :lf and saved.ends_with("\r") { "\r\n" } else { ending.text })
+  }
+
+  saved
 }
 
 const rule_lines: List<Text> = [
@@ -45,4 +62,17 @@ test "files mean the same however an editor saves them" (
   prefixes = "{map.text()}Home: 1: 1: AN: 0: 0: 0: H: H;"
   expect outcome(editor.save(rules), prefixes) == outcome(rules, prefixes)
   expect outcome(rules, editor.save(prefixes)) == outcome(rules, prefixes)
+}
+
+test "a mistake is reported at its line, however an editor saves the file" (
+  at: RuleLine,
+  editor: Editor,
+) {
+  prefix_lines: List<Text> = ["# A comment", "", "Home: 1: 1: AN: 0: 0: 0: H:", "H,", "", "HA;"]
+  rules = editor.save((rule_lines[..at] + ["?"]).join("\n") + "\n" + rule_lines[at..].join("\n"))
+  expect Contest.compile(rules, prefix_lines.join("\n"), "H1ME") fails e and e.line == at + 1
+
+  prefixes = editor.save((prefix_lines.first_items(at) + ["?"]).join("\n"))
+  expect Contest.compile(rule_lines.join("\n"), prefixes, "H1ME") fails e
+    and e.line == min(at, prefix_lines.size) + 1
 }
