@@ -18,6 +18,7 @@ None.
 12. A factor never changes a verdict, an exchange, or a count of contacts, points or multipliers.
 13. No factor line is the same as `factor 1`, which leaves every score and value as it is.
 14. A station is marked as missing its exchange just when it owes one and is scored without one.
+15. A file means the same whichever of the three line endings it uses, in any mix.
 
 ## Other rules
 - A call sign is letters, digits and slashes. Case and surrounding space don't matter.
@@ -40,5 +41,5 @@ None.
 - A list's values are compared as text, so 03 is 3 only if the list says `3=03`. A condition can name a value by any of its spellings.
 - A prefix or a full call that's listed in two places is refused, unless just one is in a starred region, which then wins. Two countries can't share it even then.
 - The prefix file doesn't say which country a starred region is part of. So under `ignore starred regions`, its stations count for whichever country's entry wins, and are unknown if none matches. A call sign that only a starred region lists still keeps its tags and its order, even if a country lists the other order. If its shape doesn't say which part to look up for its country, the first is used.
-- Files are UTF-8, with lines that end in LF or CR LF. A byte order mark at the start is skipped.
+- Files are UTF-8. A byte order mark at the start is skipped.
 - The sample caller stops at a log line that it can't read, such as one with five words. It reports and skips such an announcement.

@@ -86,6 +86,8 @@ multiplier cq-zone per contest
 
 The score is the points times the multipliers, or just the points if there's no multiplier line. That's multiplied by any factor, and rounded down to a whole number. A value in a ranking or a checked log is the change in that rounded score.
 
+In the rules and in the prefix file, a line ends with LF, CR LF or a CR alone, in any mix.
+
 ## Exchanges
 
 An exchange's case and the space around it don't matter.
@@ -151,13 +153,15 @@ Of a contest that `compile` accepts:
 - Its factor is exactly the number on the rules' factor line, which is in range, written as above and followed by nothing. With no such line it's 1.
 - No frequency is in two bands.
 
+Both files are split into lines at each LF, CR LF or CR alone, and nowhere else.
+
 No file, call sign, exchange or frequency makes the library panic. Running out of memory still ends the process. So does passing a mode that isn't one of the three constants.
 
-The claims are on the five functions in contest.stet, and in laws.stet. They rest on the definitions marked `spec` in contest.stet, rulebook.stet and core/.
+The claims are on the five functions in contest.stet, on `lines` in core/text_file.stet, and in laws.stet. They rest on the definitions marked `spec` in contest.stet, rulebook.stet and core/.
 
 ## What's only tested
 
-- **Reading the rules file.** That covers the bands, modes, limit, points, multipliers, exchange lines and `ignore` line, what each condition names, and that `same` means your own call sign's place. It covers which spellings are one value, which of them is shown, and every refusal. It also covers splitting the file into lines and words, which the proof about the factor relies on, and that a factor line leaves the other rules as they were.
+- **Reading the rules file.** That covers the bands, modes, limit, points, multipliers, exchange lines and `ignore` line, what each condition names, and that `same` means your own call sign's place. It covers which spellings are one value, which of them is shown, and every refusal. It also covers numbering the lines and splitting them into words, which the proof about the factor relies on, and that a factor line leaves the other rules as they were.
 - **Which files are accepted.** That a good file compiles is only tested, and so is what an error says. The prefix files were handwritten or generated, and none was a published cty.dat.
 - **The C side.** The caller is tested, and so is the built library, at full size, on noise and from several threads.
 

@@ -1,10 +1,23 @@
 // What the rules file and the prefix file have in common.
 
+const line_ends = ascii_set("\r\n")
+
 // Returns a file's lines, without the byte order mark that some editors put before the first.
 pub fn lines(file: [u8]) -> List<[u8]> {
   claim result == lines_of(file)
 
-  (file.strip_prefix("\u{feff}") else file).lines()
+  var found = List<[u8]>(), rest = file.strip_prefix("\u{feff}") else file
+  while not rest.is_empty() {
+    invariant found + lines_in(rest) == lines_of(file)
+    invariant found.size + rest.size <= file.size
+    decreases rest.size
+
+    end = rest.find_in(line_ends) else return found + [rest]
+    found.push(rest[..end])
+    rest = rest[end..].strip_prefix("\r\n") else rest[end + 1..]
+  }
+
+  found
 }
 
 // The terms that the claims use.
