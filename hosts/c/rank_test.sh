@@ -160,6 +160,21 @@ Score 6: 3 points and 2 multipliers, from 1 of 1 contacts
      0      0     0   14025.0  DL1AA       Germany (repeat)
 END
 
+# The log and the announcements may have any mix of line endings too.
+for first in '\n' '\r\n' '\r'; do
+  for second in '\n' '\r\n' '\r'; do
+    printf '14025 cw DL1AA%b14025 cw G3AA%b' "$first" "$second" >"$work/ended"
+    printf 'noise%b14025 cw G3AA%bnoise%b' "$first" "$second" "$first" >"$work/heard"
+    expect 0 $rules $prefixes W1AW "$work/ended" "$work/heard" <<END
+heard:1: skipped
+heard:3: skipped
+Score 18: 6 points and 3 multipliers, from 2 of 2 contacts
+ Value Points Mults       kHz  Call        Region
+     0      0     0   14025.0  G3AA        England (repeat)
+END
+  done
+done
+
 printf '\nmodes ssb\n' >"$work/bad.rules"
 expect 1 "$work/bad.rules" $prefixes W1AW /dev/null /dev/null <<END
 bad.rules:2: 'ssb' isn't cw, phone or digital
