@@ -86,7 +86,7 @@ multiplier cq-zone per contest
 
 The score is the points times the multipliers, or just the points if there's no multiplier line. That's multiplied by any factor, and rounded down to a whole number. A value in a ranking or a checked log is the change in that rounded score.
 
-In the rules and in the prefix file, a line ends with LF, CR LF or a CR alone, in any mix.
+In the rules, the prefix file and the sample caller's files, a line ends with LF, CR LF or a CR alone, in any mix.
 
 ## Exchanges
 

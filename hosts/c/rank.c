@@ -114,8 +114,10 @@ static Contacts read_contacts(const char *path, bool may_skip) {
 
   size_t room = 0;
   for (int64_t number = 1; line < file_end; number++) {
-    char *end = memchr(line, '\n', file_end - line);
-    if (!end) end = file_end;
+    // A line ends with LF, CR LF or a CR alone.
+    char *end = line;
+    while (end < file_end && *end != '\n' && *end != '\r') end++;
+    char *next = end + (end[0] == '\r' && end[1] == '\n' ? 2 : 1);
     *end = '\0';
 
     if (contacts.size == room) {
@@ -126,7 +128,7 @@ static Contacts read_contacts(const char *path, bool may_skip) {
     if (!has_zero && parse_contact(line, &contacts.items[contacts.size])) contacts.size++;
     else if (!is_blank && may_skip) fprintf(stderr, "%s:%" PRId64 ": skipped\n", path, number);
     else if (!is_blank) give_up(path, number, "expected: KHZ MODE CALL [EXCHANGE]");
-    line = end + 1;
+    line = next;
   }
   return contacts;
 }
