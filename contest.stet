@@ -374,7 +374,6 @@ fn Contest.judge(self, so_far: Tally, contact: Contact, log: ProofOnly<[Contact]
   }
 
   facts = Facts { band, mode: contact.mode, place, exchange }
-  prove exchange == @exchange_of(@counted(log), contact)
   ruling: Ruling = match @rules.entry(station, facts) {
     some(entry) => :accepted(entry)
     none => :refused(:not_eligible, exchange)

@@ -92,6 +92,7 @@ pub proof fn names_follow_the_parts(a: [[u8]], b: [[u8]]) {
   if is_permutation(a, b) {
     any_sort_gives_the_name(b, alphabetical(a))
   } else {
+    // No part of either name has a slash, so each name splits into its own parts again.
     permutation_all(alphabetical(a), a, part => not part.has('/'))
     permutation_all(alphabetical(b), b, part => not part.has('/'))
     joined_parts_split_again(alphabetical(a))

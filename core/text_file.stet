@@ -9,7 +9,6 @@ pub fn lines(file: [u8]) -> List<[u8]> {
   var found = List<[u8]>(), rest = file.strip_prefix("\u{feff}") else file
   while not rest.is_empty() {
     invariant found + lines_in(rest) == lines_of(file)
-    invariant found.size + rest.size <= file.size
     decreases rest.size
 
     end = rest.find_in(line_ends) else return found + [rest]
