@@ -146,22 +146,20 @@ Of scoring, ranking and checking, for any contacts that you pass:
 - Scoring, ranking and checking fail only if the points or the total wouldn't fit in 64 bits, for the log or with one of the stations added.
 
 Of a contest that `compile` accepts:
-- It has every region and entry of the prefix file, with their zones and continents, and no others. No entry is in two places, unless one is a starred region and the other a country.
+- It has every region and entry of the prefix file, with their zones and continents, and no others, whichever line endings the file has. No entry is in two places, unless one is a starred region and the other a country.
 - Your own call sign isn't garbled, and is the station that gets `own_call`.
 - `locate` follows the five rules above, except that it looks up garbled text that has no slash, if that's letters and digits. A listed full call sign overrides any prefix, in either order if it has two parts with digits. Otherwise the longest prefix of the part that says where the station is wins, and there's no place if none matches. If a starred region and a country have the same entry, the starred region wins.
 - Under `ignore starred regions`, the region is chosen in the same way from the other regions' entries alone, and a call sign that none of those matches has no place. One that a starred region lists in full is still neither garbled nor at sea, and is looked up in the order that's listed there. A station's continent and zones are the same as without that line.
 - Its factor is exactly the number on the rules' factor line, which is in range, written as above and followed by nothing. With no such line it's 1.
 - No frequency is in two bands.
 
-Both files are split into lines at each LF, CR LF or CR alone, and nowhere else.
-
 No file, call sign, exchange or frequency makes the library panic. Running out of memory still ends the process. So does passing a mode that isn't one of the three constants.
 
-The claims are on the five functions in contest.stet, on `lines` in core/text_file.stet, and in laws.stet. They rest on the definitions marked `spec` in contest.stet, rulebook.stet and core/.
+The claims are on the five functions in contest.stet, and in laws.stet. They rest on the definitions marked `spec` in contest.stet, rulebook.stet and core/.
 
 ## What's only tested
 
-- **Reading the rules file.** That covers the bands, modes, limit, points, multipliers, exchange lines and `ignore` line, what each condition names, and that `same` means your own call sign's place. It covers which spellings are one value, which of them is shown, and every refusal. It also covers numbering the lines and splitting them into words, which the proof about the factor relies on, and that a factor line leaves the other rules as they were.
+- **Reading the rules file.** That covers the bands, modes, limit, points, multipliers, exchange lines and `ignore` line, what each condition names, and that `same` means your own call sign's place. It covers which spellings are one value, which of them is shown, and every refusal, such as those of English words and of contradictions. It also covers splitting the file into lines and words, which the proof about the factor relies on, and that a factor line leaves the other rules as they were.
 - **Which files are accepted.** That a good file compiles is only tested, and so is what an error says. The prefix files were handwritten or generated, and none was a published cty.dat.
 - **The C side.** The caller is tested, and so is the built library, at full size, on noise and from several threads.
 
