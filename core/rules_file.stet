@@ -259,9 +259,9 @@ fn Line.division(self, word: Str, lists: Lists) -> Division fails Mistake {
 fn Line.before_if(self) -> [Text] { @words[..(@words.find("if") else @words.size)] }
 
 fn Line.conditions(self, names: Names) -> List<Condition> fails Mistake {
-  at = @written.find_where(word => lower(word) == "if") else return []
+  at = @written.find_where(word => word.equals_no_case_ascii("if")) else return []
   var conditions = List<Condition>(), choices = List<Choice>()
-  for written in @written[at + 1..].split_where(word => lower(word) == "and") {
+  for written in @written[at + 1..].split_where(word => word.equals_no_case_ascii("and")) {
     first_word = written.first().map(word => lower(word))
     is_negated = first_word == "not"
     test = @test(if is_negated { written[1..] } else { written }, names)
@@ -321,7 +321,7 @@ fn Line.values(self, written: [[u8]]) -> List<Text> fails Mistake {
 }
 
 fn is_english(word: [u8]) -> Bool {
-  lower(word) is "or" | "in" | "is" and word != word.upper_ascii()
+  ["OR", "IN", "IS"].any(value => word.equals_no_case_ascii(value) and word != value)
 }
 
 fn Line.band_named(self, word: Str, names: Names) -> Size fails Mistake {
