@@ -1,10 +1,4 @@
-const prefix_file: [u8] = embed "samples/prefixes.dat"
-const worldwide_rules: [u8] = embed "samples/worldwide.rules"
-
-fn worldwide() -> Contest { Contest.compile(worldwide_rules, prefix_file, "W1AW") }
-
-fn on_20m(call: Str) -> Contact { Contact { call: call.bytes, hertz: 14_025_000, mode: :cw } }
-fn on_40m(call: Str) -> Contact { Contact { call: call.bytes, hertz: 7_025_000, mode: :cw } }
+import ./tests/helpers { on_20m, on_40m, prefix_file, with_rules, worldwide, worldwide_rules }
 
 test "a compile error says which source is wrong" {
   expect Contest.compile("\nband", prefix_file, "W1AW") fails CompileError {
@@ -88,24 +82,18 @@ test "a log scores what it does by hand" {
   expect worldwide().score(log) == Score { contacts: 5, points: 11, multipliers: 8, total: 88 }
 }
 
-fn with_rules(lines: Str) -> Contest {
-  text = "band 40m 7000 7300\nband 20m 14000 14350\nmodes cw phone\n{lines}"
-  Contest.compile(text, prefix_file, "W1AW")
-}
-
 test "a forbidden repeat on a new band doesn't earn that band's multiplier" {
-  contest = with_rules("limit 1 per contest\npoints 1\nmultiplier region per band")
+  contest = with_rules("points 1\nmultiplier region per band", limit: "1 per contest")
   expect contest.score([on_20m("DL1AA"), on_40m("DL1AA")]).multipliers == 1
 }
 
 test "a contact that doesn't count doesn't use up the limit" {
-  contest = with_rules("limit 1 per contest\npoints 1 if band 40m")
+  contest = with_rules("points 1 if band 40m", limit: "1 per contest")
   expect contest.score([on_20m("DL1AA"), on_40m("DL1AA")]).total == 1
 }
 
 test "a multiplier that two lines offer counts once" {
   contest = with_rules("""
-    limit 1 per band
     points 1
     multiplier region per band if continent EU
     multiplier region per band if cq-zone 14
@@ -118,7 +106,7 @@ test "a contest can count a starred region as part of its country" {
   expect worldwide().locate("IT9AA")?.region == "Sicily"
   expect worldwide().locate("GM0XYZ")?.region == "Shetland Islands"
 
-  contest = with_rules("limit 1 per band\npoints 1\nignore starred regions")
+  contest = with_rules("points 1\nignore starred regions")
   expect contest.locate("IT9AA")?.region == "Italy"
   expect contest.locate("GM0XYZ")?.region == "Scotland"
 }
@@ -181,7 +169,7 @@ test "a condition can name a starred region unless those are ignored" {
 
 test "an ignored region is refused in any condition, and its country isn't" {
   rule = each("points 2 if", "points 2 if mode cw and not", "multiplier region per band if")
-  start = "ignore starred regions\nlimit 1 per band\n{rule} region"
+  start = "ignore starred regions\n{rule} region"
   expect with_rules("{start} I GM/s\npoints 1") fails CompileError { source: :rules, line: 6, .. }
   expect with_rules("{start} I GM\npoints 1").score([on_20m("IT9AA")]).contacts == 1
 }
@@ -215,7 +203,7 @@ test "with no announcements there's still a score" {
 }
 
 fn verdict_on(call: Str, hertz: Int, mode: Mode) -> Verdict {
-  contest = with_rules("limit 1 per band\npoints 1 if not same region")
+  contest = with_rules("points 1 if not same region")
   announced = Contact { call: call.bytes, hertz, mode }
   contest.rank([on_20m("DL1AA")], [announced]).prospects[0].verdict
 }
@@ -235,7 +223,7 @@ test verdict_on {
 }
 
 test "a score that doesn't fit in 64 bits is refused" {
-  contest = with_rules("limit 1 per band\npoints {Int.max_value()}\nmultiplier region per band")
+  contest = with_rules("points {Int.max_value()}\nmultiplier region per band")
   expect contest.score([on_20m("DL1AA")]).total == Int.max_value()
   expect contest.score([on_20m("DL1AA"), on_20m("DL2AA")]) fails TooLarge {}
   expect contest.rank([on_20m("DL1AA")], [on_20m("DL2AA")]) fails TooLarge {}

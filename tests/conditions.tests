@@ -1,17 +1,21 @@
 // Conditions that don't mean what they seem to, and so are refused.
 
-import ../contest { CompileError, Contest }
-import ./exchange { contacts, with_line_7 }
+import ../contest { CompileError }
+import ./helpers { complaint, contacts, state_contest_with }
 
 test "an English word isn't taken for a state" {
   condition = each("state CT or MA", "state in CT MA", "not state CT Or MA")
-  expect with_line_7("points 5 if {condition}") fails CompileError { source: :rules, line: 7, .. }
+  expect state_contest_with("points 5 if {condition}") fails CompileError {
+    source: :rules,
+    line: 7,
+    ..,
+  }
 }
 
 test "OR in capitals names Oregon, and other values can be in either case" {
   log = contacts("20 K7AA or, 20 K1AA MA")
-  expect with_line_7("points 5 if state CT OR MA").score(log).total == 10
-  expect with_line_7("points 5 if state ct ma").score(log).total == 6
+  expect state_contest_with("points 5 if state CT OR MA").score(log).total == 10
+  expect state_contest_with("points 5 if state ct ma").score(log).total == 6
 }
 
 // OR, IN and IS are each a band, a region and a state here. The lines that say so needn't be in
@@ -27,6 +31,7 @@ const english_rules = """
   list in ORE or In iS
   exchange state if band 20m
   exchange in if mode cw
+  points 1
   """
 
 const english_prefixes = """
@@ -35,14 +40,6 @@ const english_prefixes = """
   Italy: 15: 28: EU: 0: 0: 0: In: IN;
   Sardinia: 15: 28: EU: 0: 0: 0: iS: IS;
   """
-
-fn complaint(line: Str) -> Text {
-  _ = Contest.compile("{line}\n{english_rules}\npoints 1", english_prefixes, "K1ME") catch e {
-    return "{e.line}: {e.message}"
-  }
-
-  "accepted"
-}
 
 const line_starts: List<Text> = [
   "points 5 if",
@@ -72,7 +69,7 @@ test "or, in and is are refused among any condition's values, unless they're in 
 
   for word in "or Or oR in In iN is Is iS".words() {
     for line in lines_with(word, kind, value) {
-      expect complaint(line)
+      expect complaint("{line}\n{english_rules}", "K1ME", english_prefixes)
         == "1: '{word}' can't go here: only spaces go between values, "
           + "and a value with this spelling must be in capitals"
     }
@@ -84,7 +81,7 @@ test "in capitals, they name values of any kind that has them" {
   for word in "OR IN IS".words() {
     for line in lines_with(word, kind, value) {
       has_list_in_exchange_line = line.starts_with("exchange") and kind is "state" | "in"
-      expect complaint(line)
+      expect complaint("{line}\n{english_rules}", "K1ME", english_prefixes)
         == if has_list_in_exchange_line {
           "1: an exchange line's conditions can't name a list"
         } else {
@@ -103,7 +100,7 @@ test "conditions that contradict each other are refused" {
     "exchange cq-zone if mode cw and mode phone",
   )
 
-  expect with_line_7(line) fails CompileError { source: :rules, line: 7, .. }
+  expect state_contest_with(line) fails CompileError { source: :rules, line: 7, .. }
 }
 
 test "conditions that can both hold are accepted" {
@@ -115,5 +112,5 @@ test "conditions that can both hold are accepted" {
     "cq-zone 5 and itu-zone 8",
   )
 
-  expect with_line_7("points 5 if {conditions}").score(contacts("20 K1AA NF")).total == 5
+  expect state_contest_with("points 5 if {conditions}").score(contacts("20 K1AA NF")).total == 5
 }

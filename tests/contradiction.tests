@@ -1,9 +1,7 @@
 // Draws lines whose conditions often name the same kind, and says which of them must be refused.
 // It's written from README.md.
 
-import ../contest { Contest }
-
-const prefix_file: [u8] = embed "../samples/prefixes.dat"
+import ./helpers { complaint }
 
 const rules = """
   band 40m 7000 7300
@@ -78,20 +76,12 @@ fn Line.contradicts_itself(self) -> Bool {
 }
 
 fn expect_refusal_if_contradictory(line: Line) {
-  outcome = complaint(line.text())
+  outcome = complaint("{line.text()}\n{rules}")
   if line.contradicts_itself() {
     expect outcome.starts_with("1: ") and outcome.contains("alternatives go in one condition")
   } else {
     expect outcome == "accepted"
   }
-}
-
-fn complaint(line: Str) -> Text {
-  _ = Contest.compile("{line}\n{rules}", prefix_file, "W1AW") catch e {
-    return "{e.line}: {e.message}"
-  }
-
-  "accepted"
 }
 
 // An exchange line that names a list is refused for that.
@@ -125,5 +115,5 @@ test "conditions with not or same are left out, and only two are compared at a t
     "region K VE and region VE G and region G K",
   )
 
-  expect complaint("points 5 if {conditions}") == "accepted"
+  expect complaint("points 5 if {conditions}\n{rules}") == "accepted"
 }

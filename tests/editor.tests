@@ -1,6 +1,7 @@
 // The ways in which a text editor may save a file. None of them changes what the file means.
 
-import ../contest { Contact, Contest }
+import ../contest { Contest }
+import ./helpers { on_20m }
 import ./world { Call, World }
 
 table Ending | text: Str {
@@ -46,7 +47,7 @@ type RuleLine = Int where 0 <= it < rule_lines.size
 fn outcome(rules: Str, prefixes: Str) -> List<Text> {
   compiled = Contest.compile(rules, prefixes, "H1ME") catch e { return ["{e}"] }
   Call.all.map(call => {
-    score = compiled.score([Contact { call: call.text.bytes, hertz: 14_025_000, mode: :cw }])
+    score = compiled.score([on_20m(call.text)])
     "{compiled.locate(call.text).map(it => "{it}") else "nowhere"} {score}"
   })
 }

@@ -1,38 +1,12 @@
 // What stations send, worked out by hand.
 
-import ../contest { CompileError, Contact, Contest, Prospect, Score, Verdict }
-
-const prefix_file: [u8] = embed "../samples/prefixes.dat"
-const worldwide_rules: [u8] = embed "../samples/worldwide.rules"
-
-const basics = """
-  band 40m 7000 7300
-  band 20m 14000 14350
-  modes cw phone
-  limit 1 per band
-  """
-
-fn with_rules(lines: Str, own_call: Str = "DL1ME") -> Contest {
-  Contest.compile("{basics}\n{lines}", prefix_file, own_call)
+import ../contest { CompileError, Contest, Score, Verdict }
+import ./helpers {
+  contact, contacts, describe, prefix_file, state_contest_with, with_rules, worldwide,
 }
 
-pub fn with_line_7(line: Str) -> Contest {
-  with_rules("list state CT MA OR IN NL=NF\nexchange state if region K VE\n{line}\npoints 1")
-}
-
-fn worldwide(last_line: Str) -> Contest {
-  Contest.compile(concat([worldwide_rules, last_line]), prefix_file, "DL1ME")
-}
-
-// Reads a band, a call sign and any exchange, as in "20 K1AA MA".
-fn contact(line: Str) -> Contact {
-  (call, exchange) = line.bytes[3..].cut(' ')
-  hertz = if line.starts_with("20") { 14_025_000 } else { 7_025_000 }
-  Contact { call, hertz, mode: :cw, exchange: exchange else [] }
-}
-
-// The lines have commas between them.
-pub fn contacts(lines: Str) -> List<Contact> { lines.split_text(", ").map(line => contact(line)) }
+// Most of these tests put me in Germany, so that the stations that send a state are abroad.
+const in_germany: Str = "DL1ME"
 
 fn verdict_on(compiled: Contest, line: Str) -> Verdict {
   compiled.rank([], [contact(line)]).prospects[0].verdict
@@ -40,9 +14,9 @@ fn verdict_on(compiled: Contest, line: Str) -> Verdict {
 
 test "a sent zone replaces the prefix file's, but not in a lookup" {
   log = contacts("20 K1AA 03, 20 W1BB")
-  zoned = worldwide("exchange cq-zone")
+  zoned = worldwide("exchange cq-zone", in_germany)
   expect zoned.score(log) == Score { contacts: 2, points: 6, multipliers: 3, total: 18 }
-  expect worldwide("").score(log).multipliers == 2
+  expect worldwide("", in_germany).score(log).multipliers == 2
   expect zoned.locate("K1AA")?.cq_zone == 5
 }
 
@@ -63,13 +37,14 @@ test "a sent zone earns points and multipliers, and my own zone is the prefix fi
 
 test "a sent zone changes no other area" {
   compiled = with_rules(
-    "exchange cq-zone\npoints 1 if region K and continent NA and itu-zone 8 and cq-zone 14"
+    "exchange cq-zone\npoints 1 if region K and continent NA and itu-zone 8 and cq-zone 14",
+    in_germany,
   )
   expect verdict_on(compiled, "20 K1AA 14") == :counts
 }
 
 fn verdict_on_zone(kind: Str, sent: Str) -> Verdict {
-  verdict_on(worldwide("exchange {kind}"), "20 JA1AA {sent}")
+  verdict_on(worldwide("exchange {kind}", in_germany), "20 JA1AA {sent}")
 }
 
 test verdict_on_zone {
@@ -90,7 +65,7 @@ test verdict_on_zone {
 
 fn verdict_in_japan_alone(line: Str) -> Verdict {
   rules = "exchange itu-zone if cq-zone 25\nexchange cq-zone if not region G\npoints 1 if region JA"
-  verdict_on(with_rules(rules), line)
+  verdict_on(with_rules(rules, in_germany), line)
 }
 
 test verdict_in_japan_alone {
@@ -104,13 +79,14 @@ test verdict_in_japan_alone {
 }
 
 test "an exchange is ignored if no line asks for it" {
-  compiled = worldwide(each("", "exchange cq-zone if band 40m"))
+  compiled = worldwide(each("", "exchange cq-zone if band 40m"), in_germany)
   expect compiled.score(contacts("20 K1AA 3, 20 W1BB ?"))
     == compiled.score(contacts("20 K1AA, 20 W1BB"))
 }
 
 test "a wrong exchange doesn't use up the limit, and a different one makes no new station" {
-  expect worldwide("exchange cq-zone").score(contacts("20 K1AA 41, 20 K1AA 3, 20 K1AA 4"))
+  expect worldwide("exchange cq-zone", in_germany)
+      .score(contacts("20 K1AA 41, 20 K1AA 3, 20 K1AA 4"))
     == Score { contacts: 1, points: 3, multipliers: 2, total: 6 }
 }
 
@@ -124,14 +100,14 @@ const state_lines = """
 
 test "a value is one multiplier in any case or spelling, and no value is none" {
   log = contacts("20 K1AA MA, 20 W1BB  ma\t, 20 VO1AA NF, 20 VO1BB NL, 20 W6AA, 20 W6BB XX")
-  expect with_rules(state_lines).score(log)
+  expect with_rules(state_lines, in_germany).score(log)
     == Score { contacts: 5, points: 15, multipliers: 2, total: 30 }
 }
 
 test "a condition names a value that's spelled AND by another spelling" {
   start = "list county AND=ANDERSON\nexchange county\npoints 5 if county"
-  expect with_rules("{start} ANDERSON").score(contacts("20 K1AA AND")).total == 5
-  expect with_rules("{start} AND") fails CompileError { source: :rules, line: 7, .. }
+  expect with_rules("{start} ANDERSON", in_germany).score(contacts("20 K1AA AND")).total == 5
+  expect with_rules("{start} AND", in_germany) fails CompileError { source: :rules, line: 7, .. }
 }
 
 const two_lists = """
@@ -148,15 +124,15 @@ const two_lists = """
 
 test "different lists never share a value" {
   log = contacts("20 K7AA WA, 20 VK6AA WA, 20 VK2AA NSW, 40 K7AA, 40 K1AA MA")
-  expect with_rules(two_lists).score(log)
+  expect with_rules(two_lists, in_germany).score(log)
     == Score { contacts: 3, points: 9, multipliers: 2, total: 18 }
 }
 
 test "a blank is filled from the same station's earlier contact, on any band" {
   log = contacts("20 K1AA 03, 20 W1BB, 40 K1AA, 40 W1BB")
-  zoned = worldwide("exchange cq-zone")
+  zoned = worldwide("exchange cq-zone", in_germany)
   expect zoned.score(log) == Score { contacts: 4, points: 12, multipliers: 6, total: 72 }
-  expect worldwide("").score(log).total == 48
+  expect worldwide("", in_germany).score(log).total == 48
   expect zoned.rank(log, contacts("20 JA1AA 40")).prospects[0].gain.value == 48
 }
 
@@ -175,7 +151,7 @@ fn zone_of_last(lines: Str) -> Int {
     """
 
   log = contacts(lines)
-  compiled = Contest.compile(rules, prefix_file, "DL1ME")
+  compiled = Contest.compile(rules, prefix_file, in_germany)
   compiled.rank(log[..log.size - 1], log[log.size - 1..]).prospects[0].gain.points
 }
 
@@ -193,19 +169,11 @@ test zone_of_last {
   "40 VK2AA 1, 20 VK2AA 2, 40 VK2AA"         => 1
 }
 
-// Gives the verdict, the value and any exchange, as in "counts 15 MA remembered".
-pub fn describe(prospect: Prospect) -> Text {
-  mark = if prospect.is_exchange_missing { " missing" } else { "" }
-  start = "{prospect.verdict.name} {prospect.gain.value}{mark}"
-  exchange = prospect.exchange else return start
-  "{start} {exchange.text} {if exchange.is_remembered { "remembered" } else { "given" }}"
-}
-
 test "a ranking shows each exchange, and whether it was given or remembered" {
   announced =
     contacts("40 W1CC, 40 K1AA CT, 40 K1AA/QRP, 20 N1DD ZZ, 20 W6AA CA, 20 K1AA, 40 K1AA/6")
 
-  ranking = with_rules(state_lines).rank(contacts("20 K1AA MA, 40 W1BB CT"), announced)
+  ranking = with_rules(state_lines, in_germany).rank(contacts("20 K1AA MA, 40 W1BB CT"), announced)
   expect ranking.score.total == 12
   expect ranking.prospects.map(prospect => "{prospect.index}: {describe(prospect)}") == [
     "2: counts 15 MA remembered",
@@ -221,7 +189,7 @@ test "a ranking shows each exchange, and whether it was given or remembered" {
 fn after_a_contact_on_20m(line: Str) -> Text {
   rules = "list state NL=NF\nexchange state if region VE\nexchange cq-zone\npoints 1 if band 20m"
   log = contacts("20 VO1AA nf, 20 K1AA 03")
-  describe(with_rules(rules).rank(log, [contact(line)]).prospects[0])
+  describe(with_rules(rules, in_germany).rank(log, [contact(line)]).prospects[0])
 }
 
 test after_a_contact_on_20m {
@@ -240,7 +208,7 @@ fn checked(compiled: Contest, log: Str) -> List<Text> {
 }
 
 test "checking a log gives each line's value and exchange" {
-  compiled = with_rules(state_lines)
+  compiled = with_rules(state_lines, in_germany)
   log = "20 K1AA MA, 20 W1BB ma, 20 VO1AA NF, 20 VO1BB NL, 40 K1AA"
   expect compiled.check(contacts(log)).score
     == Score { contacts: 5, points: 15, multipliers: 3, total: 45 }
@@ -254,7 +222,7 @@ test "checking a log gives each line's value and exchange" {
 }
 
 test "checking a log shows the lines that earned nothing" {
-  compiled = with_rules(state_lines)
+  compiled = with_rules(state_lines, in_germany)
   log = "20 K1AA XX, 20 K1AA MA, 20 K1AA/P CT, 40 K1AA, 20 G3AA XX"
   expect compiled.check(contacts(log)).score
     == Score { contacts: 2, points: 6, multipliers: 2, total: 12 }
@@ -268,8 +236,7 @@ test "checking a log shows the lines that earned nothing" {
 }
 
 test "a blank line is filled from before it, and never from after" {
-  rules = "{basics.replace("limit 1", "limit 3")}\n{state_lines}"
-  compiled = Contest.compile(rules, prefix_file, "DL1ME")
+  compiled = with_rules(state_lines, in_germany, limit: "3 per band")
   log = "20 K1AA, 20 K1AA MA, 20 K1AA CT, 20 K1AA CA, 40 K1AA"
   expect compiled.check(contacts(log)).score.total == 36
   expect checked(compiled, log) == [
@@ -282,16 +249,16 @@ test "a blank line is filled from before it, and never from after" {
 }
 
 test "a checked zone is shown as a number" {
-  expect checked(worldwide("exchange cq-zone"), "20 K1AA 03, 20 W1BB, 40 K1AA, 40 W1BB")
+  expect checked(worldwide("exchange cq-zone", in_germany), "20 K1AA 03, 20 W1BB, 40 K1AA, 40 W1BB")
     == ["counts 6 3 given", "counts 12 missing", "counts 27 3 remembered", "counts 27 missing"]
 }
 
 test "each checked line has the kind of exchange that's due for it" {
   log = "20 K7AA WA, 20 VK6AA WA, 20 VK2AA NSW, 40 K7AA, 40 K1AA MA"
-  gains = with_rules(two_lists).check(contacts(log)).lines.map(line => line.gain)
+  gains = with_rules(two_lists, in_germany).check(contacts(log)).lines.map(line => line.gain)
   expect gains.map(gain => (gain.points, gain.multipliers))
     == [(5, 1), (2, 1), (0, 0), (2, 0), (0, 0)]
-  expect checked(with_rules(two_lists), log) == [
+  expect checked(with_rules(two_lists, in_germany), log) == [
     "counts 5 WA given",
     "counts 9 WA given",
     "not_eligible 0 NSW given",
@@ -301,7 +268,7 @@ test "each checked line has the kind of exchange that's due for it" {
 }
 
 test "a checked log marks just the lines that owe an exchange and have none" {
-  compiled = with_line_7("points 5 if not state CT")
+  compiled = state_contest_with("points 5 if not state CT")
   log = "20 K1AA, 20 K1AA, 20 W1BB CT, 40 W1BB, 20 G3AA, 20 W1CC XX"
   expect compiled.check(contacts(log)).score.total == 12
   expect checked(compiled, log) == [
@@ -314,9 +281,9 @@ test "a checked log marks just the lines that owe an exchange and have none" {
   ]
 }
 
-fn ranked_with_no_exchanges(line_7: Str) -> List<Text> {
+fn ranked_with_no_exchanges(rule: Str) -> List<Text> {
   announced = contacts("40 W1BB, 40 K1AA, 40 G3AA, 40 K1AA/MM")
-  with_line_7(line_7).rank(contacts("20 W1BB CT"), announced).prospects.map(prospect => {
+  state_contest_with(rule).rank(contacts("20 W1BB CT"), announced).prospects.map(prospect => {
     "{announced[prospect.index].call.utf8_lossy()} {describe(prospect)}"
   })
 }
@@ -338,13 +305,13 @@ test "a ranking marks them too, for zones as well as lists" {
 }
 
 test "an empty log has no lines to check" {
-  result = with_rules(state_lines).check([])
+  result = with_rules(state_lines, in_germany).check([])
   expect result.score.total == 0 and result.lines.is_empty()
 }
 
 // Returns the line at which the state rules are refused, once these lines are added.
 fn refused_line(lines: Str) -> Int? {
-  _ = with_rules("{state_lines}\n{lines}") catch e {
+  _ = with_rules("{state_lines}\n{lines}", in_germany) catch e {
     expect e.source == :rules
     return e.line
   }

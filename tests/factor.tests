@@ -2,15 +2,9 @@
 
 import ../contest { CompileError, Contact, Contest, Score }
 import ../core/tally { TooLarge }
-import ./exchange { contacts, describe }
+import ./helpers { contacts, describe, prefix_file, with_rules, worldwide, worldwide_rules }
 
-const prefix_file: [u8] = embed "../samples/prefixes.dat"
-const worldwide_rules: [u8] = embed "../samples/worldwide.rules"
 const state_rules: [u8] = embed "../samples/states.rules"
-
-fn worldwide(last_line: Str) -> Contest {
-  Contest.compile(concat([worldwide_rules, last_line]), prefix_file, "W1AW")
-}
 
 const sample_log = "20 DL1AA, 20 G3AA, 20 DL1AA, 40 DL1AA, 20 VE3AA"
 
@@ -64,13 +58,8 @@ test "a checked log takes the factor into account" {
   expect checked.score == Score { contacts: 2, points: 6, multipliers: 4, total: 36 }
 }
 
-// These lines start at line 4.
-fn with_short_rules(lines: Str) -> Contest {
-  Contest.compile("band 20m 14000 14350\nmodes cw\nlimit 1 per band\n{lines}", prefix_file, "W1AW")
-}
-
 fn total_of_one_contact(points: Int, factor: Str) -> Int {
-  with_short_rules("points {points}\nfactor {factor}").score(contacts("20 DL1AA")).total
+  with_rules("points {points}\nfactor {factor}").score(contacts("20 DL1AA")).total
 }
 
 test total_of_one_contact {
@@ -82,13 +71,13 @@ test total_of_one_contact {
 
 test "the half points that rounding drops from one line come back on the next" {
   log = contacts("20 K1AA, 20 K1BB, 20 K1CC, 20 K1DD")
-  checked = with_short_rules("points 1\nfactor 1.5").check(log)
+  checked = with_rules("points 1\nfactor 1.5").check(log)
   expect checked.lines.map(line => line.gain.value) == [1, 2, 1, 2]
   expect checked.score.total == 6
 }
 
 test "a score is refused if only its factor takes it past 64 bits" {
-  compiled = with_short_rules("points {Int.max_value() / 2}\nfactor 2")
+  compiled = with_rules("points {Int.max_value() / 2}\nfactor 2")
   log = contacts("20 K1AA, 20 K1BB")
   expect compiled.check(log[..1]).lines[0].gain.value == Int.max_value() - 1
   expect compiled.score(log) fails TooLarge {}
@@ -110,13 +99,13 @@ test "a wrong factor line is refused, and so is a list named factor" {
     "list factor A B",
   )
 
-  expect with_short_rules("points 1\n{line}") fails CompileError { source: :rules, line: 5, .. }
+  expect with_rules("points 1\n{line}") fails CompileError { source: :rules, line: 6, .. }
 }
 
 test "a second factor line is refused" {
-  expect with_short_rules("points 1\nfactor 2\nfactor 2") fails CompileError {
+  expect with_rules("points 1\nfactor 2\nfactor 2") fails CompileError {
     source: :rules,
-    line: 6,
+    line: 7,
     ..,
   }
 }

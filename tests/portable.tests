@@ -1,22 +1,14 @@
 // Portable call signs, with the sample rules and prefixes.
 
 import ../contest { CompileError, Contact, Contest, Score, Verdict }
-
-const prefix_file: Str = embed "../samples/prefixes.dat"
-const rules: Str = embed "../samples/worldwide.rules"
-
-fn sample(own_call: Str = "W1AW") -> Contest { Contest.compile(rules, prefix_file, own_call) }
-
-fn on_20m(calls: [Str]) -> List<Contact> {
-  calls.map(call => Contact { call: call.bytes, hertz: 14_025_000, mode: :cw })
-}
+import ./helpers { contacts, on_20m, prefix_file, worldwide }
 
 fn place_in(compiled: Contest, call: Str) -> Text {
   found = compiled.locate(call) else return "nowhere"
   "{found.region} {found.continent.code} {found.cq_zone} {found.itu_zone}"
 }
 
-fn place_of(call: Str) -> Text { place_in(sample(), call) }
+fn place_of(call: Str) -> Text { place_in(worldwide(), call) }
 
 test place_of {
   "DL1ABC/EA8"     => "Canary Islands AF 33 36"
@@ -66,22 +58,19 @@ test place_of {
 }
 
 test "my own call sign is placed in the same way" {
-  log = on_20m(["DL1AA", "G3AA", "DL1AA"])
-    + [Contact { call: "DL1AA".bytes, hertz: 7_012_500, mode: :cw }]
-    + on_20m(["VE3AA"])
-
-  expect sample(each("DL1ME/EA8", "EA8/DL1ME")).score(log)
+  log = contacts("20 DL1AA, 20 G3AA, 20 DL1AA, 40 DL1AA, 20 VE3AA")
+  expect worldwide(own_call: each("DL1ME/EA8", "EA8/DL1ME")).score(log)
     == Score { contacts: 4, points: 12, multipliers: 7, total: 84 }
 }
 
 test "my own call sign is refused if it has no place" {
-  expect sample("W1AW/ZZ9") fails CompileError {
+  expect worldwide(own_call: "W1AW/ZZ9") fails CompileError {
     source: :own_call,
     message: "no prefix matches it",
     ..,
   }
 
-  expect sample(each("W1AW/MM", "W1AW/AM")) fails CompileError {
+  expect worldwide(own_call: each("W1AW/MM", "W1AW/AM")) fails CompileError {
     source: :own_call,
     message: "it's at sea or in the air, so it has no place",
     ..,
@@ -89,7 +78,10 @@ test "my own call sign is refused if it has no place" {
 }
 
 fn with_listings(own_call: Str = "W1AW") -> Contest {
-  Contest.compile(rules, prefix_file.replace("EC,ED;", "EC,ED,=RAEM,=DL1AA/P,=DL1AA/MM;"), own_call)
+  worldwide(
+    own_call: own_call,
+    prefixes: prefix_file.replace("EC,ED;", "EC,ED,=RAEM,=DL1AA/P,=DL1AA/MM;"),
+  )
 }
 
 test "a full listing comes first, as written and then without its tags" {
@@ -101,15 +93,15 @@ test "a full listing comes first, as written and then without its tags" {
 
 test "a call sign that only an ignored region lists still counts for a country" {
   file = prefix_file.replace("IW9;", "IW9,=IT9AA/MM(33),=IT9(33),=DL1AA/IT9(33),=I1AA/P(33);")
-  compiled = Contest.compile("{rules}ignore starred regions", file, "W1AW")
+  compiled = worldwide("ignore starred regions", prefixes: file)
   expect place_in(compiled, each("IT9AA/MM", "IT9/P", "DL1AA/IT9", "I1AA/P")) == "Italy EU 33 28"
 }
 
 test "garbled text earns nothing, and is refused as my own call sign" {
   call = each("NOISE", "K", "DL1", "DL1AA/", "/DL1AA", "EA8/DL1AA/W1", "DL1/MM", "NOISE/P")
-  ranking = sample().rank(on_20m([call]), on_20m([call]))
+  ranking = worldwide().rank([on_20m(call)], [on_20m(call)])
   expect ranking.score.contacts == 0 and ranking.prospects[0].verdict == :bad_call
-  expect sample(call) fails CompileError {
+  expect worldwide(own_call: call) fails CompileError {
     source: :own_call,
     line: 0,
     message: "it isn't a call sign",
@@ -118,13 +110,13 @@ test "garbled text earns nothing, and is refused as my own call sign" {
 
 test "a full listing admits an unusual call sign" {
   call = each("RAEM", "RAEM/P", "DL1AA/MM")
-  expect with_listings().score(on_20m([call])).points == 3
-  expect with_listings(own_call: call).score(on_20m(["G3AA"])).points == 1
+  expect with_listings().score([on_20m(call)]).points == 3
+  expect with_listings(own_call: call).score([on_20m("G3AA")]).points == 1
 }
 
 test "portable stations are ranked by where and who they are" {
   announced = ["DL1AA/P", "DL1AA/EA8", "DL1AA/MM", "W1AW/QRP", "W1AW/6"]
-  ranking = sample().rank(on_20m(["DL1AA"]), on_20m(announced))
+  ranking = worldwide().rank([on_20m("DL1AA")], announced.map(on_20m))
   expect ranking.score.total == 6
   expect ranking.prospects.map(it => {
     "{announced[it.index]} {it.verdict.name} {it.gain.points} {it.gain.multipliers} {it.gain.value}"
@@ -144,25 +136,26 @@ fn verdicts(compiled: Contest, log: [Contact]) -> List<Verdict> {
 }
 
 test "the same parts in any order are one station" {
-  log = on_20m(["DL1AA/EA8", "EA8/DL1AA/P", "DL1AA", "DL1AA/QRP", "W1XX/6", "W6XX"])
-  expect verdicts(sample(), log) == [:counts, :repeat, :counts, :repeat, :counts, :counts]
-  expect sample().score(log) == Score { contacts: 4, points: 6, multipliers: 6, total: 36 }
+  log = ["DL1AA/EA8", "EA8/DL1AA/P", "DL1AA", "DL1AA/QRP", "W1XX/6", "W6XX"].map(on_20m)
+  expect verdicts(worldwide(), log) == [:counts, :repeat, :counts, :repeat, :counts, :counts]
+  expect worldwide().score(log) == Score { contacts: 4, points: 6, multipliers: 6, total: 36 }
 }
 
 test "a call sign that's listed as written keeps its tags" {
-  log = on_20m(["DL1AA", "DL1AA/P", "DL1AA/MM", "RAEM", "RAEM/P"])
+  log = ["DL1AA", "DL1AA/P", "DL1AA/MM", "RAEM", "RAEM/P"].map(on_20m)
   expect verdicts(with_listings(), log) == [:counts, :counts, :counts, :counts, :repeat]
   expect with_listings().score(log) == Score { contacts: 4, points: 12, multipliers: 3, total: 36 }
 }
 
 test "a listed station has other spellings too" {
-  log = on_20m(each(["DL1AA/MM", "MM/DL1AA"], ["DL1AA/MM", "DL1AA/MM/P"], ["DL1AA", "DL1AA/P/QRP"]))
-  expect verdicts(with_listings(), log) == [:counts, :repeat]
+  (first, again) =
+    each(("DL1AA/MM", "MM/DL1AA"), ("DL1AA/MM", "DL1AA/MM/P"), ("DL1AA", "DL1AA/P/QRP"))
+  expect verdicts(with_listings(), [on_20m(first), on_20m(again)]) == [:counts, :repeat]
 }
 
 test "every spelling of my own call sign is my own" {
-  compiled = sample(each("DL1ME/EA8", "ea8/dl1me/p"))
-  log = on_20m(["EA8/DL1ME", "DL1ME/QRP/EA8", "DL1ME"])
+  compiled = worldwide(own_call: each("DL1ME/EA8", "ea8/dl1me/p"))
+  log = ["EA8/DL1ME", "DL1ME/QRP/EA8", "DL1ME"].map(on_20m)
   expect verdicts(compiled, log) == [:own_call, :own_call, :counts]
 }
 
@@ -172,20 +165,20 @@ fn with_spratly(own_call: Str = "W1AW") -> Contest {
     Spratly Islands: 26: 50: AS: 0: 0: 0: 1S: 9M0,=9M2/PG5M;
     """
 
-  Contest.compile(rules, "{prefix_file}{regions}", own_call)
+  worldwide(own_call: own_call, prefixes: "{prefix_file}{regions}")
 }
 
 test "a full listing holds with its two parts swapped" {
   compiled = with_spratly()
   expect place_in(compiled, each("PG5M/9M2", "pg5m/9m2/p")) == "Spratly Islands AS 26 50"
 
-  log = on_20m(["9M2AA", "PG5M/9M2", "9M2/PG5M"])
+  log = ["9M2AA", "PG5M/9M2", "9M2/PG5M"].map(on_20m)
   expect verdicts(compiled, log) == [:counts, :counts, :repeat]
   expect compiled.score(log) == Score { contacts: 2, points: 6, multipliers: 4, total: 24 }
 }
 
 test "it holds for my own call sign too" {
-  expect with_spratly(own_call: "PG5M/9M2").score(on_20m(["9M0AA"])).points == 0
+  expect with_spratly(own_call: "PG5M/9M2").score([on_20m("9M0AA")]).points == 0
 }
 
 fn region_with_both_orders(call: Str) -> Text {
@@ -193,7 +186,7 @@ fn region_with_both_orders(call: Str) -> Text {
     .replace("DL,DM;", "DL,DM,=DL1AA/M,=EA8/K1AA,=DL1AA/MM,=W1/G3AA/P;")
     .replace("EC,ED;", "EC,ED,=K1AA/EA8;")
 
-  Contest.compile(rules, file, "W1AW").locate(call)?.region else "nowhere"
+  worldwide(prefixes: file).locate(call)?.region else "nowhere"
 }
 
 test region_with_both_orders {
@@ -210,9 +203,9 @@ test region_with_both_orders {
 
 test "a listing admits an unusual call sign in either order" {
   file = prefix_file.replace("EC,ED;", "EC,ED,=EA8/DL1;")
-  compiled = Contest.compile(rules, file, "W1AW")
+  compiled = worldwide(prefixes: file)
   expect compiled.locate("DL1/EA8")?.region == "Spain"
-  expect verdicts(compiled, on_20m(["DL1/EA8/P", "EA8/DL1", "DL1/EA8/MM"]))
+  expect verdicts(compiled, ["DL1/EA8/P", "EA8/DL1", "DL1/EA8/MM"].map(on_20m))
     == [:counts, :repeat, :bad_call]
 }
 
@@ -221,7 +214,7 @@ fn place_without_starred(call: Str) -> Text {
     .replace("IW9;", "IW9,=IT9A/K1AA(33),=IT9/G3AA(33);")
     .replace("DL,DM;", "DL,DM,=G3AA/IT9;")
 
-  place_in(Contest.compile("{rules}ignore starred regions", file, "W1AW"), call)
+  place_in(worldwide("ignore starred regions", prefixes: file), call)
 }
 
 test place_without_starred {
