@@ -19,38 +19,6 @@ test "a compile error says which source is wrong" {
   }
 }
 
-const byte_order_mark = "\u{feff}"
-
-test "a rules file may begin with a byte order mark" {
-  contest = Contest.compile(concat([byte_order_mark, worldwide_rules]), prefix_file, "W1AW")
-  expect contest.score([on_20m("DL1AA")]).total == 6
-}
-
-test "a prefix file's byte order mark isn't part of its first line" {
-  file = byte_order_mark + each("", "# A comment.\n") + "Canada: 5: 9: NA: 0: 0: 0: VE: VE;"
-  expect Contest.compile(worldwide_rules, file, "VE1ME").locate("VE1AA")?.region == "Canada"
-}
-
-test "a CR alone ends a comment" {
-  rules = worldwide_rules.replace("multiplier cq-zone", "# zones\rmultiplier cq-zone")
-  expect Contest.compile(rules, prefix_file, "W1AW").score([on_20m("DL1AA")]).total == 6
-}
-
-test "every line of both files may end with a CR alone" {
-  contest =
-    Contest.compile(worldwide_rules.replace("\n", "\r"), prefix_file.replace("\n", "\r"), "W1AW")
-  expect contest.score([on_20m("DL1AA")]).total == 6
-}
-
-test "each kind of line ending counts once in line numbers" {
-  rules = "band 20m 14000 14350\r\nmodes cw\rlimit 1 per band\npoints x"
-  expect Contest.compile(rules, prefix_file, "W1AW") fails CompileError {
-    source: :rules,
-    line: 4,
-    ..,
-  }
-}
-
 test "a call sign is located in either case" {
   contest = worldwide()
   expect contest.locate("ea8aa") == Location {

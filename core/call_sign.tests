@@ -1,4 +1,4 @@
-test "case and surrounding space make no difference" {
+test "case and surrounding space make no difference to a call sign" {
   expect parse(each("EA8/DL1ABC", "ea8/dl1abc", " Ea8/dl1ABC\r\n")) == "EA8/DL1ABC".bytes
 }
 

@@ -21,7 +21,7 @@ const italy = "Italy: 15: 28: EU: 0: 0: 0: I:"
 const sicily = "Sicily: 15: 28: EU: 0: 0: 0: *IT9:"
 const malta = "Malta: 15: 28: EU: 0: 0: 0: 9H:"
 
-test "a list may follow its heading, in any case, with either line ending" {
+test "a region's entries may be in either case, on its heading's line or a later one" {
   file = "{italy}{each(" ", "\n", "\r\n\r\n")}i, ig9\{af}(33)[37] ;\r\n"
   expect describe(file, "I1AA") == "Italy EU 15 28"
   expect describe(file, "IG9A") == "Italy AF 33 37"

@@ -135,12 +135,6 @@ test line_complaint {
   "exchange cq-zone\nexchange itu-zone if band 20m" => "2: this never applies, since an earlier exchange line has no condition"
 }
 
-test "a contradiction's message names the kind, and says how to write alternatives" {
-  expect line_complaint("points 2 if Mode cw and mode phone")
-    == "1: this never applies, since two conditions on 'mode' have no value in common: "
-      + "alternatives go in one condition"
-}
-
 fn factor_complaint(lines: Str) -> Text { line_complaint("factor {lines}") }
 
 test factor_complaint {

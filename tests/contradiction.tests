@@ -1,7 +1,7 @@
-// Draws lines whose conditions often name the same kind, and says which of them must be refused.
-// It's written from README.md.
+// Lines whose conditions contradict each other, and so are refused.
 
-import ./helpers { complaint }
+import ../contest { CompileError }
+import ./helpers { complaint, contacts, state_contest_with }
 
 const rules = """
   band 40m 7000 7300
@@ -15,6 +15,51 @@ const rules = """
   exchange county if region G
   points 1
   """
+
+test "conditions that contradict each other are refused" {
+  line = each(
+    "multiplier state per band if region K and region VE",
+    "points 5 if band 20m and mode cw and band 40m",
+    "points 5 if cq-zone 3 4 and cq-zone 5",
+    "points 5 if state CT and state MA",
+    "exchange cq-zone if mode cw and mode phone",
+  )
+
+  expect state_contest_with(line) fails CompileError { source: :rules, line: 7, .. }
+}
+
+test "conditions that can both hold are accepted" {
+  conditions = each(
+    "region K VE and region K",
+    "region K and not region VE",
+    "state NL and state NF",
+    "cq-zone 05 and cq-zone 5",
+    "cq-zone 5 and itu-zone 8",
+  )
+
+  expect state_contest_with("points 5 if {conditions}").score(contacts("20 K1AA NF")).total == 5
+}
+
+test "a contradiction's message names the kind, and says how to write alternatives" {
+  expect complaint("points 2 if Mode cw and mode phone\n{rules}")
+    == "1: this never applies, since two conditions on 'mode' have no value in common: "
+      + "alternatives go in one condition"
+}
+
+test "a contradiction takes just two conditions, neither with not or same" {
+  conditions = each(
+    "region K and not region K",
+    "not mode cw and not mode phone digital",
+    "same region and region VE",
+    "cq-zone 3 and same cq-zone",
+    "region K VE and region VE G and region G K",
+  )
+
+  expect complaint("points 5 if {conditions}\n{rules}") == "accepted"
+}
+
+// The rest draws lines whose conditions often name the same kind, and says which of them must be
+// refused. It's written from README.md.
 
 // Three values of each kind, and another way to write each of them.
 table Kind  | text: Str   | values: Str        | respelled: Str {
@@ -93,7 +138,7 @@ test "a line is refused just when two conditions of one kind have no value in co
   if line.is_possible() { expect_refusal_if_contradictory(line) }
 }
 
-test "that goes for every two kinds, however their values are spelled" {
+test "only values of one kind can contradict each other, however they're spelled" {
   first_kind = each(Kind.all)
   for second_kind in Kind.all {
     for start in Start.all {
@@ -104,16 +149,4 @@ test "that goes for every two kinds, however their values are spelled" {
       }
     }
   }
-}
-
-test "conditions with not or same are left out, and only two are compared at a time" {
-  conditions = each(
-    "region K and not region K",
-    "not mode cw and not mode phone digital",
-    "same region and region VE",
-    "cq-zone 3 and same cq-zone",
-    "region K VE and region VE G and region G K",
-  )
-
-  expect complaint("points 5 if {conditions}\n{rules}") == "accepted"
 }

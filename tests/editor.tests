@@ -1,8 +1,42 @@
 // The ways in which a text editor may save a file. None of them changes what the file means.
 
-import ../contest { Contest }
-import ./helpers { on_20m }
+import ../contest { CompileError, Contest }
+import ./helpers { on_20m, prefix_file, worldwide_rules }
 import ./world { Call, World }
+
+const byte_order_mark = "\u{feff}"
+
+test "a rules file may begin with a byte order mark" {
+  contest = Contest.compile("{byte_order_mark}{worldwide_rules}", prefix_file, "W1AW")
+  expect contest.score([on_20m("DL1AA")]).total == 6
+}
+
+test "a prefix file's byte order mark isn't part of its first line" {
+  file = byte_order_mark + each("", "# A comment.\n") + "Canada: 5: 9: NA: 0: 0: 0: VE: VE;"
+  expect Contest.compile(worldwide_rules, file, "VE1ME").locate("VE1AA")?.region == "Canada"
+}
+
+test "a CR alone ends a comment in the rules" {
+  rules = worldwide_rules.replace("multiplier cq-zone", "# zones\rmultiplier cq-zone")
+  expect Contest.compile(rules, prefix_file, "W1AW").score([on_20m("DL1AA")]).total == 6
+}
+
+test "every line of both files may end with a CR alone" {
+  contest =
+    Contest.compile(worldwide_rules.replace("\n", "\r"), prefix_file.replace("\n", "\r"), "W1AW")
+  expect contest.score([on_20m("DL1AA")]).total == 6
+}
+
+test "each kind of line ending counts once in line numbers" {
+  rules = "band 20m 14000 14350\r\nmodes cw\rlimit 1 per band\npoints x"
+  expect Contest.compile(rules, prefix_file, "W1AW") fails CompileError {
+    source: :rules,
+    line: 4,
+    ..,
+  }
+}
+
+// The rest tries generated files, in every mix of line endings.
 
 table Ending | text: Str {
   lf         | "\n"
@@ -16,7 +50,7 @@ type Endings = List<Ending> where it.size >= 1
 data Editor { writes_mark: Bool, endings: Endings, ends_last_line: Bool }
 
 fn Editor.save(self, text: Str) -> Text {
-  var saved = if @writes_mark { "\u{feff}" } else { "" }
+  var saved: Text = if @writes_mark { byte_order_mark } else { "" }
   lines = text.lines()
   for at, line in lines {
     saved.add(line)

@@ -288,7 +288,7 @@ fn ranked_with_no_exchanges(rule: Str) -> List<Text> {
   })
 }
 
-test "a ranking marks them too, for zones as well as lists" {
+test "a ranking marks a missing exchange, for zones as well as lists" {
   expect ranked_with_no_exchanges("points 5 if not state CT") == [
     "K1AA counts 5 missing",
     "G3AA counts 5",

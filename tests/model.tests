@@ -440,7 +440,7 @@ test "scores and rankings agree with the model" (
 type BusyCall = Call where it is :east | :visitor | :reversed
 type BusySignal = Signal where it.frequency != :outside and it.mode != :digital
 
-test "they agree when two stations are worked again and again" (
+test "scores and rankings agree with the model when two stations are worked again and again" (
   setup: Setup,
   kind: Kind,
   log: List<(BusyCall, BusySignal)>,
@@ -478,7 +478,7 @@ const fallback = Region {
   listings: [Listing { call: :k }],
 }
 
-test "they agree under generated prefix files, wherever the operator is" (
+test "scores and rankings agree with the model under generated prefix files, wherever I am" (
   setup: Setup,
   drawn: World,
   own_call: world.Call,

@@ -57,7 +57,7 @@ test place_of {
   "EA8/DL1AA/W1"   => "nowhere"
 }
 
-test "my own call sign is placed in the same way" {
+test "my own portable call sign is placed as any other is" {
   log = contacts("20 DL1AA, 20 G3AA, 20 DL1AA, 40 DL1AA, 20 VE3AA")
   expect worldwide(own_call: each("DL1ME/EA8", "EA8/DL1ME")).score(log)
     == Score { contacts: 4, points: 12, multipliers: 7, total: 84 }
@@ -147,7 +147,7 @@ test "a call sign that's listed as written keeps its tags" {
   expect with_listings().score(log) == Score { contacts: 4, points: 12, multipliers: 3, total: 36 }
 }
 
-test "a listed station has other spellings too" {
+test "a listed station's other spellings are repeats of it" {
   (first, again) =
     each(("DL1AA/MM", "MM/DL1AA"), ("DL1AA/MM", "DL1AA/MM/P"), ("DL1AA", "DL1AA/P/QRP"))
   expect verdicts(with_listings(), [on_20m(first), on_20m(again)]) == [:counts, :repeat]
@@ -177,7 +177,7 @@ test "a full listing holds with its two parts swapped" {
   expect compiled.score(log) == Score { contacts: 2, points: 6, multipliers: 4, total: 24 }
 }
 
-test "it holds for my own call sign too" {
+test "a full listing holds for my own call sign with its two parts swapped" {
   expect with_spratly(own_call: "PG5M/9M2").score([on_20m("9M0AA")]).points == 0
 }
 

@@ -54,7 +54,7 @@ const sample_parts: List<Text> = [
   "", "P", "QRP", "MM", "AM", "6", "66", "W1", "1A", "EA8", "K1A", "VK9X", "7K1A", "K1A1",
 ]
 
-test "every call sign of up to four such parts is read as the model says" {
+test "every call sign of up to four sample parts is read as the model says" {
   var calls = sample_parts
   for _ in 0..3 {
     calls = sample_parts + calls.flat_map(call => sample_parts.map(word => "{call}/{word}"))

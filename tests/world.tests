@@ -256,7 +256,7 @@ fn expect_refusal_if_clash(world: World, ignores_starred: Bool) {
   }
 }
 
-test "a file is refused just when its listings clash" (world: World, ignores_starred: Bool) {
+test "a prefix file is refused just when its listings clash" (world: World, ignores_starred: Bool) {
   expect_refusal_if_clash(world, ignores_starred)
 }
 

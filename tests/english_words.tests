@@ -1,4 +1,4 @@
-// Conditions that don't mean what they seem to, and so are refused.
+// The words or, in and is among a condition's values, where they'd be taken for states or regions.
 
 import ../contest { CompileError }
 import ./helpers { complaint, contacts, state_contest_with }
@@ -76,7 +76,7 @@ test "or, in and is are refused among any condition's values, unless they're in 
   }
 }
 
-test "in capitals, they name values of any kind that has them" {
+test "OR, IN and IS in capitals name values of any kind that has them" {
   (kind, value) = each(("band", "20m"), ("region", "k"), ("state", "ore"), ("in", "ore"))
   for word in "OR IN IS".words() {
     for line in lines_with(word, kind, value) {
@@ -89,28 +89,4 @@ test "in capitals, they name values of any kind that has them" {
         }
     }
   }
-}
-
-test "conditions that contradict each other are refused" {
-  line = each(
-    "multiplier state per band if region K and region VE",
-    "points 5 if band 20m and mode cw and band 40m",
-    "points 5 if cq-zone 3 4 and cq-zone 5",
-    "points 5 if state CT and state MA",
-    "exchange cq-zone if mode cw and mode phone",
-  )
-
-  expect state_contest_with(line) fails CompileError { source: :rules, line: 7, .. }
-}
-
-test "conditions that can both hold are accepted" {
-  conditions = each(
-    "region K VE and region K",
-    "region K and not region VE",
-    "state NL and state NF",
-    "cq-zone 05 and cq-zone 5",
-    "cq-zone 5 and itu-zone 8",
-  )
-
-  expect state_contest_with("points 5 if {conditions}").score(contacts("20 K1AA NF")).total == 5
 }
