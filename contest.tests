@@ -19,6 +19,19 @@ test "a compile error says which source is wrong" {
   }
 }
 
+test "the prefix file's mistakes come first, then my call sign's, and then the rules'" {
+  // Line 1 is wrong too, but the modes are read before the points.
+  rules = "points x\nband 20m 14000 14350\nmodes ssb\nlimit 1 per band"
+  expect Contest.compile(rules, prefix_file, "W1AW") fails CompileError {
+    source: :rules,
+    line: 3,
+    ..,
+  }
+
+  expect Contest.compile(rules, prefix_file, "Q1AA") fails CompileError { source: :own_call, .. }
+  expect Contest.compile(rules, "K;", "Q1AA") fails CompileError { source: :prefixes, line: 1, .. }
+}
+
 test "a call sign is located in either case" {
   contest = worldwide()
   expect contest.locate("ea8aa") == Location {

@@ -1,7 +1,7 @@
 // Lines whose conditions contradict each other, and so are refused.
 
 import ../contest { CompileError }
-import ./helpers { complaint, contacts, state_contest_with }
+import ./helpers { complaint, contacts, state_contest_with, with_rules }
 
 const rules = """
   band 40m 7000 7300
@@ -56,6 +56,17 @@ test "a contradiction takes just two conditions, neither with not or same" {
   )
 
   expect complaint("points 5 if {conditions}\n{rules}") == "accepted"
+}
+
+test "of a contradiction and an English word, the one further left is reported" {
+  (conditions, reason) = each(
+    ("region K and region VE and band 20m or 40m", "have no value in common"),
+    ("band 20m or 40m and region K and region VE", "'or' can't go here"),
+  )
+
+  expect with_rules("points 5 if {conditions}") fails e
+    and (e.source, e.line) == (:rules, 5)
+    and e.message.contains(reason)
 }
 
 // The rest draws lines whose conditions often name the same kind, and says which of them must be

@@ -110,6 +110,14 @@ test "a condition names a value that's spelled AND by another spelling" {
   expect with_rules("{start} AND", in_germany) fails CompileError { source: :rules, line: 7, .. }
 }
 
+test "a list's values may be IF and NOT, and its numbers are compared as text" {
+  compiled = with_rules("list club IF NOT 3\nexchange club\npoints 5 if club IF not\npoints 1")
+  log = "20 K1AA if, 20 K1BB NOT, 20 K1CC 3, 20 K1DD 03"
+  expect checked(compiled, log)
+    == ["counts 5 IF given", "counts 5 NOT given", "counts 1 3 given", "bad_exchange 0"]
+  expect compiled.score(contacts(log)).total == 11
+}
+
 const two_lists = """
   list state WA MA
   list territory WA NSW

@@ -1,7 +1,7 @@
 // Portable call signs, with the sample rules and prefixes.
 
 import ../contest { CompileError, Contact, Contest, Score, Verdict }
-import ./helpers { contacts, on_20m, prefix_file, worldwide }
+import ./helpers { contacts, describe, on_20m, prefix_file, worldwide }
 
 fn place_in(compiled: Contest, call: Str) -> Text {
   found = compiled.locate(call) else return "nowhere"
@@ -75,6 +75,11 @@ test "my own call sign is refused if it has no place" {
     message: "it's at sea or in the air, so it has no place",
     ..,
   }
+}
+
+test "a prefix that has a slash is accepted, and never matches" {
+  compiled = worldwide(prefixes: prefix_file.replace("EC,ED;", "EC,ED,DL/K1;"))
+  expect compiled.locate("DL/K1AA")?.region == "Germany"
 }
 
 fn with_listings(own_call: Str = "W1AW") -> Contest {
@@ -159,13 +164,13 @@ test "every spelling of my own call sign is my own" {
   expect verdicts(compiled, log) == [:own_call, :own_call, :counts]
 }
 
-fn with_spratly(own_call: Str = "W1AW") -> Contest {
+fn with_spratly(more: Str = "", own_call: Str = "W1AW") -> Contest {
   regions = """
     West Malaysia: 28: 54: AS: 0: 0: 0: 9M2: 9M2;
     Spratly Islands: 26: 50: AS: 0: 0: 0: 1S: 9M0,=9M2/PG5M;
     """
 
-  worldwide(own_call: own_call, prefixes: "{prefix_file}{regions}")
+  worldwide(more, own_call, "{prefix_file}{regions}")
 }
 
 test "a full listing holds with its two parts swapped" {
@@ -179,6 +184,13 @@ test "a full listing holds with its two parts swapped" {
 
 test "a full listing holds for my own call sign with its two parts swapped" {
   expect with_spratly(own_call: "PG5M/9M2").score([on_20m("9M0AA")]).points == 0
+}
+
+test "an exchange is remembered for a listed station's other order" {
+  checked = with_spratly("exchange cq-zone").check(contacts("20 9M2/PG5M 27, 40 PG5M/9M2"))
+  line = checked.lines[1]
+  expect describe(line) == "counts 18 27 remembered"
+  expect (line.gain.points, line.gain.multipliers, checked.score.total) == (3, 2, 24)
 }
 
 fn region_with_both_orders(call: Str) -> Text {

@@ -106,6 +106,21 @@ Score 12: 12 points and 0 multipliers, from 4 of 6 contacts
      0      0     0   14025.0  W1CC        United States (bad exchange)
 END
 
+# A remark has the verdict, the exchange or both, and a station with no place has no region.
+printf '%s\n' 'band 40m 7000 7300' 'band 20m 14000 14350' 'modes cw phone' 'limit 1 per band' \
+  'exchange cq-zone' 'points 1 if band 20m' >"$work/only_20m.rules"
+printf '%s\n' '7025 cw DL1AA' '7025 cw G3AA 14' '14025 digital JA1AA' '14025 cw W1AW/P' \
+  '14025 cw K1AA/MM' >"$work/refused"
+expect 0 "$work/only_20m.rules" $prefixes W1AW "$work/refused" <<END
+Score 0: 0 points and 0 multipliers, from 0 of 5 contacts
+ Value Points Mults       kHz  Call        Region
+     0      0     0    7025.0  DL1AA       Germany (not eligible; exchange missing)
+     0      0     0    7025.0  G3AA        England (not eligible; 14, given)
+     0      0     0   14025.0  JA1AA       Japan (wrong mode)
+     0      0     0   14025.0  W1AW/P      United States (own call sign)
+     0      0     0   14025.0  K1AA/MM     (unknown region)
+END
+
 printf 'band a 7000 15000\nmodes cw\nlimit 1 per band\npoints 9223372036854775807\n' >"$work/huge.rules"
 for announced in "" /dev/null; do
   expect 1 "$work/huge.rules" $prefixes W1AW samples/log.txt $announced <<END
