@@ -27,7 +27,9 @@ pub fn read(text: [u8], atlas: Atlas, home: Place) -> Rules fails Mistake {
     if line.keyword == "band" { bands.push(line.band(bands)) }
     if line.keyword == "modes" { modes.extend(line.modes()) }
     if line.keyword == "list" { line.add_values(edit lists) }
-    if line.keyword == "exchange" and line.words.first() is some(kind) { lists.sent.add(kind) }
+    if line.keyword == "exchange" and line.words.first() is some(kind) {
+      lists.sent.add(lower(kind))
+    }
   }
 
   if bands.is_empty() { fail missing("band") }
@@ -78,9 +80,9 @@ pub fn read(text: [u8], atlas: Atlas, home: Place) -> Rules fails Mistake {
   }
 }
 
-// A line in lower case, without its comment. `words` are those after the keyword, and `written` is
-// the whole line's words in their own case.
-pub data Line { number: Int, keyword: Text, words: List<Text>, written: List<[u8]> }
+// A line without its comment. `keyword` is its first word, in lower case. The other `words` keep
+// their case, since that's all that tells OR, for Oregon, from the English word.
+pub data Line { number: Int, keyword: Text, words: List<[u8]> }
 
 // `numbers` goes by each list's name, and `sent` has the kinds that exchange lines name.
 data Lists { numbers: Map<Text, Size> = Map(), values: Values = Values(), sent: Set<Text> = Set() }
@@ -98,26 +100,25 @@ data Names { bands: [Band], modes: [Mode], lists: read Lists, atlas: read Atlas,
 pub fn split_lines(text: [u8]) -> List<Line> {
   var lines = List<Line>()
   for index, line in text_file.lines(text) {
-    written = line.cut('#').0.words().list()
-    if written.first() is some(keyword) {
-      words = written[1..].map(word => lower(word))
-      lines.push(Line { number: index + 1, keyword: lower(keyword), words, written })
-    }
+    var words = line.cut('#').0.words()
+    keyword = words.next() else continue
+    lines.push(Line { number: index + 1, keyword: lower(keyword), words: words.list() })
   }
 
   lines
 }
 
 fn lower(word: [u8]) -> Text { word.utf8_lossy().lower_ascii() }
+fn all_lower(words: [[u8]]) -> List<Text> { words.map(word => lower(word)) }
 
 fn Line.ignores_starred_regions(self) -> Bool {
-  @keyword == "ignore" and @words is ["starred", "regions"]
+  @keyword == "ignore" and all_lower(@words) is ["starred", "regions"]
 }
 
 fn Line.band(self, earlier: [Band]) -> Band fails Mistake {
   claim if succeeds and are_apart(earlier) { are_apart(earlier + [result]) }
 
-  [name, low, high] = @words else fail @mistake("expected: band NAME LOW-KHZ HIGH-KHZ")
+  [name, low, high] = all_lower(@words) else fail @mistake("expected: band NAME LOW-KHZ HIGH-KHZ")
   band = Band { name, low_hertz: @hertz(low), high_hertz: @hertz(high) }
   if band.low_hertz > band.high_hertz { fail @mistake("this band ends before it begins") }
 
@@ -140,11 +141,12 @@ fn Line.hertz(self, word: Str) -> Int fails Mistake {
 
 fn Line.modes(self) -> List<Mode> fails Mistake {
   if @words.is_empty() { fail @mistake("expected: modes MODE...") }
-  @words.map(word => Mode.from_name(word) else fail @not_a("cw, phone or digital", word))
+  all_lower(@words).map(word => Mode.from_name(word) else fail @not_a("cw, phone or digital", word))
 }
 
 fn Line.add_values(self, edit lists: Lists) fails Mistake {
-  [name, _, ..] = @words else fail @mistake("expected: list NAME VALUE...")
+  words = all_lower(@words)
+  [name, _, ..] = words else fail @mistake("expected: list NAME VALUE...")
   if reserved_words.has(name) {
     fail @mistake("{quoted(name)} is a word of the rules language")
   }
@@ -152,7 +154,7 @@ fn Line.add_values(self, edit lists: Lists) fails Mistake {
   if not is_letters_and_digits(name) { fail @not_a("letters and digits", name) }
 
   list = lists.numbers.get_or_insert(name, lists.numbers.size)
-  for word in @words[1..] {
+  for word in words[1..] {
     spellings = word.split('=').list()
     if not spellings.all(text => is_letters_and_digits(text)) {
       fail @not_a("letters and digits, with = between spellings", word)
@@ -169,31 +171,34 @@ fn is_letters_and_digits(word: [u8]) -> Bool {
 }
 
 fn Line.limit(self) -> (Limit, Scope) fails Mistake {
-  [count, "per", ..] = @words else fail @mistake("expected: limit COUNT per SCOPE")
-  if count.parse_digits(10) is some(limit) and limit >= 1 { return (limit, @scope(@words[2..])) }
+  words = all_lower(@words)
+  [count, "per", ..] = words else fail @mistake("expected: limit COUNT per SCOPE")
+  if count.parse_digits(10) is some(limit) and limit >= 1 { return (limit, @scope(words[2..])) }
   fail @not_a("a count of 1 or more", count)
 }
 
 fn Line.points(self, names: Names) -> PointsRule fails Mistake {
-  [number] = @before_if() else fail @mistake("expected: points NUMBER [if CONDITIONS]")
+  (words, after_if) = @cut_at_if()
+  [number] = words else fail @mistake("expected: points NUMBER [if CONDITIONS]")
   points = number.parse_digits(10) else fail @not_a("a number of points", number)
-  PointsRule { points, conditions: @conditions(names) }
+  PointsRule { points, conditions: @conditions(after_if, names) }
 }
 
 fn Line.multiplier(self, names: Names) -> MultiplierRule fails Mistake {
-  words = @before_if()
+  (words, after_if) = @cut_at_if()
   [division, "per", ..] =
     words else fail @mistake("expected: multiplier AREA per SCOPE [if CONDITIONS]")
 
   MultiplierRule {
     division: @division(division, names.lists),
     scope: @scope(words[2..]),
-    conditions: @conditions(names),
+    conditions: @conditions(after_if, names),
   }
 }
 
 fn Line.exchange(self, names: Names) -> ExchangeRule fails Mistake {
-  [word] = @before_if() else fail @mistake("expected: exchange KIND [if CONDITIONS]")
+  (words, after_if) = @cut_at_if()
+  [word] = words else fail @mistake("expected: exchange KIND [if CONDITIONS]")
   kind: Kind = match word {
     "cq-zone" => :cq_zone
     "itu-zone" => :itu_zone
@@ -201,7 +206,7 @@ fn Line.exchange(self, names: Names) -> ExchangeRule fails Mistake {
       :list(names.lists.numbers.get(word) else fail @not_a("cq-zone, itu-zone or a list", word))
   }
 
-  conditions = @conditions(names)
+  conditions = @conditions(after_if, names)
   if conditions.any(condition => condition.test is :in_area(:list(_), _)) {
     fail @mistake("an exchange line's conditions can't name a list")
   }
@@ -211,7 +216,8 @@ fn Line.exchange(self, names: Names) -> ExchangeRule fails Mistake {
 
 fn Line.factor(self) -> Factor fails Mistake {
   [number] = @words else fail @mistake("expected: factor NUMBER")
-  parse_factor(number) else fail @not_a("a factor from 1 to 100, such as 2, 1.5 or 1.25", number)
+  parse_factor(number)
+    else fail @not_a("a factor from 1 to 100, such as 2, 1.5 or 1.25", lower(number))
 }
 
 // Decimal's `read` won't do, since it also accepts +2, 2., 1.500 and 1e1.
@@ -256,12 +262,18 @@ fn Line.division(self, word: Str, lists: Lists) -> Division fails Mistake {
   }
 }
 
-fn Line.before_if(self) -> [Text] { @words[..(@words.find("if") else @words.size)] }
+// Returns the words before `if` in lower case, and those after it as they're written, if it's
+// there.
+fn Line.cut_at_if(self) -> (List<Text>, [[u8]]?) {
+  at = @words.find_where(word => word.equals_no_case_ascii("if"))
+    else return (all_lower(@words), none)
+  (all_lower(@words[..at]), @words[at + 1..])
+}
 
-fn Line.conditions(self, names: Names) -> List<Condition> fails Mistake {
-  at = @written.find_where(word => word.equals_no_case_ascii("if")) else return []
+fn Line.conditions(self, after_if: [[u8]]?, names: Names) -> List<Condition> fails Mistake {
+  words = after_if else return []
   var conditions = List<Condition>(), choices = List<Choice>()
-  for written in @written[at + 1..].split_where(word => word.equals_no_case_ascii("and")) {
+  for written in words.split_where(word => word.equals_no_case_ascii("and")) {
     first_word = written.first().map(word => lower(word))
     is_negated = first_word == "not"
     test = @test(if is_negated { written[1..] } else { written }, names)
@@ -291,7 +303,7 @@ fn Choice.contradicts(self, other: Choice) -> Bool {
 }
 
 fn Line.test(self, written: [[u8]], names: Names) -> Test fails Mistake {
-  match written.map(word => lower(word)) {
+  match all_lower(written) {
     ["same", word] => {
       division = @division(word, names.lists)
       home = names.home.area(division) else fail @mistake("'same' can't be used with a list")
@@ -317,7 +329,7 @@ fn Line.values(self, written: [[u8]]) -> List<Text> fails Mistake {
     )
   }
 
-  written.map(word => lower(word))
+  all_lower(written)
 }
 
 fn is_english(word: [u8]) -> Bool {
@@ -364,7 +376,7 @@ fn missing(keyword: Str) -> Mistake { Mistake { line: 0, message: "there's no {k
 pub spec fn is_factor_of(lines: [Line], factor: Factor) -> Bool {
   (factor == 1 or any line in lines { line.keyword == "factor" }) and every line in lines {
     if line.keyword == "factor" {
-      line.words.size == 1 and hundredths_written(line.words[0].bytes) == factor.units
+      line.words.size == 1 and hundredths_written(line.words[0]) == factor.units
     }
   }
 }
