@@ -13,18 +13,32 @@ pub data Band { name: Text, low_hertz: Int, high_hertz: Int }
 // the prefix file's.
 pub data Facts { band: Size, mode: Mode, place: Place, exchange: Exchange? = none }
 
-pub type Test = on_band(List<Size>) | in_mode(List<Mode>) | in_area(Division, List<Int>)
-
-// Returns the values that a test names, as numbers. All of a value's spellings have the same one.
-pub fn Test.numbers(self) -> List<Int> {
-  match self {
-    :on_band(bands) => bands.map(band => Int(band))
-    :in_mode(modes) => modes.map(mode => Int(mode))
-    :in_area(_, areas) => areas
-  }
-}
+// `same_area` has my own region, continent or zone. The others have the values that a rule names.
+pub type Test =
+  | on_band(Set<Size>)
+  | in_mode(Set<Mode>)
+  | in_area(Division, Set<Int>)
+  | same_area(Division, Int)
 
 pub data Condition { test: Test, is_negated: Bool = false }
+
+// Whether this and one of the others name values of one kind, and have none in common. Conditions
+// with `not` or `same` are left out.
+pub fn Condition.contradicts_any(self, others: [Condition]) -> Bool {
+  if @is_negated or @test is :same_area(_, _) { return false }
+  others.any(other => not other.is_negated and @test.excludes(other.test))
+}
+
+fn Test.excludes(self, other: Test) -> Bool {
+  match self {
+    :on_band(bands) => other is :on_band(theirs) and not bands.has_any(theirs)
+    :in_mode(modes) => other is :in_mode(theirs) and not modes.has_any(theirs)
+    :in_area(division, areas) => other is :in_area(their_division, theirs)
+      and division == their_division
+      and not areas.has_any(theirs)
+    :same_area(_, _) => false
+  }
+}
 
 pub data ExchangeRule { kind: Kind, conditions: List<Condition> }
 pub data PointsRule { points: Points, conditions: List<Condition> }
@@ -107,6 +121,7 @@ fn Facts.pass(self, test: Test) -> Bool {
     :on_band(bands) => bands.has(@band)
     :in_mode(modes) => modes.has(@mode)
     :in_area(division, areas) => @area(division) is some(area) and areas.has(area)
+    :same_area(division, home) => @area(division) == home
   }
 }
 
@@ -152,6 +167,7 @@ spec fn all_hold(conditions: [Condition], facts: Facts) -> Bool {
       :on_band(bands) => any band in bands { band == facts.band }
       :in_mode(modes) => any mode in modes { mode == facts.mode }
       :in_area(division, areas) => any area in areas { area_of(facts, division) == area }
+      :same_area(division, home) => area_of(facts, division) == home
     }
 
     if condition.is_negated { not is_named } else { is_named }

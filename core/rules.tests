@@ -13,14 +13,14 @@ const rules = Rules {
   limit: 1,
   limit_scope: per_mode,
   points: [
-    PointsRule { points: 5, conditions: [Condition { test: :in_mode([:cw]) }] },
-    PointsRule { points: 1, conditions: [Condition { test: :on_band([1]) }] },
+    PointsRule { points: 5, conditions: [Condition { test: :in_mode(Set.of([:cw])) }] },
+    PointsRule { points: 1, conditions: [Condition { test: :on_band(Set.of([1])) }] },
   ],
   multipliers: [
     MultiplierRule {
       division: :region,
       scope: per_band,
-      conditions: [Condition { test: :in_area(:region, [7]), is_negated: true }],
+      conditions: [Condition { test: :in_area(:region, Set.of([7])), is_negated: true }],
     },
   ],
 }

@@ -272,34 +272,26 @@ fn Line.cut_at_if(self) -> (List<Text>, [[u8]]?) {
 
 fn Line.conditions(self, after_if: [[u8]]?, names: Names) -> List<Condition> fails Mistake {
   words = after_if else return []
-  var conditions = List<Condition>(), choices = List<Choice>()
+  var conditions = List<Condition>()
   for written in words.split_where(word => word.equals_no_case_ascii("and")) {
-    first_word = written.first().map(word => lower(word))
-    is_negated = first_word == "not"
-    test = @test(if is_negated { written[1..] } else { written }, names)
-    if first_word is some(kind) and kind is not "not" | "same" {
-      choice = Choice { kind, values: Set.of(test.numbers()) }
-      if choices.any(earlier => earlier.contradicts(choice)) {
-        fail @mistake(
-          "this never applies, since two conditions on {quoted(kind)} have no value in common: "
-            + "alternatives go in one condition"
-        )
-      }
-
-      choices.push(choice)
-    }
-
-    conditions.push(Condition { test, is_negated })
+    condition = @condition(written, names)
+    if condition.contradicts_any(conditions) { fail @contradiction(lower(written[0])) }
+    conditions.push(condition)
   }
 
   conditions
 }
 
-// What a condition with neither `not` nor `same` allows. `kind` is its first word.
-data Choice { kind: Text, values: Set<Int> }
+fn Line.contradiction(self, kind: Str) -> Mistake {
+  @mistake(
+    "this never applies, since two conditions on {quoted(kind)} have no value in common: "
+      + "alternatives go in one condition"
+  )
+}
 
-fn Choice.contradicts(self, other: Choice) -> Bool {
-  @kind == other.kind and not @values.has_any(other.values)
+fn Line.condition(self, written: [[u8]], names: Names) -> Condition fails Mistake {
+  is_negated = written.first() is some(word) and word.equals_no_case_ascii("not")
+  Condition { test: @test(if is_negated { written[1..] } else { written }, names), is_negated }
 }
 
 fn Line.test(self, written: [[u8]], names: Names) -> Test fails Mistake {
@@ -307,13 +299,16 @@ fn Line.test(self, written: [[u8]], names: Names) -> Test fails Mistake {
     ["same", word] => {
       division = @division(word, names.lists)
       home = names.home.area(division) else fail @mistake("'same' can't be used with a list")
-      :in_area(division, [home])
+      :same_area(division, home)
     }
-    ["band", _, ..] => :on_band(@values(written[1..]).map(word => @band_named(word, names)))
-    ["mode", _, ..] => :in_mode(@values(written[1..]).map(word => @mode_named(word, names)))
+    ["band", _, ..] => :on_band(Set.of(@values(written[1..]).map(word => @band_named(word, names))))
+    ["mode", _, ..] => :in_mode(Set.of(@values(written[1..]).map(word => @mode_named(word, names))))
     [kind, _, ..] if kind != "same" => {
       division = @division(kind, names.lists)
-      :in_area(division, @values(written[1..]).map(word => @area_named(division, word, names)))
+      :in_area(
+        division,
+        Set.of(@values(written[1..]).map(word => @area_named(division, word, names))),
+      )
     }
     else => fail @mistake("expected a condition, such as 'same region' or 'band 80m 40m'")
   }

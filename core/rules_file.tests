@@ -25,18 +25,18 @@ fn test_of(condition: Str) -> Test {
   compile(with_basics("points 2 if {condition}")).points[0].conditions[0].test
 }
 
-test test_of {
-  "band 20m 40m"    => :on_band([1, 0])
-  "mode phone"      => :in_mode([:phone])
-  "mode phone cw"   => :in_mode([:phone, :cw])
-  "region K GM/s"   => :in_area(:region, [1, 5])
-  "continent AF SA" => :in_area(:continent, [0, 6])
-  "cq-zone 1 40"    => :in_area(:cq_zone, [1, 40])
-  "itu-zone 90"     => :in_area(:itu_zone, [90])
-  "same region"     => :in_area(:region, [7])
-  "same continent"  => :in_area(:continent, [3])
-  "same cq-zone"    => :in_area(:cq_zone, [14])
-  "same itu-zone"   => :in_area(:itu_zone, [28])
+test "a condition compiles to the values that it names" {
+  expect test_of("band 20m 40m") == :on_band(Set.of([1, 0]))
+  expect test_of("mode phone") == :in_mode(Set.of([:phone]))
+  expect test_of("mode phone cw") == :in_mode(Set.of([:phone, :cw]))
+  expect test_of("region K GM/s") == :in_area(:region, Set.of([1, 5]))
+  expect test_of("continent AF SA") == :in_area(:continent, Set.of([0, 6]))
+  expect test_of("cq-zone 1 40") == :in_area(:cq_zone, Set.of([1, 40]))
+  expect test_of("itu-zone 90") == :in_area(:itu_zone, Set.of([90]))
+  expect test_of("same region") == :same_area(:region, 7)
+  expect test_of("same continent") == :same_area(:continent, 3)
+  expect test_of("same cq-zone") == :same_area(:cq_zone, 14)
+  expect test_of("same itu-zone") == :same_area(:itu_zone, 28)
 }
 
 test "a condition names a region by the whole of its main prefix" {
@@ -44,7 +44,7 @@ test "a condition names a region by the whole of its main prefix" {
   file = codes.map(code => "Land: 32: 56: OC: 0: 0: 0: {code}:;").join("\n")
   at = each(0..codes.size)
   rules = read(with_basics("points 2 if region {codes[at]}"), cty.read(file), germany)
-  expect rules.points[0].conditions == [Condition { test: :in_area(:region, [at]) }]
+  expect rules.points[0].conditions == [Condition { test: :in_area(:region, Set.of([at])) }]
 }
 
 test "a multiplier has an area, a scope and conditions" {
@@ -54,8 +54,8 @@ test "a multiplier has an area, a scope and conditions" {
       division: :itu_zone,
       scope: Scope { is_per_band: false, is_per_mode: true },
       conditions: [
-        Condition { test: :on_band([0]), is_negated: true },
-        Condition { test: :in_mode([:cw]) },
+        Condition { test: :on_band(Set.of([0])), is_negated: true },
+        Condition { test: :in_mode(Set.of([:cw])) },
       ],
     },
   ]
@@ -65,10 +65,10 @@ test "every condition of a line is kept" {
   rules =
     compile(with_basics("points 2 if band 20m and not mode cw and cq-zone 3 and not same region"))
   expect rules.points[0].conditions == [
-    Condition { test: :on_band([1]) },
-    Condition { test: :in_mode([:cw]), is_negated: true },
-    Condition { test: :in_area(:cq_zone, [3]) },
-    Condition { test: :in_area(:region, [7]), is_negated: true },
+    Condition { test: :on_band(Set.of([1])) },
+    Condition { test: :in_mode(Set.of([:cw])), is_negated: true },
+    Condition { test: :in_area(:cq_zone, Set.of([3])) },
+    Condition { test: :same_area(:region, 7), is_negated: true },
   ]
 }
 
