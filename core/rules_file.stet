@@ -20,50 +20,9 @@ pub fn read(text: [u8], atlas: Atlas, home: Place) -> Rules fails Mistake {
   claim if succeeds { is_factor_of(split_lines(text), result.factor) }
 
   lines = split_lines(text)
-
-  // The bands, modes and lists come first, so that a line can name one from anywhere in the file.
-  var bands = List<Band>(), modes = List<Mode>(), lists = Lists {}
-  for line in lines {
-    if line.keyword == "band" { bands.push(line.band(bands)) }
-    if line.keyword == "modes" { modes.extend(line.modes()) }
-    if line.keyword == "list" { line.add_values(edit lists) }
-    if line.keyword == "exchange" and line.words.first() is some(kind) {
-      lists.sent.add(lower(kind))
-    }
-  }
-
-  if bands.is_empty() { fail missing("band") }
-  if modes.is_empty() { fail missing("modes") }
-
-  names = Names { bands, modes, lists, atlas, home }
-  var repeats: (Limit, Scope)? = none
-  var points = List<PointsRule>(), multipliers = List<MultiplierRule>()
-  var exchanges = List<ExchangeRule>()
-  var factor: Factor? = none
-  for at, line in lines {
-    invariant (factor is none) == lines[..at].all(each => each.keyword != "factor")
-    invariant is_factor_of(lines[..at], factor else 1)
-
-    match line.keyword {
-      "band" | "modes" | "list" => {}
-      "ignore" if line.ignores_starred_regions() => {}
-      "ignore" => fail line.mistake("expected: ignore starred regions")
-      "limit" if repeats is none => repeats = line.limit()
-      "limit" => fail line.mistake("there's already a limit")
-      "points" if points.last() is some(last) and last.conditions.is_empty() => {
-        fail line.mistake("this never applies, since an earlier points line has no condition")
-      }
-      "points" => points.push(line.points(names))
-      "multiplier" => multipliers.push(line.multiplier(names))
-      "exchange" if exchanges.last() is some(last) and last.conditions.is_empty() => {
-        fail line.mistake("this never applies, since an earlier exchange line has no condition")
-      }
-      "exchange" => exchanges.push(line.exchange(names))
-      "factor" if factor is none => factor = line.factor()
-      "factor" => fail line.mistake("there's already a factor")
-      else => fail line.not_a("a kind of rule", line.keyword)
-    }
-  }
+  Declarations { bands, modes, lists } = read_declarations(lines)
+  Draft { repeats, points, multipliers, exchanges, factor } =
+    read_rules(lines, Names { bands, modes, lists, atlas, home })
 
   (limit, limit_scope) = repeats else fail missing("limit")
   if points.is_empty() { fail missing("points") }
@@ -79,6 +38,105 @@ pub fn read(text: [u8], atlas: Atlas, home: Place) -> Rules fails Mistake {
     factor: factor else 1,
   }
 }
+
+// What the first pass finds, so that a rule can name a band, a mode or a list from anywhere in the
+// file.
+data Declarations { bands: List<Band> = [], modes: List<Mode> = [], lists: Lists = Lists {} }
+
+fn read_declarations(lines: [Line]) -> Declarations fails Mistake {
+  claim if succeeds { are_apart(result.bands) }
+
+  var declared = Declarations {}
+  for line in lines {
+    match line.keyword {
+      "band" => declared.add_band(line)
+      "modes" => declared.modes.extend(line.modes())
+      "list" => line.add_values(edit declared.lists)
+      "exchange" if line.words.first() is some(kind) => declared.lists.sent.add(lower(kind))
+      else => {}
+    }
+  }
+
+  if declared.bands.is_empty() { fail missing("band") }
+  if declared.modes.is_empty() { fail missing("modes") }
+  declared
+}
+
+fn Declarations.add_band(edit self, line: Line) fails Mistake {
+  claim if are_apart(old @bands) { are_apart(@bands) }
+
+  band = line.band()
+  for other in @bands {
+    if other.name == band.name {
+      fail line.mistake("there's already a band named {quoted(band.name)}")
+    }
+
+    if other.low_hertz <= band.high_hertz and band.low_hertz <= other.high_hertz {
+      fail line.mistake("this band overlaps {quoted(other.name)}")
+    }
+  }
+
+  @bands.push(band)
+}
+
+// The rules that the second pass has read so far. Each new line is checked against them.
+data Draft {
+  repeats: (Limit, Scope)? = none,
+  points: List<PointsRule> = [],
+  multipliers: List<MultiplierRule> = [],
+  exchanges: List<ExchangeRule> = [],
+  factor: Factor? = none,
+}
+
+fn read_rules(lines: [Line], names: Names) -> Draft fails Mistake {
+  claim if succeeds { is_factor_of(lines, result.factor else 1) }
+
+  var draft = Draft {}
+  for at, line in lines {
+    invariant (draft.factor is none) == lines[..at].all(each => each.keyword != "factor")
+    invariant is_factor_of(lines[..at], draft.factor else 1)
+
+    match line.keyword {
+      "band" | "modes" | "list" => {}
+      "ignore" if line.ignores_starred_regions() => {}
+      "ignore" => fail line.mistake("expected: ignore starred regions")
+      "limit" => draft.set_limit(line)
+      "points" => draft.add_points(line, names)
+      "multiplier" => draft.multipliers.push(line.multiplier(names))
+      "exchange" => draft.add_exchange(line, names)
+      "factor" => draft.set_factor(line)
+      else => fail line.not_a("a kind of rule", line.keyword)
+    }
+  }
+
+  draft
+}
+
+fn Draft.set_limit(edit self, line: Line) fails Mistake {
+  if @repeats is not none { fail line.mistake("there's already a limit") }
+  @repeats = line.limit()
+}
+
+fn Draft.add_points(edit self, line: Line, names: Names) fails Mistake {
+  if @points.last() is some(last) and last.conditions.is_empty() { fail line.never_reached() }
+  @points.push(line.points(names))
+}
+
+fn Draft.add_exchange(edit self, line: Line, names: Names) fails Mistake {
+  if @exchanges.last() is some(last) and last.conditions.is_empty() { fail line.never_reached() }
+  @exchanges.push(line.exchange(names))
+}
+
+fn Draft.set_factor(edit self, line: Line) fails Mistake {
+  if @factor is not none { fail line.mistake("there's already a factor") }
+  @factor = line.factor()
+}
+
+fn Line.never_reached(self) -> Mistake {
+  @mistake("this never applies, since an earlier {@keyword} line has no condition")
+}
+
+fn missing(keyword: Str) -> Mistake { Mistake { line: 0, message: "there's no {keyword} line" } }
 
 // A line without its comment. `keyword` is its first word, in lower case. The other `words` keep
 // their case, since that's all that tells OR, for Oregon, from the English word.
@@ -115,20 +173,10 @@ fn Line.ignores_starred_regions(self) -> Bool {
   @keyword == "ignore" and all_lower(@words) is ["starred", "regions"]
 }
 
-fn Line.band(self, earlier: [Band]) -> Band fails Mistake {
-  claim if succeeds and are_apart(earlier) { are_apart(earlier + [result]) }
-
+fn Line.band(self) -> Band fails Mistake {
   [name, low, high] = all_lower(@words) else fail @mistake("expected: band NAME LOW-KHZ HIGH-KHZ")
   band = Band { name, low_hertz: @hertz(low), high_hertz: @hertz(high) }
   if band.low_hertz > band.high_hertz { fail @mistake("this band ends before it begins") }
-
-  for other in earlier {
-    if other.name == name { fail @mistake("there's already a band named {quoted(name)}") }
-    if other.low_hertz <= band.high_hertz and band.low_hertz <= other.high_hertz {
-      fail @mistake("this band overlaps {quoted(other.name)}")
-    }
-  }
-
   band
 }
 
@@ -362,8 +410,6 @@ fn Line.region_named(self, word: Str, atlas: Atlas) -> Size fails Mistake {
 fn Line.mistake(self, message: Str) -> Mistake { Mistake { line: @number, message } }
 
 fn Line.not_a(self, wanted: Str, word: Str) -> Mistake { mistake.not_a(wanted, word, @number) }
-
-fn missing(keyword: Str) -> Mistake { Mistake { line: 0, message: "there's no {keyword} line" } }
 
 // The terms that the claims use.
 
