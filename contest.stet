@@ -6,9 +6,11 @@ must not panic
 
 part laws, rulebook
 
+import ./core/atlas { Atlas }
 import ./core/call_parts
 import ./core/call_sign { CallSign, canonical, is_call_sign }
-import ./core/cty { Atlas }
+import ./core/cty
+import ./core/cty_format
 import ./core/entry { Entry, Mode, Multiplier, Sender, Station, has_no_duplicates }
 import ./core/exchange { Exchange, Kind, is_blank }
 import ./core/listing {
@@ -90,7 +92,9 @@ pub data Location {
 export fn Contest.compile(rules_text: [u8], prefixes_text: [u8], own_call: [u8]) -> Contest
     fails CompileError {
   // The contest has every region and entry of the prefix file, and no others.
-  claim if succeeds { result.atlas.is_read_from(text_file.lines_of(prefixes_text)) }
+  claim if succeeds {
+    cty_format.is_read_from(result.atlas, text_file.lines_of(prefixes_text))
+  }
 
   claim if succeeds {
     result.atlas.ignores_starred == rules_file.ignores_starred_regions(rules_text)

@@ -1,7 +1,21 @@
 // What the lines of a well-formed cty.dat file say, by definition. Only claims use this.
 
+import ./atlas { Atlas, Region }
 import ./call_sign { canonical }
 import ./listing { Listing, Site }
+
+// Whether an atlas has every region and entry of these lines, and no others.
+pub spec fn is_read_from(atlas: Atlas, lines: [[u8]]) -> Bool {
+  atlas.listings == listings_in(lines)
+    and atlas.regions.size == headings(lines).size
+    and every at in 0..atlas.regions.size { is_heading_of(atlas.regions[at], headings(lines)[at]) }
+}
+
+pub spec fn is_heading_of(region: Region, heading: [u8]) -> Bool {
+  region.code == main_prefix(heading)
+    and region.is_starred == is_starred(heading)
+    and region.name.bytes == field(heading, 0).utf8_lossy()
+}
 
 // Each heading is the part of its line that comes before the last colon.
 pub spec fn headings(lines: [[u8]]) -> [[u8]] {

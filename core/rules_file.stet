@@ -3,7 +3,7 @@
 
 part rules_file/lines, rules_file/conditions
 
-import ./cty { Atlas }
+import ./atlas { Atlas }
 import ./entry { Mode, Scope }
 import ./exchange { Kind, Values }
 import ./mistake { Mistake, quoted }

@@ -1,3 +1,5 @@
+import ./cty
+
 const prefix_file: [u8] = embed "../samples/prefixes.dat"
 const germany = Place { region: 7, continent: :europe, cq_zone: 14, itu_zone: 28 }
 
