@@ -8,7 +8,7 @@ import ./listing {
   Listing, as_listed, is_garbled, is_listed, is_located, is_nowhere, site_of, station_name, wins,
 }
 import ./place { Place }
-import ./portable
+import ./portable { Query }
 import ./prefixes { Prefixes }
 
 // `code` is the region's main prefix, by which the rules name it. A star before that marks a part
@@ -74,42 +74,21 @@ pub fn Atlas.locate(self, call: [u8]) -> Place? {
   claim result == @place_of(call)
   claim if result is some(place) { place.region < @regions.size }
 
+  // Most call signs have no slash, and so no other spelling. Reading them would only cost time.
+  // Such text is looked up even if it's garbled, so that the start of a call sign has a place.
   if not call.has('/') {
     proof call_parts.one_part_is_read_whole(call)
-    return @look_up(call, untagged: call, locator: call)
+    return @look_up(Query.of_one_part(call))
   }
 
   reading = portable.read(call)
-  has_listing = @lists_in_full(call) or @lists_in_full(reading.untagged)
-  if not has_listing and @listed_swap(reading.untagged) is some(listed) {
-    other = portable.read(listed)
-    return @look_up(listed, other.untagged, other.locator)
+  query = Query(call, reading)
+  match @how_listed(query) {
+    :in_this_order => @look_up(query)
+    :swapped(listed) => @look_up(Query(listed, portable.read(listed)))
+    :unlisted if reading.is_garbled or reading.is_at_sea_or_in_air => none
+    :unlisted => @look_up(query)
   }
-
-  if (reading.is_garbled or reading.is_at_sea_or_in_air) and not has_listing { return none }
-  @look_up(call, reading.untagged, reading.locator)
-}
-
-// Ignoring starred regions changes only the region, since African Italy is in Africa however it's
-// counted.
-fn Atlas.look_up(self, call: [u8], untagged: [u8], locator: [u8]) -> Place? {
-  proved require untagged == call_parts.untagged(call) and locator == call_parts.locator(call)
-  proved require not is_nowhere(@listings, call)
-
-  claim is_located(@listings, call, @ignores_starred, result)
-  claim if result is some(place) { place.region < @regions.size }
-
-  proof table_has_the_winner(self, @places, false, call, @places.locate(call, untagged, locator))
-  proof table_has_the_winner(
-    self,
-    @countries,
-    true,
-    call,
-    @countries.locate(call, untagged, locator),
-  )
-  place = try @places.locate(call, untagged, locator)
-  if not @ignores_starred { return place }
-  Place { ..place, region: (try @countries.locate(call, untagged, locator)).region }
 }
 
 // Returns the name that all of one station's spellings share, or none if the text is garbled.
@@ -117,19 +96,28 @@ pub fn Atlas.identify(self, call: [u8]) -> CallSign? {
   claim (result is none) == is_garbled(@listings, call)
   claim if result is some(name) { name == station_name(@listings, call) }
 
+  // An ordinary call sign is its own name whether it's listed or not, which saves reading it and
+  // looking it up.
   if not call.has('/') and portable.looks_like_call(call) { return copy call }
 
+  // A call sign that's listed as it's written keeps its tags.
   if @lists_in_full(call) { return portable.in_order(call) }
 
   reading = portable.read(call)
-  if reading.is_garbled
-      and not @lists_in_full(reading.untagged)
-      and @listed_swap(reading.untagged) is none {
-    return none
-  }
+  if reading.is_garbled and @how_listed(Query(call, reading)) is :unlisted { return none }
 
   proof call_parts.untagged_has_its_parts(call)
   portable.in_order(reading.untagged)
+}
+
+// How a call sign is listed in full. `swapped` has the spelling that's listed.
+type Listed = in_this_order | swapped(CallSign) | unlisted
+
+// The other order is tried last, so if both are listed, each keeps its own place.
+fn Atlas.how_listed(self, query: Query) -> Listed {
+  if @places.full_listing(query) is not none { return :in_this_order }
+  other = portable.swapped(query.untagged else query.written) else return :unlisted
+  if @lists_in_full(other) { :swapped(other) } else { :unlisted }
 }
 
 fn Atlas.lists_in_full(self, call: [u8]) -> Bool {
@@ -138,10 +126,20 @@ fn Atlas.lists_in_full(self, call: [u8]) -> Bool {
   @places.by_full_call.has(call)
 }
 
-// Returns a call sign with its two parts swapped, if it's listed in full that way.
-fn Atlas.listed_swap(self, untagged: [u8]) -> CallSign? {
-  other = try portable.swapped(untagged)
-  if @lists_in_full(other) { other } else { none }
+// Ignoring starred regions changes only the region, since African Italy is in Africa however it's
+// counted.
+fn Atlas.look_up(self, query: Query) -> Place? {
+  proved require is_as_defined(query)
+  proved require not is_nowhere(@listings, query.written)
+
+  claim is_located(@listings, query.written, @ignores_starred, result)
+  claim if result is some(place) { place.region < @regions.size }
+
+  proof table_has_the_winner(self, @places, false, query, @places.locate(query))
+  proof table_has_the_winner(self, @countries, true, query, @countries.locate(query))
+  place = try @places.locate(query)
+  if not @ignores_starred { return place }
+  Place { ..place, region: (try @countries.locate(query)).region }
 }
 
 // Returns the position of the region that has this main prefix.

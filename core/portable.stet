@@ -40,6 +40,21 @@ pub fn read(call: [u8]) -> Reading {
   }
 }
 
+// What a call sign is looked up by. Unlike a Reading it only borrows, so it costs nothing to make.
+// `untagged` is none if there are no tags to drop, which saves looking up the same text twice.
+pub data Query { written: [u8], untagged: [u8]?, locator: [u8] }
+
+// `reading` is that of `call`.
+pub fn Query.new(call: [u8], reading: Reading) -> Query {
+  untagged: [u8]? = if reading.untagged == call { none } else { reading.untagged }
+  Query { written: call, untagged, locator: reading.locator }
+}
+
+// Text with no slash has no tags, and all of it says where the station is.
+pub fn Query.of_one_part(call: [u8]) -> Query {
+  Query { written: call, untagged: none, locator: call }
+}
+
 // Returns none if the two parts are garbled.
 fn locator_of_pair(first: [u8], second: [u8]) -> CallSign? {
   is_first_home =

@@ -2,6 +2,7 @@
 
 import ./call_sign { CallSign }
 import ./place { Place }
+import ./portable { Query }
 
 pub type Prefixes {
   pub readonly by_full_call: Map<CallSign, Place> = Map(),
@@ -27,27 +28,26 @@ pub fn Prefixes.put(edit self, take call: CallSign, is_full_call: Bool, place: P
   }
 }
 
-// Returns where a call sign is, or none if nothing in the table matches it. `locator` is the part
-// of it that says where the station is.
-pub fn Prefixes.locate(self, call: [u8], untagged: [u8], locator: [u8]) -> Place? {
-  claim @is_best_match(call, untagged, locator, result)
+// Returns where a call sign is, or none if nothing in the table matches it.
+pub fn Prefixes.locate(self, query: Query) -> Place? {
+  claim @is_best_match(query, result)
 
-  if @by_full_call.get(call) is some(place) { return place }
-  if untagged != call and @by_full_call.get(untagged) is some(place) { return place }
-  @longest_match(locator)
+  @full_listing(query) else @longest_match(query.locator)
+}
+
+// Returns the place that's listed for a whole call sign: as it's written, or else without its tags.
+pub fn Prefixes.full_listing(self, query: Query) -> Place? {
+  @by_full_call.get(query.written) else @by_full_call.get(try query.untagged)
 }
 
 // A listed full call sign overrides any prefix, and otherwise the longest prefix wins.
-pub spec fn Prefixes.is_best_match(
-  self,
-  call: [u8],
-  untagged: [u8],
-  locator: [u8],
-  found: Place?,
-) -> Bool {
-  if @by_full_call.has(call) { return found == @by_full_call.get(call) }
-  if @by_full_call.has(untagged) { return found == @by_full_call.get(untagged) }
-  @is_longest_match(locator, found)
+pub spec fn Prefixes.is_best_match(self, query: Query, found: Place?) -> Bool {
+  if @by_full_call.has(query.written) { return found == @by_full_call.get(query.written) }
+  if query.untagged is some(untagged) and @by_full_call.has(untagged) {
+    return found == @by_full_call.get(untagged)
+  }
+
+  @is_longest_match(query.locator, found)
 }
 
 // Whether `found` is the place of the longest listed prefix of `call`, or is none if it has none.

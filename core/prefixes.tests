@@ -9,7 +9,7 @@ fn region_of(call: Str) -> Size? {
   prefixes.put("KH6XYZ".bytes, is_full_call: false, place: in_region(2))
   prefixes.put("KH6XYZ".bytes, is_full_call: true, place: in_region(3))
   prefixes.put("W1AW".bytes, is_full_call: true, place: in_region(4))
-  prefixes.locate(call, call, call)?.region
+  prefixes.locate(Query.of_one_part(call))?.region
 }
 
 test region_of {

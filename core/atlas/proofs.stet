@@ -11,7 +11,17 @@ pub spec fn Atlas.place_of(self, call: [u8]) -> Place? {
   spelling = as_listed(@listings, call)
   if is_nowhere(@listings, spelling) { return none }
   proof call_parts.reading_never_lengthens(spelling)
-  @look_up(spelling, call_parts.untagged(spelling), call_parts.locator(spelling))
+  untagged = call_parts.untagged(spelling)
+  @look_up(Query {
+    written: spelling,
+    untagged: if untagged == spelling { none } else { untagged },
+    locator: call_parts.locator(spelling),
+  })
+}
+
+spec fn is_as_defined(query: Query) -> Bool {
+  (query.untagged else query.written) == call_parts.untagged(query.written)
+    and query.locator == call_parts.locator(query.written)
 }
 
 spec fn Atlas.listing(self, call: [u8], is_full_call: Bool, place: Place) -> Listing {
@@ -47,7 +57,7 @@ proof fn table_has_the_winner(
   atlas: Atlas,
   table: Prefixes,
   ignores_starred: Bool,
-  call: [u8],
+  query: Query,
   found: Place?,
 ) {
   require every entry in atlas.listings {
@@ -55,14 +65,15 @@ proof fn table_has_the_winner(
   }
 
   require atlas.has_only_listings(table, ignores_starred)
-  require table.is_best_match(call, call_parts.untagged(call), call_parts.locator(call), found)
+  require is_as_defined(query), table.is_best_match(query, found)
 
+  spec call = query.written
   claim is_winners_place(atlas.listings, call, ignores_starred, found)
 
   place = found else return
   if table.by_full_call.has(call) or table.by_full_call.has(call_parts.untagged(call)) { return }
 
-  locator = call_parts.locator(call)
+  locator = query.locator
   prove every size in 1..=locator.size {
     if table.by_prefix.get(locator[..size]) == found
         and every longer in size + 1..=locator.size { not table.by_prefix.has(locator[..longer]) } {
