@@ -14,7 +14,8 @@ import ./core/cty_format
 import ./core/entry { Entry, Mode, Multiplier, Sender, Station, has_no_duplicates }
 import ./core/exchange { Exchange, Kind, is_blank }
 import ./core/listing {
-  Site, as_listed, is_garbled, is_listed, is_located, is_nowhere, station_name, station_parts, wins,
+  Site, as_listed, has_match, is_garbled, is_listed, is_located, is_nowhere, station_name,
+  station_parts, wins,
 }
 import ./core/place { Continent, Place }
 import ./core/portable
@@ -144,24 +145,24 @@ export fn Contest.compile(rules_text: [u8], prefixes_text: [u8], own_call: [u8])
 export fn Contest.locate(self, call: [u8]) -> Location? {
   spec listings = @atlas.listings
   spec ignores_starred = @atlas.ignores_starred
-  spec spelling = as_listed(listings, canonical(call))
   claim (result is not none)
     == (is_call_sign(call)
-      and not is_nowhere(listings, spelling)
-      and listings.any(listing => listing.matches(spelling, ignores_starred)))
+      and not is_nowhere(listings, canonical(call))
+      and has_match(listings, canonical(call), ignores_starred))
 
   // A listed full call sign overrides any prefix, in either order. Otherwise the longest prefix of
   // the part that says where the station is wins.
   claim if result is some(location) {
     any listing in listings {
-      wins(listings, spelling, ignores_starred, listing) and @is_region_of(listing.site, location)
+      wins(listings, canonical(call), ignores_starred, listing)
+        and @is_region_of(listing.site, location)
     }
   }
 
   // How regions are counted never changes a station's continent or zones.
   claim if result is some(location) {
     any listing in listings {
-      wins(listings, spelling, false, listing)
+      wins(listings, canonical(call), false, listing)
         and listing.site.lies_at(location.continent, location.cq_zone, location.itu_zone)
     }
   }

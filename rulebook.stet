@@ -134,8 +134,7 @@ spec fn Contest.band_of(self, contact: Contact) -> Int? {
 spec fn Contest.facts(self, contact: Contact, exchange: Exchange?) -> Facts? {
   // A contact is scored in the place that the prefix file gives.
   claim if result is some(facts) {
-    spelling = as_listed(@atlas.listings, canonical(contact.call))
-    is_located(@atlas.listings, spelling, @atlas.ignores_starred, facts.place)
+    is_located(@atlas.listings, canonical(contact.call), @atlas.ignores_starred, facts.place)
   }
 
   band = try @band_of(contact)

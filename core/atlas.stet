@@ -5,7 +5,8 @@ part atlas/proofs
 import ./call_parts
 import ./call_sign { CallSign }
 import ./listing {
-  Listing, as_listed, is_garbled, is_listed, is_located, is_nowhere, site_of, station_name, wins,
+  Listing, as_listed, has_full_listing, has_match, is_garbled, is_listed, is_located, is_nowhere,
+  site_of, station_name, wins,
 }
 import ./place { Place }
 import ./portable { Query }
@@ -70,7 +71,7 @@ fn Atlas.starred_place(self, call: [u8], is_full_call: Bool) -> Place? {
 
 // Returns where a call sign is, or none if it's in no region.
 pub fn Atlas.locate(self, call: [u8]) -> Place? {
-  claim is_located(@listings, as_listed(@listings, call), @ignores_starred, result)
+  claim is_located(@listings, call, @ignores_starred, result)
   claim result == @place_of(call)
   claim if result is some(place) { place.region < @regions.size }
 
@@ -81,6 +82,7 @@ pub fn Atlas.locate(self, call: [u8]) -> Place? {
     return @look_up(Query.of_one_part(call))
   }
 
+  proof the_listed_spelling_stands_in(@listings, call, @ignores_starred)
   reading = portable.read(call)
   query = Query(call, reading)
   match @how_listed(query) {
@@ -115,6 +117,12 @@ type Listed = in_this_order | swapped(CallSign) | unlisted
 
 // The other order is tried last, so if both are listed, each keeps its own place.
 fn Atlas.how_listed(self, query: Query) -> Listed {
+  proved require has_its_parts(query)
+
+  claim (result is not :unlisted) == has_full_listing(@listings, query.written)
+  claim as_listed(@listings, query.written)
+    == if result is :swapped(listed) { listed } else { query.written }
+
   if @places.full_listing(query) is not none { return :in_this_order }
   other = portable.swapped(query.untagged else query.written) else return :unlisted
   if @lists_in_full(other) { :swapped(other) } else { :unlisted }
@@ -129,7 +137,7 @@ fn Atlas.lists_in_full(self, call: [u8]) -> Bool {
 // Ignoring starred regions changes only the region, since African Italy is in Africa however it's
 // counted.
 fn Atlas.look_up(self, query: Query) -> Place? {
-  proved require is_as_defined(query)
+  proved require has_its_parts(query) and query.written == as_listed(@listings, query.written)
   proved require not is_nowhere(@listings, query.written)
 
   claim is_located(@listings, query.written, @ignores_starred, result)

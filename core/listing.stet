@@ -1,4 +1,7 @@
 // Where a prefix file's entries put a call sign, by definition. Only claims use this.
+//
+// A `call` is a call sign in upper case, as it was written, and each function that needs to applies
+// `as_listed` itself. A `spelling` is what that returns.
 
 import ./call_parts {
   in_order, is_at_sea_or_in_air, is_well_formed, locator, swapped, untagged, untagged_parts,
@@ -28,24 +31,6 @@ pub spec fn Listing.is_ignored(self, ignores_starred: Bool) -> Bool {
   ignores_starred and @is_starred
 }
 
-pub spec fn Listing.matches(self, call: [u8], ignores_starred: Bool) -> Bool {
-  if @is_ignored(ignores_starred) { return false }
-  if @is_full_call {
-    @call == call or @call == untagged(call)
-  } else {
-    @call.size <= locator(call).size and @call == locator(call)[..@call.size]
-  }
-}
-
-// A listed full call sign overrides any prefix, and one that's listed as it's written overrides one
-// without its tags. Otherwise the longest prefix wins. A starred region wins what's left.
-pub spec fn Listing.beats(self, other: Listing, call: [u8]) -> Bool {
-  if @is_full_call != other.is_full_call { return @is_full_call }
-  if @is_full_call and @call != other.call { return @call == call }
-  if @call.size != other.call.size { return @call.size > other.call.size }
-  @is_starred and not other.is_starred
-}
-
 // A starred region's listing counts here even if those regions are ignored.
 pub spec fn is_listed(listings: [Listing], call: [u8]) -> Bool {
   any listing in listings { listing.is_full_call and listing.call == call }
@@ -62,10 +47,13 @@ pub spec fn as_listed(listings: [Listing], call: [u8]) -> [u8] {
   if swapped(untagged(call)) is some(other) and is_listed(listings, other) { other } else { call }
 }
 
+// Whether a call sign is listed in full: as written, without its tags, or with its parts swapped.
+pub spec fn has_full_listing(listings: [Listing], call: [u8]) -> Bool {
+  is_listed(listings, as_listed(listings, call)) or is_listed(listings, untagged(call))
+}
+
 pub spec fn is_garbled(listings: [Listing], call: [u8]) -> Bool {
-  not (is_listed(listings, as_listed(listings, call))
-    or is_listed(listings, untagged(call))
-    or is_well_formed(call))
+  not has_full_listing(listings, call) and not is_well_formed(call)
 }
 
 // The parts that tell one station from another. A call sign that's listed as written keeps its
@@ -85,7 +73,7 @@ pub spec fn station_name(listings: [Listing], call: [u8]) -> [u8] {
 // Whether a call sign has no place whatever the prefixes are, since it's garbled, at sea or in the
 // air. Text with no slash is always looked up.
 pub spec fn is_nowhere(listings: [Listing], call: [u8]) -> Bool {
-  if is_listed(listings, call) or is_listed(listings, untagged(call)) { return false }
+  if has_full_listing(listings, call) { return false }
   call.has('/') and (not is_well_formed(call) or is_at_sea_or_in_air(call))
 }
 
@@ -97,7 +85,7 @@ pub spec fn is_located(
   found: Place?,
 ) -> Bool {
   if is_nowhere(listings, call) { return found is none }
-  place = found else return every listing in listings { not listing.matches(call, ignores_starred) }
+  place = found else return not has_match(listings, call, ignores_starred)
   has_region = any winner in listings {
     wins(listings, call, ignores_starred, winner) and winner.site.region == place.region
   }
@@ -109,9 +97,32 @@ pub spec fn is_located(
   }
 }
 
+pub spec fn has_match(listings: [Listing], call: [u8], ignores_starred: Bool) -> Bool {
+  any listing in listings { listing.matches(as_listed(listings, call), ignores_starred) }
+}
+
 // Whether a listing matches the call sign, and beats every other one that does.
 pub spec fn wins(listings: [Listing], call: [u8], ignores_starred: Bool, winner: Listing) -> Bool {
-  winner.matches(call, ignores_starred) and every other in listings {
-    if other.matches(call, ignores_starred) { other == winner or winner.beats(other, call) }
+  spelling = as_listed(listings, call)
+  winner.matches(spelling, ignores_starred) and every other in listings {
+    if other.matches(spelling, ignores_starred) { other == winner or winner.beats(other, spelling) }
   }
+}
+
+spec fn Listing.matches(self, spelling: [u8], ignores_starred: Bool) -> Bool {
+  if @is_ignored(ignores_starred) { return false }
+  if @is_full_call {
+    @call == spelling or @call == untagged(spelling)
+  } else {
+    @call.size <= locator(spelling).size and @call == locator(spelling)[..@call.size]
+  }
+}
+
+// A listed full call sign overrides any prefix, and one that's listed as it's written overrides one
+// without its tags. Otherwise the longest prefix wins. A starred region wins what's left.
+spec fn Listing.beats(self, other: Listing, spelling: [u8]) -> Bool {
+  if @is_full_call != other.is_full_call { return @is_full_call }
+  if @is_full_call and @call != other.call { return @call == spelling }
+  if @call.size != other.call.size { return @call.size > other.call.size }
+  @is_starred and not other.is_starred
 }

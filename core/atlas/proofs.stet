@@ -6,10 +6,11 @@ part of atlas
 pub spec fn Atlas.place_of(self, call: [u8]) -> Place? {
   require call.size <= Size.max_items()
 
-  claim is_located(@listings, as_listed(@listings, call), @ignores_starred, result)
+  claim is_located(@listings, call, @ignores_starred, result)
 
+  if is_nowhere(@listings, call) { return none }
   spelling = as_listed(@listings, call)
-  if is_nowhere(@listings, spelling) { return none }
+  proof the_listed_spelling_stands_in(@listings, call, @ignores_starred)
   proof call_parts.reading_never_lengthens(spelling)
   untagged = call_parts.untagged(spelling)
   @look_up(Query {
@@ -19,9 +20,19 @@ pub spec fn Atlas.place_of(self, call: [u8]) -> Place? {
   })
 }
 
-spec fn is_as_defined(query: Query) -> Bool {
+spec fn has_its_parts(query: Query) -> Bool {
   (query.untagged else query.written) == call_parts.untagged(query.written)
     and query.locator == call_parts.locator(query.written)
+}
+
+proof fn the_listed_spelling_stands_in(listings: [Listing], call: [u8], ignores_starred: Bool) {
+  spec spelling = as_listed(listings, call)
+  claim as_listed(listings, spelling) == spelling
+  claim is_nowhere(listings, spelling) == is_nowhere(listings, call)
+  claim every found: Place? {
+    is_located(listings, spelling, ignores_starred, found)
+      == is_located(listings, call, ignores_starred, found)
+  }
 }
 
 spec fn Atlas.listing(self, call: [u8], is_full_call: Bool, place: Place) -> Listing {
@@ -65,7 +76,8 @@ proof fn table_has_the_winner(
   }
 
   require atlas.has_only_listings(table, ignores_starred)
-  require is_as_defined(query), table.is_best_match(query, found)
+  require has_its_parts(query), query.written == as_listed(atlas.listings, query.written)
+  require table.is_best_match(query, found)
 
   spec call = query.written
   claim is_winners_place(atlas.listings, call, ignores_starred, found)
@@ -91,7 +103,7 @@ spec fn is_winners_place(
   ignores_starred: Bool,
   found: Place?,
 ) -> Bool {
-  place = found else return every listing in listings { not listing.matches(call, ignores_starred) }
+  place = found else return not has_match(listings, call, ignores_starred)
   any winner in listings {
     winner.site == site_of(place) and wins(listings, call, ignores_starred, winner)
   }
