@@ -12,7 +12,7 @@ import ./core/call_sign { CallSign, canonical, is_call_sign }
 import ./core/cty
 import ./core/cty_format
 import ./core/entry { Entry, Mode, Multiplier, Sender, Station, has_no_duplicates }
-import ./core/exchange { Exchange, Kind, is_blank }
+import ./core/exchange { Exchange, ExchangeStatus, Kind, is_blank }
 import ./core/listing {
   Site, as_listed, has_match, is_garbled, is_listed, is_located, is_nowhere, station_name,
   station_parts, wins,
@@ -221,8 +221,8 @@ export fn Contest.rank(self, log: [Contact], announced: [Contact]) -> Ranking fa
       prospects[i].index == i and @is_prospect_of(log, announced[i], prospects[i])
     }
 
-    judgment = @judge(so_far, contact, proof_only(log))
-    prospects.push(@prospect(so_far, contact, judgment, index, proof_only(log)))
+    ruling = @judge(so_far, contact, proof_only(log))
+    prospects.push(@prospect(so_far, contact, ruling, index, proof_only(log)))
   }
 
   prospects.sort_with((a, b) => a.gain.value > b.gain.value)
@@ -266,9 +266,9 @@ export fn Contest.check(self, log: [Contact]) -> CheckedLog fails TooLarge {
     prove log[..index + 1] == log[..index] + [contact]
     proof the_start_of_a_log_fits(self, log, index + 1)
     proof entries_of_one_more(self, log[..index], contact)
-    judgment = @judge(so_far, contact, proof_only(log[..index]))
-    lines.push(@prospect(so_far, contact, judgment, index, proof_only(log[..index])))
-    if judgment.ruling is :accepted(entry) { so_far.add(entry) }
+    ruling = @judge(so_far, contact, proof_only(log[..index]))
+    lines.push(@prospect(so_far, contact, ruling, index, proof_only(log[..index])))
+    if ruling is :accepted(entry) { so_far.add(entry) }
   }
 
   CheckedLog { score: score_of(so_far), lines }
@@ -295,7 +295,7 @@ fn Contest.tally(self, log: [Contact]) -> Tally fails TooLarge {
     invariant tally.terms == @rules.terms() and tally.log == @entries(log[..at])
 
     proof the_start_of_a_log_fits(self, log, at + 1)
-    :accepted(entry) = @judge(tally, contact, proof_only(log[..at])).ruling else continue
+    :accepted(entry) = @judge(tally, contact, proof_only(log[..at])) else continue
     tally.add(entry)
   }
 
@@ -306,13 +306,13 @@ fn Contest.prospect(
   self,
   so_far: Tally,
   contact: Contact,
-  judgment: Judgment,
+  ruling: Ruling,
   index: Size,
   log: ProofOnly<[Contact]>,
 ) -> Prospect fails TooLarge {
   proved require so_far.terms == @rules.terms() and so_far.log == @entries(log)
   proved require @fits_64_bits(log)
-  proved require @is_judgment_of(@counted(log), contact, judgment)
+  proved require @is_ruling_on(@counted(log), contact, ruling)
 
   claim succeeds == @fits_64_bits(log + [contact])
   claim if succeeds {
@@ -321,70 +321,67 @@ fn Contest.prospect(
 
   proof repeats_are_found(self, log, contact)
   proof exchanges_are_known(self, log, contact)
-  is_exchange_missing = judgment.is_exchange_missing
-  match judgment.ruling {
-    :refused(verdict, used) => Prospect {
-      index,
-      verdict,
-      gain: no_gain,
-      exchange: @show(used, contact),
-      is_exchange_missing,
-    }
+  (verdict, gain, status): (Verdict, Gain, ExchangeStatus) = match ruling {
+    :refused(reason) => (reason, no_gain, :not_asked)
+    :not_eligible(exchange) => (:not_eligible, no_gain, exchange)
     :accepted(entry) => {
       // An entry that earns something isn't a repeat, which saves looking it up again.
-      gain = so_far.gain(entry)
-      verdict: Verdict = if gain == no_gain and so_far.is_repeat(entry) { :repeat } else { :counts }
-      exchange = @show(entry.exchange, contact)
-      Prospect { index, verdict, gain, exchange, is_exchange_missing }
+      earned = so_far.gain(entry)
+      is_repeat = earned == no_gain and so_far.is_repeat(entry)
+      (if is_repeat { :repeat } else { :counts }, earned, entry.exchange)
     }
   }
+
+  Prospect {
+    index,
+    verdict,
+    gain,
+    exchange: @show(status),
+    is_exchange_missing: status is :missing,
+  }
 }
 
-fn Contest.show(self, used: Exchange?, contact: Contact) -> ShownExchange? {
-  proved require if used is some(exchange) { @rules.values.knows(exchange) }
+fn Contest.show(self, status: ExchangeStatus) -> ShownExchange? {
+  proved require if status.used() is some(exchange) { @rules.values.knows(exchange) }
 
-  claim @is_shown_as(used, contact, result)
-
-  ShownExchange { text: @rules.values.show(try used), is_remembered: is_blank(contact.exchange) }
+  ShownExchange {
+    text: @rules.values.show(try status.used()),
+    is_remembered: status is :remembered(_),
+  }
 }
 
-// A refusal has the exchange that the contact was judged by, if it got that far.
-type Ruling = accepted(Entry) | refused(Verdict, Exchange?)
-
-data Judgment { ruling: Ruling, is_exchange_missing: Bool }
-
-// Refuses a contact before it has an exchange to be judged by.
-fn refuse(verdict: Verdict) -> Judgment {
-  Judgment { ruling: :refused(verdict, none), is_exchange_missing: false }
-}
+// A contact that's `refused` never got as far as having an exchange to be scored by.
+type Ruling = accepted(Entry) | not_eligible(ExchangeStatus) | refused(Verdict)
 
 // Applies every rule but the repeat limit to a contact that comes after those in `so_far`.
-fn Contest.judge(self, so_far: Tally, contact: Contact, log: ProofOnly<[Contact]>) -> Judgment {
+fn Contest.judge(self, so_far: Tally, contact: Contact, log: ProofOnly<[Contact]>) -> Ruling {
   proved require so_far.terms == @rules.terms() and so_far.log == @entries(log)
 
-  claim @is_judgment_of(@counted(log), contact, result)
+  claim @is_ruling_on(@counted(log), contact, result)
 
   proof exchanges_are_remembered(self, log)
-  call = call_sign.parse(contact.call) else return refuse(:bad_call)
-  station = @atlas.identify(call) else return refuse(:bad_call)
-  if station == @own_station { return refuse(:own_call) }
-  band = @rules.band_at(contact.hertz) else return refuse(:out_of_band)
-  if not @rules.modes.has(contact.mode) { return refuse(:wrong_mode) }
-  place = @atlas.locate(call) else return refuse(:unknown_region)
-  due = @rules.kind_due(band, contact.mode, place)
-  exchange: Exchange? = match due {
-    none => none
-    some(kind) if is_blank(contact.exchange) => so_far.remembered(Sender { call: station, kind })
-    some(kind) => @rules.values.parse(contact.exchange, kind) else return refuse(:bad_exchange)
+  call = call_sign.parse(contact.call) else return :refused(:bad_call)
+  station = @atlas.identify(call) else return :refused(:bad_call)
+  if station == @own_station { return :refused(:own_call) }
+  band = @rules.band_at(contact.hertz) else return :refused(:out_of_band)
+  if not @rules.modes.has(contact.mode) { return :refused(:wrong_mode) }
+  place = @atlas.locate(call) else return :refused(:unknown_region)
+  exchange: ExchangeStatus = match @rules.kind_due(band, contact.mode, place) {
+    none => :not_asked
+    some(kind) if is_blank(contact.exchange) => {
+      earlier = so_far.remembered(Sender { call: station, kind })
+      if earlier is some(sent) { :remembered(sent) } else { :missing }
+    }
+    some(kind) => {
+      sent = @rules.values.parse(contact.exchange, kind) else return :refused(:bad_exchange)
+      :given(sent)
+    }
   }
 
-  facts = Facts { band, mode: contact.mode, place, exchange }
-  ruling: Ruling = match @rules.entry(station, facts) {
+  match @rules.entry(station, band, contact.mode, place, exchange) {
     some(entry) => :accepted(entry)
-    none => :refused(:not_eligible, exchange)
+    none => :not_eligible(exchange)
   }
-
-  Judgment { ruling, is_exchange_missing: due is not none and exchange is none }
 }
 
 // The terms that the claims above use. They rest on core/scoring.stet and rulebook.stet.
@@ -424,16 +421,12 @@ spec fn Contest.is_shown_as(
     and it.is_remembered == contact.is_blank()
 }
 
-spec fn Contest.is_judgment_of(
-  self,
-  counted: [Credit],
-  contact: Contact,
-  judgment: Judgment,
-) -> Bool {
-  judgment.is_exchange_missing == @is_exchange_missing(counted, contact) and match judgment.ruling {
-    :accepted(entry) => @refusal(counted, contact) is none and @entry_of(counted, contact) == entry
-    :refused(verdict, used) =>
-      @refusal(counted, contact) == verdict and used == @exchange_used(counted, contact)
+spec fn Contest.is_ruling_on(self, counted: [Credit], contact: Contact, ruling: Ruling) -> Bool {
+  refusal = @refusal(counted, contact)
+  match ruling {
+    :accepted(entry) => refusal is none and @entry_of(counted, contact) == entry
+    :not_eligible(status) => refusal == :not_eligible and status == @status_of(counted, contact)
+    :refused(verdict) => refusal == verdict and verdict != :not_eligible
   }
 }
 

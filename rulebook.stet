@@ -150,7 +150,14 @@ spec fn Contest.reached(self, log: [Contact]) -> [Multiplier] {
 
 spec fn Contest.entry_of(self, counted: [Credit], contact: Contact) -> Entry? {
   if @refusal(counted, contact) is not none { return none }
-  @rules.entry(@name_of(contact), try @facts(contact, @exchange_of(counted, contact)))
+  facts = try @facts(contact, none)
+  @rules.entry(@name_of(contact), facts.band, facts.mode, facts.place, @status_of(counted, contact))
+}
+
+spec fn Contest.status_of(self, counted: [Credit], contact: Contact) -> ExchangeStatus {
+  if @kind_due(contact) is none { return :not_asked }
+  exchange = @exchange_of(counted, contact) else return :missing
+  if contact.is_blank() { :remembered(exchange) } else { :given(exchange) }
 }
 
 spec fn Contest.is_entry_of(self, counted: [Credit], contact: Contact, entry: Entry) -> Bool {
@@ -158,7 +165,7 @@ spec fn Contest.is_entry_of(self, counted: [Credit], contact: Contact, entry: En
   entry.station.call == @name_of(contact)
     and entry.station.slot == @rules.limit_scope.slot(facts.band, facts.mode)
     and entry.points == @rules.points_for(facts)
-    and entry.exchange == @exchange_of(counted, contact)
+    and entry.exchange.used() == @exchange_of(counted, contact)
     and every multiplier: Multiplier {
       entry.multipliers.has(multiplier) == @rules.offers(facts, multiplier)
     }

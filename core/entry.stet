@@ -1,7 +1,7 @@
 // A contact after the rules have been applied to it, but before it's compared with the log.
 
 import ./call_sign { CallSign }
-import ./exchange { Exchange, Kind }
+import ./exchange { ExchangeStatus, Kind }
 import ./place { Division }
 
 pub type Mode = cw | phone | digital
@@ -38,12 +38,16 @@ pub type Points = Int where it >= 0
 pub type Entry {
   pub readonly station: Station,
   pub readonly points: Points,
-  pub readonly exchange: Exchange?,
+  pub readonly exchange: ExchangeStatus,
   pub readonly multipliers: List<Multiplier>,
 }
   claim has_no_duplicates(@multipliers)
 
-pub fn Entry.new(take station: Station, points: Points, exchange: Exchange? = none) -> Entry {
+pub fn Entry.new(
+  take station: Station,
+  points: Points,
+  exchange: ExchangeStatus = :not_asked,
+) -> Entry {
   Entry { station, points, exchange, multipliers: [] }
 }
 

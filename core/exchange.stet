@@ -16,6 +16,17 @@ pub fn Kind.division(self) -> Division {
 // `area` is the number of the zone, or of the list's value.
 pub data Exchange { kind: Kind, area: Int }
 
+// What became of a contact's exchange. `missing` is a blank that no earlier contact could fill.
+pub type ExchangeStatus = not_asked | missing | given(Exchange) | remembered(Exchange)
+
+// Returns the exchange that the contact is scored by.
+pub fn ExchangeStatus.used(self) -> Exchange? {
+  match self {
+    :given(exchange) | :remembered(exchange) => exchange
+    :not_asked | :missing => none
+  }
+}
+
 // One way to write a value from a list, in upper case.
 pub data Spelling { list: Size, text: List<u8> }
 

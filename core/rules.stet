@@ -2,7 +2,7 @@
 
 import ./call_sign { CallSign }
 import ./entry { Entry, Mode, Multiplier, Points, Scope, Station }
-import ./exchange { Exchange, Kind, Values }
+import ./exchange { Exchange, ExchangeStatus, Kind, Values }
 import ./place { Division, Place }
 import ./scoring { Factor, Limit, Terms }
 
@@ -73,24 +73,33 @@ pub fn Rules.kind_due(self, band: Size, mode: Mode, place: Place) -> Kind? {
 }
 
 // Returns what a contact offers, or none if no points rule matches it. The first that does wins.
-pub fn Rules.entry(self, take call: CallSign, facts: Facts) -> Entry? {
-  claim result?.points == @points_for(facts)
-  claim if result is some(entry) { entry.exchange == facts.exchange }
+pub fn Rules.entry(
+  self,
+  take call: CallSign,
+  band: Size,
+  mode: Mode,
+  place: Place,
+  exchange: ExchangeStatus,
+) -> Entry? {
+  spec known = Facts { band, mode, place, exchange: exchange.used() }
+  claim result?.points == @points_for(known)
+  claim if result is some(entry) { entry.exchange == exchange }
 
   // The repeat limit and each multiplier are kept within their own scopes.
   claim if result is some(entry) {
-    entry.station == Station { call: old call, slot: @limit_scope.slot(facts.band, facts.mode) }
+    entry.station == Station { call: old call, slot: @limit_scope.slot(band, mode) }
   }
 
   claim if result is some(entry) {
     every multiplier: Multiplier {
-      entry.multipliers.has(multiplier) == @offers(facts, multiplier)
+      entry.multipliers.has(multiplier) == @offers(known, multiplier)
     }
   }
 
+  facts = Facts { band, mode, place, exchange: exchange.used() }
   points = (try @points.first_where(rule => facts.meet(rule.conditions))).points
-  station = Station { call, slot: @limit_scope.slot(facts.band, facts.mode) }
-  var entry = Entry(station, points, facts.exchange)
+  station = Station { call, slot: @limit_scope.slot(band, mode) }
+  var entry = Entry(station, points, exchange)
   for at, rule in @multipliers {
     invariant entry.multipliers.size <= at
 

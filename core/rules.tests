@@ -27,7 +27,7 @@ const rules = Rules {
 
 fn entry_for(band: Size, mode: Mode, region: Size) -> Entry? {
   place = Place { region, continent: :asia, cq_zone: 25, itu_zone: 45 }
-  rules.entry("JA1A".bytes, Facts { band, mode, place })
+  rules.entry("JA1A".bytes, band, mode, place, :not_asked)
 }
 
 test "a band includes its edges" {

@@ -60,8 +60,9 @@ pub spec fn fits_64_bits(terms: Terms, log: [Entry]) -> Bool {
 pub spec fn remembered(terms: Terms, log: [Entry], sender: Sender) -> Exchange? {
   last = log.last() else return none
   earlier = log[..log.size - 1]
-  is_from_sender = last.station.call == sender.call and last.exchange?.kind == sender.kind
-  if is_from_sender and not is_repeat(terms, earlier, last) { return last.exchange }
+  sent = last.exchange.used()
+  is_from_sender = last.station.call == sender.call and sent?.kind == sender.kind
+  if is_from_sender and not is_repeat(terms, earlier, last) { return sent }
   remembered(terms, earlier, sender)
 }
 

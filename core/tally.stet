@@ -94,7 +94,7 @@ pub fn Tally.add(edit self, entry: Entry) fails TooLarge {
     @contacts += 1
     times += 1
     reach(edit @reached, entry)
-    if entry.exchange is some(sent) {
+    if entry.exchange.used() is some(sent) {
       @exchanges.put(Sender { call: entry.station.call, kind: sent.kind }, sent)
     }
   }
