@@ -71,7 +71,7 @@ multiplier cq-zone per contest
 | `modes MODE...` | Any of `cw`, `phone` and `digital` |
 | `limit COUNT per SCOPE` | How often one station may be worked. There's exactly one such line |
 | `points NUMBER [if CONDITIONS]` | The first line that matches gives the points. If none does, the contact isn't eligible |
-| `multiplier AREA per SCOPE [if CONDITIONS]` | Optional. Each new area in the scope is a multiplier |
+| `multiplier AREA per SCOPE [if CONDITIONS]` | Optional. Each new value of the AREA in the SCOPE is a multiplier |
 | `list NAME VALUE...` | Optional. A new AREA, as in `list state CT MA NL=NF`. Names and values are letters and digits, and `=` joins spellings of one value. Lines with one name add up |
 | `exchange KIND [if CONDITIONS]` | Optional. KIND is `cq-zone`, `itu-zone` or a list. The first line that matches, judged by the prefix file's place, says which kind is due. If none does, the exchange is ignored |
 | `factor NUMBER` | Optional, and only once. It multiplies the score, as for low power. NUMBER is from 1 to 100, in digits, perhaps with a point and one or two more digits. It takes no condition |

@@ -2,7 +2,7 @@
 
 import ./call_sign { CallSign }
 import ./exchange { ExchangeStatus, Kind }
-import ./place { Division }
+import ./place { Area }
 
 pub type Mode = cw | phone | digital
 
@@ -31,7 +31,7 @@ pub data Station { call: CallSign, slot: Slot }
 // What an exchange is remembered by. Unlike a Station, it covers every band and mode.
 pub data Sender { call: CallSign, kind: Kind }
 
-pub data Multiplier { division: Division, area: Int, slot: Slot }
+pub data Multiplier { area: Area, value: Int, slot: Slot }
 
 pub type Points = Int where it >= 0
 

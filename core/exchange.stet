@@ -1,11 +1,11 @@
 // What a station sends besides its call sign.
 
-import ./place { Division, parse_cq_zone, parse_itu_zone }
+import ./place { Area, parse_cq_zone, parse_itu_zone }
 
 // What the rules can ask a station to send.
 pub type Kind = cq_zone | itu_zone | list(Size)
 
-pub fn Kind.division(self) -> Division {
+pub fn Kind.area(self) -> Area {
   match self {
     :cq_zone => :cq_zone
     :itu_zone => :itu_zone
@@ -13,8 +13,8 @@ pub fn Kind.division(self) -> Division {
   }
 }
 
-// `area` is the number of the zone, or of the list's value.
-pub data Exchange { kind: Kind, area: Int }
+// `value` is the number of the zone, or of the list's value.
+pub data Exchange { kind: Kind, value: Int }
 
 // What became of a contact's exchange. `missing` is a blank that no earlier contact could fill.
 pub type ExchangeStatus = not_asked | missing | given(Exchange) | remembered(Exchange)
@@ -57,20 +57,20 @@ pub fn is_blank(sent: [u8]) -> Bool { sent.trim().is_empty() }
 // Returns none unless the text is of this kind. Its case and the space around it don't matter.
 pub fn Values.parse(self, sent: [u8], kind: Kind) -> Exchange? {
   claim if result is some(exchange) { exchange.kind == kind and @knows(exchange) }
-  claim result?.area == match kind {
+  claim result?.value == match kind {
     :cq_zone => zone_up_to(40, sent.trim())
     :itu_zone => zone_up_to(90, sent.trim())
     :list(list) => @numbers.get(Spelling { list, text: sent.trim().map(c => c.upper_ascii()) })
   }
 
   text = sent.trim()
-  area: Int = match kind {
+  value: Int = match kind {
     :cq_zone => try parse_cq_zone(text)
     :itu_zone => try parse_itu_zone(text)
     :list(list) => try @numbers.get(Spelling { list, text: text.upper_ascii() })
   }
 
-  Exchange { kind, area }
+  Exchange { kind, value }
 }
 
 pub fn Values.show(self, exchange: Exchange) -> Text {
@@ -78,7 +78,7 @@ pub fn Values.show(self, exchange: Exchange) -> Text {
 
   claim @is_shown_as(exchange, result)
 
-  if exchange.kind is :list(_) { @names[exchange.area] } else { "{exchange.area}" }
+  if exchange.kind is :list(_) { @names[exchange.value] } else { "{exchange.value}" }
 }
 
 // The terms that the claims use.
@@ -91,12 +91,12 @@ spec fn zone_up_to(highest: Int, text: [u8]) -> Int? {
 }
 
 pub spec fn Values.knows(self, exchange: Exchange) -> Bool {
-  not exchange.kind is :list(_) or 0 <= exchange.area < @names.size
+  not exchange.kind is :list(_) or 0 <= exchange.value < @names.size
 }
 
 pub spec fn Values.is_shown_as(self, exchange: Exchange, text: Text) -> Bool {
   match exchange.kind {
-    :cq_zone | :itu_zone => text.bytes == signed_decimal(exchange.area)
-    :list(_) => @names.get(exchange.area) == text
+    :cq_zone | :itu_zone => text.bytes == signed_decimal(exchange.value)
+    :list(_) => @names.get(exchange.value) == text
   }
 }

@@ -25,13 +25,14 @@ pub fn parse_continent(text: [u8]) -> Continent? {
 pub fn parse_cq_zone(text: [u8]) -> CqZone? { CqZone.of(try text.parse_digits(10)) }
 pub fn parse_itu_zone(text: [u8]) -> ItuZone? { ItuZone.of(try text.parse_digits(10)) }
 
-// One of the ways in which a contest can divide up the world. Lists are numbered from 0.
-pub type Division = region | continent | cq_zone | itu_zone | list(Size)
+// README.md's AREA, which is a way to divide up the world. Germany is one value of the area
+// `region`. Lists are numbered from 0.
+pub type Area = region | continent | cq_zone | itu_zone | list(Size)
 
 // Returns the number of the region, continent or zone that the place is in. Only an exchange can
 // give a value from a list.
-pub fn Place.area(self, division: Division) -> Int? {
-  match division {
+pub fn Place.value_of(self, area: Area) -> Int? {
+  match area {
     :region => @region
     :continent => Int(@continent)
     :cq_zone => @cq_zone
@@ -40,10 +41,10 @@ pub fn Place.area(self, division: Division) -> Int? {
   }
 }
 
-// Two places are in one area just when they have the same region, continent or zone.
-pub proof fn areas_follow_the_division(a: Place, b: Place) {
-  claim (a.area(:region) == b.area(:region)) == (a.region == b.region)
-  claim (a.area(:continent) == b.area(:continent)) == (a.continent == b.continent)
-  claim (a.area(:cq_zone) == b.area(:cq_zone)) == (a.cq_zone == b.cq_zone)
-  claim (a.area(:itu_zone) == b.area(:itu_zone)) == (a.itu_zone == b.itu_zone)
+// Two places have one value of an area just when they have the same region, continent or zone.
+pub proof fn values_follow_the_area(a: Place, b: Place) {
+  claim (a.value_of(:region) == b.value_of(:region)) == (a.region == b.region)
+  claim (a.value_of(:continent) == b.value_of(:continent)) == (a.continent == b.continent)
+  claim (a.value_of(:cq_zone) == b.value_of(:cq_zone)) == (a.cq_zone == b.cq_zone)
+  claim (a.value_of(:itu_zone) == b.value_of(:itu_zone)) == (a.itu_zone == b.itu_zone)
 }

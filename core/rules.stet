@@ -3,7 +3,7 @@
 import ./call_sign { CallSign }
 import ./entry { Entry, Mode, Multiplier, Points, Scope, Station }
 import ./exchange { Exchange, ExchangeStatus, Kind, Values }
-import ./place { Division, Place }
+import ./place { Area, Place }
 import ./scoring { Factor, Limit, Terms }
 
 // Both edges are in the band.
@@ -17,8 +17,8 @@ pub data Facts { band: Size, mode: Mode, place: Place, exchange: Exchange? = non
 pub type Test =
   | on_band(Set<Size>)
   | in_mode(Set<Mode>)
-  | in_area(Division, Set<Int>)
-  | same_area(Division, Int)
+  | in_area(Area, Set<Int>)
+  | same_area(Area, Int)
 
 pub data Condition { test: Test, is_negated: Bool = false }
 
@@ -33,16 +33,15 @@ fn Test.excludes(self, other: Test) -> Bool {
   match self {
     :on_band(bands) => other is :on_band(theirs) and not bands.has_any(theirs)
     :in_mode(modes) => other is :in_mode(theirs) and not modes.has_any(theirs)
-    :in_area(division, areas) => other is :in_area(their_division, theirs)
-      and division == their_division
-      and not areas.has_any(theirs)
+    :in_area(area, values) =>
+      other is :in_area(their_area, theirs) and area == their_area and not values.has_any(theirs)
     :same_area(_, _) => false
   }
 }
 
 pub data ExchangeRule { kind: Kind, conditions: List<Condition> }
 pub data PointsRule { points: Points, conditions: List<Condition> }
-pub data MultiplierRule { division: Division, scope: Scope, conditions: List<Condition> }
+pub data MultiplierRule { area: Area, scope: Scope, conditions: List<Condition> }
 
 pub data Rules {
   bands: List<Band>,
@@ -113,8 +112,8 @@ fn MultiplierRule.offer(self, facts: Facts) -> Multiplier? {
   if not facts.meet(@conditions) { return none }
 
   Multiplier {
-    division: @division,
-    area: try facts.area(@division),
+    area: @area,
+    value: try facts.value_of(@area),
     slot: @scope.slot(facts.band, facts.mode),
   }
 }
@@ -129,17 +128,17 @@ fn Facts.pass(self, test: Test) -> Bool {
   match test {
     :on_band(bands) => bands.has(@band)
     :in_mode(modes) => modes.has(@mode)
-    :in_area(division, areas) => @area(division) is some(area) and areas.has(area)
-    :same_area(division, home) => @area(division) == home
+    :in_area(area, values) => @value_of(area) is some(value) and values.has(value)
+    :same_area(area, home) => @value_of(area) == home
   }
 }
 
 // What a station sends overrides the prefix file.
-fn Facts.area(self, division: Division) -> Int? {
-  claim result == area_of(self, division)
+fn Facts.value_of(self, area: Area) -> Int? {
+  claim result == value_for(self, area)
 
-  if @exchange is some(sent) and sent.kind.division() == division { return sent.area }
-  @place.area(division)
+  if @exchange is some(sent) and sent.kind.area() == area { return sent.value }
+  @place.value_of(area)
 }
 
 // What the rules make of a contact, by definition. Only claims use these.
@@ -164,8 +163,8 @@ pub spec fn Rules.points_for(self, facts: Facts) -> Int? {
 pub spec fn Rules.offers(self, facts: Facts, multiplier: Multiplier) -> Bool {
   any rule in @multipliers {
     all_hold(rule.conditions, facts)
-      and multiplier.division == rule.division
-      and area_of(facts, rule.division) == multiplier.area
+      and multiplier.area == rule.area
+      and value_for(facts, rule.area) == multiplier.value
       and multiplier.slot == rule.scope.slot(facts.band, facts.mode)
   }
 }
@@ -175,8 +174,8 @@ spec fn all_hold(conditions: [Condition], facts: Facts) -> Bool {
     is_named = match condition.test {
       :on_band(bands) => any band in bands { band == facts.band }
       :in_mode(modes) => any mode in modes { mode == facts.mode }
-      :in_area(division, areas) => any area in areas { area_of(facts, division) == area }
-      :same_area(division, home) => area_of(facts, division) == home
+      :in_area(area, values) => any value in values { value_for(facts, area) == value }
+      :same_area(area, home) => value_for(facts, area) == home
     }
 
     if condition.is_negated { not is_named } else { is_named }
@@ -185,8 +184,8 @@ spec fn all_hold(conditions: [Condition], facts: Facts) -> Bool {
 
 // A sent zone replaces the prefix file's zone of that kind, and nothing else. A contact has a value
 // from a list only if it sent one from that list.
-spec fn area_of(facts: Facts, division: Division) -> Int? {
-  match division {
+spec fn value_for(facts: Facts, area: Area) -> Int? {
+  match area {
     :region => facts.place.region
     :continent => Int(facts.place.continent)
     :cq_zone => sent_as(facts, :cq_zone) else facts.place.cq_zone
@@ -196,5 +195,5 @@ spec fn area_of(facts: Facts, division: Division) -> Int? {
 }
 
 spec fn sent_as(facts: Facts, kind: Kind) -> Int? {
-  if facts.exchange?.kind == kind { facts.exchange?.area } else { none }
+  if facts.exchange?.kind == kind { facts.exchange?.value } else { none }
 }

@@ -18,7 +18,7 @@ const rules = Rules {
   ],
   multipliers: [
     MultiplierRule {
-      division: :region,
+      area: :region,
       scope: per_band,
       conditions: [Condition { test: :in_area(:region, Set.of([7])), is_negated: true }],
     },
@@ -45,7 +45,7 @@ test "the limit and a multiplier each have their own scope" {
   entry = entry_for(1, :cw, 3) else panic("the contact is in the contest")
   expect entry.station.slot == Slot { band: none, mode: :cw }
   expect entry.multipliers
-    == [Multiplier { division: :region, area: 3, slot: Slot { band: 1, mode: none } }]
+    == [Multiplier { area: :region, value: 3, slot: Slot { band: 1, mode: none } }]
 }
 
 test "a multiplier's conditions can rule it out" {

@@ -7,7 +7,7 @@ import ./atlas { Atlas }
 import ./entry { Mode, Scope }
 import ./exchange { Kind, Values }
 import ./mistake { Mistake, quoted }
-import ./place { Division, Place, parse_continent, parse_cq_zone, parse_itu_zone }
+import ./place { Area, Place, parse_continent, parse_cq_zone, parse_itu_zone }
 import ./rules { Band, Condition, ExchangeRule, MultiplierRule, PointsRule, Rules, Test, are_apart }
 import ./scoring { Factor, Limit }
 import ./text_file

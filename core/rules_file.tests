@@ -53,7 +53,7 @@ test "a multiplier has an area, a scope and conditions" {
   rules = compile(with_basics("multiplier itu-zone per mode if not band 40m and mode cw"))
   expect rules.multipliers == [
     MultiplierRule {
-      division: :itu_zone,
+      area: :itu_zone,
       scope: Scope { is_per_band: false, is_per_mode: true },
       conditions: [
         Condition { test: :on_band(Set.of([0])), is_negated: true },

@@ -4,8 +4,8 @@ const anywhere = Slot { band: none, mode: none }
 
 fn entry_for(call: Str, points: Points, regions: [Int]) -> Entry {
   var entry = Entry(Station { call: call.bytes, slot: anywhere }, points)
-  for area in regions {
-    entry.offer(Multiplier { division: :region, area, slot: anywhere })
+  for value in regions {
+    entry.offer(Multiplier { area: :region, value, slot: anywhere })
   }
 
   entry

@@ -30,18 +30,16 @@ fn Line.condition(self, written: [[u8]], names: Names) -> Condition fails Mistak
 fn Line.test(self, written: [[u8]], names: Names) -> Test fails Mistake {
   match all_lower(written) {
     ["same", word] => {
-      division = @division(word, names.lists)
-      home = names.home.area(division) else fail @mistake("'same' can't be used with a list")
-      :same_area(division, home)
+      area = @area(word, names.lists)
+      home = names.home.value_of(area) else fail @mistake("'same' can't be used with a list")
+      :same_area(area, home)
     }
     ["band", _, ..] => :on_band(Set.of(@values(written[1..]).map(word => @band_named(word, names))))
     ["mode", _, ..] => :in_mode(Set.of(@values(written[1..]).map(word => @mode_named(word, names))))
     [kind, _, ..] if kind != "same" => {
-      division = @division(kind, names.lists)
-      :in_area(
-        division,
-        Set.of(@values(written[1..]).map(word => @area_named(division, word, names))),
-      )
+      area = @area(kind, names.lists)
+      values = @values(written[1..]).map(word => @value_named(area, word, names))
+      :in_area(area, Set.of(values))
     }
     else => fail @mistake("expected a condition, such as 'same region' or 'band 80m 40m'")
   }
@@ -72,14 +70,14 @@ fn Line.mode_named(self, word: Str, names: Names) -> Mode fails Mistake {
   names.modes.first_where(mode => mode.name == word) else fail @not_a("one of the modes", word)
 }
 
-fn Line.area_named(self, division: Division, word: Str, names: Names) -> Int fails Mistake {
-  match division {
+fn Line.value_named(self, area: Area, word: Str, names: Names) -> Int fails Mistake {
+  match area {
     :region => @region_named(word, names.atlas)
     :continent => Int(parse_continent(word) else fail @not_a("a continent", word))
     :cq_zone => parse_cq_zone(word) else fail @not_a("a CQ zone", word)
     :itu_zone => parse_itu_zone(word) else fail @not_a("an ITU zone", word)
     :list(list) =>
-      names.lists.values.parse(word, :list(list))?.area else fail @not_a("in that list", word)
+      names.lists.values.parse(word, :list(list))?.value else fail @not_a("in that list", word)
   }
 }
 

@@ -92,11 +92,11 @@ fn Line.points(self, names: Names) -> PointsRule fails Mistake {
 
 fn Line.multiplier(self, names: Names) -> MultiplierRule fails Mistake {
   (words, after_if) = @cut_at_if()
-  [division, "per", ..] =
+  [area, "per", ..] =
     words else fail @mistake("expected: multiplier AREA per SCOPE [if CONDITIONS]")
 
   MultiplierRule {
-    division: @division(division, names.lists),
+    area: @area(area, names.lists),
     scope: @scope(words[2..]),
     conditions: @conditions(after_if, names),
   }
@@ -153,7 +153,7 @@ fn Line.scope(self, words: [Text]) -> Scope fails Mistake {
   }
 }
 
-fn Line.division(self, word: Str, lists: Lists) -> Division fails Mistake {
+fn Line.area(self, word: Str, lists: Lists) -> Area fails Mistake {
   match word {
     "region" => :region
     "continent" => :continent
