@@ -4,7 +4,7 @@ import ./call_sign { CallSign }
 import ./entry { Entry, Mode, Multiplier, Points, Scope, Station }
 import ./exchange { Exchange, ExchangeStatus, Kind, Values }
 import ./place { Area, Place }
-import ./scoring { Factor, Limit, Terms }
+import ./terms { Factor, Limit, Terms }
 
 // Both edges are in the band.
 pub data Band { name: Text, low_hertz: Int, high_hertz: Int }

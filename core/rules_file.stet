@@ -9,7 +9,7 @@ import ./exchange { Kind, Values }
 import ./mistake { Mistake, quoted }
 import ./place { Area, Place, parse_continent, parse_cq_zone, parse_itu_zone }
 import ./rules { Band, Condition, ExchangeRule, MultiplierRule, PointsRule, Rules, Test, are_apart }
-import ./scoring { Factor, Limit }
+import ./terms { Factor, Limit }
 import ./text_file
 
 // The prefix file is compiled before the rules that name its regions, and needs to know this.

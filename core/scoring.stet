@@ -2,14 +2,7 @@
 
 import ./entry { Entry, Multiplier, Sender, has_no_duplicates }
 import ./exchange { Exchange }
-
-// How many times a station may be worked in one slot.
-pub type Limit = Int where it >= 1
-
-// What the score is multiplied by, such as 1.5 for low power. Its `units` are hundredths.
-pub type Factor = Decimal(2) where 1 <= it <= 100
-
-pub data Terms { limit: Limit, has_multipliers: Bool, factor: Factor = 1 }
+import ./terms { Terms }
 
 // Whether `entry` would be a forbidden repeat if it came after `log`.
 pub spec fn is_repeat(terms: Terms, log: [Entry], entry: Entry) -> Bool {

@@ -2,7 +2,8 @@
 
 import ./entry { Entry, Multiplier, Points, Sender, Station }
 import ./exchange { Exchange }
-import ./scoring { Terms }
+import ./scoring
+import ./terms { Terms }
 
 // The points or the score wouldn't fit in 64 bits.
 pub data TooLarge {}

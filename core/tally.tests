@@ -1,4 +1,5 @@
 import ./entry { Slot }
+import ./terms { Factor }
 
 const anywhere = Slot { band: none, mode: none }
 
@@ -51,7 +52,7 @@ test "the factor applies to the whole score, which is then rounded down" {
   expect tally.gain(entry_for("K1B", 1, [])) == Gain { points: 1, multipliers: 0, value: 5 }
 }
 
-fn total_under(factor: scoring.Factor, points: Points) -> Int? {
+fn total_under(factor: Factor, points: Points) -> Int? {
   var tally = Tally(Terms { limit: 1, has_multipliers: false, factor })
   tally.add(entry_for("K1A", points, []))
   tally.total() catch TooLarge {} { return none }
