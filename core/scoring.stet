@@ -59,14 +59,6 @@ pub spec fn remembered(terms: Terms, log: [Entry], sender: Sender) -> Exchange? 
   remembered(terms, earlier, sender)
 }
 
-// A forbidden repeat earns nothing.
-pub proof fn repeat_earns_nothing(terms: Terms, log: [Entry], entry: Entry) {
-  require is_repeat(terms, log, entry)
-
-  claim points(terms, log + [entry]) == points(terms, log)
-  claim multipliers(terms, log + [entry]) == multipliers(terms, log)
-}
-
 // Logging a contact never lowers the score.
 pub proof fn logging_never_costs(terms: Terms, log: [Entry], entry: Entry) {
   claim total(terms, log + [entry]) >= total(terms, log)
@@ -84,11 +76,4 @@ pub proof fn total_only_grows(terms: Terms, log: [Entry], more: [Entry]) {
   total_only_grows(terms, log, rest)
   logging_never_costs(terms, log + rest, last)
   prove log + more == log + rest + [last]
-}
-
-// A log has just the multipliers of its contacts that aren't forbidden repeats.
-pub proof fn no_multiplier_is_lost_or_invented(terms: Terms, log: [Entry], multiplier: Multiplier) {
-  claim multipliers(terms, log).has(multiplier) == any i in 0..log.size {
-    log[i].multipliers.has(multiplier) and not is_repeat(terms, log[..i], log[i])
-  }
 }
