@@ -4,7 +4,7 @@
 // A panic would end the logging program in the middle of a contest.
 must not panic
 
-part laws, rulebook
+part laws, definitions/rulebook, proofs/contest
 
 import ./core/atlas { Atlas }
 import ./core/call_parts
@@ -382,72 +382,4 @@ fn Contest.judge(self, so_far: Tally, contact: Contact, log: ProofOnly<[Contact]
     some(entry) => :accepted(entry)
     none => :not_eligible(exchange)
   }
-}
-
-// The terms that the claims above use. They rest on core/scoring.stet and rulebook.stet.
-
-spec fn Contest.is_region_of(self, site: Site, location: Location) -> Bool {
-  region = @atlas.regions.get(site.region) else return false
-  location.region == region.name and location.main_prefix == region.code
-}
-
-spec fn is_ranked(prospects: [Prospect]) -> Bool {
-  every j in 0..prospects.size {
-    every i in 0..j {
-      prospects[i].gain.value > prospects[j].gain.value
-        or prospects[i].gain.value == prospects[j].gain.value
-          and prospects[i].index < prospects[j].index
-    }
-  }
-}
-
-spec fn Contest.is_prospect_of(self, log: [Contact], contact: Contact, prospect: Prospect) -> Bool {
-  is_gain(@rules.terms(), @entries(log), @entries(log + [contact]), prospect.gain)
-    and prospect.verdict == @verdict(@counted(log), contact)
-    and (prospect.verdict == :counts or prospect.gain == no_gain)
-    and @is_shown_as(@exchange_used(@counted(log), contact), contact, prospect.exchange)
-    and prospect.is_exchange_missing == @is_exchange_missing(@counted(log), contact)
-}
-
-spec fn Contest.is_shown_as(
-  self,
-  used: Exchange?,
-  contact: Contact,
-  shown: ShownExchange?,
-) -> Bool {
-  exchange = used else return shown is none
-  shown is some(it)
-    and @rules.values.is_shown_as(exchange, it.text)
-    and it.is_remembered == contact.is_blank()
-}
-
-spec fn Contest.is_ruling_on(self, counted: [Credit], contact: Contact, ruling: Ruling) -> Bool {
-  refusal = @refusal(counted, contact)
-  match ruling {
-    :accepted(entry) => refusal is none and @entry_of(counted, contact) == entry
-    :not_eligible(status) => refusal == :not_eligible and status == @status_of(counted, contact)
-    :refused(verdict) => refusal == verdict and verdict != :not_eligible
-  }
-}
-
-spec fn Contest.entries(self, log: [Contact]) -> [Entry] {
-  claim result.size <= log.size
-
-  last = log.last() else return []
-  earlier = log[..log.size - 1]
-  entry = @entry_of(@counted(earlier), last) else return @entries(earlier)
-  @entries(earlier) + [entry]
-}
-
-spec fn Contest.total(self, log: [Contact]) -> Int { scoring.total(@rules.terms(), @entries(log)) }
-
-spec fn Contest.fits_64_bits(self, log: [Contact]) -> Bool {
-  scoring.fits_64_bits(@rules.terms(), @entries(log))
-}
-
-spec fn Contest.is_score_of(self, log: [Contact], score: Score) -> Bool {
-  score.contacts == scoring.contacts(@rules.terms(), @entries(log))
-    and score.points == scoring.points(@rules.terms(), @entries(log))
-    and score.multipliers == scoring.multipliers(@rules.terms(), @entries(log)).size
-    and score.total == @total(log)
 }

@@ -275,11 +275,3 @@ pub proof fn a_factor_changes_only_checked_values(
 
   prospects_ignore_the_factor(contest, other, log[..at], log[at], a, b)
 }
-
-spec fn Contest.is_same_but_for_factor(self, other: Contest) -> Bool {
-  identical(other, Contest { ..self, rules: Rules { ..@rules, factor: other.rules.factor } })
-}
-
-spec fn Prospect.is_same_but_for_value(self, other: Prospect) -> Bool {
-  other == Prospect { ..self, gain: Gain { ..@gain, value: other.gain.value } }
-}
