@@ -7,13 +7,13 @@ must not panic
 part laws, definitions/rulebook, proofs/contest
 
 import ./core/atlas { Atlas }
-import ./core/call_parts
+import ./definitions/call_parts
 import ./core/call_sign { CallSign, canonical, is_call_sign }
 import ./core/cty
-import ./core/cty_format
+import ./definitions/cty_format
 import ./core/entry { Entry, Mode, Multiplier, Sender, Station, has_no_duplicates }
 import ./core/exchange { Exchange, ExchangeStatus, Kind, is_blank }
-import ./core/listing {
+import ./definitions/listing {
   Site, as_listed, has_match, is_garbled, is_listed, is_located, is_nowhere, station_name,
   station_parts, wins,
 }
@@ -21,7 +21,7 @@ import ./core/place { Continent, Place }
 import ./core/portable
 import ./core/rules { Facts, Rules, are_apart }
 import ./core/rules_file
-import ./core/scoring
+import ./definitions/scoring
 import ./core/tally { Gain, Tally, TooLarge, is_gain, no_gain }
 import ./core/text_file
 

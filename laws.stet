@@ -2,6 +2,8 @@
 
 part of contest
 
+import ./proofs/call_lemmas
+
 // What `rank` predicts is what `score` says once the station has been logged.
 pub proof fn predictions_come_true(
   contest: Contest,
@@ -54,7 +56,7 @@ pub proof fn stations_go_by_their_parts(contest: Contest, a: Contact, b: Contact
   spec b_parts = station_parts(contest.atlas.listings, canonical(b.call))
   claim (contest.name_of(a) == contest.name_of(b)) == is_permutation(a_parts, b_parts)
 
-  call_parts.names_follow_the_parts(a_parts, b_parts)
+  call_lemmas.names_follow_the_parts(a_parts, b_parts)
 }
 
 // Adding /P to a call sign makes no new station and doesn't move it, unless it's listed that way.
@@ -72,7 +74,7 @@ pub proof fn signing_portable_changes_nothing(contest: Contest, plain: Contact, 
   parts_join(call, '/', "P")
   prove canonical(tagged.call).parts('/') == [call, "P"]
   prove call_parts.untagged_parts(canonical(tagged.call)) == [call]
-  call_parts.one_part_is_read_whole(call)
+  call_lemmas.one_part_is_read_whole(call)
   prove call_parts.untagged(canonical(tagged.call)) == call
   prove call_parts.locator(canonical(tagged.call)) == call
 }

@@ -2,15 +2,16 @@
 
 part atlas/proofs
 
-import ./call_parts
+import ../definitions/call_parts
 import ./call_sign { CallSign }
-import ./listing {
+import ../definitions/listing {
   Listing, as_listed, has_full_listing, has_match, is_garbled, is_listed, is_located, is_nowhere,
   site_of, station_name, wins,
 }
 import ./place { Place }
 import ./portable { Query }
 import ./prefixes { Prefixes }
+import ../proofs/call_lemmas
 
 // `code` is the region's main prefix, by which the rules name it. A star before that marks a part
 // of a country that only some contests count by itself, such as Sicily.
@@ -78,7 +79,7 @@ pub fn Atlas.locate(self, call: [u8]) -> Place? {
   // Most call signs have no slash, and so no other spelling. Reading them would only cost time.
   // Such text is looked up even if it's garbled, so that the start of a call sign has a place.
   if not call.has('/') {
-    proof call_parts.one_part_is_read_whole(call)
+    proof call_lemmas.one_part_is_read_whole(call)
     return @look_up(Query.of_one_part(call))
   }
 
@@ -108,7 +109,7 @@ pub fn Atlas.identify(self, call: [u8]) -> CallSign? {
   reading = portable.read(call)
   if reading.is_garbled and @how_listed(Query(call, reading)) is :unlisted { return none }
 
-  proof call_parts.untagged_has_its_parts(call)
+  proof call_lemmas.untagged_has_its_parts(call)
   portable.in_order(reading.untagged)
 }
 

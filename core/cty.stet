@@ -3,8 +3,8 @@
 
 import ./atlas { Atlas, ListedElsewhere, Region }
 import ./call_sign
-import ./cty_format as format
-import ./listing { site_of }
+import ../definitions/cty_format as format
+import ../definitions/listing { site_of }
 import ./mistake { Mistake, not_a, quoted }
 import ./place { Place, parse_continent, parse_cq_zone, parse_itu_zone }
 import ./text_file

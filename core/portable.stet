@@ -1,7 +1,8 @@
 // Reads a call sign that has slashes, such as EA8/DL1ABC/P, as an operator would.
 
-import ./call_parts
+import ../definitions/call_parts
 import ./call_sign { CallSign }
+import ../proofs/call_lemmas
 
 // What a call sign's parts say. A full listing in the prefix file overrides this.
 pub data Reading {
@@ -84,7 +85,7 @@ pub fn in_order(call: [u8]) -> CallSign {
   claim result == call_parts.in_order(call.parts('/'))
 
   parts = call.split('/').list().sorted()
-  proof call_parts.any_sort_gives_the_name(call.parts('/'), parts)
+  proof call_lemmas.any_sort_gives_the_name(call.parts('/'), parts)
   parts.join("/")
 }
 

@@ -2,7 +2,7 @@
 
 import ./entry { Entry, Multiplier, Points, Sender, Station }
 import ./exchange { Exchange }
-import ./scoring
+import ../definitions/scoring
 import ./terms { Terms }
 
 // The points or the score wouldn't fit in 64 bits.

@@ -3,6 +3,8 @@
 
 part of contest
 
+import ./score_lemmas
+
 spec fn Contest.is_ruling_on(self, counted: [Credit], contact: Contact, ruling: Ruling) -> Bool {
   refusal = @refusal(counted, contact)
   match ruling {
@@ -55,8 +57,8 @@ proof fn the_start_of_a_log_fits(contest: Contest, log: [Contact], size: Int) {
   rest = contest.entries(log)[start.size..]
 
   // Neither the points nor the total can fall as the log goes on.
-  scoring.points_only_grow(contest.rules.terms(), start, rest)
-  scoring.total_only_grows(contest.rules.terms(), start, rest)
+  score_lemmas.points_only_grow(contest.rules.terms(), start, rest)
+  score_lemmas.total_only_grows(contest.rules.terms(), start, rest)
 }
 
 proof fn stations_are_counted(

@@ -2,6 +2,8 @@
 
 part of atlas
 
+import ../../proofs/call_lemmas
+
 // What `locate` returns. A definition can't call that, since it builds lists.
 pub spec fn Atlas.place_of(self, call: [u8]) -> Place? {
   require call.size <= Size.max_items()
@@ -11,7 +13,7 @@ pub spec fn Atlas.place_of(self, call: [u8]) -> Place? {
   if is_nowhere(@listings, call) { return none }
   spelling = as_listed(@listings, call)
   proof the_listed_spelling_stands_in(@listings, call, @ignores_starred)
-  proof call_parts.reading_never_lengthens(spelling)
+  proof call_lemmas.reading_never_lengthens(spelling)
   untagged = call_parts.untagged(spelling)
   @look_up(Query {
     written: spelling,

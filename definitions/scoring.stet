@@ -1,8 +1,9 @@
 // What a log scores, by definition. These are slow and obvious, and only claims use them.
 
-import ./entry { Entry, Multiplier, Sender, has_no_duplicates }
-import ./exchange { Exchange }
-import ./terms { Terms }
+import ../core/entry { Entry, Multiplier, Sender, has_no_duplicates }
+import ../core/exchange { Exchange }
+import ../core/terms { Terms }
+import ../proofs/score_lemmas
 
 // Whether `entry` would be a forbidden repeat if it came after `log`.
 pub spec fn is_repeat(terms: Terms, log: [Entry], entry: Entry) -> Bool {
@@ -57,23 +58,4 @@ pub spec fn remembered(terms: Terms, log: [Entry], sender: Sender) -> Exchange? 
   is_from_sender = last.station.call == sender.call and sent?.kind == sender.kind
   if is_from_sender and not is_repeat(terms, earlier, last) { return sent }
   remembered(terms, earlier, sender)
-}
-
-// Logging a contact never lowers the score.
-pub proof fn logging_never_costs(terms: Terms, log: [Entry], entry: Entry) {
-  claim total(terms, log + [entry]) >= total(terms, log)
-}
-
-pub proof fn points_only_grow(terms: Terms, log: [Entry], more: [Entry]) {
-  claim points(terms, log + more) >= points(terms, log)
-}
-
-pub proof fn total_only_grows(terms: Terms, log: [Entry], more: [Entry]) {
-  claim total(terms, log + more) >= total(terms, log)
-
-  last = more.last() else return
-  rest = more[..more.size - 1]
-  total_only_grows(terms, log, rest)
-  logging_never_costs(terms, log + rest, last)
-  prove log + more == log + rest + [last]
 }

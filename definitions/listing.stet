@@ -6,7 +6,8 @@
 import ./call_parts {
   in_order, is_at_sea_or_in_air, is_well_formed, locator, swapped, untagged, untagged_parts,
 }
-import ./place { Continent, Place }
+import ../core/place { Continent, Place }
+import ../proofs/call_lemmas
 
 // A place in the file's own terms. `region` counts its headings from 0.
 pub spec data Site { region: Int, continent: List<u8>, cq_zone: Int, itu_zone: Int }
@@ -41,7 +42,7 @@ pub spec fn is_listed(listings: [Listing], call: [u8]) -> Bool {
 pub spec fn as_listed(listings: [Listing], call: [u8]) -> [u8] {
   claim result.size <= call.size
 
-  proof call_parts.reading_never_lengthens(call)
+  proof call_lemmas.reading_never_lengthens(call)
 
   if is_listed(listings, call) or is_listed(listings, untagged(call)) { return call }
   if swapped(untagged(call)) is some(other) and is_listed(listings, other) { other } else { call }
@@ -65,7 +66,7 @@ pub spec fn station_parts(listings: [Listing], call: [u8]) -> [[u8]] {
 pub spec fn station_name(listings: [Listing], call: [u8]) -> [u8] {
   claim result.size <= call.size
 
-  proof call_parts.reading_never_lengthens(call)
+  proof call_lemmas.reading_never_lengthens(call)
 
   in_order(station_parts(listings, call))
 }

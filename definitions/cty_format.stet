@@ -1,7 +1,7 @@
 // What the lines of a well-formed cty.dat file say, by definition. Only claims use this.
 
-import ./atlas { Atlas, Region }
-import ./call_sign { canonical }
+import ../core/atlas { Atlas, Region }
+import ../core/call_sign { canonical }
 import ./listing { Listing, Site }
 
 // Whether an atlas has every region and entry of these lines, and no others.
