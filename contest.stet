@@ -7,23 +7,24 @@ must not panic
 part laws, definitions/rulebook, proofs/contest
 
 import ./core/atlas { Atlas }
-import ./definitions/call_parts
-import ./core/call_sign { CallSign, canonical, is_call_sign }
+import ./core/call_sign { CallSign }
 import ./core/cty
-import ./definitions/cty_format
-import ./core/entry { Entry, Mode, Multiplier, Sender, Station, has_no_duplicates }
+import ./core/entry { Entry, Mode, Multiplier, Sender, Station }
 import ./core/exchange { Exchange, ExchangeStatus, Kind, is_blank }
+import ./core/place { Continent, Place }
+import ./core/portable
+import ./core/rules { Facts, Rules }
+import ./core/rules_file
+import ./core/tally { Gain, Tally, TooLarge, no_gain }
+import ./definitions/call_parts
+import ./definitions/cty_format
 import ./definitions/listing {
   Site, as_listed, has_match, is_garbled, is_listed, is_located, is_nowhere, station_name,
   station_parts, wins,
 }
-import ./core/place { Continent, Place }
-import ./core/portable
-import ./core/rules { Facts, Rules, are_apart }
-import ./core/rules_file
+import ./definitions/matching
+import ./definitions/notation { canonical, is_call_sign }
 import ./definitions/scoring
-import ./core/tally { Gain, Tally, TooLarge, is_gain, no_gain }
-import ./core/text_file
 
 // A contest's rules and prefixes, compiled for one operator. No call changes it.
 pub type Contest { rules: Rules, atlas: Atlas, own_station: CallSign }
@@ -94,7 +95,7 @@ export fn Contest.compile(rules_text: [u8], prefixes_text: [u8], own_call: [u8])
     fails CompileError {
   // The contest has every region and entry of the prefix file, and no others.
   claim if succeeds {
-    cty_format.is_read_from(result.atlas, text_file.lines_of(prefixes_text))
+    cty_format.is_read_from(result.atlas, notation.lines_of(prefixes_text))
   }
 
   claim if succeeds {
@@ -109,9 +110,9 @@ export fn Contest.compile(rules_text: [u8], prefixes_text: [u8], own_call: [u8])
     is_call_sign(own_call) and not is_garbled(result.atlas.listings, canonical(own_call))
   }
 
-  claim if succeeds { are_apart(result.rules.bands) }
+  claim if succeeds { matching.are_apart(result.rules.bands) }
   claim if succeeds {
-    rules_file.is_factor_of(rules_file.split_lines(rules_text), result.rules.factor)
+    notation.is_factor_of(rules_file.split_lines(rules_text), result.rules.factor)
   }
 
   atlas = cty.read(prefixes_text, rules_file.ignores_starred_regions(rules_text)) catch e {

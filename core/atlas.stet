@@ -3,15 +3,15 @@
 part atlas/proofs
 
 import ../definitions/call_parts
-import ./call_sign { CallSign }
 import ../definitions/listing {
   Listing, as_listed, has_full_listing, has_match, is_garbled, is_listed, is_located, is_nowhere,
   site_of, station_name, wins,
 }
+import ../proofs/call_lemmas
+import ./call_sign { CallSign }
 import ./place { Place }
 import ./portable { Query }
 import ./prefixes { Prefixes }
-import ../proofs/call_lemmas
 
 // `code` is the region's main prefix, by which the rules name it. A star before that marks a part
 // of a country that only some contests count by itself, such as Sicily.
@@ -92,6 +92,24 @@ pub fn Atlas.locate(self, call: [u8]) -> Place? {
     :unlisted if reading.is_garbled or reading.is_at_sea_or_in_air => none
     :unlisted => @look_up(query)
   }
+}
+
+// What `locate` returns. A definition can't call that, since it builds lists.
+pub spec fn Atlas.place_of(self, call: [u8]) -> Place? {
+  require call.size <= Size.max_items()
+
+  claim is_located(@listings, call, @ignores_starred, result)
+
+  if is_nowhere(@listings, call) { return none }
+  spelling = as_listed(@listings, call)
+  proof the_listed_spelling_stands_in(@listings, call, @ignores_starred)
+  proof call_lemmas.reading_never_lengthens(spelling)
+  untagged = call_parts.untagged(spelling)
+  @look_up(Query {
+    written: spelling,
+    untagged: if untagged == spelling { none } else { untagged },
+    locator: call_parts.locator(spelling),
+  })
 }
 
 // Returns the name that all of one station's spellings share, or none if the text is garbled.

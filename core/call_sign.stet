@@ -1,5 +1,7 @@
 // Call signs, as they arrive from an operator's keyboard or from the packet network.
 
+import ../definitions/notation { canonical, is_call_sign }
+
 // A call sign, or the start of one, in upper case.
 pub type CallSign = List<u8>
 
@@ -15,10 +17,3 @@ pub fn parse(text: [u8]) -> CallSign? {
 
   trimmed.upper_ascii()
 }
-
-pub spec fn is_call_sign(text: [u8]) -> Bool {
-  text.trim().size > 0 and every c in text.trim() { c is 'A'..='Z' | 'a'..='z' | '0'..='9' | '/' }
-}
-
-// Two spellings are one call sign if they differ only in case and in the space around them.
-pub spec fn canonical(text: [u8]) -> [u8] { text.trim().map(c => c.upper_ascii()) }

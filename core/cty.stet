@@ -1,20 +1,21 @@
 // Reads a prefix file in the cty.dat format that contest loggers share. Each region has a heading
 // of eight fields, and then a list of prefixes and =full calls that ends with a semicolon.
 
-import ./atlas { Atlas, ListedElsewhere, Region }
-import ./call_sign
 import ../definitions/cty_format as format
 import ../definitions/listing { site_of }
+import ../definitions/notation { lines_of }
+import ./atlas { Atlas, ListedElsewhere, Region }
+import ./call_sign
 import ./mistake { Mistake, not_a, quoted }
 import ./place { Place, parse_continent, parse_cq_zone, parse_itu_zone }
 import ./text_file
 
 pub fn read(text: [u8], ignores_starred: Bool = false) -> Atlas fails Mistake {
   // The atlas has every region and entry of the file, and no others.
-  claim if succeeds { format.is_read_from(result, text_file.lines_of(text)) }
+  claim if succeeds { format.is_read_from(result, lines_of(text)) }
   claim if succeeds { result.ignores_starred == ignores_starred }
 
-  spec lines = text_file.lines_of(text)
+  spec lines = lines_of(text)
   var atlas = Atlas(ignores_starred)
   var open: Heading? = none
   for index, raw_line in text_file.lines(text) {

@@ -1,5 +1,6 @@
 // A contact after the rules have been applied to it, but before it's compared with the log.
 
+import ../definitions/scoring { has_no_duplicates }
 import ./call_sign { CallSign }
 import ./exchange { ExchangeStatus, Kind }
 import ./place { Area }
@@ -53,9 +54,3 @@ pub fn Entry.new(
 
 // Two rules may offer the same multiplier, and the entry then has it once.
 pub fn Entry.offer(edit self, multiplier: Multiplier) { @multipliers.push_unique(multiplier) }
-
-pub spec fn has_no_duplicates(multipliers: [Multiplier]) -> Bool {
-  every j in 0..multipliers.size {
-    every i in 0..j { multipliers[i] != multipliers[j] }
-  }
-}

@@ -1,5 +1,6 @@
 // What a station sends besides its call sign.
 
+import ../definitions/notation { is_shown_as, zone_up_to }
 import ./place { Area, parse_cq_zone, parse_itu_zone }
 
 // What the rules can ask a station to send.
@@ -76,27 +77,12 @@ pub fn Values.parse(self, sent: [u8], kind: Kind) -> Exchange? {
 pub fn Values.show(self, exchange: Exchange) -> Text {
   proved require @knows(exchange)
 
-  claim @is_shown_as(exchange, result)
+  claim is_shown_as(self, exchange, result)
 
   if exchange.kind is :list(_) { @names[exchange.value] } else { "{exchange.value}" }
 }
 
-// The terms that the claims use.
-
-spec fn zone_up_to(highest: Int, text: [u8]) -> Int? {
-  require text.size <= Size.max_items()
-
-  number = try text.parse_digits(10)
-  if 1 <= number <= highest { number } else { none }
-}
-
+// Whether `show` has a name for this exchange.
 pub spec fn Values.knows(self, exchange: Exchange) -> Bool {
   not exchange.kind is :list(_) or 0 <= exchange.value < @names.size
-}
-
-pub spec fn Values.is_shown_as(self, exchange: Exchange, text: Text) -> Bool {
-  match exchange.kind {
-    :cq_zone | :itu_zone => text.bytes == signed_decimal(exchange.value)
-    :list(_) => @names.get(exchange.value) == text
-  }
 }

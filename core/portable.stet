@@ -1,8 +1,8 @@
 // Reads a call sign that has slashes, such as EA8/DL1ABC/P, as an operator would.
 
 import ../definitions/call_parts
-import ./call_sign { CallSign }
 import ../proofs/call_lemmas
+import ./call_sign { CallSign }
 
 // What a call sign's parts say. A full listing in the prefix file overrides this.
 pub data Reading {

@@ -1,5 +1,6 @@
 // A contest's compiled rules, and what they make of one contact.
 
+import ../definitions/matching
 import ./call_sign { CallSign }
 import ./entry { Entry, Mode, Multiplier, Points, Scope, Station }
 import ./exchange { Exchange, ExchangeStatus, Kind, Values }
@@ -65,7 +66,7 @@ pub fn Rules.band_at(self, hertz: Int) -> Size? {
 
 // Returns the kind of exchange that a station in this place should send, or none if it's ignored.
 pub fn Rules.kind_due(self, band: Size, mode: Mode, place: Place) -> Kind? {
-  claim result == @kind_for(Facts { band, mode, place })
+  claim result == matching.kind_for(self, Facts { band, mode, place })
 
   facts = Facts { band, mode, place }
   @exchanges.first_where(rule => facts.meet(rule.conditions))?.kind
@@ -81,7 +82,7 @@ pub fn Rules.entry(
   exchange: ExchangeStatus,
 ) -> Entry? {
   spec known = Facts { band, mode, place, exchange: exchange.used() }
-  claim result?.points == @points_for(known)
+  claim result?.points == matching.points_for(self, known)
   claim if result is some(entry) { entry.exchange == exchange }
 
   // The repeat limit and each multiplier are kept within their own scopes.
@@ -91,7 +92,7 @@ pub fn Rules.entry(
 
   claim if result is some(entry) {
     every multiplier: Multiplier {
-      entry.multipliers.has(multiplier) == @offers(known, multiplier)
+      entry.multipliers.has(multiplier) == matching.offers(self, known, multiplier)
     }
   }
 
@@ -119,7 +120,7 @@ fn MultiplierRule.offer(self, facts: Facts) -> Multiplier? {
 }
 
 fn Facts.meet(self, conditions: [Condition]) -> Bool {
-  claim result == all_hold(conditions, self)
+  claim result == matching.all_hold(conditions, self)
 
   conditions.all(condition => @pass(condition.test) != condition.is_negated)
 }
@@ -135,65 +136,8 @@ fn Facts.pass(self, test: Test) -> Bool {
 
 // What a station sends overrides the prefix file.
 fn Facts.value_of(self, area: Area) -> Int? {
-  claim result == value_for(self, area)
+  claim result == matching.value_for(self, area)
 
   if @exchange is some(sent) and sent.kind.area() == area { return sent.value }
   @place.value_of(area)
-}
-
-// What the rules make of a contact, by definition. Only claims use these.
-
-// No frequency is in two bands, so their order can't change a score.
-pub spec fn are_apart(bands: [Band]) -> Bool {
-  every j in 0..bands.size {
-    every i in 0..j {
-      bands[i].high_hertz < bands[j].low_hertz or bands[j].high_hertz < bands[i].low_hertz
-    }
-  }
-}
-
-pub spec fn Rules.kind_for(self, facts: Facts) -> Kind? {
-  @exchanges.first_where(rule => all_hold(rule.conditions, facts))?.kind
-}
-
-pub spec fn Rules.points_for(self, facts: Facts) -> Int? {
-  @points.first_where(rule => all_hold(rule.conditions, facts))?.points
-}
-
-pub spec fn Rules.offers(self, facts: Facts, multiplier: Multiplier) -> Bool {
-  any rule in @multipliers {
-    all_hold(rule.conditions, facts)
-      and multiplier.area == rule.area
-      and value_for(facts, rule.area) == multiplier.value
-      and multiplier.slot == rule.scope.slot(facts.band, facts.mode)
-  }
-}
-
-spec fn all_hold(conditions: [Condition], facts: Facts) -> Bool {
-  every condition in conditions {
-    is_named = match condition.test {
-      :on_band(bands) => any band in bands { band == facts.band }
-      :in_mode(modes) => any mode in modes { mode == facts.mode }
-      :in_area(area, values) => any value in values { value_for(facts, area) == value }
-      :same_area(area, home) => value_for(facts, area) == home
-    }
-
-    if condition.is_negated { not is_named } else { is_named }
-  }
-}
-
-// A sent zone replaces the prefix file's zone of that kind, and nothing else. A contact has a value
-// from a list only if it sent one from that list.
-spec fn value_for(facts: Facts, area: Area) -> Int? {
-  match area {
-    :region => facts.place.region
-    :continent => Int(facts.place.continent)
-    :cq_zone => sent_as(facts, :cq_zone) else facts.place.cq_zone
-    :itu_zone => sent_as(facts, :itu_zone) else facts.place.itu_zone
-    :list(list) => sent_as(facts, :list(list))
-  }
-}
-
-spec fn sent_as(facts: Facts, kind: Kind) -> Int? {
-  if facts.exchange?.kind == kind { facts.exchange?.value } else { none }
 }

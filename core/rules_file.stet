@@ -3,12 +3,14 @@
 
 part rules_file/lines, rules_file/conditions
 
+import ../definitions/matching { are_apart }
+import ../definitions/notation { hundredths_written, is_factor_of }
 import ./atlas { Atlas }
 import ./entry { Mode, Scope }
 import ./exchange { Kind, Values }
 import ./mistake { Mistake, quoted }
 import ./place { Area, Place, parse_continent, parse_cq_zone, parse_itu_zone }
-import ./rules { Band, Condition, ExchangeRule, MultiplierRule, PointsRule, Rules, Test, are_apart }
+import ./rules { Band, Condition, ExchangeRule, MultiplierRule, PointsRule, Rules, Test }
 import ./terms { Factor, Limit }
 import ./text_file
 
@@ -146,30 +148,3 @@ fn Line.never_reached(self) -> Mistake {
 }
 
 fn missing(keyword: Str) -> Mistake { Mistake { line: 0, message: "there's no {keyword} line" } }
-
-// The terms that the claims use.
-
-// With no factor line, the factor is 1.
-pub spec fn is_factor_of(lines: [Line], factor: Factor) -> Bool {
-  (factor == 1 or any line in lines { line.keyword == "factor" }) and every line in lines {
-    if line.keyword == "factor" {
-      line.words.size == 1 and hundredths_written(line.words[0]) == factor.units
-    }
-  }
-}
-
-// A number from 1 to 100, as digits, perhaps followed by a point and one or two more digits.
-spec fn hundredths_written(word: [u8]) -> Int? {
-  require word.size <= Size.max_items()
-
-  point = word.find('.') else word.size
-  whole = try word[..point].parse_digits(10)
-  fraction = match word.size - point {
-    0 => 0
-    2 => 10 * try word[point + 1..].parse_digits(10)
-    3 => try word[point + 1..].parse_digits(10)
-    else => return none
-  }
-
-  if 100 <= 100 * whole + fraction <= 100 * 100 { 100 * whole + fraction } else { none }
-}

@@ -1,8 +1,8 @@
 // Keeps a log's running score, so that adding or valuing a contact takes a few lookups.
 
+import ../definitions/scoring
 import ./entry { Entry, Multiplier, Points, Sender, Station }
 import ./exchange { Exchange }
-import ../definitions/scoring
 import ./terms { Terms }
 
 // The points or the score wouldn't fit in 64 bits.
@@ -61,7 +61,7 @@ pub fn Tally.gain(self, entry: Entry) -> Gain fails TooLarge {
   proved require scoring.fits_64_bits(@terms, @log)
 
   claim succeeds == scoring.fits_64_bits(@terms, @log + [entry])
-  claim if succeeds { is_gain(@terms, @log, @log + [entry], result) }
+  claim if succeeds { scoring.is_gain(@terms, @log, @log + [entry], result) }
 
   if @is_repeat(entry) { return no_gain }
   multipliers = entry.multipliers.count(multiplier => not @reached.has(multiplier))
@@ -73,13 +73,6 @@ pub fn Tally.gain(self, entry: Entry) -> Gain fails TooLarge {
   points_after = @points.checked_add(entry.points) else fail TooLarge {}
   total_after = total_of(@terms, points_after, @reached.size + multipliers)
   Gain { points: entry.points, multipliers, value: total_after - @total() }
-}
-
-pub spec fn is_gain(terms: Terms, before: [Entry], after: [Entry], gain: Gain) -> Bool {
-  gain.points == scoring.points(terms, after) - scoring.points(terms, before)
-    and gain.multipliers
-      == scoring.multipliers(terms, after).size - scoring.multipliers(terms, before).size
-    and gain.value == scoring.total(terms, after) - scoring.total(terms, before)
 }
 
 pub fn Tally.add(edit self, entry: Entry) fails TooLarge {

@@ -1,7 +1,5 @@
 // What the parts of a call sign in upper case mean, by definition. Only claims use this.
 
-import ../proofs/call_lemmas
-
 // A part after the first is a tag if it has only letters, unless it's MM or AM.
 pub spec fn is_tag(part: [u8]) -> Bool {
   part.size > 0 and not is_mm_or_am(part) and every c in part { is_letter(c) }

@@ -1,8 +1,8 @@
 // What the lines of a well-formed cty.dat file say, by definition. Only claims use this.
 
 import ../core/atlas { Atlas, Region }
-import ../core/call_sign { canonical }
 import ./listing { Listing, Site }
+import ./notation { canonical }
 
 // Whether an atlas has every region and entry of these lines, and no others.
 pub spec fn is_read_from(atlas: Atlas, lines: [[u8]]) -> Bool {

@@ -3,11 +3,11 @@
 // A `call` is a call sign in upper case, as it was written, and each function that needs to applies
 // `as_listed` itself. A `spelling` is what that returns.
 
+import ../core/place { Continent, Place }
+import ../proofs/call_lemmas
 import ./call_parts {
   in_order, is_at_sea_or_in_air, is_well_formed, locator, swapped, untagged, untagged_parts,
 }
-import ../core/place { Continent, Place }
-import ../proofs/call_lemmas
 
 // A place in the file's own terms. `region` counts its headings from 0.
 pub spec data Site { region: Int, continent: List<u8>, cq_zone: Int, itu_zone: Int }

@@ -35,7 +35,7 @@ spec fn is_ranked(prospects: [Prospect]) -> Bool {
 }
 
 spec fn Contest.is_prospect_of(self, log: [Contact], contact: Contact, prospect: Prospect) -> Bool {
-  is_gain(@rules.terms(), @entries(log), @entries(log + [contact]), prospect.gain)
+  scoring.is_gain(@rules.terms(), @entries(log), @entries(log + [contact]), prospect.gain)
     and prospect.verdict == @verdict(@counted(log), contact)
     and (prospect.verdict == :counts or prospect.gain == no_gain)
     and @is_shown_as(@exchange_used(@counted(log), contact), contact, prospect.exchange)
@@ -50,7 +50,7 @@ spec fn Contest.is_shown_as(
 ) -> Bool {
   exchange = used else return shown is none
   shown is some(it)
-    and @rules.values.is_shown_as(exchange, it.text)
+    and notation.is_shown_as(@rules.values, exchange, it.text)
     and it.is_remembered == contact.is_blank()
 }
 
@@ -77,15 +77,16 @@ spec fn Contest.counted(self, log: [Contact]) -> [Credit] {
 
 spec fn Contest.points_for(self, credit: Credit) -> Int {
   facts = @facts(credit.contact, credit.exchange) else return 0
-  @rules.points_for(facts) else 0
+  matching.points_for(@rules, facts) else 0
 }
 
 spec fn Contest.offers(self, credit: Credit, multiplier: Multiplier) -> Bool {
-  @facts(credit.contact, credit.exchange) is some(facts) and @rules.offers(facts, multiplier)
+  @facts(credit.contact, credit.exchange) is some(facts)
+    and matching.offers(@rules, facts, multiplier)
 }
 
 spec fn Contest.lists_each_multiplier_once(self, counted: [Credit], list: [Multiplier]) -> Bool {
-  has_no_duplicates(list) and every multiplier: Multiplier {
+  scoring.has_no_duplicates(list) and every multiplier: Multiplier {
     list.has(multiplier) == counted.any(credit => @offers(credit, multiplier))
   }
 }
@@ -108,14 +109,14 @@ spec fn Contest.refusal(self, counted: [Credit], contact: Contact) -> Verdict? {
     return :bad_exchange
   }
 
-  if @rules.points_for(facts) is none { :not_eligible } else { none }
+  if matching.points_for(@rules, facts) is none { :not_eligible } else { none }
 }
 
 spec fn Contact.is_blank(self) -> Bool { @exchange.trim().size == 0 }
 
 // This goes by the prefix file's place, whatever the station sends.
 spec fn Contest.kind_due(self, contact: Contact) -> Kind? {
-  @rules.kind_for(try @facts(contact, none))
+  matching.kind_for(@rules, try @facts(contact, none))
 }
 
 spec fn Contest.exchange_of(self, counted: [Credit], contact: Contact) -> Exchange? {

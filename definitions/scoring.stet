@@ -1,9 +1,9 @@
 // What a log scores, by definition. These are slow and obvious, and only claims use them.
 
-import ../core/entry { Entry, Multiplier, Sender, has_no_duplicates }
+import ../core/entry { Entry, Multiplier, Sender }
 import ../core/exchange { Exchange }
+import ../core/tally { Gain }
 import ../core/terms { Terms }
-import ../proofs/score_lemmas
 
 // Whether `entry` would be a forbidden repeat if it came after `log`.
 pub spec fn is_repeat(terms: Terms, log: [Entry], entry: Entry) -> Bool {
@@ -38,12 +38,24 @@ pub spec fn multipliers(terms: Terms, log: [Entry]) -> [Multiplier] {
   reached + last.multipliers.filter(multiplier => not reached.has(multiplier))
 }
 
+pub spec fn has_no_duplicates(multipliers: [Multiplier]) -> Bool {
+  every j in 0..multipliers.size {
+    every i in 0..j { multipliers[i] != multipliers[j] }
+  }
+}
+
 pub spec fn total_before_factor(terms: Terms, log: [Entry]) -> Int {
   points(terms, log) * if terms.has_multipliers { multipliers(terms, log).size } else { 1 }
 }
 
 pub spec fn total(terms: Terms, log: [Entry]) -> Int {
   total_before_factor(terms, log) * terms.factor.units / 100
+}
+
+pub spec fn is_gain(terms: Terms, before: [Entry], after: [Entry], gain: Gain) -> Bool {
+  gain.points == points(terms, after) - points(terms, before)
+    and gain.multipliers == multipliers(terms, after).size - multipliers(terms, before).size
+    and gain.value == total(terms, after) - total(terms, before)
 }
 
 pub spec fn fits_64_bits(terms: Terms, log: [Entry]) -> Bool {

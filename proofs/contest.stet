@@ -18,10 +18,10 @@ spec fn Contest.is_entry_of(self, counted: [Credit], contact: Contact, entry: En
   facts = @facts(contact, @exchange_of(counted, contact)) else return false
   entry.station.call == @name_of(contact)
     and entry.station.slot == @rules.limit_scope.slot(facts.band, facts.mode)
-    and entry.points == @rules.points_for(facts)
+    and entry.points == matching.points_for(@rules, facts)
     and entry.exchange.used() == @exchange_of(counted, contact)
     and every multiplier: Multiplier {
-      entry.multipliers.has(multiplier) == @rules.offers(facts, multiplier)
+      entry.multipliers.has(multiplier) == matching.offers(@rules, facts, multiplier)
     }
 }
 

@@ -4,24 +4,6 @@ part of atlas
 
 import ../../proofs/call_lemmas
 
-// What `locate` returns. A definition can't call that, since it builds lists.
-pub spec fn Atlas.place_of(self, call: [u8]) -> Place? {
-  require call.size <= Size.max_items()
-
-  claim is_located(@listings, call, @ignores_starred, result)
-
-  if is_nowhere(@listings, call) { return none }
-  spelling = as_listed(@listings, call)
-  proof the_listed_spelling_stands_in(@listings, call, @ignores_starred)
-  proof call_lemmas.reading_never_lengthens(spelling)
-  untagged = call_parts.untagged(spelling)
-  @look_up(Query {
-    written: spelling,
-    untagged: if untagged == spelling { none } else { untagged },
-    locator: call_parts.locator(spelling),
-  })
-}
-
 spec fn has_its_parts(query: Query) -> Bool {
   (query.untagged else query.written) == call_parts.untagged(query.written)
     and query.locator == call_parts.locator(query.written)
