@@ -224,9 +224,10 @@ pub proof fn no_exchange_is_made_up(contest: Contest, log: [Contact], name: [u8]
     }
   }
 
-  if log.size > 0 {
-    no_exchange_is_made_up(contest, log[..log.size - 1], name, kind)
-  }
+  last = log.last() else return
+  before = log[..log.size - 1]
+  no_exchange_is_made_up(contest, before, name, kind)
+  only_a_sent_exchange_replaces_one(contest, contest.counted(before), last, name, kind)
 }
 
 // A factor changes no count of contacts, points or multipliers, and never lowers the score.

@@ -108,6 +108,20 @@ proof fn exchanges_are_remembered(contest: Contest, log: [Contact]) {
   repeats_are_found(contest, earlier, last)
 }
 
+proof fn only_a_sent_exchange_replaces_one(
+  contest: Contest,
+  counted: [Credit],
+  contact: Contact,
+  name: [u8],
+  kind: Kind,
+) {
+  spec credit = Credit { contact, exchange: contest.exchange_of(counted, contact) }
+  spec latest = contest.latest_exchange(counted + [credit], name, kind)
+  claim latest == contest.latest_exchange(counted, name, kind)
+    or contest.name_of(contact) == name
+      and latest == contest.rules.values.parse(contact.exchange, kind)
+}
+
 proof fn exchanges_are_known(contest: Contest, log: [Contact], contact: Contact) {
   claim if contest.exchange_of(contest.counted(log), contact) is some(exchange) {
     contest.rules.values.knows(exchange)
