@@ -81,14 +81,38 @@ static contest_Contest compile(const char *rules_path, const char *prefixes_path
   give_up(sources[error.source], error.line, message ? message : "out of memory");
 }
 
-// The contacts' call signs and exchanges point into the file.
-typedef struct { File file; contest_Contact *items; size_t size; } Contacts;
+// The part of a file that's still to be read, and how many lines came before it.
+typedef struct { char *next, *end; int64_t count; } Lines;
+
+// A line without its ending, which has been overwritten with a zero byte. Numbers start at 1.
+typedef struct { char *text; size_t size; int64_t number; } Line;
+
+static Lines lines_of(File file) {
+  bool has_mark = strncmp(file.text, "\xef\xbb\xbf", 3) == 0;  // Some editors write a byte order mark.
+  return (Lines){.next = file.text + (has_mark ? 3 : 0), .end = file.text + file.size};
+}
+
+// Returns false at the end of the file. A line ends with LF, CR LF or a CR alone.
+static bool next_line(Lines *lines, Line *line) {
+  if (lines->next >= lines->end) return false;
+
+  char *start = lines->next, *end = start;
+  while (end < lines->end && *end != '\n' && *end != '\r') end++;
+  lines->next = end + (end[0] == '\r' && end[1] == '\n' ? 2 : 1);
+  *end = '\0';
+  *line = (Line){start, end - start, ++lines->count};
+  return true;
+}
 
 // These include all that the library would ignore around a call sign, so none is printed with one.
 static const char spaces[] = " \t\r\f";
 
-static bool parse_contact(char *line, contest_Contact *contact) {
-  char *frequency = strtok(line, spaces), *mode = strtok(NULL, spaces), *call = strtok(NULL, spaces);
+static bool is_blank(Line line) { return strspn(line.text, spaces) == line.size; }
+
+static bool parse_contact(Line line, contest_Contact *contact) {
+  if (strlen(line.text) != line.size) return false;  // A zero byte would hide the rest of the line.
+
+  char *frequency = strtok(line.text, spaces), *mode = strtok(NULL, spaces), *call = strtok(NULL, spaces);
   char *exchange = strtok(NULL, spaces);
   if (!call || strtok(NULL, spaces)) return false;
 
@@ -106,31 +130,65 @@ static bool parse_contact(char *line, contest_Contact *contact) {
   return false;
 }
 
-// A line that can't be read is reported. It ends the program unless `may_skip` is set.
-static Contacts read_contacts(const char *path, bool may_skip) {
+// The contacts' call signs and exchanges point into the file.
+typedef struct { File file; contest_Contact *items; size_t size, room; } Contacts;
+
+static void add_contact(Contacts *contacts, contest_Contact contact) {
+  if (contacts->size == contacts->room) {
+    contacts->room = 2 * contacts->room + 64;
+    contacts->items = resize(contacts->items, contacts->room * sizeof *contacts->items);
+  }
+  contacts->items[contacts->size++] = contact;
+}
+
+static void free_contacts(Contacts contacts) {
+  free(contacts.items);
+  free(contacts.file.text);
+}
+
+// What to do with a line that can't be read.
+typedef void OnBadLine(const char *path, int64_t number);
+
+// A line that's missing from the log would make every value wrong.
+static void stop_at_line(const char *path, int64_t number) {
+  give_up(path, number, "expected: KHZ MODE CALL [EXCHANGE]");
+}
+
+// The network is just noisy.
+static void skip_line(const char *path, int64_t number) {
+  fprintf(stderr, "%s:%" PRId64 ": skipped\n", path, number);
+}
+
+static Contacts read_contacts(const char *path, OnBadLine *on_bad_line) {
   Contacts contacts = {.file = read_file(path)};
-  char *line = contacts.file.text, *file_end = line + contacts.file.size;
-  if (strncmp(line, "\xef\xbb\xbf", 3) == 0) line += 3;  // Some editors write a byte order mark.
+  Lines lines = lines_of(contacts.file);
+  Line line;
+  while (next_line(&lines, &line)) {
+    if (is_blank(line)) continue;
 
-  size_t room = 0;
-  for (int64_t number = 1; line < file_end; number++) {
-    // A line ends with LF, CR LF or a CR alone.
-    char *end = line;
-    while (end < file_end && *end != '\n' && *end != '\r') end++;
-    char *next = end + (end[0] == '\r' && end[1] == '\n' ? 2 : 1);
-    *end = '\0';
-
-    if (contacts.size == room) {
-      room = 2 * room + 64;
-      contacts.items = resize(contacts.items, room * sizeof *contacts.items);
-    }
-    bool is_blank = line + strspn(line, spaces) == end, has_zero = line + strlen(line) != end;
-    if (!has_zero && parse_contact(line, &contacts.items[contacts.size])) contacts.size++;
-    else if (!is_blank && may_skip) fprintf(stderr, "%s:%" PRId64 ": skipped\n", path, number);
-    else if (!is_blank) give_up(path, number, "expected: KHZ MODE CALL [EXCHANGE]");
-    line = next;
+    contest_Contact contact;
+    if (parse_contact(line, &contact)) add_contact(&contacts, contact);
+    else on_bad_line(path, line.number);
   }
   return contacts;
+}
+
+static void print_exchange(contest_ShownExchange exchange) {
+  printf("%.*s, %s", (int)exchange.text.size, exchange.text.data, exchange.is_remembered ? "remembered" : "given");
+}
+
+// Prints why a station doesn't count and what became of its exchange, as in " (repeat; CT, given)".
+static void print_remark(contest_Prospect prospect) {
+  bool tells_verdict = prospect.verdict != contest_Verdict_counts;
+  bool tells_exchange = prospect.exchange.is_some || prospect.is_exchange_missing;
+  if (!tells_verdict && !tells_exchange) return;
+
+  fputs(" (", stdout);
+  if (tells_verdict) fputs(verdict_names[prospect.verdict], stdout);
+  if (tells_verdict && tells_exchange) fputs("; ", stdout);
+  if (prospect.exchange.is_some) print_exchange(prospect.exchange.value);
+  if (prospect.is_exchange_missing) fputs("exchange missing", stdout);
+  putchar(')');
 }
 
 static void print_prospect(const contest_Contest *contest, contest_Prospect prospect, contest_Contact contact) {
@@ -147,19 +205,7 @@ static void print_prospect(const contest_Contest *contest, contest_Prospect pros
     if (location.is_some) printf(" %.*s", (int)location.value.region.size, location.value.region.data);
   }
 
-  bool counts = prospect.verdict == contest_Verdict_counts;
-  if (prospect.exchange.is_some || prospect.is_exchange_missing) {
-    fputs(" (", stdout);
-    if (!counts) printf("%s; ", verdict_names[prospect.verdict]);
-    if (prospect.is_exchange_missing) {
-      fputs("exchange missing)", stdout);
-    } else {
-      contest_ShownExchange exchange = prospect.exchange.value;
-      printf("%.*s, %s)", (int)exchange.text.size, exchange.text.data, exchange.is_remembered ? "remembered" : "given");
-    }
-  } else if (!counts) {
-    printf(" (%s)", verdict_names[prospect.verdict]);
-  }
+  print_remark(prospect);
   putchar('\n');
 }
 
@@ -185,7 +231,7 @@ static bool print_checked_log(const contest_Contest *contest, contest_ContactSli
 }
 
 static bool print_ranking(const contest_Contest *contest, contest_ContactSlice log, const char *announced_path) {
-  Contacts announced = read_contacts(announced_path, true);
+  Contacts announced = read_contacts(announced_path, skip_line);
   contest_RankingOrTooLarge ranked =
     contest_Contest_rank(contest, log, (contest_ContactSlice){announced.items, announced.size});
   bool fits = ranked.kind == contest_RankingOrTooLarge_ok;
@@ -194,8 +240,7 @@ static bool print_ranking(const contest_Contest *contest, contest_ContactSlice l
     contest_drop_Ranking(&ranked.ok);
   }
 
-  free(announced.items);
-  free(announced.file.text);
+  free_contacts(announced);
   return fits;
 }
 
@@ -206,14 +251,12 @@ int main(int argc, char **argv) {
   }
 
   contest_Contest contest = compile(argv[1], argv[2], argv[3]);
-  // A line that's missing from the log would make every value wrong, but the network is just noisy.
-  Contacts log = read_contacts(argv[4], false);
+  Contacts log = read_contacts(argv[4], stop_at_line);
   contest_ContactSlice logged = {log.items, log.size};
   bool fits = argc == 5 ? print_checked_log(&contest, logged) : print_ranking(&contest, logged, argv[5]);
   if (!fits) give_up(argv[4], 0, "the score is too large");
 
   contest_drop_Contest(&contest);
-  free(log.items);
-  free(log.file.text);
+  free_contacts(log);
   if (fflush(stdout) != 0 || ferror(stdout)) give_up("standard output", 0, strerror(errno));
 }
