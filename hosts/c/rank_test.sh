@@ -19,6 +19,7 @@ expect() {
   [ "$code" = "$wanted" ] || { echo "rank $*: exited with $code"; exit 1; }
 }
 
+# README.md's first example ranks the sample announcements.
 expect 0 $rules $prefixes W1AW samples/log.txt samples/announced.txt <<END
 Score 77: 11 points and 7 multipliers, from 4 of 5 contacts
  Value Points Mults       kHz  Call        Region
@@ -30,11 +31,13 @@ Score 77: 11 points and 7 multipliers, from 4 of 5 contacts
      0      0     0   10110.0  JA1AA       Japan (out of band)
 END
 
+# My own call sign can be portable, and with no announcements there's still a score.
 expect 0 $rules $prefixes DL1ME/EA8 samples/log.txt /dev/null <<END
 Score 84: 12 points and 7 multipliers, from 4 of 5 contacts
  Value Points Mults       kHz  Call        Region
 END
 
+# A factor multiplies the score and the values in a ranking.
 { cat $rules; echo 'factor 2'; } >"$work/doubled.rules"
 expect 0 "$work/doubled.rules" $prefixes W1AW samples/log.txt samples/announced.txt <<END
 Score 154: 11 points and 7 multipliers, from 4 of 5 contacts
@@ -47,6 +50,7 @@ Score 154: 11 points and 7 multipliers, from 4 of 5 contacts
      0      0     0   10110.0  JA1AA       Japan (out of band)
 END
 
+# Under a factor with a fraction, a checked log's values add up to the rounded score.
 { echo 'FACTOR 1.50'; cat $rules; } >"$work/low_power.rules"
 expect 0 "$work/low_power.rules" $prefixes W1AW samples/log.txt <<END
 Score 115: 11 points and 7 multipliers, from 4 of 5 contacts
@@ -58,6 +62,7 @@ Score 115: 11 points and 7 multipliers, from 4 of 5 contacts
     48      2     2   14044.0  VE3AA       Canada
 END
 
+# README.md's second example checks a log, and shows each exchange.
 states=samples/states.rules
 expect 0 $states $prefixes DL1ME samples/states_log.txt <<END
 Score 27: 9 points and 3 multipliers, from 3 of 6 contacts
@@ -70,6 +75,7 @@ Score 27: 9 points and 3 multipliers, from 3 of 6 contacts
      0      0     0   14018.3  G3AA        England (not eligible)
 END
 
+# An announcement's exchange can be given, remembered or missing. One with five words is skipped.
 printf '7025 cw W1CC\n7025 cw VO1AA\n7025 cw W1DD 599 CT\n7025 cw W6AA\tca\r\n' >"$work/sent"
 expect 0 $states $prefixes DL1ME samples/states_log.txt "$work/sent" <<END
 sent:3: skipped
@@ -80,10 +86,12 @@ Score 27: 9 points and 3 multipliers, from 3 of 6 contacts
      9      3     0    7025.0  W1CC        United States (exchange missing)
 END
 
+# In a log, that line of five words stops the program.
 expect 1 $states $prefixes DL1ME "$work/sent" <<END
 sent:3: expected: KHZ MODE CALL [EXCHANGE]
 END
 
+# A forgotten exchange is pointed out, even on a repeat, but only if one is due.
 cat >"$work/not_ct.rules" <<END
 band 40m 7000 7300
 band 20m 14000 14350
@@ -121,6 +129,7 @@ Score 0: 0 points and 0 multipliers, from 0 of 5 contacts
      0      0     0   14025.0  K1AA/MM     (unknown region)
 END
 
+# A score that's too large is an error, both in checking and in ranking.
 printf 'band a 7000 15000\nmodes cw\nlimit 1 per band\npoints 9223372036854775807\n' >"$work/huge.rules"
 for announced in "" /dev/null; do
   expect 1 "$work/huge.rules" $prefixes W1AW samples/log.txt $announced <<END
@@ -128,6 +137,7 @@ samples/log.txt: the score is too large
 END
 done
 
+# Unreadable announcements are skipped, blank ones silently, and a garbled call sign isn't printed.
 printf '14025 cw K1\033\377\n\nnoise\nnan cw G3AA\n14025 cw G3\000AA\n14025 CW ja1aa\r' >"$work/noisy"
 expect 0 $rules $prefixes W1AW /dev/null "$work/noisy" <<END
 noisy:3: skipped
@@ -139,10 +149,12 @@ Score 0: 0 points and 0 multipliers, from 0 of 0 contacts
      0      0     0   14025.0  ?           (not a call sign)
 END
 
+# The same noise in a log stops the program at its first unreadable line.
 expect 1 $rules $prefixes W1AW "$work/noisy" /dev/null <<END
 noisy:3: expected: KHZ MODE CALL [EXCHANGE]
 END
 
+# Garbled text gets no region, even though it begins with a prefix.
 printf '14025 cw NOISE\n' >"$work/garbled"
 expect 0 $rules $prefixes W1AW /dev/null "$work/garbled" <<END
 Score 0: 0 points and 0 multipliers, from 0 of 0 contacts
@@ -150,6 +162,7 @@ Score 0: 0 points and 0 multipliers, from 0 of 0 contacts
      0      0     0   14025.0  ?           (not a call sign)
 END
 
+# The library ignores form feeds around a call sign, so they mustn't be printed with it.
 printf '14025 cw \fJA1AA\f\n' >"$work/form_feeds"
 expect 0 $rules $prefixes W1AW /dev/null "$work/form_feeds" <<END
 Score 0: 0 points and 0 multipliers, from 0 of 0 contacts
@@ -168,6 +181,7 @@ done >"$work/every_byte"
 unprintable=$(LC_ALL=C tr -d ' -~\n' <"$work/out" | od -An -c)
 [ -z "$unprintable" ] || { echo "rank printed $unprintable"; exit 1; }
 
+# The log and the announcements may begin with a byte order mark.
 printf '\357\273\27714025 cw DL1AA\r\n' >"$work/marked"
 expect 0 $rules $prefixes W1AW "$work/marked" "$work/marked" <<END
 Score 6: 3 points and 2 multipliers, from 1 of 1 contacts
@@ -175,7 +189,7 @@ Score 6: 3 points and 2 multipliers, from 1 of 1 contacts
      0      0     0   14025.0  DL1AA       Germany (repeat)
 END
 
-# The log and the announcements may have any mix of line endings too.
+# The log and the announcements may have any mix of line endings.
 for first in '\n' '\r\n' '\r'; do
   for second in '\n' '\r\n' '\r'; do
     printf '14025 cw DL1AA%b14025 cw G3AA%b' "$first" "$second" >"$work/ended"
@@ -190,19 +204,23 @@ END
   done
 done
 
+# A mistake in the rules is reported with its file and line.
 printf '\nmodes ssb\n' >"$work/bad.rules"
 expect 1 "$work/bad.rules" $prefixes W1AW /dev/null /dev/null <<END
 bad.rules:2: 'ssb' isn't cw, phone or digital
 END
 
+# A mistake in the prefix file as a whole has no line.
 expect 1 $rules /dev/null W1AW /dev/null /dev/null <<END
 /dev/null: there are no regions
 END
 
+# A mistake in my own call sign is reported with that call sign.
 expect 1 $rules $prefixes Q1AA /dev/null /dev/null <<END
 Q1AA: no prefix matches it
 END
 
+# Too few arguments get the usage.
 expect 2 $rules <<END
 usage: rank RULES PREFIXES OWN-CALL LOG [ANNOUNCEMENTS]
 END
