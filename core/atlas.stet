@@ -83,6 +83,7 @@ pub fn Atlas.locate(self, call: [u8]) -> Place? {
     return @look_up(Query.of_one_part(call))
   }
 
+  // If only the other order is listed, looking that up gives this call sign's place.
   proof the_listed_spelling_stands_in(@listings, call, @ignores_starred)
   reading = portable.read(call)
   query = Query(call, reading)

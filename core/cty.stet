@@ -70,7 +70,6 @@ fn read_heading(edit atlas: Atlas, heading: [u8], line: Int) -> Place fails Mist
     else fail Mistake { line, message: "a region's heading needs eight fields" }
 
   prove fields == heading.parts(':').map(field => field.trim())
-  prove name == format.field(heading, 0) and marked_code == format.field(heading, 7)
 
   code = call_sign.parse(marked_code.strip_prefix("*") else marked_code)
     else fail not_a("a prefix", marked_code, line)

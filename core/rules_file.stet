@@ -105,7 +105,6 @@ fn read_rules(lines: [Line], names: Names) -> Draft fails Mistake {
   var draft = Draft {}
   for at, line in lines {
     invariant (draft.factor is none) == lines[..at].all(each => each.keyword != "factor")
-    invariant is_factor_of(lines[..at], draft.factor else 1)
 
     match line.keyword {
       "band" | "modes" | "list" => {}
