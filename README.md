@@ -121,7 +121,18 @@ These rules hold for the log, the announcements and your own call sign. Slashes 
 
 Two call signs are one station if they have the same parts in any order, once tags are dropped. So DL1AA/P is a repeat of DL1AA, and EA8/DL1AA of DL1AA/EA8, but DL1AA/EA8 isn't a repeat of DL1AA. Your own call sign is refused if it's garbled or has no place.
 
-This reading is sometimes a guess. DL1ABC/F stays in Germany, since F is taken for a tag, and K1AA/VP2E stays in the United States, since VP2E is taken for the home call. A full listing in the prefix file overrides the guess, as `=DL1ABC/F` under France would. It also admits an unusual real call sign, such as `=RAEM`.
+A full listing also admits an unusual real call sign, such as `=RAEM`.
+
+## Limits
+
+- **The longest prefix can be wrong.** If the prefix file has `KG4` under Guantanamo Bay, KG4ABC is put there too, though only call signs with two letters after the digit really are. List each such call sign in full, as `=KG4ABC` under the United States.
+- **Reading slashes is a guess.** KH6AA/7 stays in Hawaii, since it's looked up as KH7AA. DL1ABC/F stays in Germany, since F is taken for a tag. K1AA/VP2E stays in the United States, since VP2E is taken for the home call. Write these as KH6AA/W7, F/DL1ABC and VP2E/K1AA, or list them in full, as `=DL1ABC/F` under France.
+- **DL1AA/1 is a new station, though it hasn't moved,** so it isn't a repeat of DL1AA. Log it as DL1AA.
+- **A repeat can't supply or correct an exchange,** since it changes nothing. Edit the earlier line of the log instead. For the same reason, a mobile station can't be worked again from a new county, beyond the repeat limit.
+- **Your own zones are the prefix file's.** If you operate from another, list your call sign in full with that zone, as `=W1AW(3)` under the United States.
+- **The prefix file doesn't say which country a starred region is in.** Under `ignore starred regions`, its stations count for whichever country's entry wins, which may be the wrong one, and are unknown if none matches. List the starred region's entries under its country too.
+- **A prefix file that's cut off between two regions is accepted.** If the Canary Islands are lost that way, EA8AA is in Spain. To be sure that the file is whole, look up a call sign from its last region.
+- **No published cty.dat has been tried,** and one entry that two countries share refuses the whole file. Compile yours before the contest. The error names the line and the entry, so that you can delete one of the two.
 
 ## What's proved
 
