@@ -1,8 +1,14 @@
 # contest
 
-A library for C logging programs. It compiles an amateur radio contest's rules and call sign prefixes, scores and checks a log, and ranks announced stations by what each would add to the score. Your program keeps the radio link and the log.
+This is a library for C programs that log amateur radio contests. It scores your log, and ranks the stations that the packet network announces by what each would add to your score, so that you know whom to call next. Your program keeps the radio link and the log.
+
+In a contest, each contact with another station earns points, and the score is usually the points times the multipliers. A *multiplier* is a bonus for reaching somewhere new, such as your first station in Germany on the 20 meter band. An *exchange* is what a station sends you besides its call sign, such as its state or its zone. Zones are numbered parts of the world, and there are two sets of them, CQ and ITU.
+
+You give the library three things: the contest's rules, your own call sign, and a prefix file, which says where a station is from how its call sign begins.
 
 ## Try it
+
+These commands build the library and a sample caller, and then rank six announced stations against W1AW's log of five contacts:
 
     stet release contest.stet --lib c -o dist/c
     cc -O2 -iquote dist/c hosts/c/rank.c dist/c/libcontest.a -o dist/rank
@@ -19,7 +25,9 @@ Score 77: 11 points and 7 multipliers, from 4 of 5 contacts
      0      0     0   10110.0  JA1AA       Japan (out of band)
 ```
 
-Each line of the log and of the announcements is a frequency in kHz, a mode, a call sign and an optional exchange. With no announcements named, it checks the log:
+EA8/DL1AA is worth 49 because it's on another continent, which earns 3 points, and both its region and its zone are new on that band, which makes 2 multipliers. Logging it would raise the score from 11 × 7 = 77 to 14 × 9 = 126.
+
+Each line of the log and of the announcements is a frequency in kHz, a mode, a call sign and an optional exchange. If you name no announcements, the caller checks the log, and shows what each line earned. In this contest, the exchange is a state or a province:
 
     dist/rank samples/states.rules samples/prefixes.dat DL1ME samples/states_log.txt
 
@@ -46,9 +54,11 @@ Include contest.h, which has every type. hosts/c/rank.c is a whole caller to sta
 | `contest_Contest_check(&contest, log)` | The score, and the same for each line of the log, in order. A line's gain is what it added to the lines before it | `contest_drop_CheckedLog` |
 | `contest_Contest_locate(&contest, call)` | The region, continent and zones, if they're known. Text with no slash needn't be a whole call sign, so `DL` gives Germany | |
 
-A contact is a call sign, a frequency in hertz, a mode and an exchange, which is blank if you leave it zero. Each call takes the whole log and remembers nothing, so you can correct or delete contacts freely, and threads can share a contest. Pass announcements in batches: ranking 5,000 against a log of 20,000 takes about 10 ms, and a million against a million a second or two. Call signs with slashes take two or three times as long. Checking a million lines takes a second or two as well.
+A contact is a call sign, a frequency in hertz, a mode and an exchange, which is blank if you leave it zero. Each call takes the whole log and remembers nothing, so you can correct or delete contacts freely, and threads can share a contest. Pass announcements in batches: ranking 5,000 against a log of 20,000 takes about 10 ms, and ranking a million against a million takes a second or two. Call signs with slashes take two or three times as long. Checking a million lines takes a second or two as well.
 
 ## Rules
+
+A rules file has one rule on each line, as in this example:
 
 ```text
 band 40m  7000  7300
@@ -107,7 +117,7 @@ These are refused, with their line:
 
 ## Prefixes
 
-The prefix file is in the cty.dat format that contest loggers share, with its `=` for a full call sign and its overrides for zones and continents. samples/prefixes.dat has a few regions. Use a full file in a contest.
+The prefix file is in the cty.dat format that contest loggers share, with its `=` for a full call sign and its overrides for zones and continents. A star before a region's main prefix marks a part of a country, such as Sicily, that only some contests count by itself. samples/prefixes.dat has only a few regions. Use a full file in a contest.
 
 ## Portable call signs
 
@@ -136,42 +146,55 @@ A full listing also admits an unusual real call sign, such as `=RAEM`.
 
 ## What's proved
 
-These proofs take the rules as they were compiled. Reading them from your rules file is only tested, apart from the factor's number, as the next section says.
+The compiler proves these for any contest that `compile` accepts, and any contacts that you pass. The proofs take the rules as they were compiled. Reading them from your rules file is only tested, apart from the factor's number, as the next section says.
 
-Of scoring, ranking and checking, for any contacts that you pass:
+### The main promises
 - A station's predicted value, points and multipliers are exactly the change in what `score` returns when that station is added to the log, with or without an exchange.
-- Each checked line is exactly what ranking it against the earlier lines gives. The lines' values, points and multipliers add up to the score's.
-- A station's verdict is the first of these that applies: `bad_call`, `own_call`, `out_of_band`, `wrong_mode`, `unknown_region`, `bad_exchange`, `not_eligible` and `repeat`. If none does, it's `counts`.
-- Two call signs are one station just when they have the same parts in any order, once tags are dropped, whatever their case and the space around them. A call sign that's listed in full keeps its tags, so a listed DL1AA/LH isn't a repeat of DL1AA.
-- Of a station's contacts that aren't refused for another reason, the earliest in each scope count, up to the limit. Sending a different exchange doesn't get around that. A station that isn't in the log is never called a repeat.
-- Adding /P to a call sign that has no slash neither moves it nor makes a new station, unless it's listed that way. Adding /6, /EA8 or any other part with a digit to it always makes a different station.
-- A repeat, or any other contact that doesn't count, adds no points and no multiplier. Deleting it from the log changes neither the score nor what any later contact gets.
-- Each contact that counts earns the points of the first rule whose conditions hold for its band, its mode, its exchange and the place that `locate` gives.
-- A contact is scored by the exchange that it gave or that was remembered, as the section on exchanges says, and that's the one shown. The prefix file's place decides which kind is due. A sent zone replaces only the zone of its kind, and a list's value counts only for its own list.
-- A station is marked as missing its exchange just when it gets `counts`, `repeat` or `not_eligible`, one is due, and none was given or remembered.
-- A blank is only filled with something that the same station sent earlier. A blank is never a `bad_exchange`, and nor is anything under rules with no exchange line.
-- A log has just the multipliers that its counted contacts offer, each once within its scope. The total is the points times the multipliers, or the points if the contest has no multiplier rule. That's multiplied by the factor exactly, and rounded down once.
-- A different factor changes no verdict, no exchange and no count of contacts, points or multipliers, in a score, a ranking or a checked log, so long as the score still fits in 64 bits. A higher factor never gives a lower score.
-- Logging a contact never lowers the score.
 - The ranking has every announcement once, by falling value, with ties in the order given.
-- Scoring, ranking and checking fail only if the points or the total wouldn't fit in 64 bits, for the log or with one of the stations added.
-
-Of a contest that `compile` accepts:
-- It has every region and entry of the prefix file, with their zones and continents, and no others, whichever line endings the file has. No entry is in two places, unless one is a starred region and the other a country.
-- Your own call sign isn't garbled, and is the station that gets `own_call`.
-- `locate` follows the five rules above, except that it looks up garbled text that has no slash, if that's letters and digits. A listed full call sign overrides any prefix, in either order if it has two parts with digits. Otherwise the longest prefix of the part that says where the station is wins, and there's no place if none matches. If a starred region and a country have the same entry, the starred region wins.
-- Under `ignore starred regions`, the region is chosen in the same way from the other regions' entries alone, and a call sign that none of those matches has no place. One that a starred region lists in full is still neither garbled nor at sea, and is looked up in the order that's listed there. A station's continent and zones are the same as without that line.
-- Its factor is exactly the number on the rules' factor line, which is in range, written as above and followed by nothing. With no such line it's 1.
-- No frequency is in two bands.
+- A repeat, or any other contact that doesn't count, adds no points and no multiplier. Deleting it from the log changes neither the score nor what any later contact gets.
+- A log has just the multipliers that its counted contacts offer, each once within its scope. The total is the points times the multipliers, or the points if the contest has no multiplier rule. That's multiplied by the factor exactly, and rounded down once.
+- `locate` follows the five rules for portable call signs, except that it looks up garbled text that has no slash, if that's letters and digits. A listed full call sign overrides any prefix, in either order if it has two parts with digits. Otherwise the longest prefix of the part that says where the station is wins, and there's no place if none matches. If a starred region and a country have the same entry, the starred region wins.
 
 No file, call sign, exchange or frequency makes the library panic. Running out of memory still ends the process. So does passing a mode that isn't one of the three constants.
 
-The claims are on the five functions in contest.stet, and in laws.stet. They rest on the definitions marked `spec` in contest.stet, rulebook.stet and core/.
+### Scores and checked logs
+- Each contact that counts earns the points of the first rule whose conditions hold for its band, its mode, its exchange and the place that `locate` gives.
+- Each checked line is exactly what ranking it against the earlier lines gives. The lines' values, points and multipliers add up to the score's.
+- Logging a contact never lowers the score.
+- A different factor changes no verdict, no exchange and no count of contacts, points or multipliers, in a score, a ranking or a checked log, so long as the score still fits in 64 bits. A higher factor never gives a lower score.
+- Scoring, ranking and checking fail only if the points or the total wouldn't fit in 64 bits, for the log or with one of the stations added.
+
+### Verdicts and repeats
+- A station's verdict is the first of these that applies: `bad_call`, `own_call`, `out_of_band`, `wrong_mode`, `unknown_region`, `bad_exchange`, `not_eligible` and `repeat`. If none does, it's `counts`.
+- Of a station's contacts that aren't refused for another reason, the earliest in each scope count, up to the limit. Sending a different exchange doesn't get around that. A station that isn't in the log is never called a repeat.
+- Two call signs are one station just when they have the same parts in any order, once tags are dropped, whatever their case and the space around them. A call sign that's listed in full keeps its tags, so a listed DL1AA/LH isn't a repeat of DL1AA.
+- Adding /P to a call sign that has no slash neither moves it nor makes a new station, unless it's listed that way. Adding /6, /EA8 or any other part with a digit to it always makes a different station.
+- Your own call sign isn't garbled, and is the station that gets `own_call`.
+
+### Exchanges sent and remembered
+- A contact is scored by the exchange that it gave or that was remembered, as the section on exchanges says, and that's the one shown. The prefix file's place decides which kind is due. A sent zone replaces only the zone of its kind, and a list's value counts only for its own list.
+- A station is marked as missing its exchange just when it gets `counts`, `repeat` or `not_eligible`, one is due, and none was given or remembered.
+- A blank is only filled with something that the same station sent earlier. A blank is never a `bad_exchange`, and nor is anything under rules with no exchange line.
+
+### The compiled files
+- The contest has every region and entry of the prefix file, with their zones and continents, and no others, whichever line endings the file has. No entry is in two places, unless one is a starred region and the other a country.
+- Under `ignore starred regions`, the region is chosen as `locate` otherwise chooses it, but from the other regions' entries alone, and a call sign that none of those matches has no place. One that a starred region lists in full is still neither garbled nor at sea, and is looked up in the order that's listed there. A station's continent and zones are the same as without that line.
+- The factor is exactly the number on the rules' factor line, which is in range, written as above and followed by nothing. With no such line it's 1.
+- No frequency is in two bands.
+
+### What you have to trust
+The claims are on the five functions in contest.stet, and in laws.stet. The terms that they use are defined in definitions/, where rulebook.stet is the place to start. A mistake there could make a claim say the wrong thing.
+
+The claims also name a little of the library's own code. `Rules.terms`, `Scope.slot`, `ExchangeStatus.used`, `split_lines` and `ignores_starred_regions` have no claims, so read those as definitions too. `Atlas.place_of`, `Rules.entry` and `Values.parse` are held to the definitions by claims of their own.
+
+You don't have to trust proofs/, or any other `spec` in core/. Those are steps, which the prover checks.
 
 ## What's only tested
 
-- **Reading the rules file.** That covers the bands, modes, limit, points, multipliers, exchange lines and `ignore` line, what each condition names, and that `same` means your own call sign's place. It covers which spellings are one value, which of them is shown, and every refusal, such as those of English words and of contradictions. It also covers splitting the file into lines and words, which the proof about the factor relies on, and that a factor line leaves the other rules as they were.
-- **Which files are accepted.** That a good file compiles is only tested, and so is what an error says. The prefix files were handwritten or generated, and none was a published cty.dat.
-- **The C side.** The caller is tested, and so is the built library, at full size, on noise and from several threads.
+- **Reading the rules file is only tested.** That covers the bands, modes, limit, points, multipliers, exchange lines and `ignore` line, what each condition names, and that `same` means your own call sign's place. It covers which spellings are one value, which of them is shown, and every refusal, such as those of English words and of contradictions. It also covers splitting the file into lines and words, which the proof about the factor relies on, and that a factor line leaves the other rules as they were.
+- **That a good file compiles is only tested,** and so is what an error says. The tests' prefix files are handwritten or generated.
+- **The C side is only tested.** The tests run the sample caller, and call the built library at full size, on noise and from several threads.
 
 Locations, scores, verdicts, exchanges, rankings and checked logs are also compared with a slow model in tests/, under generated rules and generated prefix files, with factors, starred regions, portable call signs and every kind of override.
+
+To check all of this, run `stet prove --thorough` and then `stet test --thorough --scripts`.
