@@ -187,6 +187,8 @@ pub proof fn a_refused_contact_can_be_deleted(
   entries_score_by_the_book(contest, shorter_log)
   entries_score_by_the_book(contest, log + [next])
   entries_score_by_the_book(contest, shorter_log + [next])
+  prove contest.total(shorter_log) == contest.total(log)
+  prove contest.total(shorter_log + [next]) == contest.total(log + [next])
 }
 
 // A blank exchange is never called wrong, and nor is any under rules that ask for none.
