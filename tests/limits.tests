@@ -23,6 +23,19 @@ test "a lone digit leaves KH6AA/7 in Hawaii, and a whole prefix moves it" {
   expect region_in(prefix_file, "KH6AA/W7") == "United States"
 }
 
+test "a prefix that's misread after a call sign works before it, or in a full listing" {
+  file = """
+    {prefix_file}
+    France: 14: 27: EU: 0: 0: 0: F: F,=DL2ABC/F;
+    Anguilla: 8: 11: NA: 0: 0: 0: VP2E: VP2E;
+    """
+
+  expect region_in(file, "DL1ABC/F") == "Germany"
+  expect region_in(file, each("F/DL1ABC", "DL2ABC/F")) == "France"
+  expect region_in(file, "K1AA/VP2E") == "United States"
+  expect region_in(file, "VP2E/K1AA") == "Anguilla"
+}
+
 test "DL1AA/1 is a new station, though it hasn't moved" {
   expect worldwide().locate("DL1AA/1") == worldwide().locate("DL1AA")
   expect worldwide().score([on_20m("DL1AA"), on_20m("DL1AA/1")]).contacts == 2
@@ -33,6 +46,13 @@ test "a full listing of my own call sign changes my zone" {
   log = [on_20m("W6AA")]
   expect with_rules(rules).score(log).total == 3
   expect with_rules(rules, prefixes: with_us_entry(prefix_file, "=W1AW(3)")).score(log).total == 1
+}
+
+test "an ignored region's prefix is in the wrong country until its own country lists it" {
+  file = prefix_file.replace("    =GM0XYZ;", "    GZ,=GM0XYZ;")
+  mended = file.replace("2M,GM,", "2M,GM,GZ,")
+  expect worldwide("ignore starred regions", prefixes: file).locate("GZ5Y")?.region == "England"
+  expect worldwide("ignore starred regions", prefixes: mended).locate("GZ5Y")?.region == "Scotland"
 }
 
 test "a prefix file that's cut between two regions is accepted" {
