@@ -27,7 +27,7 @@ Score 77: 11 points and 7 multipliers, from 4 of 5 contacts
 
 EA8/DL1AA is worth 49 because it's on another continent, which earns 3 points, and both its region and its zone are new on that band, which makes 2 multipliers. Logging it would raise the score from 11 × 7 = 77 to 14 × 9 = 126.
 
-Each line of the log and of the announcements is a frequency in kHz, a mode, a call sign and an optional exchange. If you name no announcements, the caller checks the log, and shows what each line earned. In this contest, the exchange is a state or a province:
+Each line of the log and of the announcements is a frequency in kHz, a mode, a call sign and an optional exchange. If you name no announcements, the caller checks the log, and shows what each line earned. The next example checks a log from another contest, whose exchange is a state or a province:
 
     dist/rank samples/states.rules samples/prefixes.dat DL1ME samples/states_log.txt
 
